@@ -1,0 +1,56 @@
+// markers COMMAND
+//
+// Reads the files that the command line names, and prints the command's table.
+import cli
+import io
+import system
+import ./report
+import ./session { Session }
+
+// Separates experiment markers that overlap on eight shared wires, and assembles them into trials.
+data Options { command: Command }
+
+type Command =
+  | old(recording: cli.FileOrDash)  // list the events that the old C decoder reads
+
+Options is cli.Cli { command as "COMMAND" }
+
+type Failure { exit_code: u8, message: Text }
+
+const bad_input: u8 = 1
+const unreadable_file: u8 = 2
+const lost_output: u8 = 3
+
+fn read_text(path: Path?, name: Str) -> Text {
+  bytes = io.reader_or_stdin(path).read_all() catch e {
+    fail Failure { exit_code: unreadable_file, message: "{e}" }
+  }
+
+  bytes.into_text() else fail Failure { exit_code: bad_input, message: "{name}: it isn't UTF-8" }
+}
+
+fn read_session(file: cli.FileOrDash) -> Session {
+  text = read_text(file.path(), file.text())
+  Session.read(text) catch e {
+    fail Failure { exit_code: bad_input, message: "{file.text()}: {e.message}" }
+  }
+}
+
+fn run(options: Options) {
+  output = match options.command {
+    :old(file) => report.old_events(read_session(file).old_events)
+  }
+
+  io.with_stdout(add => add(output)) catch e {
+    fail Failure { exit_code: lost_output, message: "the output is incomplete: {e}" }
+  }
+}
+
+fn main() -> u8 {
+  options = cli.read<Options>("markers") catch e { return cli.report(e) }
+  run(options) catch failure {
+    return io.report(failure.exit_code, "markers: {system.unquoted_line(failure.message)}")
+  }
+
+  0
+}

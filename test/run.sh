@@ -1,0 +1,11 @@
+#!/bin/sh
+# Runs the built program, $PROGRAM, with its C module, on real files.
+set -eu
+
+printf 'time_ms,state\n100,1\n110,0\n500,2\n525,34\n530,32\n535,0\n900,128\n910,0\n' > overlap.csv
+"$PROGRAM" old overlap.csv | grep -qx '525,34'
+
+code=0
+"$PROGRAM" old missing.csv 2> err || code=$?
+test "$code" = 2
+grep -q 'no such file or folder' err
