@@ -1,0 +1,104 @@
+// An experiment's protocol: which codes are valid, what they mean, and how long their pulses last.
+import ./wires { Code, Time }
+
+pub type Role = start | picture | button | end
+
+pub data Marker { code: Code, role: Role, shortest: Time, longest: Time }
+  where 1 <= shortest <= longest
+
+pub type Protocol {
+  markers: Map<Code, Marker>,
+  // A state of the wires that lasts no longer than this may be noise.
+  pub readonly glitch_ms: Time,
+}
+
+pub data BadProtocol { message: Text }
+
+// Picture 34 has the wires of picture 2 and button 32, so it can both mimic and hide a press.
+const built_in_text = """
+  start   1   10-11
+  picture 2   30-31
+  picture 4   30-31
+  picture 6   30-31
+  picture 34  30-31
+  button  32  10
+  button  64  10
+  end     128 10-11
+  glitch  1
+  """
+
+pub fn Protocol.built_in() -> Protocol {
+  Protocol.read(built_in_text) catch e { panic("the built-in protocol is wrong: {e.message}") }
+}
+
+pub fn Protocol.marker(self, state: u8) -> Marker? { @markers.get(try Code.of(state)) }
+
+pub fn Protocol.markers_of(self, role: Role) -> List<Marker> {
+  @markers.values().filter(marker => marker.role == role).sorted_by(marker => marker.code)
+}
+
+pub fn Protocol.has(self, role: Role) -> Bool { @markers.any((_, marker) => marker.role == role) }
+
+// Reads lines such as "picture 2-9 30-31" and "glitch 1". A # starts a comment.
+pub fn Protocol.read(text: Str) -> Protocol {
+  var markers = Map<Code, Marker>(), glitch_ms: Time? = none
+  for index, line in text.trim_prefix("\u{feff}").lines() {
+    read_line(line.cut('#').0, edit markers, edit glitch_ms) catch e {
+      fail BadProtocol { message: "line {index + 1}: {e.message}" }
+    }
+  }
+
+  protocol = Protocol { markers, glitch_ms: glitch_ms else 0 }
+  if not protocol.has(:picture) or not protocol.has(:button) {
+    fail BadProtocol { message: "a protocol needs a picture and a button" }
+  }
+
+  for code, marker in protocol.markers {
+    if marker.shortest <= protocol.glitch_ms {
+      fail BadProtocol { message: "code {code}'s pulse has to be longer than a glitch" }
+    }
+  }
+
+  protocol
+}
+
+fn read_line(line: Str, edit markers: Map<Code, Marker>, edit glitch_ms: Time?) {
+  match line.words().list() {
+    [] => {}
+    ["glitch", length] => {
+      if glitch_ms is not none { fail BadProtocol { message: "glitch is given twice" } }
+      glitch_ms = read_number(length)
+    }
+    [name, codes, lengths] => {
+      role = Role.from_name(name)
+        else fail BadProtocol { message: "expected start, picture, button or end, but got {name}" }
+
+      (shortest, longest) = read_range(lengths)
+      if shortest == 0 { fail BadProtocol { message: "a pulse lasts at least 1 ms" } }
+
+      (first, last) = read_range(codes)
+      if first == 0 or last > 255 { fail BadProtocol { message: "a code is from 1 to 255" } }
+
+      for number in first..=last {
+        code = Code(u8(number))
+        if markers.has(code) { fail BadProtocol { message: "code {code} is given twice" } }
+        markers[code] = Marker { code, role, shortest, longest }
+      }
+    }
+    else => fail BadProtocol { message: "expected ROLE CODES LENGTHS, or glitch LENGTH" }
+  }
+}
+
+fn read_range(word: Str) -> (Time, Time) {
+  (first, last) = word.cut('-')
+  low = read_number(first)
+  high = read_number(last else first)
+  if high < low { fail BadProtocol { message: "the range {word} is backward" } }
+  (low, high)
+}
+
+fn read_number(digits: Str) -> Time {
+  number = digits.parse_digits(10)
+    else fail BadProtocol { message: "expected a whole number, but got '{digits}'" }
+  Time.of(number) else fail BadProtocol { message: "{number} is too large" }
+}
