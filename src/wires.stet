@@ -9,3 +9,35 @@ pub type Time = Int where 0 <= it < end_of_time
 pub type Code = u8 where it != 0
 
 pub data Change { time: Time, state: u8 }
+
+// The wires are in one state from `start` until just before `end`.
+pub data Span { start: Int, end: Int, state: u8 } where 0 <= start < end <= end_of_time
+
+// A code holds its wires high from `start` until just before `end`.
+pub data Pulse { code: Code, start: Int, end: Int } where 0 <= start < end <= end_of_time
+
+pub Pulse is Shown {
+  fn text(self) -> Text { "{@code} at {@start} ms" }
+}
+
+// Divides all of time into spans. The changes have to be in order, and the wires begin low.
+pub fn spans_of(changes: [Change]) -> List<Span> {
+  claim every i, change in changes {
+    result.has(Span {
+      start: change.time,
+      end: if i + 1 < changes.size { changes[i + 1].time } else { end_of_time },
+      state: change.state,
+    })
+  }
+
+  var spans = List<Span>()
+  first_change = changes.first()?.time else end_of_time
+  if first_change > 0 { spans.push(Span { start: 0, end: first_change, state: 0 }) }
+
+  for i, change in changes {
+    end = changes.get(i + 1)?.time else end_of_time
+    spans.push(Span { start: change.time, end, state: change.state })
+  }
+
+  spans
+}
