@@ -1,0 +1,99 @@
+// The expected order of a trial: start, picture, at most one button, end. A marker that comes out
+// of its turn is a fault, and so is a last trial that's left unfinished.
+import ./protocol { Protocol, Role }
+
+// A protocol may do without start markers or end markers.
+pub data Order { has_start: Bool, has_end: Bool }
+
+pub fn Order.of(protocol: Protocol) -> Order {
+  Order { has_start: protocol.has(:start), has_end: protocol.has(:end) }
+}
+
+pub type Phase = between_trials | started | shown | pressed
+
+pub data Progress {
+  phase: Phase = :between_trials,
+  // The wires have been unreadable since the last marker, so the next one can't be a fault.
+  is_lost: Bool = false,
+}
+
+pub data Step { next: Progress, opens_trial: Bool, faults: Int }
+
+// A press or an end never opens a trial, so a stray one belongs to the trial before it.
+pub fn Order.step(self, progress: Progress, role: Role) -> Step {
+  phase = progress.phase
+  is_in_turn = match role {
+    :start => @is_finished(phase)
+    :picture => if @has_start { phase == :started } else { @is_finished(phase) }
+    :button => phase == :shown
+    :end => phase is :shown | :pressed
+  }
+
+  Step {
+    next: Progress { phase: phase_after(phase, role) },
+    opens_trial: role == :start or (role == :picture and phase != :started),
+    faults: if is_in_turn or progress.is_lost { 0 } else { 1 },
+  }
+}
+
+table phase_after(phase: Phase, role: Role) -> Phase {
+  _      | :start   => :started
+  _      | :picture => :shown
+  :shown | :button  => :pressed
+  _      | :button  => phase
+  _      | :end     => :between_trials
+}
+
+fn Order.is_finished(self, phase: Phase) -> Bool {
+  phase == :between_trials or (not @has_end and phase != :started)
+}
+
+pub fn Order.faults_at_finish(self, progress: Progress) -> Int {
+  if @is_finished(progress.phase) or progress.is_lost { 0 } else { 1 }
+}
+
+// Returns the roles of a trial that goes as expected.
+pub fn Order.expected(self, has_press: Bool) -> List<Role> {
+  var roles = List<Role>()
+  if @has_start { roles.push(:start) }
+  roles.push(:picture)
+  if has_press { roles.push(:button) }
+  if @has_end { roles.push(:end) }
+  roles
+}
+
+// Of markers that begin in the same millisecond, those that finish a trial are taken to come before
+// those that open one. So a press that begins with a picture isn't a reaction to it.
+pub table rank(role: Role) -> Int {
+  :button  => 0
+  :end     => 1
+  :start   => 2
+  :picture => 3
+}
+
+// An explanation that's more than this many faults behind another can never catch up with it.
+pub const largest_comeback = 2
+
+spec fn faults_from(order: Order, progress: Progress, roles: [Role]) -> Int {
+  role = roles.first() else return order.faults_at_finish(progress)
+  step = order.step(progress, role)
+  step.faults + faults_from(order, step.next, roles[1..])
+}
+
+pub proof fn no_larger_comeback(order: Order, a: Progress, b: Progress, roles: [Role]) {
+  claim faults_from(order, a, roles) <= faults_from(order, b, roles) + largest_comeback
+
+  if roles.first() is some(role) {
+    settled_comeback(order, order.step(a, role).next, order.step(b, role).next, roles[1..])
+  }
+}
+
+// After one press, neither side expects another. The next other marker puts them in the same phase.
+proof fn settled_comeback(order: Order, a: Progress, b: Progress, roles: [Role]) {
+  require a == b or (not a.is_lost and not b.is_lost and a.phase != :shown and b.phase != :shown)
+  claim faults_from(order, a, roles) <= faults_from(order, b, roles) + 1
+
+  if roles.first() is some(role) {
+    settled_comeback(order, order.step(a, role).next, order.step(b, role).next, roles[1..])
+  }
+}
