@@ -1,6 +1,7 @@
 // The expected order of a trial: start, picture, at most one button, end. A marker that comes out
 // of its turn is a fault, and so is a last trial that's left unfinished.
-import ./protocol { Protocol, Role }
+import ./protocol { Protocol }
+import ./pulses { Role }
 
 // A protocol may do without start markers or end markers.
 pub data Order { has_start: Bool, has_end: Bool }
@@ -60,15 +61,6 @@ pub fn Order.expected(self, has_press: Bool) -> List<Role> {
   if has_press { roles.push(:button) }
   if @has_end { roles.push(:end) }
   roles
-}
-
-// Of markers that begin in the same millisecond, those that finish a trial are taken to come before
-// those that open one. So a press that begins with a picture isn't a reaction to it.
-pub table rank(role: Role) -> Int {
-  :button  => 0
-  :end     => 1
-  :start   => 2
-  :picture => 3
 }
 
 // An explanation that's more than this many faults behind another can never catch up with it.

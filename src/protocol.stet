@@ -1,7 +1,6 @@
 // An experiment's protocol: which codes are valid, what they mean, and how long their pulses last.
+import ./pulses { Role }
 import ./wires { Code, Time }
-
-pub type Role = start | picture | button | end
 
 pub data Marker { code: Code, role: Role, shortest: Time, longest: Time }
   where 1 <= shortest <= longest

@@ -1,5 +1,6 @@
 // Puts pulses back on the wires, and lists every place where that differs from the recording.
-import ./wires { Pulse, Span }
+import ./pulses { Pulse }
+import ./wires { Span }
 
 pub data Glitch { start: Int, end: Int, recorded: u8, recombined: u8 }
 

@@ -13,13 +13,6 @@ pub data Change { time: Time, state: u8 }
 // The wires are in one state from `start` until just before `end`.
 pub data Span { start: Int, end: Int, state: u8 } where 0 <= start < end <= end_of_time
 
-// A code holds its wires high from `start` until just before `end`.
-pub data Pulse { code: Code, start: Int, end: Int } where 0 <= start < end <= end_of_time
-
-pub Pulse is Shown {
-  fn text(self) -> Text { "{@code} at {@start} ms" }
-}
-
 // Divides all of time into spans. The changes have to be in order, and the wires begin low.
 pub fn spans_of(changes: [Change]) -> List<Span> {
   claim every i, change in changes {

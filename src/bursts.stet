@@ -1,0 +1,59 @@
+// Splits a recording into bursts of activity, which no pulse can cross, and works out what each
+// state says about the pulses behind it.
+import ./protocol { Protocol }
+import ./pulses { Pulse }
+import ./wires { Span }
+
+// From `start` to `end`, pulses may use only the `allowed` wires, and have to cover the `needed`
+// ones. Both are the recorded state, unless that's brief enough to be noise.
+pub data Evidence { start: Int, end: Int, allowed: u8, needed: u8 }
+
+pub data Burst { evidence: List<Evidence> } where evidence.size > 0
+
+pub fn Burst.start(self) -> Int { @evidence[0].start }
+pub fn Burst.end(self) -> Int { @evidence[@evidence.size - 1].end }
+
+// The wires are low before a recording begins.
+fn state_of(spans: [Span], at: Int) -> u8 { spans.get(at)?.state else 0 }
+
+// Returns the span's pulse, if it has a valid code and length, and quiet wires on both sides.
+pub fn isolated_pulse(protocol: Protocol, spans: [Span], at: Int) -> Pulse? {
+  span = try spans.get(at)
+  marker = try protocol.marker(span.state)
+  is_alone = state_of(spans, at - 1) == 0 and state_of(spans, at + 1) == 0
+  if not is_alone or not (marker.shortest <= span.end - span.start <= marker.longest) {
+    return none
+  }
+
+  Pulse { role: marker.role, code: marker.code, start: span.start, end: span.end }
+}
+
+// In a brief state, a wire that differs from either neighbor may be a spike or a skewed edge, so it
+// isn't needed. One that's high in both neighbors may have dropped out, so it's allowed.
+fn evidence_of(protocol: Protocol, spans: [Span], at: Int) -> Evidence {
+  Span { start, end, state } = spans[at]
+  is_trusted = end - start > protocol.glitch_ms
+    or isolated_pulse(protocol, spans, at - 1) is not none
+    or isolated_pulse(protocol, spans, at + 1) is not none
+  if is_trusted {
+    return Evidence { start, end, allowed: state, needed: state }
+  }
+
+  steady = state_of(spans, at - 1) & state_of(spans, at + 1)
+  Evidence { start, end, allowed: state | steady, needed: state & steady }
+}
+
+pub fn bursts_of(protocol: Protocol, spans: [Span]) -> List<Burst> {
+  var bursts = List<Burst>(), current = List<Evidence>()
+  for at in 0..spans.size {
+    evidence = evidence_of(protocol, spans, at)
+    if evidence.allowed != 0 {
+      current.push(evidence)
+    } else if not current.is_empty() {
+      bursts.push(Burst { evidence: replace(edit current, []) })
+    }
+  }
+
+  if not current.is_empty() { bursts.push(Burst { evidence: current }) }
+  bursts
+}

@@ -1,0 +1,24 @@
+// A marker's pulse, and the order in which pulses are read.
+import ./wires { Code, end_of_time }
+
+// Of markers that begin in the same millisecond, those that finish a trial are ranked before those
+// that open one. So a press that begins with a picture isn't a reaction to it.
+pub table Role | rank: Int {
+  start        | 2
+  picture      | 3
+  button       | 0
+  end          | 1
+}
+
+// A code holds its wires high from `start` until just before `end`.
+pub data Pulse { role: Role, code: Code, start: Int, end: Int }
+  where 0 <= start < end <= end_of_time
+
+pub type Place = (Int, Int, Int)
+
+// Pulses are sorted by this. The end is left out, since an overlap may hide it.
+pub fn Pulse.place(self) -> Place { (@start, @role.rank, Int(@code)) }
+
+pub Pulse is Shown {
+  fn text(self) -> Text { "{@role.name} {@code} at {@start} ms" }
+}
