@@ -6,7 +6,7 @@ pub data Marker { code: Code, role: Role, shortest: Time, longest: Time }
   where 1 <= shortest <= longest
 
 pub type Protocol {
-  markers: Map<Code, Marker>,
+  pub readonly markers: Map<Code, Marker>,
   // A state of the wires that lasts no longer than this may be noise.
   pub readonly glitch_ms: Time,
 }
@@ -37,6 +37,16 @@ pub fn Protocol.markers_of(self, role: Role) -> List<Marker> {
 }
 
 pub fn Protocol.has(self, role: Role) -> Bool { @markers.any((_, marker) => marker.role == role) }
+
+// Returns the length of the role's longest pulse, or 0 if the protocol doesn't use the role.
+pub fn Protocol.longest(self, role: Role) -> Time {
+  var longest: Time = 0
+  for _, marker in @markers {
+    if marker.role == role { longest = max(longest, marker.longest) }
+  }
+
+  longest
+}
 
 // Reads lines such as "picture 2-9 30-31" and "glitch 1". A # starts a comment.
 pub fn Protocol.read(text: Str) -> Protocol {

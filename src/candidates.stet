@@ -1,0 +1,98 @@
+// Lists every valid pulse that could lie within a burst.
+import ./bursts { Burst }
+import ./protocol { Marker, Protocol }
+import ./pulses { Pulse, Role }
+import ./wires { end_of_time }
+
+// Why a burst has no explanation.
+pub table Trouble | message: Str {
+  no_fit          | "no valid pulses fit the wires"
+  stuck           | "the wires are stuck"
+  cut_off         | "the recording ends with wires high"
+  tangled         | "there are too many ways to read the wires"
+}
+
+// Covering the wires can take exponential time, so each burst gets only so many steps.
+pub type Budget { steps: Int }
+
+pub fn Budget.for_burst(burst: Burst) -> Budget {
+  Budget { steps: 1_000_000 + 1000 * burst.evidence.size }
+}
+
+pub fn Budget.spend(edit self, steps: Size) {
+  if steps > @steps { fail Trouble.tangled }
+  @steps -= steps
+}
+
+// For each wire, the next time at which it needs a pulse, or end_of_time if it needs no more.
+pub type Due = [Int; 8]
+
+pub const nothing_due: Due = [end_of_time; 8]
+
+// The pulse is as long as it can be, since a shorter one would explain no more. `due_after` is
+// what's due on its wires once it has ended, and is 0 for the other wires.
+pub data Candidate { pulse: Pulse, shortest: Int, due_after: Due }
+
+pub data Puzzle { due: Due, candidates: List<Candidate> }
+
+fn has_wire(state: u8, wire: Int) -> Bool { ((state >> wire) & 1) == 1 }
+
+// The candidates are in order of their places.
+pub fn Puzzle.of(protocol: Protocol, burst: Burst, edit budget: Budget) -> Puzzle {
+  if burst.end() == end_of_time { fail Trouble.cut_off }
+
+  // Any steady state could be read as one pulse sent over and over, which would invent trials.
+  longest_steady = Role.all.sum(role => protocol.longest(role))
+  if burst.evidence.any(state => state.end - state.start > longest_steady) { fail Trouble.stuck }
+
+  due_from = dues_of(burst)
+  var candidates = List<Candidate>()
+  for at, state in burst.evidence {
+    for _, marker in protocol.markers {
+      reach = reach_of(burst, at, marker)
+      for start in state.start..min(state.end, reach - marker.shortest + 1) {
+        budget.spend(1)
+        end = min(start + marker.longest, reach)
+        pulse = Pulse { role: marker.role, code: marker.code, start, end }
+        due_after = due_after_pulse(burst, due_from, pulse)
+        candidates.push(Candidate { pulse, shortest: marker.shortest, due_after })
+      }
+    }
+  }
+
+  candidates.sort_by(candidate => candidate.pulse.place())
+  Puzzle { due: due_from[0], candidates }
+}
+
+// Returns how long the marker's wires stay allowed from this state on. It looks no further than a
+// pulse that begins in the state could last.
+fn reach_of(burst: Burst, at: Int, marker: Marker) -> Int {
+  horizon = burst.evidence[at].end + marker.longest
+  for state in burst.evidence[at..] {
+    if state.start >= horizon or (state.allowed & marker.code) != marker.code { return state.start }
+  }
+
+  burst.end()
+}
+
+// Returns what's due from the start of each state on, and then from the burst's end.
+fn dues_of(burst: Burst) -> List<Due> {
+  var dues = List.filled(burst.evidence.size + 1, nothing_due)
+  for at, state in reverse burst.evidence {
+    for wire in 0..8 {
+      dues[at][wire] = if has_wire(state.needed, wire) { state.start } else { dues[at + 1][wire] }
+    }
+  }
+
+  dues
+}
+
+fn due_after_pulse(burst: Burst, due_from: [Due], pulse: Pulse) -> Due {
+  at = burst.evidence.partition_point(state => state.end <= pulse.end)
+  var due: Due = [0; 8]
+  for wire in 0..8 {
+    if has_wire(pulse.code, wire) { due[wire] = max(due_from[at][wire], pulse.end) }
+  }
+
+  due
+}
