@@ -1,0 +1,79 @@
+import ./fixtures { recorded }
+import ./trials { Outcome }
+import ./wires { Time }
+
+// Decodes these changes between a start marker and an end marker, by the built-in protocol.
+fn outcome_of(changes: [(Time, u8)]) -> Outcome {
+  var all: List<(Time, u8)> = [(0, 1), (10, 0)]
+  all.extend(changes)
+  all.extend([(900, 128), (910, 0)])
+  [trial] = decode(Protocol.built_in(), recorded(all)).trials else panic("expected one trial")
+  trial.outcome
+}
+
+test "a press is timed, whether or not it overlaps the picture" {
+  expect outcome_of([(100, 2), (130, 0), (400, 32), (410, 0)]) == :timed(300)
+  expect outcome_of([(100, 2), (105, 66), (115, 2), (130, 0)]) == :timed(5)
+  expect outcome_of([(100, 34), (130, 32), (136, 0)]) == :timed(26)
+  expect outcome_of([(100, 2), (130, 0)]) == :no_press
+}
+
+test "a press that may be hidden makes the trial ambiguous, unless there's a visible one" {
+  expect outcome_of([(100, 34), (130, 0)]) is :ambiguous(_)
+  expect outcome_of([(100, 34), (130, 0), (400, 64), (410, 0)]) == :timed(300)
+}
+
+test "a skewed edge isn't taken for the tail of a press" {
+  expect outcome_of([(100, 34), (130, 32), (131, 0)]) is :ambiguous(_)
+}
+
+test "an early, simultaneous or repeated press isn't timed" {
+  expect outcome_of([(50, 64), (60, 0), (100, 2), (130, 0)]) == :out_of_order
+  expect outcome_of([(100, 66), (110, 2), (130, 0)]) == :out_of_order
+  expect outcome_of([(100, 2), (130, 0), (400, 32), (405, 96), (410, 64), (415, 0)])
+    == :out_of_order
+}
+
+test "a press isn't timed if unreadable wires may hold an earlier one" {
+  expect outcome_of([(100, 2), (130, 0), (300, 32), (307, 0), (400, 32), (410, 0)])
+    == :unreadable(Unreadable { start: 300, end: 307, trouble: :no_fit })
+}
+
+test "unreadable wires cost only their own trial, and an opening press belongs to none" {
+  decoding = decode(
+    Protocol.read("picture 1 10\nbutton 2 5"),
+    recorded([(0, 2), (5, 0), (10, 1), (20, 0), (30, 8), (35, 0), (50, 1), (60, 2), (65, 0)]),
+  )
+
+  expect decoding.pulses.size == 4
+  expect decoding.trials.map(trial => (trial.start(), trial.reaction_time()))
+    == [(10, none), (50, 10)]
+  expect decoding.glitches == [Glitch { start: 30, end: 35, recorded: 8, recombined: 0 }]
+}
+
+test "an isolated pulse stays as it was, even if the order would rather have two" {
+  decoding = decode(
+    Protocol.read("start 1 10\npicture 2-3 10\nbutton 4 10"),
+    recorded([(0, 3), (10, 0), (50, 4), (60, 0)]),
+  )
+
+  expect decoding.pulses.map(pulse => "{pulse}") == ["picture 3 at 0 ms", "button 4 at 50 ms"]
+  expect decoding.trials.size == 1 and decoding.trials[0].outcome is :ambiguous(_)
+}
+
+test "an isolated pulse is kept even if the search gives up on it" {
+  decoding =
+    decode(Protocol.read("picture 255 2000\nbutton 1-254 5-9"), recorded([(0, 255), (2000, 0)]))
+  expect decoding.pulses == [Pulse { role: :picture, code: 255, start: 0, end: 2000 }]
+  expect decoding.glitches.is_empty() and decoding.trials[0].outcome is :unreadable(_)
+}
+
+test "an onset that the lengths can't fix is ambiguous" {
+  changes: List<(Time, u8)> = [(0, 3), (20, 2), (25, 0)]
+  exact = decode(Protocol.read("picture 3 20\nbutton 2 10"), recorded(changes))
+  loose = decode(Protocol.read("picture 3 20\nbutton 2 10-11"), recorded(changes))
+  expect exact.trials[0].outcome == :timed(15)
+  expect loose.trials[0].outcome is :ambiguous(_)
+}
+
+expect decode(Protocol.built_in(), recorded([])).trials.is_empty()
