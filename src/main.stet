@@ -4,16 +4,23 @@
 import cli
 import io
 import system
+import ./protocol { Protocol }
 import ./report
 import ./session { Session }
 
 // Separates experiment markers that overlap on eight shared wires, and assembles them into trials.
-data Options { command: Command }
+data Options {
+  protocol: cli.File?,  // the valid codes and their pulse lengths, in place of the built-in ones
+  command: Command,
+}
 
 type Command =
-  | old(recording: cli.FileOrDash)  // list the events that the old C decoder reads
+  | trials(recording: cli.FileOrDash)    // list the trials and their reaction times
+  | pulses(recording: cli.FileOrDash)    // list the recovered pulses
+  | glitches(recording: cli.FileOrDash)  // list where the pulses don't reproduce the recording
+  | old(recording: cli.FileOrDash)       // list the events that the old C decoder reads
 
-Options is cli.Cli { command as "COMMAND" }
+Options is cli.Cli { protocol as "--protocol FILE", command as "COMMAND" }
 
 type Failure { exit_code: u8, message: Text }
 
@@ -36,9 +43,21 @@ fn read_session(file: cli.FileOrDash) -> Session {
   }
 }
 
+fn read_protocol(named: cli.File?) -> Protocol {
+  file = named else return Protocol.built_in()
+  text = read_text(file.path(), file.text())
+  Protocol.read(text) catch e {
+    fail Failure { exit_code: bad_input, message: "{file.text()}: {e.message}" }
+  }
+}
+
 fn run(options: Options) {
+  protocol = read_protocol(options.protocol)
   output = match options.command {
-    :old(file) => report.old_events(read_session(file).old_events)
+    :trials(file) => report.of_trials(read_session(file).decoded(protocol))
+    :pulses(file) => report.of_pulses(read_session(file).decoded(protocol))
+    :glitches(file) => report.of_glitches(read_session(file).decoded(protocol))
+    :old(file) => report.of_old_events(read_session(file).old_events)
   }
 
   io.with_stdout(add => add(output)) catch e {

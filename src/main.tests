@@ -4,8 +4,13 @@ import server/scenarios { CommandResult, run_command }
 // One trial, in which button 32 is pressed while picture 2's pulse is still on.
 const overlap = "time_ms,state\n100,1\n110,0\n500,2\n525,34\n530,32\n535,0\n900,128\n910,0\n"
 
+const loose = "picture 3 20\nbutton 2 10-11\n"
+
+// Makes a recording from words such as "100,1".
+fn recording(rows: Str) -> Text { "time_ms,state\n{rows.replace(" ", "\n")}\n" }
+
 fn with_tool(scene: fn()) {
-  scenarios.run(main, autostart: false, files: [("overlap.csv", overlap)], scene)
+  scenarios.run(main, autostart: false, files: [("overlap.csv", overlap), ("loose", loose)], scene)
 }
 
 fn printed(lines: [Str]) -> CommandResult { CommandResult { stdout: lines.join("\n") + "\n" } }
@@ -33,5 +38,65 @@ test "a bad recording is refused" with scenarios {
       outcome = run_command("old -", input: "time_ms,state\n{row}\n")
       expect outcome.exit_code == 1 and outcome.stderr.contains("line 2")
     }
+  })
+}
+
+const trials_header = "trial,start_ms,picture,button,rt_ms,status,note"
+
+test "overlapping pulses are separated and timed" with scenarios {
+  with_tool(() => {
+    expect run_command("trials overlap.csv") == printed([trials_header, "1,100,2,32,25,ok,"])
+    expect run_command("pulses overlap.csv") == printed([
+      "start_ms,end_ms,code,role,trial",
+      "100,110,1,start,1",
+      "500,530,2,picture,1",
+      "525,535,32,button,1",
+      "900,910,128,end,1",
+    ])
+    expect run_command("trials -", input: "time_ms,state\n") == printed([trials_header])
+  })
+}
+
+test "a trial without a reaction time says why" with scenarios {
+  input = recording(
+    "0,1 10,0 100,2 130,0 200,128 210,0 "
+      + "1000,1 1010,0 1100,34 1130,0 1200,128 1210,0 "
+      + "2000,1 2010,0 2050,64 2060,0 2100,4 2130,0 2200,128 2210,0 "
+      + "3000,1 3010,0 3100,9 3130,0 3150,64 3160,0 3200,128 3210,0"
+  )
+
+  with_tool(() => {
+    expect run_command("trials -", input: input) == printed([
+      trials_header,
+      "1,0,2,,,no_press,",
+      "2,1000,34,,,ambiguous,in another explanation it also has button 32 at 1101 ms",
+      "3,2000,4,64,,out_of_order,its markers were start button picture end",
+      "4,3000,,64,,unreadable,no valid pulses fit the wires from 3100 ms",
+    ])
+  })
+}
+
+test "each glitch is listed with its reason" with scenarios {
+  with_tool(() => {
+    input = recording("0,2 10,0 11,2 30,0 50,8 51,0 60,8 70,0 100,1 500,0 600,2")
+    expect run_command("glitches -", input: input) == printed([
+      "start_ms,end_ms,recorded,recombined,reason",
+      "10,11,0,2,the state is brief enough to be noise",
+      "50,51,8,0,the state is brief enough to be noise",
+      "60,70,8,0,no valid pulses fit the wires",
+      "100,500,1,0,the wires are stuck",
+      "600,,2,0,the recording ends with wires high",
+    ])
+  })
+}
+
+test "a protocol file replaces the built-in one" with scenarios {
+  with_tool(() => {
+    expect run_command("trials - --protocol loose", input: recording("0,3 20,2 25,0")) == printed([
+      trials_header,
+      "1,0,3,2,,ambiguous,in another explanation it has button 2 at 14 ms in place of button 2 at 15 ms",
+    ])
+    expect run_command("trials overlap.csv --protocol overlap.csv")
+      == refused(1, "overlap.csv: line 1: expected ROLE CODES LENGTHS, or glitch LENGTH")
   })
 }

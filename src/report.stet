@@ -1,6 +1,11 @@
 // The tables that the commands print, as CSV.
 import csv
+import ./decoder { Decoding }
 import ./legacy { Event }
+import ./pulses { Pulse, Role }
+import ./recombine { Glitch }
+import ./trials { Outcome, Trial }
+import ./wires
 
 fn table_with(columns: [Text]) -> csv.Writer {
   var writer = csv.Writer.for_programs(',', line_ending: :lf)
@@ -8,8 +13,116 @@ fn table_with(columns: [Text]) -> csv.Writer {
   writer
 }
 
-pub fn old_events(events: [Event]) -> Text {
+pub fn of_old_events(events: [Event]) -> Text {
   var writer = table_with(["time_ms", "code"])
   for event in events { writer.write_row(["{event.time}", "{event.code}"]) }
   writer.take_text()
+}
+
+pub fn of_trials(decoding: Decoding) -> Text {
+  var writer = table_with(["trial", "start_ms", "picture", "button", "rt_ms", "status", "note"])
+  for index, trial in decoding.trials {
+    writer.write_row([
+      "{index + 1}",
+      "{trial.start()}",
+      codes_of(trial, :picture),
+      codes_of(trial, :button),
+      reaction_cell(trial),
+      status_of(trial.outcome),
+      note_on(trial),
+    ])
+  }
+
+  writer.take_text()
+}
+
+fn reaction_cell(trial: Trial) -> Text {
+  claim if trial.outcome is not :timed(_) { result == "" }
+
+  if trial.reaction_time() is some(ms) { "{ms}" } else { "" }
+}
+
+fn codes_of(trial: Trial, role: Role) -> Text {
+  trial.pulses.filter(pulse => pulse.role == role).map(pulse => "{pulse.code}").join(" ")
+}
+
+table status_of(outcome: Outcome) -> Str {
+  :timed(_)      => "ok"
+  :no_press      => "no_press"
+  :out_of_order  => "out_of_order"
+  :ambiguous(_)  => "ambiguous"
+  :unreadable(_) => "unreadable"
+}
+
+fn note_on(trial: Trial) -> Text {
+  match trial.outcome {
+    :timed(_) | :no_press => ""
+    :out_of_order => "its markers were {trial.pulses.map(pulse => pulse.role.name).join(" ")}"
+    :ambiguous(rival) => "in another explanation {difference(trial.pulses, rival)}"
+    :unreadable(burst) => "{burst.trouble.message} from {burst.start} ms"
+  }
+}
+
+fn difference(trial: [Pulse], rival: [Pulse]) -> Text {
+  if not rival.any(pulse => pulse.place() == trial[0].place()) {
+    return "no trial begins with {trial[0]}"
+  }
+
+  added = listed(missing_from(trial, rival))
+  dropped = listed(missing_from(rival, trial))
+  if dropped.is_empty() { return "it also has {added}" }
+  if added.is_empty() { return "it lacks {dropped}" }
+  "it has {added} in place of {dropped}"
+}
+
+fn missing_from(these: [Pulse], those: [Pulse]) -> List<Pulse> {
+  places = Set.of(these.map(pulse => pulse.place()))
+  those.filter(pulse => not places.has(pulse.place()))
+}
+
+fn listed(pulses: [Pulse]) -> Text { pulses.map(pulse => "{pulse}").join(" and ") }
+
+pub fn of_pulses(decoding: Decoding) -> Text {
+  var writer = table_with(["start_ms", "end_ms", "code", "role", "trial"])
+  for pulse in decoding.pulses {
+    trial = decoding.trials.partition_point(trial => trial.pulses[0].place() <= pulse.place())
+    writer.write_row([
+      "{pulse.start}",
+      "{pulse.end}",
+      "{pulse.code}",
+      pulse.role.name,
+      trial_cell(trial),
+    ])
+  }
+
+  writer.take_text()
+}
+
+// What comes before the first trial has the number 0.
+fn trial_cell(number: Int) -> Text {
+  if number == 0 { "" } else { "{number}" }
+}
+
+pub fn of_glitches(decoding: Decoding) -> Text {
+  var writer = table_with(["start_ms", "end_ms", "recorded", "recombined", "reason"])
+  for glitch in decoding.glitches {
+    writer.write_row([
+      "{glitch.start}",
+      if glitch.end == wires.end_of_time { "" } else { "{glitch.end}" },
+      "{glitch.recorded}",
+      "{glitch.recombined}",
+      reason_for(glitch, decoding),
+    ])
+  }
+
+  writer.take_text()
+}
+
+fn reason_for(glitch: Glitch, decoding: Decoding) -> Text {
+  at = decoding.unreadable.partition_point(burst => burst.end <= glitch.start)
+  if decoding.unreadable.get(at) is some(burst) and burst.start <= glitch.start {
+    return burst.trouble.message
+  }
+
+  "the state is brief enough to be noise"
 }

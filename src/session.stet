@@ -1,6 +1,8 @@
 // A session's recording, as the C module stores it and reads it.
 import csv
+import ./decoder { Decoding }
 import ./legacy { Event, MarkerLog }
+import ./protocol { Protocol }
 import ./wires { Change }
 
 pub data Session { changes: List<Change>, old_events: List<Event> }
@@ -15,6 +17,10 @@ pub fn Session.of(samples: [Change]) -> Session {
   }
 
   Session { changes: log.changes(), old_events: log.events() }
+}
+
+pub fn Session.decoded(self, protocol: Protocol) -> Decoding {
+  decoder.decode(protocol, wires.spans_of(@changes))
 }
 
 data Row { time_ms: wires.Time, state: u8 }
