@@ -4,6 +4,7 @@
 import cli
 import io
 import system
+import ./disagreements
 import ./protocol { Protocol }
 import ./report
 import ./session { Session }
@@ -19,6 +20,7 @@ type Command =
   | pulses(recording: cli.FileOrDash)    // list the recovered pulses
   | glitches(recording: cli.FileOrDash)  // list where the pulses don't reproduce the recording
   | old(recording: cli.FileOrDash)       // list the events that the old C decoder reads
+  | compare(recording: cli.FileOrDash)   // explain each disagreement with the old decoder
 
 Options is cli.Cli { protocol as "--protocol FILE", command as "COMMAND" }
 
@@ -58,6 +60,12 @@ fn run(options: Options) {
     :pulses(file) => report.of_pulses(read_session(file).decoded(protocol))
     :glitches(file) => report.of_glitches(read_session(file).decoded(protocol))
     :old(file) => report.of_old_events(read_session(file).old_events)
+    :compare(file) => {
+      recorded = read_session(file)
+      decoding = recorded.decoded(protocol)
+      found = disagreements.between(protocol, recorded.old_events, decoding)
+      report.of_disagreements(found, decoding)
+    }
   }
 
   io.with_stdout(add => add(output)) catch e {

@@ -100,3 +100,21 @@ test "a protocol file replaces the built-in one" with scenarios {
       == refused(1, "overlap.csv: line 1: expected ROLE CODES LENGTHS, or glitch LENGTH")
   })
 }
+
+test "each disagreement with the old decoder is explained" with scenarios {
+  header = "time_ms,code,only_in,trial,explanation"
+  with_tool(() => {
+    expect run_command("compare overlap.csv") == printed([
+      header,
+      "525,34,old,1,it's the overlap of picture 2 at 500 ms and button 32 at 525 ms",
+      "525,32,new,1,it began under picture 2 at 500 ms",
+      "530,32,old,1,it's the rest of button 32 at 525 ms",
+    ])
+
+    expect run_command("compare -", input: recording("0,8 1,0 10,32 30,0")) == printed([
+      header,
+      "0,8,old,,it's in a glitch: the state is brief enough to be noise",
+      "20,32,new,,its wires were high already",
+    ])
+  })
+}

@@ -1,6 +1,7 @@
 // The tables that the commands print, as CSV.
 import csv
 import ./decoder { Decoding }
+import ./disagreements { Cause, Disagreement }
 import ./legacy { Event }
 import ./pulses { Pulse, Role }
 import ./recombine { Glitch }
@@ -125,4 +126,29 @@ fn reason_for(glitch: Glitch, decoding: Decoding) -> Text {
   }
 
   "the state is brief enough to be noise"
+}
+
+pub fn of_disagreements(disagreements: [Disagreement], decoding: Decoding) -> Text {
+  var writer = table_with(["time_ms", "code", "only_in", "trial", "explanation"])
+  for found in disagreements {
+    writer.write_row([
+      "{found.time}",
+      "{found.code}",
+      found.only_in.name,
+      trial_cell(decoding.trials.partition_point(trial => trial.start() <= found.time)),
+      explanation_of(found.cause, decoding),
+    ])
+  }
+
+  writer.take_text()
+}
+
+fn explanation_of(cause: Cause, decoding: Decoding) -> Text {
+  match cause {
+    :combination(parts) => "it's the overlap of {listed(parts)}"
+    :remainder(pulse) => "it's the rest of {pulse}"
+    :masked(others) => "it began under {listed(others)}"
+    :no_edge => "its wires were high already"
+    :glitch(glitch) => "it's in a glitch: {reason_for(glitch, decoding)}"
+  }
 }
