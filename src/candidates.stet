@@ -2,7 +2,7 @@
 import ./bursts { Burst }
 import ./protocol { Marker, Protocol }
 import ./pulses { Pulse, Role }
-import ./wires { end_of_time }
+import ./wires { end_of_time, is_high }
 
 // Why a burst has no explanation.
 pub table Trouble | message: Str {
@@ -34,8 +34,6 @@ pub const nothing_due: Due = [end_of_time; 8]
 pub data Candidate { pulse: Pulse, shortest: Int, due_after: Due }
 
 pub data Puzzle { due: Due, candidates: List<Candidate> }
-
-fn has_wire(state: u8, wire: Int) -> Bool { ((state >> wire) & 1) == 1 }
 
 // The candidates are in order of their places.
 pub fn Puzzle.of(protocol: Protocol, burst: Burst, edit budget: Budget) -> Puzzle {
@@ -80,7 +78,7 @@ fn dues_of(burst: Burst) -> List<Due> {
   var dues = List.filled(burst.evidence.size + 1, nothing_due)
   for at, state in reverse burst.evidence {
     for wire in 0..8 {
-      dues[at][wire] = if has_wire(state.needed, wire) { state.start } else { dues[at + 1][wire] }
+      dues[at][wire] = if is_high(state.needed, wire) { state.start } else { dues[at + 1][wire] }
     }
   }
 
@@ -91,7 +89,7 @@ fn due_after_pulse(burst: Burst, due_from: [Due], pulse: Pulse) -> Due {
   at = burst.evidence.partition_point(state => state.end <= pulse.end)
   var due: Due = [0; 8]
   for wire in 0..8 {
-    if has_wire(pulse.code, wire) { due[wire] = max(due_from[at][wire], pulse.end) }
+    if is_high(pulse.code, wire) { due[wire] = max(due_from[at][wire], pulse.end) }
   }
 
   due

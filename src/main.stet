@@ -8,6 +8,7 @@ import ./disagreements
 import ./protocol { Protocol }
 import ./report
 import ./session { Session }
+import ./simulation { Simulation }
 
 // Separates experiment markers that overlap on eight shared wires, and assembles them into trials.
 data Options {
@@ -21,6 +22,15 @@ type Command =
   | glitches(recording: cli.FileOrDash)  // list where the pulses don't reproduce the recording
   | old(recording: cli.FileOrDash)       // list the events that the old C decoder reads
   | compare(recording: cli.FileOrDash)   // explain each disagreement with the old decoder
+  | simulate(Plan)                       // print the recording of a made-up session
+
+data Plan {
+  seed: Int = 1,       // the same seed gives the same session
+  trials: Size = 100,  // how many trials it has
+  clean: Bool,         // leave out noise and extra presses
+}
+
+Plan is cli.Cli
 
 Options is cli.Cli { protocol as "--protocol FILE", command as "COMMAND" }
 
@@ -53,6 +63,15 @@ fn read_protocol(named: cli.File?) -> Protocol {
   }
 }
 
+fn simulated(protocol: Protocol, plan: Plan) -> (Simulation, Session) {
+  made = simulation.simulate_session(protocol, plan.seed, plan.trials, plan.clean) catch _ {
+    fail Failure { exit_code: bad_input, message: "the session would be too long to record" }
+  }
+
+  recorded = Session.of(made.samples()) catch e { panic("a simulation is in order: {e.message}") }
+  (made, recorded)
+}
+
 fn run(options: Options) {
   protocol = read_protocol(options.protocol)
   output = match options.command {
@@ -66,6 +85,7 @@ fn run(options: Options) {
       found = disagreements.between(protocol, recorded.old_events, decoding)
       report.of_disagreements(found, decoding)
     }
+    :simulate(plan) => report.of_changes(simulated(protocol, plan).1.changes)
   }
 
   io.with_stdout(add => add(output)) catch e {

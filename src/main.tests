@@ -118,3 +118,13 @@ test "each disagreement with the old decoder is explained" with scenarios {
     ])
   })
 }
+
+test "a seed always gives the same session, which the decoder can read" with scenarios {
+  with_tool(() => {
+    session = run_command("simulate --seed 7 --trials 20").stdout
+    expect run_command("simulate --seed 7 --trials 20").stdout == session
+    expect run_command("simulate --seed 8 --trials 20").stdout != session
+    expect run_command("trials -", input: session).stdout.lines().size == 21
+    expect run_command("simulate --trials 0") == printed(["time_ms,state"])
+  })
+}

@@ -6,7 +6,7 @@ import ./legacy { Event }
 import ./pulses { Pulse, Role }
 import ./recombine { Glitch }
 import ./trials { Outcome, Trial }
-import ./wires
+import ./wires { Change }
 
 fn table_with(columns: [Text]) -> csv.Writer {
   var writer = csv.Writer.for_programs(',', line_ending: :lf)
@@ -151,4 +151,11 @@ fn explanation_of(cause: Cause, decoding: Decoding) -> Text {
     :no_edge => "its wires were high already"
     :glitch(glitch) => "it's in a glitch: {reason_for(glitch, decoding)}"
   }
+}
+
+// This is the form that the commands read.
+pub fn of_changes(changes: [Change]) -> Text {
+  var writer = table_with(["time_ms", "state"])
+  for change in changes { writer.write_row(["{change.time}", "{change.state}"]) }
+  writer.take_text()
 }

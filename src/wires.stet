@@ -8,6 +8,8 @@ pub type Time = Int where 0 <= it < end_of_time
 // A number that can be sent. Each bit is one wire.
 pub type Code = u8 where it != 0
 
+pub fn is_high(state: u8, wire: Int) -> Bool { ((state >> wire) & 1) == 1 }
+
 pub data Change { time: Time, state: u8 }
 
 // The wires are in one state from `start` until just before `end`.
