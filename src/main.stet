@@ -6,6 +6,7 @@ import io
 import system
 import ./disagreements
 import ./protocol { Protocol }
+import ./rehearsal
 import ./report
 import ./session { Session }
 import ./simulation { Simulation }
@@ -17,12 +18,13 @@ data Options {
 }
 
 type Command =
-  | trials(recording: cli.FileOrDash)    // list the trials and their reaction times
-  | pulses(recording: cli.FileOrDash)    // list the recovered pulses
+  | trials(recording: cli.FileOrDash)  // list the trials and their reaction times
+  | pulses(recording: cli.FileOrDash)  // list the recovered pulses
   | glitches(recording: cli.FileOrDash)  // list where the pulses don't reproduce the recording
-  | old(recording: cli.FileOrDash)       // list the events that the old C decoder reads
-  | compare(recording: cli.FileOrDash)   // explain each disagreement with the old decoder
-  | simulate(Plan)                       // print the recording of a made-up session
+  | old(recording: cli.FileOrDash)  // list the events that the old C decoder reads
+  | compare(recording: cli.FileOrDash)  // explain each disagreement with the old decoder
+  | simulate(Plan)  // print the recording of a made-up session
+  | rehearse(Plan)  // decode a made-up session, and explain each difference from what was sent
 
 data Plan {
   seed: Int = 1,       // the same seed gives the same session
@@ -86,6 +88,10 @@ fn run(options: Options) {
       report.of_disagreements(found, decoding)
     }
     :simulate(plan) => report.of_changes(simulated(protocol, plan).1.changes)
+    :rehearse(plan) => {
+      (made, recorded) = simulated(protocol, plan)
+      report.of_rehearsal(rehearsal.compare(made, recorded.decoded(protocol)))
+    }
   }
 
   io.with_stdout(add => add(output)) catch e {

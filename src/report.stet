@@ -5,6 +5,7 @@ import ./disagreements { Cause, Disagreement }
 import ./legacy { Event }
 import ./pulses { Pulse, Role }
 import ./recombine { Glitch }
+import ./rehearsal { Row }
 import ./trials { Outcome, Trial }
 import ./wires { Change }
 
@@ -158,4 +159,34 @@ pub fn of_changes(changes: [Change]) -> Text {
   var writer = table_with(["time_ms", "state"])
   for change in changes { writer.write_row(["{change.time}", "{change.state}"]) }
   writer.take_text()
+}
+
+pub fn of_rehearsal(rows: [Row]) -> Text {
+  var writer = table_with(["trial", "sent_rt_ms", "rt_ms", "status", "disagreement"])
+  for row in rows {
+    writer.write_row([
+      number_cell(row.number),
+      number_cell(row.sent_reaction_time),
+      row.decoded.map(trial => reaction_cell(trial)) else "",
+      row.decoded.map(trial => status_of(trial.outcome)) else "missing",
+      disagreement_in(row),
+    ])
+  }
+
+  writer.take_text()
+}
+
+fn number_cell(number: Int?) -> Text {
+  if number is some(given) { "{given}" } else { "" }
+}
+
+fn disagreement_in(row: Row) -> Text {
+  match row.verdict {
+    :agrees => ""
+    :withheld => note_on(row.decoded else panic("only a decoded trial is withheld"))
+    :lost(burst) => "{burst.trouble.message} from {burst.start} ms"
+    :misled_by_noise(noise) => "misread: noise at {noise.start} ms passed for part of the signal"
+    :misled_by_press(press) => "misread: the wires didn't show that {press} was an extra press"
+    :unexplained => "misread for no known reason"
+  }
 }
