@@ -143,7 +143,8 @@ fn World.extend(self, pulses: [Sent], high: [u8], time: Int, next: Int, edit try
 
   kind = @kinds[next]
   if not trying.accepted[time].has(@state(time) | kind.code) { return }
-  if kind.role == :picture and pulses.any(other => @is_picture_on(other, time)) { return }
+  is_busy = pulses.any(other => other.role == kind.role and @is_surely_on(other, time))
+  if is_busy and kind.role is :start | :picture { return }
   longer = pulses + [Sent { role: kind.role, code: kind.code, start: time }]
   if @read(longer).1 > trying.most_faults { return }
 
@@ -155,9 +156,8 @@ fn World.extend(self, pulses: [Sent], high: [u8], time: Int, next: Int, edit try
   }
 }
 
-fn World.is_picture_on(self, pulse: Sent, time: Int) -> Bool {
-  pulse.role == :picture
-    and @kinds.any(kind => kind.code == pulse.code and time < pulse.start + kind.shortest)
+fn World.is_surely_on(self, pulse: Sent, time: Int) -> Bool {
+  @kinds.any(kind => kind.code == pulse.code and time < pulse.start + kind.shortest)
 }
 
 // Returns the explanations that have the fewest faults, which is an empty list if they all have

@@ -12,7 +12,9 @@ import ./protocol { Protocol }
 type State {
   progress: Progress,
   due: Due = candidates.nothing_due,
-  // Pictures are shown one at a time, so the next can't begin before this. It's 0 once that's past.
+  // Two starts can't overlap, and nor can two pictures, or one pulse that's too long would be read
+  // as two trials. These are the earliest that the next of each can begin, or 0 once that's past.
+  next_start: Int = 0,
   next_picture: Int = 0,
 }
 
@@ -114,12 +116,14 @@ fn Search.try_candidate(
     if earlier.due.any(time => time < pulse.start) { continue }
 
     var state = earlier
+    if state.next_start <= pulse.start { state.next_start = 0 }
     if state.next_picture <= pulse.start { state.next_picture = 0 }
     @offer(edit after, state, best)
 
-    if pulse.role == :picture {
-      if state.next_picture != 0 { continue }
-      state.next_picture = pulse.start + candidate.shortest
+    if pulse.role is :start | :picture {
+      edit next = if pulse.role == :start { state.next_start } else { state.next_picture }
+      if next != 0 { continue }
+      next = pulse.start + candidate.shortest
     }
 
     step = @order.step(state.progress, pulse.role)

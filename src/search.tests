@@ -40,10 +40,11 @@ test "a burst is explained even if that takes many faults" {
 }
 
 test "a burst that no valid pulses fit is unreadable, and the search goes on" {
-  // An unknown code, a pulse that's too short, one that's too long, and two pictures at once.
+  // An unknown code, a pulse that's too short, two that are too long, and two pictures at once.
   burst: List<(Time, u8)> = each(
     [(100, 8), (140, 0)],
     [(100, 32), (105, 0)],
+    [(100, 1), (112, 0)],
     [(100, 2), (140, 0)],
     [(100, 2), (110, 6), (130, 4), (140, 0)],
   )
