@@ -77,13 +77,14 @@ fn verdict_on(sent: [Pulse], decoded: Trial?, made: Simulation, decoding: Decodi
     return :lost(burst)
   }
 
-  if made.noise.first_where(noise => noise.start <= end and start <= noise.end) is some(noise) {
-    return :misled_by_noise(noise)
-  }
-
+  // An accepted trial can't have shown an extra press, so that's the cause even if there's noise.
   if made.extra_presses.first_where(press => press.start <= end and start <= press.end)
       is some(press) {
     return :misled_by_press(press)
+  }
+
+  if made.noise.first_where(noise => noise.start <= end and start <= noise.end) is some(noise) {
+    return :misled_by_noise(noise)
   }
 
   :unexplained

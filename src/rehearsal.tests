@@ -17,7 +17,8 @@ const press = Pulse { role: :button, code: 64, start: 400, end: 410 }
 test "a first press that's wholly hidden is named" {
   hidden = Pulse { role: :button, code: 32, start: 110, end: 120 }
   sent = trial_with([picture, hidden, press])
-  [row] = rehearse(Simulation { trials: [sent], extra_presses: [hidden], noise: [] })
+  harmless = Noise { start: 405, end: 406, flipped: 8 }
+  [row] = rehearse(Simulation { trials: [sent], extra_presses: [hidden], noise: [harmless] })
     else panic("expected one row")
   expect row.sent_reaction_time == 10 and row.decoded?.outcome == :timed(300)
   expect row.verdict == :misled_by_press(hidden)
