@@ -12,11 +12,12 @@ pub table Trouble | message: Str {
   tangled         | "there are too many ways to read the wires"
 }
 
-// Covering the wires can take exponential time, so each burst gets only so many steps.
+// Covering the wires can take exponential time, so each burst gets only so many steps. A step may
+// add to the lattice, so this limits memory too.
 pub type Budget { steps: Int }
 
 pub fn Budget.for_burst(burst: Burst) -> Budget {
-  Budget { steps: 1_000_000 + 1000 * burst.evidence.size }
+  Budget { steps: 1_000_000 + 50 * burst.evidence.size }
 }
 
 pub fn Budget.spend(edit self, steps: Size) {

@@ -1,0 +1,36 @@
+#!/bin/sh
+# Runs the built program, $PROGRAM, on sessions that are far longer or messier than a real one.
+set -eu
+
+# An hour of samples at 1 kHz, with a trial every two seconds.
+awk 'BEGIN {
+  print "time_ms,state"
+  for (t = 0; t < 3600000; t++) {
+    ms = t % 2000
+    state = (ms < 10) + 2 * (ms >= 500 && ms < 530) + 32 * (ms >= 525 && ms < 535)
+    print t "," state + 128 * (ms >= 900 && ms < 910)
+  }
+}' > hour.csv
+"$PROGRAM" trials hour.csv > out
+test "$(grep -c ',2,32,25,ok,$' out)" = 1800
+
+"$PROGRAM" simulate --trials 100000 > long.csv
+for command in trials pulses glitches old compare; do "$PROGRAM" "$command" long.csv > out; done
+"$PROGRAM" rehearse --trials 100000 > out
+test "$(grep -c ',ok,$' out)" -gt 80000
+test "$(grep -c 'no known reason' out)" = 0
+
+# The wires are never quiet, so all 50,000 trials are one burst.
+awk 'BEGIN {
+  print "time_ms,state"
+  for (t = 0; t < 3000000; t += 60) print t ",1\n" t + 10 ",2\n" t + 40 ",64\n" t + 50 ",128"
+  print "3000000,0"
+}' > chain.csv
+"$PROGRAM" trials chain.csv > out
+test "$(grep -c ',2,64,30,ok,$' out)" = 50000
+
+# A loose cable makes every wire flicker, and any pulse could be anywhere.
+awk 'BEGIN { print "time_ms,state"; for (t = 0; t <= 200000; t++) print t "," 255 * (t % 2) }' \
+  > flicker.csv
+"$PROGRAM" glitches flicker.csv > out
+test "$(grep -c 'too many ways' out)" = 100000
