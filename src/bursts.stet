@@ -2,7 +2,7 @@
 // state says about the pulses behind it.
 import ./protocol { Protocol }
 import ./pulses { Pulse }
-import ./wires { Span }
+import ./wires { Code, Span }
 
 // From `start` to `end`, pulses may use only the `allowed` wires, and have to cover the `needed`
 // ones. Both are the recorded state, unless that's brief enough to be noise.
@@ -18,6 +18,19 @@ fn state_of(spans: [Span], at: Int) -> u8 { spans.get(at)?.state else 0 }
 
 // Returns the span's pulse, if it has a valid code and length, and quiet wires on both sides.
 pub fn isolated_pulse(protocol: Protocol, spans: [Span], at: Int) -> Pulse? {
+  claim (result is not none)
+    == (0 <= at < spans.size
+      and (at == 0 or spans[at - 1].state == 0)
+      and (at == spans.size - 1 or spans[at + 1].state == 0)
+      and any code, valid in protocol.markers {
+        code == spans[at].state
+          and valid.shortest <= spans[at].end - spans[at].start <= valid.longest
+      })
+
+  claim if result is some(pulse) {
+    pulse.code == spans[at].state and pulse.start == spans[at].start and pulse.end == spans[at].end
+  }
+
   span = try spans.get(at)
   marker = try protocol.marker(span.state)
   is_alone = state_of(spans, at - 1) == 0 and state_of(spans, at + 1) == 0
@@ -25,7 +38,7 @@ pub fn isolated_pulse(protocol: Protocol, spans: [Span], at: Int) -> Pulse? {
     return none
   }
 
-  Pulse { role: marker.role, code: marker.code, start: span.start, end: span.end }
+  Pulse { role: marker.role, code: Code(span.state), start: span.start, end: span.end }
 }
 
 // In a brief state, a wire that differs from either neighbor may be a spike or a skewed edge, so it

@@ -39,7 +39,7 @@ pub fn of_trials(decoding: Decoding) -> Text {
 }
 
 fn reaction_cell(trial: Trial) -> Text {
-  claim if trial.outcome is not :timed(_) { result == "" }
+  claim if trial.outcome is :timed(ms) { result == "{ms}" } else { result == "" }
 
   if trial.reaction_time() is some(ms) { "{ms}" } else { "" }
 }

@@ -17,6 +17,12 @@ pub data Span { start: Int, end: Int, state: u8 } where 0 <= start < end <= end_
 
 // Divides all of time into spans. The changes have to be in order, and the wires begin low.
 pub fn spans_of(changes: [Change]) -> List<Span> {
+  // The spans begin at time 0, and the wires are low until the first change.
+  claim result.size > 0 and result[0].start == 0
+  claim if changes.is_empty() or changes[0].time > 0 {
+    result[0].state == 0 and result[0].end == (changes.first()?.time else end_of_time)
+  }
+
   claim every i, change in changes {
     result.has(Span {
       start: change.time,
