@@ -3,7 +3,6 @@
 // In one explanation, a trial holds the stretch from its first pulse up to the next trial's. So
 // each explanation has just one trial at any place, and a trial is certain if they all have it at
 // the place where it begins.
-import arrays
 import ./lattice { Explanations }
 import ./pulses { Place, Pulse }
 
@@ -27,6 +26,11 @@ fn Drafts.extended(edit self, before: DraftId, pulse: Pulse) -> DraftId {
   }
 
   id
+}
+
+// A pulse that comes before the first trial belongs to none.
+fn Drafts.continued(edit self, draft: DraftId, pulse: Pulse) -> DraftId {
+  if draft == no_trial { no_trial } else { @extended(draft, pulse) }
 }
 
 fn Drafts.id_of(edit self, trial: [Pulse]) -> DraftId {
@@ -69,9 +73,10 @@ fn holdings_of(explanations: Explanations, edit drafts: Drafts) -> List<Holding>
         opened = drafts.extended(no_trial, pulse)
         [opened, opened]
       }
-      :then(before, pulse, false) => arrays.map(open[before], draft => {
-        if draft == no_trial { no_trial } else { drafts.extended(draft, pulse) }
-      })
+      :then(before, pulse, false) => [
+        drafts.continued(open[before][0], pulse),
+        drafts.continued(open[before][1], pulse),
+      ]
     })
   }
 

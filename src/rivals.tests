@@ -1,4 +1,3 @@
-import arrays
 import ./lattice { Lattice }
 
 fn pulse_at(start: Size) -> Pulse { Pulse { role: :start, code: 1, start, end: start + 1 } }
@@ -22,7 +21,7 @@ type Forks = List<(Choice, Choice)> where it.size <= 6
 test "a trial has a rival just when some explanation lacks it" (forks: Forks, asked: [Choice; 6]) {
   var built = Lattice.new(), root = lattice.no_pulses, listed: List<List<Choice>> = [[]]
   for time, (a, b) in forks {
-    sides = arrays.map([a, b], choice => {
+    sides = [a, b].map(choice => {
       if choice == :skips { root } else { built.add(:then(root, pulse_at(time), choice == :opens)) }
     })
 
