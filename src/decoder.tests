@@ -77,3 +77,13 @@ test "an onset that the lengths can't fix is ambiguous" {
 }
 
 expect decode(Protocol.built_in(), recorded([])).trials.is_empty()
+
+test "unreadable wires may have held the start, so the order can't call for a hidden one" {
+  protocol = Protocol.read("start 1 10\npicture 3 10\nbutton 4 10")
+
+  // Only the order says that there's a start under the picture.
+  trial: List<(Time, u8)> = [(50, 3), (55, 7), (60, 4), (65, 0)]
+  damage: List<(Time, u8)> = [(0, 9), (10, 0)]
+  expect decode(protocol, recorded(trial)).trials[0].outcome == :timed(5)
+  expect decode(protocol, recorded(damage + trial)).trials[0].outcome is :ambiguous(_)
+}
