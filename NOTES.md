@@ -12,6 +12,8 @@
   reaction times but never estimates one. Only a pulse's end may be left uncertain.
 - **What if an isolated valid pulse could also be two pulses?** Both of the spec's rules are kept:
   it's listed as the old decoder read it, and its trial is ambiguous.
+- **Is a trial with unreadable wires ambiguous?** It's marked unreadable instead, since no list of
+  pulses explains all of it. It gets no reaction time either way.
 - **Which disagreements have to be explained?** Both kinds: with the old decoder, and with what a
   simulated session really sent.
 
@@ -23,3 +25,23 @@
 4. A reaction time is the time from a trial's only picture to its only press, in a trial whose
    markers came in the expected order.
 5. No disagreement is left out or left unexplained.
+
+## Other rules that a user would notice
+- A trial opens at a start marker, or at a picture that doesn't follow one. It lasts until the next
+  opens, so a stray press or unreadable wires after its end marker still cost it its reaction time.
+- Presses and end markers before the first trial belong to no trial.
+- Markers that begin in the same millisecond are taken in the order button, end, start, picture. So
+  a press that begins with the picture is early.
+- A recovered pulse whose end is hidden is listed as long as it could be.
+- In an ambiguous trial, the pulses that are listed come from an explanation that has the fewest.
+- Activity is unreadable as a whole, from quiet wires to quiet wires. So one wire that's stuck high
+  makes all of that time unreadable. The next marker after it is never counted as a fault.
+- The wires count as stuck if one state outlasts the longest start, picture, button and end pulses
+  laid end to end.
+- The search gives up on a stretch of activity after a million steps, and 50 more for each of its
+  states. Its trial is then unreadable.
+- The wires are low before a recording begins. If it ends with wires high, that last activity is
+  unreadable, and its last glitch has no end time.
+- Times and pulse lengths are below 10^15 ms, and every valid pulse is longer than a glitch.
+- `rehearse` times the sent trial to its first press, which is negative if that was early. A decoded
+  trial that matches no sent one is listed last, with no number.

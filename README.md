@@ -1,2 +1,97 @@
 # markers
-Separates experiment markers that overlap on eight shared wires, and assembles them into trials.
+In an experiment, pictures and button presses are marked by brief numbers on eight shared wires.
+When two pulses overlap, the wires show a number that nobody sent, and the old C decoder in legacy/
+reads it as an event. This command separates the pulses by their codes, their lengths and the order
+of a trial, and prints trials and reaction times. It still calls the C module, to store the changes
+and to compare the two readings.
+
+## Running it
+Build it with `stet release -o out/markers`, which needs a C compiler. Keep the whole out/ folder
+together. In this trial, button 32 is pressed during picture 2, and together they look like
+picture 34:
+
+    $ printf '%s\n' time_ms,state 100,1 110,0 500,2 525,34 530,32 535,0 900,128 910,0 > one.csv
+    $ out/markers trials one.csv
+    trial,start_ms,picture,button,rt_ms,status,note
+    1,100,2,32,25,ok,
+    $ out/markers compare one.csv
+    time_ms,code,only_in,trial,explanation
+    525,34,old,1,it's the overlap of picture 2 at 500 ms and button 32 at 525 ms
+    525,32,new,1,it began under picture 2 at 500 ms
+    530,32,old,1,it's the rest of button 32 at 525 ms
+
+To decode a simulated session, and then to see how that compares with what it really sent:
+
+    $ out/markers simulate --seed 7 --trials 200 | out/markers trials -
+    $ out/markers rehearse --seed 7 --trials 200
+
+| Command | Prints, as CSV |
+|-|-|
+| `trials FILE` | each trial, with its reaction time or the reason it has none |
+| `pulses FILE` | the recovered pulses |
+| `glitches FILE` | each place where those pulses don't reproduce the recording, and why |
+| `old FILE` | the old decoder's events |
+| `compare FILE` | each disagreement with the old decoder, and why |
+| `simulate` | a made-up recording. `--clean` leaves out noise and extra presses |
+| `rehearse` | a made-up session's sent and decoded reaction times, and why any trial differs |
+
+A recording gives the wires' state (0 to 255) at rising times, in whole milliseconds. It may have
+every sample, or only the changes. `-` reads standard input. The exit code is 1 for bad input, 2 for
+a wrong option or a file that can't be read, and 3 if output was lost.
+
+## The protocol
+`--protocol FILE` gives your experiment's codes, and their pulse lengths in milliseconds. Either may
+be a range, and `#` starts a comment. This is the built-in one:
+
+    start   1   10-11
+    picture 2   30-31
+    picture 4   30-31
+    picture 6   30-31
+    picture 34  30-31
+    button  32  10
+    button  64  10
+    end     128 10-11
+    glitch  1
+
+A trial is expected to go start, picture, at most one button, end. A protocol may leave out `start`
+and `end`. `glitch` is the longest state that may be noise, and is 0 if it's left out.
+
+## How a recording is read
+An *explanation* is a list of valid pulses whose OR gives the recorded states. Two starts never
+overlap, and nor do two pictures. In a state that's brief enough to be noise, a high wire may be
+left out unless it's high on both sides, and a low one may be filled in if it is. A brief gap beside
+an isolated valid pulse is always real.
+
+Each marker that's out of its turn is a fault, and so is an unfinished last trial. The decoder finds
+all the explanations that have the fewest faults. A trial gets the first status that applies:
+
+| Status | Meaning |
+|-|-|
+| `unreadable` | Some activity on its wires has no explanation, or too many to search. That's all listed as glitches, unless it's an isolated valid pulse. |
+| `ambiguous` | The explanations differ on one of its codes or onsets, or on where it begins or ends. The note gives one difference. |
+| `out_of_order` | A marker is missing, or a press is early, repeated or late. |
+| `no_press` | Nobody responded. |
+| `ok` | The reaction time runs from the picture's onset to the press's. |
+
+Some mistakes leave no trace on the wires. If a first press is wholly hidden under another pulse and
+a second is visible, the second is timed. Buttons that have wires of their own avoid that. Noise at
+a pulse's very edge can also move its onset. `rehearse` shows how often these happen with your
+protocol, in a session that's deliberately crowded.
+
+## What's proved, and what's tested
+Proved, for every recording and protocol for which the decoder gives an answer:
+- The recovered pulses give exactly the recorded state in every millisecond outside the listed
+  glitches, and every listed glitch is a real difference.
+- A pulse with a valid code, a valid length and quiet wires on both sides is recovered with its own
+  code, onset and end.
+- A trial gets a reaction time just when its markers are in the expected order, and neither a second
+  explanation nor unreadable wires were found for it. That time is from its only picture to its only
+  press. If a second explanation was found, and the wires were readable, it's marked ambiguous.
+
+Only tested:
+- Finding the explanations, and the trials that they differ on. A slow model that tries every
+  explanation checks this on about 2,000 small recordings. It also checks that a glitch is only ever
+  a brief state, where the wires are readable.
+- That a session of isolated valid pulses gives exactly the C decoder's events.
+- That in a clean simulated session, every trial is either ambiguous or just what was sent.
+- The C module, the explanations of disagreements, and reading and printing the files.
