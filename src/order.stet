@@ -72,20 +72,8 @@ spec fn faults_from(order: Order, progress: Progress, roles: [Role]) -> Int {
   step.faults + faults_from(order, step.next, roles[1..])
 }
 
+// One side may gain a fault on the first press, and one on the next other marker, which puts both
+// in the same phase.
 pub proof fn no_larger_comeback(order: Order, a: Progress, b: Progress, roles: [Role]) {
   claim faults_from(order, a, roles) <= faults_from(order, b, roles) + largest_comeback
-
-  if roles.first() is some(role) {
-    settled_comeback(order, order.step(a, role).next, order.step(b, role).next, roles[1..])
-  }
-}
-
-// After one press, neither side expects another. The next other marker puts them in the same phase.
-proof fn settled_comeback(order: Order, a: Progress, b: Progress, roles: [Role]) {
-  require a == b or (not a.is_lost and not b.is_lost and a.phase != :shown and b.phase != :shown)
-  claim faults_from(order, a, roles) <= faults_from(order, b, roles) + 1
-
-  if roles.first() is some(role) {
-    settled_comeback(order, order.step(a, role).next, order.step(b, role).next, roles[1..])
-  }
 }

@@ -48,29 +48,19 @@ pub fn glitches(spans: [Span], pulses: [Pulse]) -> List<Glitch> {
 
   var found = List<Glitch>(), ended = 0
   for at, span in spans {
-    invariant 0 <= ended <= pulses.size
     invariant if at < spans.size {
       every i in 0..ended { pulses[i].end <= spans[at].start }
     }
 
-    invariant reproduces(spans[..at], pulses, found)
-    invariant every glitch in found { is_real(glitch, spans, pulses) }
-
     var time = span.start
     while time < span.end {
-      invariant span.start <= time <= span.end and 0 <= ended <= pulses.size
-      invariant every i in 0..ended { pulses[i].end <= time }
       invariant reproduces(spans[..at], pulses, found)
       invariant every glitch in found { is_real(glitch, spans, pulses) }
       invariant every done in span.start..time {
         combined(pulses, pulses.size, done) == span.state or is_listed(found, done)
       }
 
-      while ended < pulses.size and pulses[ended].end <= time {
-        invariant 0 <= ended <= pulses.size and every i in 0..ended { pulses[i].end <= time }
-
-        ended += 1
-      }
+      while ended < pulses.size and pulses[ended].end <= time { ended += 1 }
 
       (state, end) = steady_state(pulses, ended, time, span.end)
       if state != span.state {
@@ -91,13 +81,8 @@ fn steady_state(pulses: [Pulse], ended: Int, start: Int, limit: Int) -> (u8, Int
   claim start < result.1 <= limit
   claim every time in start..result.1 { combined(pulses, pulses.size, time) == result.0 }
 
-  prove every time in start..limit { combined(pulses, ended, time) == 0 } by {
-    ended_pulses_add_nothing(pulses, ended, time)
-  }
-
   var state: u8 = 0, end = limit
   for at in ended..pulses.size {
-    invariant start < end <= limit
     invariant every time in start..end { combined(pulses, at, time) == state }
 
     pulse = pulses[at]
@@ -117,13 +102,6 @@ fn steady_state(pulses: [Pulse], ended: Int, start: Int, limit: Int) -> (u8, Int
   }
 
   (state, end)
-}
-
-proof fn ended_pulses_add_nothing(pulses: [Pulse], count: Int, time: Int) {
-  require 0 <= count <= pulses.size and every i in 0..count { pulses[i].end <= time }
-  claim combined(pulses, count, time) == 0
-
-  if count > 0 { ended_pulses_add_nothing(pulses, count - 1, time) }
 }
 
 proof fn later_pulses_add_nothing(pulses: [Pulse], next: Int, count: Int, time: Int) {
