@@ -84,14 +84,16 @@ Proved, for every recording and protocol for which the decoder gives an answer:
   glitches, and every listed glitch is a real difference.
 - A pulse with a valid code, a valid length and quiet wires on both sides is recovered with its own
   code, onset and end.
-- A trial gets a reaction time just when its markers are in the expected order, and neither a second
-  explanation nor unreadable wires were found for it. That time is from its only picture to its only
-  press. If a second explanation was found, and the wires were readable, it's marked ambiguous.
+- A trial gets a reaction time just when it has a press, its markers are in the expected order, and
+  neither a second explanation nor unreadable wires were found for it. That time is from its only
+  picture to its only press. If a second explanation was found, and the wires were readable, it's
+  marked ambiguous.
 
 Only tested:
-- Finding the explanations, and the trials that they differ on. A slow model that tries every
-  explanation checks this on about 2,000 small recordings. It also checks that a glitch is only ever
-  a brief state, where the wires are readable.
+- Finding the explanations, grouping pulses into trials, and finding the trials that have a second
+  explanation or unreadable wires. A slow model that tries every explanation checks these on about
+  2,000 small recordings. It also checks that where the wires are readable, a glitch is only ever a
+  brief state.
 - That a session of isolated valid pulses gives exactly the C decoder's events.
 - That in a clean simulated session, every trial is either ambiguous or just what was sent.
 - The C module, the explanations of disagreements, and reading and printing the files.
