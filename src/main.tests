@@ -128,3 +128,54 @@ test "a seed always gives the same session, which the decoder can read" with sce
     expect run_command("simulate --trials 0") == printed(["time_ms,state"])
   })
 }
+
+const long_end = "picture 1-4 5\nbutton 100 20\nbutton 101 20\nend 255 20\nglitch 1\n"
+const equal_lengths = """
+  start 1 10-11
+  picture 11-14 10-11
+  button 21-22 10-11
+  end 99 10-11
+  glitch 1
+  """
+
+fn rehearsed(protocol: Str, options: Str) -> CommandResult {
+  scenarios.write_file("lab.txt", protocol)
+  run_command("--protocol lab.txt rehearse {options}")
+}
+
+const rehearsal_header = "trial,sent_rt_ms,rt_ms,status,disagreement"
+
+test "a rehearsal shows each decoded trial on its own sent trial's row" with scenarios {
+  with_tool(() => {
+    expect rehearsed(long_end, "--clean --seed 126 --trials 2") == printed([
+      rehearsal_header,
+      "1,243,243,ok,",
+      "2,285,,ambiguous,in another explanation no trial begins with picture 4 at 1276 ms",
+    ])
+
+    expect rehearsed(long_end, "--clean --seed 110 --trials 2") == printed([
+      rehearsal_header,
+      "1,582,582,ok,",
+      "2,,,ambiguous,in another explanation no trial begins with picture 4 at 1611 ms",
+    ])
+
+    expect rehearsed(equal_lengths, "--clean --seed 1364 --trials 3") == printed([
+      rehearsal_header,
+      "1,,,no_press,",
+      "2,1,1,ok,",
+      "3,9,,ambiguous,in another explanation no trial begins with start 1 at 2843 ms",
+    ])
+
+    expect run_command("rehearse --clean --seed 7 --trials 8") == printed([
+      rehearsal_header,
+      "1,13,,ambiguous,in another explanation it also has button 32 at 1508 ms",
+      "2,251,251,ok,",
+      "3,18,,ambiguous,in another explanation it also has button 32 at 4508 ms",
+      "4,686,686,ok,",
+      "5,594,594,ok,",
+      "6,19,,ambiguous,in another explanation it has end 128 at 9356 ms in place of end 128 at 9357 ms",
+      "7,233,233,ok,",
+      "8,14,14,ok,",
+    ])
+  })
+}
