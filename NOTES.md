@@ -25,6 +25,7 @@
 4. A reaction time is the time from a trial's only picture to its only press, in a trial whose
    markers came in the expected order.
 5. No disagreement is left out or left unexplained.
+6. In a rehearsal, each sent trial and each trial that `trials` lists is on exactly one row.
 
 ## Other rules that a user would notice
 - A trial opens at a start marker, or at a picture that doesn't follow one. It lasts until the next
@@ -43,5 +44,6 @@
 - The wires are low before a recording begins. If it ends with wires high, that last activity is
   unreadable, and its last glitch has no end time.
 - Times and pulse lengths are below 10^15 ms, and every valid pulse is longer than a glitch.
-- `rehearse` times the sent trial to its first press, which is negative if that was early. A decoded
-  trial that matches no sent one is listed last, with no number.
+- `rehearse` times the sent trial to its first press, which is negative if that was early.
+- Two markers overlap only if they share a millisecond. A decoded one lasts as long as `pulses`
+  lists it.

@@ -75,8 +75,16 @@ all the explanations that have the fewest faults. A trial gets the first status 
 
 Some mistakes leave no trace on the wires. If a first press is wholly hidden under another pulse and
 a second is visible, the second is timed. Buttons that have wires of their own avoid that. Noise at
-a pulse's very edge can also move its onset. `rehearse` shows how often these happen with your
-protocol, in a session that's deliberately crowded.
+a pulse's very edge can also move its onset. A whole trial can leave no trace, if its markers are
+hidden under other pulses, and that shifts the later trial numbers. `rehearse` shows how often these
+happen with your protocol, in a session that's deliberately crowded.
+
+## How a rehearsal is read
+Each sent trial has a row, with the number that it was sent as. A decoded trial that has just its
+codes and onsets goes on that row. Each other sent trial, in order, gets the earliest remaining
+decoded trial that shares a marker with it, which means that two of their markers have the same role
+and overlap in time. A sent trial that gets none is `missing`. Decoded trials that are left over
+come last, with no number.
 
 ## What's proved, and what's tested
 Proved, for every recording and protocol for which the decoder gives an answer:
@@ -88,6 +96,8 @@ Proved, for every recording and protocol for which the decoder gives an answer:
   neither a second explanation nor unreadable wires were found for it. That time is from its only
   picture to its only press. If a second explanation was found, and the wires were readable, it's
   marked ambiguous.
+- When a rehearsal pairs the sent trials with the decoded ones, it lists each of either kind exactly
+  once.
 
 Only tested:
 - Finding the explanations, grouping pulses into trials, and finding the trials that have a second
@@ -96,4 +106,6 @@ Only tested:
   brief state.
 - That a session of isolated valid pulses gives exactly the C decoder's events.
 - That in a clean simulated session, every trial is either ambiguous or just what was sent.
+- Which trials a rehearsal pairs, and that each pair is printed as a row. A slow model checks these
+  on 2,000 made-up protocols.
 - The C module, the explanations of disagreements, and reading and printing the files.

@@ -16,6 +16,11 @@ pub data Decoding {
   trials: List<Trial>,
 }
 
+// Returns the position of a recovered pulse's trial, or none if it comes before the first.
+pub fn Decoding.trial_of(self, pulse: Pulse) -> Size? {
+  Size.of(@trials.partition_point(trial => trial.pulses[0].place() <= pulse.place()) - 1)
+}
+
 pub fn decode(protocol: Protocol, spans: [Span]) -> Decoding {
   claim recombine.reproduces(spans, result.pulses, result.glitches)
   claim every glitch in result.glitches { recombine.is_real(glitch, spans, result.pulses) }

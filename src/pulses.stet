@@ -19,6 +19,22 @@ pub type Place = (Int, Int, Int)
 // Pulses are sorted by this. The end is left out, since an overlap may hide it.
 pub fn Pulse.place(self) -> Place { (@start, @role.rank, Int(@code)) }
 
+pub fn places(pulses: [Pulse]) -> List<Place> { pulses.map(pulse => pulse.place()) }
+
 pub Pulse is Shown {
   fn text(self) -> Text { "{@role.name} {@code} at {@start} ms" }
+}
+
+// Pulses in order, among which those that are on at some time can be found quickly.
+pub type Timeline { pulses: List<Pulse>, longest: Int }
+
+pub fn Timeline.of(take pulses: List<Pulse>) -> Timeline {
+  Timeline { longest: pulses.map(pulse => pulse.end - pulse.start).max() else 0, pulses }
+}
+
+// Returns the pulses that are on at any time from `start` until just before `end`.
+pub fn Timeline.during(self, start: Int, end: Int) -> List<Pulse> {
+  first = @pulses.partition_point(pulse => pulse.start <= start - @longest)
+  last = @pulses.partition_point(pulse => pulse.start < end)
+  @pulses[first..last].filter(pulse => start < pulse.end)
 }

@@ -1,7 +1,8 @@
 // Sets a simulated session's decoded trials beside what was really sent, and explains each place
 // where they differ.
 import ./decoder { Decoding }
-import ./pulses { Pulse, Role }
+import ./pairing
+import ./pulses { Pulse, Role, places }
 import ./search { Unreadable }
 import ./simulation { Noise, Simulation }
 import ./trials { Trial }
@@ -24,26 +25,16 @@ pub data Row { number: Int?, sent_reaction_time: Int?, decoded: Trial?, verdict:
 
 // Returns a row for each sent trial, and then one for each decoded trial that's left over.
 pub fn compare(made: Simulation, decoding: Decoding) -> List<Row> {
-  var rows = List<Row>(), is_matched = List.filled(decoding.trials.size, false)
-  for index, sent in made.trials {
-    at = counterpart(sent, decoding.trials)
-    if at is some(found) { is_matched[found] = true }
-    decoded: Trial? = at.map(found => decoding.trials[found])
-    rows.push(Row {
-      number: index + 1,
+  pairing.pair_up(made.trials, decoding).map(pair => {
+    sent: List<Pulse> = pair.sent.map(at => made.trials[at]) else []
+    decoded: Trial? = pair.decoded.map(at => decoding.trials[at])
+    Row {
+      number: pair.sent.map(at => at + 1),
       sent_reaction_time: reaction_time(sent),
       verdict: verdict_on(sent, decoded, made, decoding),
       decoded,
-    })
-  }
-
-  for at, decoded in decoding.trials {
-    if is_matched[at] { continue }
-    verdict = verdict_on([], decoded, made, decoding)
-    rows.push(Row { number: none, sent_reaction_time: none, decoded, verdict })
-  }
-
-  rows
+    }
+  })
 }
 
 fn onset(trial: [Pulse], role: Role) -> Int? {
@@ -53,20 +44,11 @@ fn onset(trial: [Pulse], role: Role) -> Int? {
 // This is to the first press, so it's negative if that came early.
 fn reaction_time(sent: [Pulse]) -> Int? { (try onset(sent, :button)) - (try onset(sent, :picture)) }
 
-// Returns the decoded trial that's under way when the sent trial's picture ends.
-fn counterpart(sent: [Pulse], decoded: [Trial]) -> Int? {
-  picture = sent.first_where(pulse => pulse.role == :picture) else panic("a trial has a picture")
-  Size.of(decoded.partition_point(trial => trial.start() < picture.end) - 1)
-}
-
 fn verdict_on(sent: [Pulse], decoded: Trial?, made: Simulation, decoding: Decoding) -> Verdict {
   var involved = copy sent
   if decoded is some(trial) {
     if trial.outcome is not :timed(_) | :no_press { return :withheld }
-    if trial.pulses.map(pulse => pulse.place()) == sent.map(pulse => pulse.place()) {
-      return :agrees
-    }
-
+    if places(trial.pulses) == places(sent) { return :agrees }
     involved.extend(trial.pulses)
   }
 

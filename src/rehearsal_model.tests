@@ -76,7 +76,7 @@ fn World.expected_rows(self) -> List<Int?> {
 
 test "with any protocol, each sent trial and each decoded one is on its one row" {
   var as_sent = 0, shared_only = 0, missing = 0, left_over = 0
-  for seed in 0..300 {
+  for seed in 0..2000 {
     world = random_world(seed)
     sent = world.made.trials
     listed = rows_of(report.of_trials(world.decoding))

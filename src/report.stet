@@ -87,13 +87,12 @@ fn listed(pulses: [Pulse]) -> Text { pulses.map(pulse => "{pulse}").join(" and "
 pub fn of_pulses(decoding: Decoding) -> Text {
   var writer = table_with(["start_ms", "end_ms", "code", "role", "trial"])
   for pulse in decoding.pulses {
-    trial = decoding.trials.partition_point(trial => trial.pulses[0].place() <= pulse.place())
     writer.write_row([
       "{pulse.start}",
       "{pulse.end}",
       "{pulse.code}",
       pulse.role.name,
-      trial_cell(trial),
+      number_cell(decoding.trial_of(pulse).map(at => at + 1)),
     ])
   }
 
