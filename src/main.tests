@@ -179,3 +179,30 @@ test "a rehearsal shows each decoded trial on its own sent trial's row" with sce
     ])
   })
 }
+
+const hidden_picture = "picture 1 8-9\npicture 24 5\nbutton 15 10-12\n"
+
+test "a trial is missing from a rehearsal if the wires didn't show its picture" with scenarios {
+  with_tool(() => {
+    expect rehearsed(hidden_picture, "--clean --seed 199 --trials 2") == printed([
+      rehearsal_header,
+      "1,672,672,ok,",
+      "2,,,missing,misread: the wires didn't show picture 1 at 1676 ms",
+    ])
+
+    expect rehearsed(hidden_picture, "--clean --seed 251 --trials 4") == printed([
+      rehearsal_header,
+      "1,547,547,ok,",
+      "2,,,missing,misread: the wires didn't show picture 1 at 1550 ms",
+      "3,,,no_press,",
+      "4,461,461,ok,",
+    ])
+
+    expect rehearsed(long_end, "--clean --seed 0 --trials 3") == printed([
+      rehearsal_header,
+      "1,558,,ambiguous,in another explanation it lacks button 101 at 2110 ms and end 255 at 2329 ms",
+      "2,258,,missing,misread: the wires didn't show picture 3 at 1852 ms",
+      "3,,,ambiguous,in another explanation it also has button 101 at 3133 ms",
+    ])
+  })
+}

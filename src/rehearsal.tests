@@ -1,4 +1,5 @@
 import ./protocol { Protocol }
+import ./report
 import ./session { Session }
 
 fn rehearse(made: Simulation) -> List<Row> {
@@ -47,4 +48,53 @@ test "in a noisy session, most trials agree and every other one is explained" {
       expect trial.reaction_time().map(ms => Int(ms)) == row.sent_reaction_time
     }
   }
+}
+
+// Each trial is a list of (code, start, end). Returns the printed rows, without the header.
+fn printed(text: Str, trials: [List<(u8, Int, Int)>], noise: List<Noise> = []) -> List<Text> {
+  protocol = Protocol.read(text)
+  sent = trials.map(trial => trial.map(((state, start, end)) => {
+    marker = protocol.marker(state) else panic("expected a valid code")
+    Pulse { role: marker.role, code: marker.code, start, end }
+  }))
+
+  made = Simulation { trials: sent, extra_presses: [], noise }
+  rows = compare(made, Session.of(made.samples()).decoded(protocol))
+  report.of_rehearsal(rows).lines()[1..].map(line => "{line}")
+}
+
+test "noise isn't blamed for a trial that's missing without it too" {
+  brief = "picture 1 2\nbutton 2 2\nglitch 1"
+  noise = [Noise { start: 102, end: 103, flipped: 8 }]
+  expect printed(brief, [[(1, 100, 102), (2, 101, 103)]], noise)
+    == ["1,1,,missing,misread: picture 1 at 100 ms was taken for noise"]
+}
+
+const long_start = "start 15 50\nstart 1 3\npicture 2 3\npicture 16 3-4\nbutton 32 3\nglitch 1"
+
+test "two trials that are read as one each say why, even if noise lengthens a pulse" {
+  noise = [Noise { start: 103, end: 104, flipped: 16 }]
+  expect printed(long_start, [[(15, 0, 50), (2, 2, 5)], [(1, 10, 13), (16, 100, 103)]], noise) == [
+    "1,,,no_press,misread: the wires didn't show picture 2 at 2 ms",
+    "2,,,missing,misread: picture 16 at 100 ms is in another row's trial from 0 ms",
+  ]
+}
+
+test "a trial that's timed to a hidden trial's press says so" {
+  hidden_trial: List<(u8, Int, Int)> = [(1, 10, 13), (2, 14, 17), (32, 100, 103)]
+  expect printed(long_start, [[(15, 0, 50), (16, 2, 5)], hidden_trial]) == [
+    "1,,98,ok,misread: button 32 at 100 ms was sent in trial 2",
+    "2,86,,missing,misread: the wires didn't show picture 2 at 14 ms",
+  ]
+}
+
+test "a start that's moved because it overlaps the one before says so" {
+  protocol = "start 1 10-14\npicture 2 3\nbutton 4 3"
+  expect printed(protocol, [[(1, 0, 10), (2, 2, 5)], [(1, 6, 20), (2, 40, 43)]])
+    == ["1,,,no_press,", "2,,,no_press,misread: start 1 at 6 ms overlapped start 1 at 0 ms"]
+}
+
+test "a picture that's read as part of the one before says so" {
+  expect printed("picture 1 4-10\nbutton 2 3", [[(1, 0, 4)], [(1, 4, 8)]])[1]
+    == "2,,,missing,misread: the wires of picture 1 at 4 ms were read as picture 1 at 0 ms"
 }
