@@ -16,6 +16,8 @@
   pulses explains all of it. It gets no reaction time either way.
 - **Which disagreements have to be explained?** Both kinds: with the old decoder, and with what a
   simulated session really sent.
+- **Does a rehearsal's row need a reason for each marker that differs?** It gives one reason for the
+  row. If the decoded trial wasn't accepted, that's its note, even if its markers differ too.
 
 ## What must always hold
 1. Putting the recovered pulses back on the wires gives exactly what was recorded, apart from the
@@ -26,6 +28,8 @@
    markers came in the expected order.
 5. No disagreement is left out or left unexplained.
 6. In a rehearsal, each sent trial and each trial that `trials` lists is on exactly one row.
+7. With any protocol, every difference from what was sent has a true explanation, and a trial that
+   was decoded as sent is never called misread.
 
 ## Other rules that a user would notice
 - A trial opens at a start marker, or at a picture that doesn't follow one. It lasts until the next
@@ -47,3 +51,6 @@
 - `rehearse` times the sent trial to its first press, which is negative if that was early.
 - Two markers overlap only if they share a millisecond. A decoded one lasts as long as `pulses`
   lists it.
+- To see whether a mistake goes away without some noise or a press, `rehearse` decodes just that
+  trial and three on each side again. A cause that's further off isn't named, and the row says what
+  became of a marker instead.

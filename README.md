@@ -86,6 +86,16 @@ decoded trial that shares a marker with it, which means that two of their marker
 and overlap in time. A sent trial that gets none is `missing`. Decoded trials that are left over
 come last, with no number.
 
+A row whose decoded trial is `unreadable`, `ambiguous` or `out_of_order` has the note that `trials`
+gives it. Any other row that differs from what was sent gets the first of these reasons that's true:
+1. One of the sent pulses is in unreadable wires.
+2. The trial is missing, and the recording would be the same without its picture.
+3. The trial was accepted, though it was sent with an extra press that the wires didn't show as one.
+4. An extra press or some noise passed for part of the signal, and the mistake goes away without it.
+5. What became of a marker. A sent one was put in another row's trial, was hidden, overlapped
+   another start, was read as other pulses, or was taken for noise. A decoded one was sent in
+   another trial, or was read on other pulses' wires.
+
 ## What's proved, and what's tested
 Proved, for every recording and protocol for which the decoder gives an answer:
 - The recovered pulses give exactly the recorded state in every millisecond outside the listed
@@ -106,6 +116,7 @@ Only tested:
   brief state.
 - That a session of isolated valid pulses gives exactly the C decoder's events.
 - That in a clean simulated session, every trial is either ambiguous or just what was sent.
-- Which trials a rehearsal pairs, and that each pair is printed as a row. A slow model checks these
-  on 2,000 made-up protocols.
-- The C module, the explanations of disagreements, and reading and printing the files.
+- Which trials a rehearsal pairs, that each pair is printed as a row, that each difference gets a
+  true reason, and that a trial that was decoded as sent is never called misread. A slow model
+  checks these on 2,000 made-up protocols.
+- The C module, the explanations of disagreements with it, and reading and printing the files.

@@ -65,13 +65,10 @@ fn read_protocol(named: cli.File?) -> Protocol {
   }
 }
 
-fn simulated(protocol: Protocol, plan: Plan) -> (Simulation, Session) {
-  made = simulation.simulate_session(protocol, plan.seed, plan.trials, plan.clean) catch _ {
+fn simulated(protocol: Protocol, plan: Plan) -> Simulation {
+  simulation.simulate_session(protocol, plan.seed, plan.trials, plan.clean) catch _ {
     fail Failure { exit_code: bad_input, message: "the session would be too long to record" }
   }
-
-  recorded = Session.of(made.samples()) catch e { panic("a simulation is in order: {e.message}") }
-  (made, recorded)
 }
 
 fn run(options: Options) {
@@ -87,10 +84,10 @@ fn run(options: Options) {
       found = disagreements.between(protocol, recorded.old_events, decoding)
       report.of_disagreements(found, decoding)
     }
-    :simulate(plan) => report.of_changes(simulated(protocol, plan).1.changes)
+    :simulate(plan) => report.of_changes(simulated(protocol, plan).recorded().changes)
     :rehearse(plan) => {
-      (made, recorded) = simulated(protocol, plan)
-      report.of_rehearsal(rehearsal.compare(made, recorded.decoded(protocol)))
+      made = simulated(protocol, plan)
+      report.of_rehearsal(rehearsal.compare(protocol, made, made.recorded().decoded(protocol)))
     }
   }
 

@@ -21,6 +21,11 @@ pub fn Pulse.place(self) -> Place { (@start, @role.rank, Int(@code)) }
 
 pub fn places(pulses: [Pulse]) -> List<Place> { pulses.map(pulse => pulse.place()) }
 
+pub fn missing_from(these: [Pulse], those: [Pulse]) -> List<Pulse> {
+  present = Set.of(places(these))
+  those.filter(pulse => not present.has(pulse.place()))
+}
+
 pub Pulse is Shown {
   fn text(self) -> Text { "{@role.name} {@code} at {@start} ms" }
 }
@@ -37,4 +42,14 @@ pub fn Timeline.during(self, start: Int, end: Int) -> List<Pulse> {
   first = @pulses.partition_point(pulse => pulse.start <= start - @longest)
   last = @pulses.partition_point(pulse => pulse.start < end)
   @pulses[first..last].filter(pulse => start < pulse.end)
+}
+
+// Returns the pulses that share a wire with this one while it's on.
+pub fn Timeline.on_wires_of(self, pulse: Pulse) -> List<Pulse> {
+  @during(pulse.start, pulse.end).filter(other => (other.code & pulse.code) != 0)
+}
+
+// Is there a pulse with this one's code and onset?
+pub fn Timeline.has(self, pulse: Pulse) -> Bool {
+  @on_wires_of(pulse).any(other => other.place() == pulse.place())
 }

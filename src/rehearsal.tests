@@ -1,9 +1,8 @@
-import ./protocol { Protocol }
 import ./report
-import ./session { Session }
+import ./simulation { Noise }
 
 fn rehearse(made: Simulation) -> List<Row> {
-  compare(made, Session.of(made.samples()).decoded(Protocol.built_in()))
+  compare(Protocol.built_in(), made, made.recorded().decoded(Protocol.built_in()))
 }
 
 fn trial_with(middle: [Pulse]) -> List<Pulse> {
@@ -22,26 +21,27 @@ test "a first press that's wholly hidden is named" {
   [row] = rehearse(Simulation { trials: [sent], extra_presses: [hidden], noise: [harmless] })
     else panic("expected one row")
   expect row.sent_reaction_time == 10 and row.decoded?.outcome == :timed(300)
-  expect row.verdict == :misled_by_press(hidden)
+  expect row.verdict == :differs(:misled_by_press(hidden))
 }
 
 test "noise that moves an onset is named" {
   noise = Noise { start: 100, end: 101, flipped: 2 }
   sent = trial_with([picture, press])
   rows = rehearse(Simulation { trials: [sent], extra_presses: [], noise: [noise] })
-  expect rows.map(row => row.verdict) == [:misled_by_noise(noise)]
+  expect rows.map(row => row.verdict) == [:differs(:misled_by_noise(noise))]
 }
 
 test "a wrong answer that has no cause isn't excused" {
   made = Simulation { trials: [trial_with([picture, press])], extra_presses: [], noise: [] }
   other = Simulation { ..made, trials: [trial_with([picture, Pulse { ..press, code: 32 }])] }
-  decoding = Session.of(other.samples()).decoded(Protocol.built_in())
-  expect compare(made, decoding).map(row => row.verdict) == [:unexplained]
+  decoding = other.recorded().decoded(Protocol.built_in())
+  expect compare(Protocol.built_in(), made, decoding).map(row => row.verdict)
+    == [:differs(:unexplained)]
 }
 
 test "in a noisy session, most trials agree and every other one is explained" {
   rows = rehearse(simulation.simulate_session(Protocol.built_in(), each(1..4), 1000, false))
-  expect rows.all(row => row.verdict != :unexplained)
+  expect rows.all(row => row.verdict != :differs(:unexplained))
   expect rows.count(row => row.verdict == :agrees) > 850
   for row in rows {
     if row.verdict == :agrees and row.decoded is some(trial) {
@@ -59,7 +59,7 @@ fn printed(text: Str, trials: [List<(u8, Int, Int)>], noise: List<Noise> = []) -
   }))
 
   made = Simulation { trials: sent, extra_presses: [], noise }
-  rows = compare(made, Session.of(made.samples()).decoded(protocol))
+  rows = compare(protocol, made, made.recorded().decoded(protocol))
   report.of_rehearsal(rows).lines()[1..].map(line => "{line}")
 }
 

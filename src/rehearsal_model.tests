@@ -42,7 +42,7 @@ fn random_world(seed: Int) -> World {
 fn rows_of(printed: Str) -> List<List<Text>> { copy csv.rows(printed, ',')[1..] }
 
 fn World.printed_rows(self) -> List<List<Text>> {
-  rows_of(report.of_rehearsal(rehearsal.compare(@made, @decoding)))
+  rows_of(report.of_rehearsal(rehearsal.compare(@protocol, @made, @decoding)))
 }
 
 fn codes_and_onsets(trial: [Pulse]) -> List<(u8, Int)> {

@@ -3,7 +3,8 @@ import csv
 import ./decoder { Decoding }
 import ./disagreements { Cause, Disagreement }
 import ./legacy { Event }
-import ./pulses { Pulse, Role }
+import ./misreadings
+import ./pulses { Pulse, Role, missing_from }
 import ./recombine { Glitch }
 import ./rehearsal { Row }
 import ./trials { Outcome, Trial }
@@ -75,11 +76,6 @@ fn difference(trial: [Pulse], rival: [Pulse]) -> Text {
   if dropped.is_empty() { return "it also has {added}" }
   if added.is_empty() { return "it lacks {dropped}" }
   "it has {added} in place of {dropped}"
-}
-
-fn missing_from(these: [Pulse], those: [Pulse]) -> List<Pulse> {
-  places = Set.of(these.map(pulse => pulse.place()))
-  those.filter(pulse => not places.has(pulse.place()))
 }
 
 fn listed(pulses: [Pulse]) -> Text { pulses.map(pulse => "{pulse}").join(" and ") }
@@ -183,9 +179,21 @@ fn disagreement_in(row: Row) -> Text {
   match row.verdict {
     :agrees => ""
     :withheld => note_on(row.decoded else panic("only a decoded trial is withheld"))
+    :differs(cause) => why_it_differs(cause)
+  }
+}
+
+fn why_it_differs(cause: misreadings.Cause) -> Text {
+  match cause {
     :lost(burst) => "{burst.trouble.message} from {burst.start} ms"
     :misled_by_noise(noise) => "misread: noise at {noise.start} ms passed for part of the signal"
     :misled_by_press(press) => "misread: the wires didn't show that {press} was an extra press"
+    :hidden(pulse) => "misread: the wires didn't show {pulse}"
+    :overlapping_starts(dropped, kept) => "misread: {dropped} overlapped {kept}"
+    :mistaken(sent, read) => "misread: the wires of {listed(sent)} were read as {listed(read)}"
+    :taken_for_noise(pulse) => "misread: {pulse} was taken for noise"
+    :misplaced(pulse, start) => "misread: {pulse} is in another row's trial from {start} ms"
+    :borrowed(pulse, number) => "misread: {pulse} was sent in trial {number}"
     :unexplained => "misread for no known reason"
   }
 }

@@ -3,6 +3,7 @@
 import random
 import ./protocol { Protocol }
 import ./pulses { Pulse, Role }
+import ./session { Session }
 import ./wires { Change, Time }
 
 // The wires that are set in `flipped` show the opposite of what was sent.
@@ -97,6 +98,31 @@ fn Simulator.noise_near(edit self, trial: [Pulse]) -> Noise? {
 fn Simulator.next_start(edit self, trial: [Pulse]) -> Int {
   picture = trial.first_where(pulse => pulse.role == :picture) else panic("a trial has a picture")
   max(@after(trial[trial.size - 1], 0.1, 500, 1000), picture.end)
+}
+
+// Returns the position of the last trial that has begun by this time, or 0 if none has.
+pub fn Simulation.trial_at(self, time: Int) -> Size {
+  max(@trials.partition_point(trial => trial[0].start <= time) - 1, 0)
+}
+
+pub fn Simulation.is_extra(self, pulse: Pulse) -> Bool {
+  @extra_presses.get(@extra_presses.partition_point(press => press.start < pulse.start)) == pulse
+}
+
+pub fn Simulation.without_press(self, press: Pulse) -> Simulation {
+  Simulation {
+    trials: @trials.map(trial => trial.filter(pulse => pulse != press)),
+    extra_presses: @extra_presses.filter(other => other != press),
+    noise: @noise,
+  }
+}
+
+pub fn Simulation.without_noise(self, noise: Noise) -> Simulation {
+  Simulation { ..self, noise: @noise.filter(other => other != noise) }
+}
+
+pub fn Simulation.recorded(self) -> Session {
+  Session.of(@samples()) catch e { panic("a simulation is in order: {e.message}") }
 }
 
 // At its time, an edge adds or removes one pulse on the `driven` wires, and flips the `flipped`.

@@ -20,6 +20,8 @@ pub data Trial { pulses: List<Pulse>, outcome: Outcome } where pulses.size > 0
 
 pub fn Trial.start(self) -> Int { @pulses[0].start }
 
+pub fn Trial.is_accepted(self) -> Bool { @outcome is :timed(_) | :no_press }
+
 pub fn Trial.reaction_time(self) -> ReactionTime? {
   if @outcome is :timed(ms) { ms } else { none }
 }

@@ -20,6 +20,15 @@ for command in trials pulses glitches old compare; do "$PROGRAM" "$command" long
 test "$(grep -c ',ok,$' out)" -gt 80000
 test "$(grep -c 'no known reason' out)" = 0
 
+# With these brief pulses, thousands of trials go missing, and each needs its own reason.
+printf 'picture 1 2\npicture 24 5\nbutton 15 2-4\nglitch 1\n' > brief.txt
+"$PROGRAM" --protocol brief.txt rehearse --trials 100000 > out
+test "$(grep -c ',missing,misread: ' out)" -gt 1000
+test "$(grep -c 'no known reason' out)" = 0
+decoded=$("$PROGRAM" --protocol brief.txt simulate --trials 100000 |
+  "$PROGRAM" --protocol brief.txt trials - | wc -l)
+test "$(grep -vc ',missing,' out)" -eq "$decoded"
+
 # The wires are never quiet, so all 50,000 trials are one burst.
 awk 'BEGIN {
   print "time_ms,state"
