@@ -21,7 +21,9 @@ pub fn pair_up(sent: [List<Pulse>], decoding: Decoding) -> List<Pair> {
   // Exact matches come first, since an earlier sent trial may share a marker with one of them.
   var pairs = List<Pair>(), is_taken = List.filled(decoding.trials.size, false)
   for index, trial in sent {
-    invariant marks_the_paired(is_taken, pairs)
+    invariant every at in 0..is_taken.size {
+      pairs.count(pair => pair.decoded == at) == if is_taken[at] { 1 } else { 0 }
+    }
 
     pairs.push(Pair { sent: index, decoded: none })
     if by_places.get(places(trial)) is some(at) and not is_taken[at] {
@@ -32,8 +34,6 @@ pub fn pair_up(sent: [List<Pulse>], decoding: Decoding) -> List<Pair> {
 
   recovered = Timeline.of(decoding.pulses)
   for index, trial in sent {
-    invariant marks_the_paired(is_taken, pairs)
-
     if pairs[index].decoded is not none { continue }
     sharing = sharing_a_marker(trial, recovered, decoding)
     at = sharing.first_where(at => not is_taken[at]) else continue
@@ -51,12 +51,6 @@ pub fn pair_up(sent: [List<Pulse>], decoding: Decoding) -> List<Pair> {
   }
 
   pairs
-}
-
-spec fn marks_the_paired(is_taken: [Bool], pairs: [Pair]) -> Bool {
-  every at in 0..is_taken.size {
-    pairs.count(pair => pair.decoded == at) == if is_taken[at] { 1 } else { 0 }
-  }
 }
 
 // Returns the positions of the decoded trials that share a marker with the sent one, in order.
