@@ -37,7 +37,8 @@
 - Presses and end markers before the first trial belong to no trial.
 - Markers that begin in the same millisecond are taken in the order button, end, start, picture. So
   a press that begins with the picture is early.
-- A recovered pulse whose end is hidden is listed as long as it could be.
+- A recovered pulse whose end is hidden is listed as long as it could be. For a start or a picture,
+  that's until the next one begins at the latest.
 - In an ambiguous trial, the pulses that are listed come from an explanation that has the fewest.
 - Activity is unreadable as a whole, from quiet wires to quiet wires. So one wire that's stuck high
   makes all of that time unreadable. The next marker after it is never counted as a fault.

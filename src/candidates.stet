@@ -30,11 +30,12 @@ pub type Due = [Int; 8]
 
 pub const nothing_due: Due = [end_of_time; 8]
 
-// The pulse is as long as it can be, since a shorter one would explain no more. `due_after` is
-// what's due on its wires once it has ended, and is 0 for the other wires.
-pub data Candidate { pulse: Pulse, shortest: Int, due_after: Due }
+// The pulse is as long as it can be, since a shorter one would explain no more. But the next start
+// may cut a start short, or the next picture a picture, at `earliest_end` or later.
+pub data Candidate { pulse: Pulse, earliest_end: Int }
 
-pub data Puzzle { due: Due, candidates: List<Candidate> }
+// `ends` has the time at which each of the burst's states ends.
+pub type Puzzle { pub readonly candidates: List<Candidate>, ends: List<Int>, due_from: List<Due> }
 
 // The candidates are in order of their places.
 pub fn Puzzle.of(protocol: Protocol, burst: Burst, edit budget: Budget) -> Puzzle {
@@ -44,7 +45,6 @@ pub fn Puzzle.of(protocol: Protocol, burst: Burst, edit budget: Budget) -> Puzzl
   longest_steady = Role.all.sum(role => protocol.longest(role))
   if burst.evidence.any(state => state.end - state.start > longest_steady) { fail Trouble.stuck }
 
-  due_from = dues_of(burst)
   var candidates = List<Candidate>()
   for at, state in burst.evidence {
     for _, marker in protocol.markers {
@@ -53,14 +53,27 @@ pub fn Puzzle.of(protocol: Protocol, burst: Burst, edit budget: Budget) -> Puzzl
         budget.spend(1)
         end = min(start + marker.longest, reach)
         pulse = Pulse { role: marker.role, code: marker.code, start, end }
-        due_after = due_after_pulse(burst, due_from, pulse)
-        candidates.push(Candidate { pulse, shortest: marker.shortest, due_after })
+        candidates.push(Candidate { pulse, earliest_end: start + marker.shortest })
       }
     }
   }
 
   candidates.sort_by(candidate => candidate.pulse.place())
-  Puzzle { due: due_from[0], candidates }
+  for role in Role.all { delay_earliest_ends(edit candidates, role) }
+  Puzzle { candidates, ends: burst.evidence.map(state => state.end), due_from: dues_of(burst) }
+}
+
+// A pulse needn't end early until another could cut it short.
+fn delay_earliest_ends(edit candidates: List<Candidate>, role: Role) {
+  onsets = candidates.filter_map(candidate => {
+    if role.is_exclusive() and candidate.pulse.role == role { candidate.pulse.start } else { none }
+  })
+
+  for edit candidate in candidates {
+    if candidate.pulse.role != role { continue }
+    next = onsets.get(onsets.partition_point(onset => onset < candidate.earliest_end))
+    candidate.earliest_end = min(candidate.pulse.end, next else end_of_time)
+  }
 }
 
 // Returns how long the marker's wires stay allowed from this state on. It looks no further than a
@@ -86,11 +99,14 @@ fn dues_of(burst: Burst) -> List<Due> {
   dues
 }
 
-fn due_after_pulse(burst: Burst, due_from: [Due], pulse: Pulse) -> Due {
-  at = burst.evidence.partition_point(state => state.end <= pulse.end)
+pub fn Puzzle.due(self) -> Due { @due_from[0] }
+
+// Returns what's due on a code's wires once its pulse has ended, and 0 for the other wires.
+pub fn Puzzle.due_after(self, code: u8, end: Int) -> Due {
+  at = @ends.partition_point(state_end => state_end <= end)
   var due: Due = [0; 8]
   for wire in 0..8 {
-    if is_high(pulse.code, wire) { due[wire] = max(due_from[at][wire], pulse.end) }
+    if is_high(code, wire) { due[wire] = max(@due_from[at][wire], end) }
   }
 
   due

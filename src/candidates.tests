@@ -16,14 +16,16 @@ fn listed(puzzle: Puzzle) -> List<(u8, Int, Int)> {
 test "each candidate fits the wires, and is as long as it can be" {
   puzzle = puzzle_of([(100, 2), (125, 34), (131, 32), (135, 0)])
   expect listed(puzzle) == [(2, 100, 131), (2, 101, 131), (32, 125, 135)]
-  expect puzzle.due[1] == 100 and puzzle.due[5] == 125 and puzzle.due[0] == end_of_time
-  expect puzzle.candidates[0].due_after == [0, end_of_time, 0, 0, 0, 0, 0, 0]
+  expect puzzle.due()[1] == 100 and puzzle.due()[5] == 125 and puzzle.due()[0] == end_of_time
+  expect puzzle.due_after(2, 131) == [0, end_of_time, 0, 0, 0, 0, 0, 0]
 }
 
 test "a press may be hidden anywhere in a picture that has its wire" {
-  presses = puzzle_of([(100, 34), (130, 0)]).candidates.filter(found => found.pulse.role == :button)
+  puzzle = puzzle_of([(100, 34), (130, 0)])
+  presses = puzzle.candidates.filter(found => found.pulse.role == :button)
   expect presses.map(press => press.pulse.start) == List.filled_by(21, offset => 100 + offset)
-  expect presses[0].due_after[5] == 110 and presses[20].due_after[5] == end_of_time
+  expect puzzle.due_after(32, presses[0].pulse.end)[5] == 110
+  expect puzzle.due_after(32, presses[20].pulse.end)[5] == end_of_time
 }
 
 test "some bursts can't be read" {

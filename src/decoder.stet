@@ -29,7 +29,7 @@ pub fn decode(protocol: Protocol, spans: [Span]) -> Decoding {
   }
 
   found = search.explain(protocol, bursts.bursts_of(protocol, spans))
-  pulses = keeping_isolated(protocol, spans, found.explanations.simplest())
+  pulses = keeping_isolated(protocol, spans, found.simplest())
   Decoding {
     glitches: recombine.glitches(spans, pulses),
     trials: trials.assemble(Order.of(protocol), pulses, found.explanations, found.unreadable),

@@ -87,3 +87,24 @@ test "unreadable wires may have held the start, so the order can't call for a hi
   expect decode(protocol, recorded(trial)).trials[0].outcome == :timed(5)
   expect decode(protocol, recorded(damage + trial)).trials[0].outcome is :ambiguous(_)
 }
+
+const loose_lengths = "start 8 10-20\nstart 16 10-20\npicture 1-2 10-20\nbutton 4 5"
+
+test "two pictures, or two starts, don't overlap even where a pulse's length would allow it" {
+  (first, second) = each((u8(1), u8(2)), (u8(8), u8(16)))
+  changes: List<(Time, u8)> = [(0, first), (12, first | second), (each(13, 20), second), (30, 0)]
+  decoding = decode(Protocol.read(loose_lengths), recorded(changes))
+  expect decoding.unreadable == [Unreadable { start: 0, end: 30, trouble: :no_fit }]
+}
+
+test "a pulse whose end is hidden lasts only until the next of its role" {
+  decoding = decode(Protocol.built_in(), recorded([(0, 1), (20, 0)]))
+  expect decoding.pulses.map(pulse => (pulse.start, pulse.end)) == [(0, 10), (10, 20)]
+}
+
+test "wires that a picture can't hold once the next has begun call for a press" {
+  protocol = Protocol.read("picture 1 10-20\npicture 2 10\nbutton 5 4\nend 4 30")
+  decoding = decode(protocol, recorded([(0, 1), (10, 5), (12, 7), (16, 6), (22, 4), (40, 0)]))
+  expect decoding.pulses.map(pulse => (u8(pulse.code), pulse.start, pulse.end))
+    == [(1, 0, 12), (4, 10, 40), (5, 12, 16), (2, 12, 22)]
+}

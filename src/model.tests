@@ -123,9 +123,11 @@ type Trying {
   found: Set<List<Sent>> = Set(),
 }
 
-// Tries every way to go on from this time, with the kinds from `next` on. `high` has the states
-// that the pulses so far make.
-fn World.extend(self, pulses: [Sent], high: [u8], time: Int, next: Int, edit trying: Trying) {
+// What the pulses so far put on the wires in each millisecond, and when each role's last one ends.
+type Drawn { high: List<u8>, ends: [Int; 4] = [0; 4] }
+
+// Tries every way to go on from this time, with the kinds from `next` on.
+fn World.extend(self, pulses: [Sent], drawn: Drawn, time: Int, next: Int, edit trying: Trying) {
   trying.steps += 1
   if trying.steps > step_limit { return }
 
@@ -135,29 +137,28 @@ fn World.extend(self, pulses: [Sent], high: [u8], time: Int, next: Int, edit try
   }
 
   if next == @kinds.size {
-    if trying.accepted[time].has(high[time]) { @extend(pulses, high, time + 1, 0, edit trying) }
+    if trying.accepted[time].has(drawn.high[time]) {
+      @extend(pulses, drawn, time + 1, 0, edit trying)
+    }
+
     return
   }
 
-  @extend(pulses, high, time, next + 1, edit trying)
+  @extend(pulses, drawn, time, next + 1, edit trying)
 
   kind = @kinds[next]
   if not trying.accepted[time].has(@state(time) | kind.code) { return }
-  is_busy = pulses.any(other => other.role == kind.role and @is_surely_on(other, time))
-  if is_busy and kind.role is :start | :picture { return }
+  if kind.role is :start | :picture and time < drawn.ends[Int(kind.role)] { return }
   longer = pulses + [Sent { role: kind.role, code: kind.code, start: time }]
   if @read(longer).1 > trying.most_faults { return }
 
   for end in time + kind.shortest..=min(time + kind.longest, duration) {
     if not (every at in time..end { trying.accepted[at].has(@state(at) | kind.code) }) { return }
-    var higher = copy high
-    for at in time..end { higher[at] |= kind.code }
+    var higher = copy drawn
+    for at in time..end { higher.high[at] |= kind.code }
+    higher.ends[Int(kind.role)] = end
     @extend(longer, higher, time, next + 1, edit trying)
   }
-}
-
-fn World.is_surely_on(self, pulse: Sent, time: Int) -> Bool {
-  @kinds.any(kind => kind.code == pulse.code and time < pulse.start + kind.shortest)
 }
 
 // Returns the explanations that have the fewest faults, which is an empty list if they all have
@@ -174,7 +175,7 @@ fn World.best_explanations(self) -> List<List<Sent>>? {
 
   for most_faults in 0..=fault_limit {
     var trying = Trying { most_faults, accepted }
-    ranked.extend([], List.filled(duration, u8(0)), 0, 0, edit trying)
+    ranked.extend([], Drawn { high: List.filled(duration, u8(0)) }, 0, 0, edit trying)
     if trying.steps > step_limit { return none }
     if not trying.found.is_empty() { return trying.found.keys() }
   }
@@ -216,6 +217,11 @@ test "the decoder agrees with a model that tries every explanation" {
       expect world.kinds.any(kind => {
         kind.code == pulse.code and kind.shortest <= pulse.end - pulse.start <= kind.longest
       })
+    }
+
+    for role in [Role.start, :picture] {
+      listed = decoding.pulses.filter(pulse => pulse.role == role)
+      expect every at in 1..listed.size { listed[at - 1].end <= listed[at].start }
     }
 
     if decoding.unreadable.any(burst => burst.trouble == :stuck) { continue }

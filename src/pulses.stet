@@ -10,6 +10,10 @@ pub table Role | rank: Int {
   end          | 1
 }
 
+// Two starts can't overlap, and nor can two pictures, or one pulse that's too long would be read as
+// two trials.
+pub fn Role.is_exclusive(self) -> Bool { self is :start | :picture }
+
 // A code holds its wires high from `start` until just before `end`.
 pub data Pulse { role: Role, code: Code, start: Int, end: Int }
   where 0 <= start < end <= end_of_time

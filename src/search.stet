@@ -7,15 +7,41 @@ import ./candidates { Budget, Candidate, Due, Puzzle, Trouble }
 import ./lattice { Explanations, Lattice, NodeId }
 import ./order { Order, Progress, largest_comeback }
 import ./protocol { Protocol }
+import ./pulses { Pulse }
+import ./wires { end_of_time, is_high }
 
 // All that an explanation's future depends on.
 type State {
   progress: Progress,
   due: Due = candidates.nothing_due,
-  // Two starts can't overlap, and nor can two pictures, or one pulse that's too long would be read
-  // as two trials. These are the earliest that the next of each can begin, or 0 once that's past.
-  next_start: Int = 0,
-  next_picture: Int = 0,
+  start: Ongoing = Ongoing {},
+  picture: Ongoing = Ongoing {},
+}
+
+// The latest start or picture has to end before the next one begins, so it counts as covering its
+// wires only for as long as it's known to last. What no longer matters is 0, so that states merge.
+type Ongoing { earliest_end: Int = 0, latest_end: Int = 0, code: u8 = 0 }
+
+// No start or picture begins before this time, so the ongoing ones may last until then.
+fn State.advance(edit self, puzzle: Puzzle, time: Int) {
+  @start.advance(puzzle, time, edit @due)
+  @picture.advance(puzzle, time, edit @due)
+}
+
+fn Ongoing.advance(edit self, puzzle: Puzzle, time: Int, edit due: Due) {
+  if @earliest_end <= time { @earliest_end = 0 }
+  if @code == 0 { return }
+  if @earliest_end == 0 {
+    cover(edit due, puzzle.due_after(@code, min(time, @latest_end)))
+  }
+
+  if every wire in 0..8 { not is_high(@code, wire) or due[wire] >= @latest_end } {
+    self = Ongoing { earliest_end: @earliest_end }
+  }
+}
+
+fn cover(edit due: Due, due_after: Due) {
+  for wire in 0..8 { due[wire] = max(due[wire], due_after[wire]) }
 }
 
 // The best explanations that reach a state, which all have the same number of faults.
@@ -27,6 +53,19 @@ pub data Unreadable { start: Int, end: Int, trouble: Trouble }
 
 // The explanations have no pulses in the unreadable bursts.
 pub data Found { explanations: Explanations, unreadable: List<Unreadable> }
+
+// Returns an explanation that has the fewest pulses, each of which is as long as it can be.
+pub fn Found.simplest(self) -> List<Pulse> {
+  var pulses = @explanations.simplest(), next_start = end_of_time, next_picture = end_of_time
+  for edit pulse in reverse pulses {
+    if not pulse.role.is_exclusive() { continue }
+    edit next = if pulse.role == :start { next_start } else { next_picture }
+    pulse.end = min(pulse.end, next)
+    next = pulse.start
+  }
+
+  pulses
+}
 
 pub fn explain(protocol: Protocol, bursts: [Burst]) -> Found {
   var search = Search { order: Order.of(protocol), lattice: Lattice.new() }
@@ -86,15 +125,17 @@ fn Search.try_candidates(
   edit budget: Budget,
 ) -> Frontier {
   var frontier = Frontier()
-  for state, best in before { frontier[State { ..state, due: puzzle.due }] = best }
+  for state, best in before { frontier[State { ..state, due: puzzle.due() }] = best }
 
   for candidate in puzzle.candidates {
     budget.spend(frontier.size)
-    frontier = @try_candidate(candidate, frontier, edit attempt)
+    frontier = @try_candidate(puzzle, candidate, frontier, edit attempt)
   }
 
   var covered = Frontier()
-  for state, best in frontier {
+  for earlier, best in frontier {
+    var state = copy earlier
+    state.advance(puzzle, end_of_time)
     if state.due == candidates.nothing_due {
       @offer(edit covered, State { progress: state.progress }, best)
     }
@@ -105,25 +146,27 @@ fn Search.try_candidates(
 
 fn Search.try_candidate(
   edit self,
+  puzzle: Puzzle,
   candidate: Candidate,
   before: Frontier,
   edit attempt: Attempt,
 ) -> Frontier {
-  pulse = candidate.pulse
+  Candidate { pulse, earliest_end } = candidate
+  due_after = puzzle.due_after(pulse.code, earliest_end)
+
   var after = Frontier()
   for earlier, best in before {
-    // No later pulse can cover a wire that was due before this one.
-    if earlier.due.any(time => time < pulse.start) { continue }
-
     var state = earlier
-    if state.next_start <= pulse.start { state.next_start = 0 }
-    if state.next_picture <= pulse.start { state.next_picture = 0 }
+    state.advance(puzzle, pulse.start)
+
+    // No later pulse can cover a wire that was due before this one.
+    if state.due.any(time => time < pulse.start) { continue }
     @offer(edit after, state, best)
 
-    if pulse.role is :start | :picture {
-      edit next = if pulse.role == :start { state.next_start } else { state.next_picture }
-      if next != 0 { continue }
-      next = pulse.start + candidate.shortest
+    if pulse.role.is_exclusive() {
+      edit ongoing = if pulse.role == :start { state.start } else { state.picture }
+      if ongoing.earliest_end != 0 { continue }
+      ongoing = Ongoing { earliest_end, latest_end: pulse.end, code: pulse.code }
     }
 
     step = @order.step(state.progress, pulse.role)
@@ -134,9 +177,7 @@ fn Search.try_candidate(
     }
 
     state.progress = step.next
-    for wire in 0..8 {
-      state.due[wire] = max(state.due[wire], candidate.due_after[wire])
-    }
+    cover(edit state.due, due_after)
 
     node = @lattice.add(:then(best.node, pulse, step.opens_trial))
     @offer(edit after, state, Best { faults, node })
