@@ -1,27 +1,23 @@
 // Compares the decoder with a slow model, which tries every list of pulses a millisecond at a time.
 // The model is written from README.md's rules, and calls none of the decoder's code.
 import random
-import ./decoder
+import ./decoder { Decoding }
 import ./protocol { Protocol }
-import ./pulses { Role }
+import ./pulses { Pulse, Role }
+import ./search { Unreadable }
+import ./trials { Outcome }
 import ./wires { Change }
 
 data Kind { role: Role, code: u8, shortest: Int, longest: Int }
 data Sent { role: Role, code: u8, start: Int }
 
-// `states` has the wires' state in each millisecond.
-type World { kinds: List<Kind>, has_glitches: Bool, states: List<u8> }
-
-const duration = 24
-
-// The model takes exponential time, so it looks no further than this. The test counts the worlds
-// that it couldn't finish, and expects them to be few.
-const fault_limit = 3
-const step_limit = 150_000
+// `states` has the wires' state in each millisecond. They end low, and stay so for good.
+type World { kinds: List<Kind>, glitch: Int, states: List<u8> }
 
 // A few codes share three wires, so that most pulses could be something else.
-fn random_world(edit rng: random.Rng) -> World {
-  has_glitches = rng.chance(0.5)
+fn small_world(edit rng: random.Rng) -> World {
+  duration = 24
+  glitch = if rng.chance(0.5) { 1 } else { 0 }
   var roles: List<Role> = [:picture, :button]
   for role in Role.all {
     if rng.chance(0.5) { roles.push(role) }
@@ -42,7 +38,7 @@ fn random_world(edit rng: random.Rng) -> World {
   }
 
   if rng.chance(0.3) { states[rng.below(duration - 1)] ^= u8(1 << rng.below(3)) }
-  World { kinds, has_glitches, states }
+  World { kinds, glitch, states }
 }
 
 // Returns up to four markers, which are either one proper trial or in no order at all.
@@ -57,134 +53,229 @@ fn random_script(kinds: [Kind], edit rng: random.Rng) -> List<Kind> {
 fn World.state(self, time: Int) -> u8 { @states.get(time) else 0 }
 fn World.has(self, role: Role) -> Bool { @kinds.any(kind => kind.role == role) }
 
+// Returns when the state at this time began, and when it ended.
+fn World.run_at(self, time: Int) -> (Int, Int) {
+  var start = time, end = time + 1
+  while start > 0 and @state(start - 1) == @state(time) { start -= 1 }
+  while end < @states.size and @state(end) == @state(time) { end += 1 }
+  (start, end)
+}
+
 // Returns each isolated valid pulse, with its end.
 fn World.isolated(self) -> List<(Sent, Int)> {
   var found = List<(Sent, Int)>()
-  for start in 0..duration {
-    for kind in @kinds {
-      for end in start + kind.shortest..=start + kind.longest {
-        is_steady = every time in start..end { @state(time) == kind.code }
-        if is_steady and @state(start - 1) == 0 and @state(end) == 0 {
-          found.push((Sent { role: kind.role, code: kind.code, start }, end))
-        }
-      }
+  for start, state in @states {
+    if @state(start - 1) != 0 { continue }
+    kind = @kinds.first_where(kind => kind.code == state) else continue
+    (_, end) = @run_at(start)
+    if kind.shortest <= end - start <= kind.longest and @state(end) == 0 {
+      found.push((Sent { role: kind.role, code: kind.code, start }, end))
     }
   }
 
   found
 }
 
-// Whether pulses may put this state on the wires at this time.
-fn World.accepts(self, time: Int, state: u8) -> Bool {
-  (before, now, after) = (@state(time - 1), @state(time), @state(time + 1))
-  if state == now { return true }
-  if not @has_glitches or now == before or now == after { return false }
-  if @isolated().any(((pulse, end)) => time == pulse.start - 1 or time == end) { return false }
+// Pulses may use any of the wires in `may`, and have to use all of those in `must`.
+data Leeway { may: u8, must: u8 }
 
-  // A wire may differ if it's high just now and low on a side, or low just now and high on both.
-  every wire in [u8(1), 2, 4] {
-    (state & wire) == (now & wire) or ((before & after & wire) == 0) == ((now & wire) != 0)
-  }
+fn Leeway.accepts(self, state: u8) -> Bool { (state | @may) == @may and (state & @must) == @must }
+
+// Returns the leeway in each millisecond.
+fn World.leeways(self) -> List<Leeway> {
+  isolated = @isolated()
+  List.filled_by(@states.size, time => {
+    (start, end) = @run_at(time)
+    now = @state(time)
+    is_real_gap = isolated.any(((pulse, pulse_end)) => end == pulse.start or start == pulse_end)
+    if end - start > @glitch or is_real_gap { return Leeway { may: now, must: now } }
+
+    // A wire may differ if it's high just now and low on a side, or low just now and high on both.
+    doubtful = now ^ (@state(start - 1) & @state(end))
+    Leeway { may: now | doubtful, must: now & ~doubtful }
+  })
 }
 
-// Returns an explanation's trials, and the number of its faults.
-fn World.read(self, pulses: [Sent]) -> (List<List<Sent>>, Int) {
-  var trials = List<List<Sent>>(), faults = 0, last: Role = :end, has_press = false
+// How far a trial has come. `last` is the last marker that wasn't a press.
+data Turn { last: Role = :end, has_press: Bool = false, is_excused: Bool = false }
+
+fn World.is_over(self, turn: Turn) -> Bool {
+  turn.last == :end or (turn.last == :picture and not @has(:end))
+}
+
+fn World.faults(self, turn: Turn, role: Role) -> Int {
+  is_in_turn = match role {
+    :start => @is_over(turn)
+    :picture => if @has(:start) { turn.last == :start } else { @is_over(turn) }
+    :button => turn.last == :picture and not turn.has_press
+    :end => turn.last == :picture
+  }
+
+  if is_in_turn or turn.is_excused { 0 } else { 1 }
+}
+
+fn Turn.after(self, role: Role) -> Turn {
+  if role == :button { Turn { last: @last, has_press: true } } else { Turn { last: role } }
+}
+
+fn trials_in(pulses: [Sent]) -> List<List<Sent>> {
+  var trials = List<List<Sent>>(), turn = Turn {}
   for pulse in pulses {
-    is_over = last == :end or (last == :picture and not @has(:end))
-    is_in_turn = match pulse.role {
-      :start => is_over
-      :picture => if @has(:start) { last == :start } else { is_over }
-      :button => last == :picture and not has_press
-      :end => last == :picture
-    }
-
-    if not is_in_turn { faults += 1 }
-    if pulse.role == :start or (pulse.role == :picture and last != :start) { trials.push([]) }
+    if pulse.role == :start or (pulse.role == :picture and turn.last != :start) { trials.push([]) }
     if edit trials.last() is some(trial) { trial.push(pulse) }
-    has_press = pulse.role == :button
-    if not has_press { last = pulse.role }
+    turn = turn.after(pulse.role)
   }
 
-  (trials, faults)
+  trials
 }
 
-fn World.total_faults(self, pulses: [Sent]) -> Int {
-  last = pulses.last_where(pulse => pulse.role != :button)?.role else :end
-  is_unfinished = last == :start or (last == :picture and @has(:end))
-  @read(pulses).1 + if is_unfinished { 1 } else { 0 }
+// A point that's partway through an explanation. The kinds from `next` on may still begin at this
+// time. The pulses so far hold each wire, and each role, for the milliseconds that are left.
+data Point {
+  time: Int,
+  next: Int = 0,
+  wires_left: [u8; 8] = [0; 8],
+  start_left: u8 = 0,
+  picture_left: u8 = 0,
+  turn: Turn = Turn {},
 }
 
-// `accepted` has the states that are accepted in each millisecond.
+data Move { to: Point, pulse: Sent? = none, faults: Int = 0 }
+
+// Tries every way to explain the wires until `end`, apart from the unreadable ones. It remembers
+// the fewest faults from each point on, and that's its only shortcut.
 type Trying {
-  most_faults: Int,
-  accepted: List<List<u8>>,
-  steps: Int = 0,
-  found: Set<List<Sent>> = Set(),
+  world: World,
+  leeways: List<Leeway>,
+  end: Int,
+  unreadable: List<Unreadable> = [],
+  fewest: Map<Point, Int?> = Map(),
 }
 
-// What the pulses so far put on the wires in each millisecond, and when each role's last one ends.
-type Drawn { high: List<u8>, ends: [Int; 4] = [0; 4] }
-
-// Tries every way to go on from this time, with the kinds from `next` on.
-fn World.extend(self, pulses: [Sent], drawn: Drawn, time: Int, next: Int, edit trying: Trying) {
-  trying.steps += 1
-  if trying.steps > step_limit { return }
-
-  if time == duration {
-    if @total_faults(pulses) <= trying.most_faults { trying.found.add(copy pulses) }
-    return
+fn Trying.moves(self, point: Point) -> List<Move> {
+  Point { time, turn, .. } = point
+  if @unreadable.first_where(burst => burst.start == time) is some(burst) {
+    return [Move { to: Point { time: burst.end, turn: Turn { ..turn, is_excused: true } } }]
   }
 
-  if next == @kinds.size {
-    if trying.accepted[time].has(drawn.high[time]) {
-      @extend(pulses, drawn, time + 1, 0, edit trying)
+  var moves = List<Move>()
+  if point.waited(@leeways[time]) is some(later) { moves.push(Move { to: later }) }
+
+  for next in point.next..@world.kinds.size {
+    Kind { role, code, shortest, longest } = @world.kinds[next]
+    if role == :start and point.start_left > 0 { continue }
+    if role == :picture and point.picture_left > 0 { continue }
+
+    for length in 1..=longest {
+      if (@leeways[time + length - 1].may & code) != code { break }
+      if length < shortest { continue }
+
+      var to = Point { ..point, next: next + 1, turn: turn.after(role) }
+      if role == :start { to.start_left = u8(length) }
+      if role == :picture { to.picture_left = u8(length) }
+      for wire, edit left in to.wires_left {
+        if (code >> wire) % 2 == 1 { left = max(left, u8(length)) }
+      }
+
+      pulse = Sent { role, code, start: time }
+      moves.push(Move { to, pulse, faults: @world.faults(turn, role) })
+    }
+  }
+
+  moves
+}
+
+// Returns the point that's a millisecond later, unless the pulses don't fit the wires in this one.
+fn Point.waited(self, leeway: Leeway) -> Point? {
+  var later = Point { ..self, time: @time + 1, next: 0 }, state: u8 = 0
+  for wire, edit left in later.wires_left {
+    if left == 0 { continue }
+    state |= u8(1 << wire)
+    left -= 1
+  }
+
+  if later.start_left > 0 { later.start_left -= 1 }
+  if later.picture_left > 0 { later.picture_left -= 1 }
+  if leeway.accepts(state) { later } else { none }
+}
+
+// Returns none if no explanation goes on from this point.
+fn Trying.fewest_faults(edit self, point: Point) -> Int? {
+  if point.time == @end {
+    return if @world.is_over(point.turn) or point.turn.is_excused { 0 } else { 1 }
+  }
+
+  if @fewest.get(point) is some(known) { return known }
+  fewest = @moves(point).filter_map(move => (try @fewest_faults(move.to)) + move.faults).min()
+  @fewest[point] = fewest
+  fewest
+}
+
+// A recording may have too many explanations to list. The tests expect few such worlds.
+const step_limit = 30_000
+
+// Returns the explanations that have the fewest faults, or none if it runs out of steps.
+fn Trying.best_explanations(edit self) -> List<List<Sent>>? {
+  var found = Set<List<Sent>>(), seen = Set<(Point, List<Sent>)>()
+  var waiting: List<(Point, List<Sent>)> = [(Point { time: 0 }, [])]
+  while waiting.pop() is some((point, pulses)) {
+    if point.time == @end {
+      found.add(pulses)
+      continue
     }
 
-    return
+    if seen.has((point, pulses)) { continue }
+    seen.add((point, pulses))
+    if seen.size > step_limit { return none }
+
+    fewest = @fewest_faults(point) else panic("readable wires have an explanation")
+    for move in @moves(point) {
+      if @fewest_faults(move.to) != fewest - move.faults { continue }
+      waiting.push((move.to, if move.pulse is some(pulse) { pulses + [pulse] } else { pulses }))
+    }
   }
 
-  @extend(pulses, drawn, time, next + 1, edit trying)
-
-  kind = @kinds[next]
-  if not trying.accepted[time].has(@state(time) | kind.code) { return }
-  if kind.role is :start | :picture and time < drawn.ends[Int(kind.role)] { return }
-  longer = pulses + [Sent { role: kind.role, code: kind.code, start: time }]
-  if @read(longer).1 > trying.most_faults { return }
-
-  for end in time + kind.shortest..=min(time + kind.longest, duration) {
-    if not (every at in time..end { trying.accepted[at].has(@state(at) | kind.code) }) { return }
-    var higher = copy drawn
-    for at in time..end { higher.high[at] |= kind.code }
-    higher.ends[Int(kind.role)] = end
-    @extend(longer, higher, time, next + 1, edit trying)
-  }
+  found.keys()
 }
 
-// Returns the explanations that have the fewest faults, which is an empty list if they all have
-// too many. Returns none if it runs out of steps.
-fn World.best_explanations(self) -> List<List<Sent>>? {
-  turn: List<Role> = [:button, :end, :start, :picture]
-  ranked = World {
-    ..self,
-    kinds: @kinds.sorted_by(kind => (turn.find(kind.role) else 0, kind.code)),
+// Returns each stretch of activity, from quiet wires to quiet wires, that has no explanation.
+fn World.unreadable(self, leeways: [Leeway]) -> List<Unreadable> {
+  longest_steady = Role.all.sum(role => {
+    @kinds.filter(kind => kind.role == role).map(kind => kind.longest).max() else 0
+  })
+
+  var found = List<Unreadable>(), start = 0
+  for end, leeway in leeways {
+    if leeway.may != 0 { continue }
+
+    is_stuck = any time in start..end { @run_at(time).1 - time > longest_steady }
+    if is_stuck {
+      found.push(Unreadable { start, end, trouble: :stuck })
+    } else if start < end {
+      var trying = Trying { world: self, leeways, end }
+      is_explained = trying.fewest_faults(Point { time: start }) is not none
+      if not is_explained { found.push(Unreadable { start, end, trouble: :no_fit }) }
+    }
+
+    start = end + 1
   }
 
-  all_states = List.filled_by(8, state => u8(state))
-  accepted = List.filled_by(duration, time => all_states.filter(state => @accepts(time, state)))
-
-  for most_faults in 0..=fault_limit {
-    var trying = Trying { most_faults, accepted }
-    ranked.extend([], Drawn { high: List.filled(duration, u8(0)) }, 0, 0, edit trying)
-    if trying.steps > step_limit { return none }
-    if not trying.found.is_empty() { return trying.found.keys() }
-  }
-
-  []
+  found
 }
 
-fn World.decoded(self) -> decoder.Decoding {
-  var text = if @has_glitches { "glitch 1\n" } else { "" }
+// Returns the outcome of a trial that has one explanation.
+fn World.plain_outcome(self, trial: [Sent]) -> Outcome {
+  roles = trial.map(pulse => pulse.role)
+  with_press = Role.all.filter(role => @has(role))
+  if roles == with_press.filter(role => role != :button) { return :no_press }
+  if roles != with_press { return :out_of_order }
+
+  press = roles.find(:button) else panic("every protocol has a button")
+  :timed(trial[press].start - trial[press - 1].start)
+}
+
+fn World.decoded(self) -> Decoding {
+  var text = "glitch {@glitch}\n"
   for kind in @kinds {
     text.add("{kind.role.name} {kind.code} {kind.shortest}-{kind.longest}\n")
   }
@@ -197,64 +288,117 @@ fn World.decoded(self) -> decoder.Decoding {
   decoder.decode(Protocol.read(text), wires.spans_of(changes))
 }
 
-fn as_sent(recovered: [pulses.Pulse]) -> List<Sent> {
+fn as_sent(recovered: [Pulse]) -> List<Sent> {
   recovered.map(pulse => Sent { role: pulse.role, code: pulse.code, start: pulse.start })
+}
+
+// The listed pulses fit the wires, and none could be listed as any longer.
+fn World.expect_fit(self, leeways: [Leeway], decoding: Decoding) {
+  var states = List.filled(@states.size, u8(0))
+  for at, pulse in decoding.pulses {
+    kind = @kinds.first_where(kind => kind.code == pulse.code) else panic("expected a valid code")
+    expect kind.role == pulse.role and kind.shortest <= pulse.end - pulse.start <= kind.longest
+
+    next = decoding.pulses[at + 1..].first_where(other => {
+      other.role == pulse.role and pulse.role is :start | :picture
+    })
+
+    expect pulse.end <= (next?.start else @states.size)
+    expect pulse.end - pulse.start == kind.longest
+      or (leeways[pulse.end].may & pulse.code) != pulse.code
+      or next?.start == pulse.end
+
+    for time in pulse.start..pulse.end { states[time] |= pulse.code }
+  }
+
+  for time, state in states {
+    is_unreadable = decoding.unreadable.any(burst => burst.start <= time < burst.end)
+    expect if is_unreadable { state == 0 } else { leeways[time].accepts(state) }
+  }
+}
+
+// What the worlds reached. `beside_damage` counts the readable trials in a damaged recording.
+type Tally {
+  timed: Int = 0,
+  ambiguous: Int = 0,
+  unreadable: Int = 0,
+  beside_damage: Int = 0,
+  damaged_worlds: Int = 0,
+  unfinished_worlds: Int = 0,
+}
+
+fn World.expect_agreement(self, edit tally: Tally) {
+  decoding = @decoded()
+  recovered = as_sent(decoding.pulses)
+  isolated = @isolated()
+  for (pulse, end) in isolated {
+    expect recovered.filter(other => pulse.start <= other.start < end) == [pulse]
+  }
+
+  turns: List<Role> = [:button, :end, :start, :picture]
+  ranked = World {
+    ..self,
+    kinds: @kinds.sorted_by(kind => (turns.find(kind.role) else 0, kind.code)),
+  }
+
+  leeways = @leeways()
+  unreadable = ranked.unreadable(leeways)
+  expect decoding.unreadable == unreadable
+  if not unreadable.is_empty() { tally.damaged_worlds += 1 }
+
+  @expect_fit(leeways, decoding)
+  trials = trials_in(recovered)
+  expect decoding.trials.map(trial => as_sent(trial.pulses)) == trials
+
+  var trying = Trying { world: ranked, leeways, unreadable, end: @states.size }
+  best = trying.best_explanations() else {
+    tally.unfinished_worlds += 1
+    return
+  }
+
+  // Apart from the isolated pulses, what's listed is a best explanation that has the fewest pulses.
+  fewest = best.map(pulses => pulses.size).min()
+  expect best.any(pulses => {
+    pulses.size == fewest and apart_from(isolated, pulses) == apart_from(isolated, recovered)
+  })
+
+  readings = best.map(pulses => trials_in(pulses))
+  for at, trial in trials {
+    outcome = decoding.trials[at].outcome
+    end = trials.get(at + 1).map(next => next[0].start) else @states.size
+    if unreadable.first_where(burst => trial[0].start < burst.end and burst.start < end)
+        is some(burst) {
+      expect outcome == :unreadable(burst)
+      tally.unreadable += 1
+      continue
+    }
+
+    if not unreadable.is_empty() { tally.beside_damage += 1 }
+    if readings.all(reading => reading.has(trial)) {
+      expect outcome == @plain_outcome(trial)
+      if outcome is :timed(_) { tally.timed += 1 }
+    } else {
+      expect outcome is :ambiguous(rival) and is_rival(as_sent(rival), trial, readings)
+      tally.ambiguous += 1
+    }
+  }
+}
+
+fn apart_from(isolated: [(Sent, Int)], pulses: [Sent]) -> List<Sent> {
+  pulses.filter(pulse => not isolated.any(((alone, end)) => alone.start <= pulse.start < end))
+}
+
+// A rival is empty if its explanation has no trial yet.
+fn is_rival(rival: [Sent], trial: [Sent], readings: [List<List<Sent>>]) -> Bool {
+  readings.any(reading => not reading.has(trial) and (rival.is_empty() or reading.has(rival)))
 }
 
 test "the decoder agrees with a model that tries every explanation" {
   set_time_limit(120s)
-  var rng = random.new(1), timed = 0, ambiguous = 0, unreadable = 0, unfinished = 0
-  for _ in 0..2000 {
-    world = random_world(edit rng)
-    decoding = world.decoded()
-    recovered = as_sent(decoding.pulses)
-
-    for (pulse, end) in world.isolated() {
-      expect recovered.filter(other => pulse.start <= other.start < end) == [pulse]
-    }
-
-    for pulse in decoding.pulses {
-      expect world.kinds.any(kind => {
-        kind.code == pulse.code and kind.shortest <= pulse.end - pulse.start <= kind.longest
-      })
-    }
-
-    for role in [Role.start, :picture] {
-      listed = decoding.pulses.filter(pulse => pulse.role == role)
-      expect every at in 1..listed.size { listed[at - 1].end <= listed[at].start }
-    }
-
-    if decoding.unreadable.any(burst => burst.trouble == :stuck) { continue }
-    best = world.best_explanations() else {
-      unfinished += 1
-      continue
-    }
-
-    if not decoding.unreadable.is_empty() {
-      expect best.is_empty()
-      unreadable += 1
-      continue
-    }
-
-    for glitch in decoding.glitches {
-      expect every time in glitch.start..glitch.end { world.accepts(time, glitch.recombined) }
-    }
-
-    expect decoding.trials.map(trial => as_sent(trial.pulses)) == world.read(recovered).0
-    if best.is_empty() {
-      expect world.total_faults(recovered) > fault_limit
-      continue
-    }
-
-    if world.isolated().is_empty() { expect best.has(recovered) }
-    for trial in decoding.trials {
-      is_certain = best.all(explanation => world.read(explanation).0.has(as_sent(trial.pulses)))
-      expect (trial.outcome is :ambiguous(_)) == not is_certain
-      if not is_certain { ambiguous += 1 }
-      if trial.outcome is :timed(_) { timed += 1 }
-    }
-  }
+  var rng = random.new(1), tally = Tally {}
+  for _ in 0..2000 { small_world(edit rng).expect_agreement(edit tally) }
 
   // The worlds have to reach each kind of answer.
-  expect timed > 200 and ambiguous > 400 and unreadable > 100 and unfinished < 100
+  expect tally.timed > 200 and tally.ambiguous > 400 and tally.unreadable > 50
+  expect tally.damaged_worlds > 100 and tally.beside_damage > 20 and tally.unfinished_worlds < 10
 }
