@@ -50,6 +50,64 @@ fn random_script(kinds: [Kind], edit rng: random.Rng) -> List<Kind> {
   Role.all.filter_map(role => kinds.first_where(kind => kind.role == role))
 }
 
+// Two to five trials, some of them disorderly, on any of the eight wires. Noise may be brief enough
+// to be a glitch, or long enough to make the wires unreadable.
+fn long_world(edit rng: random.Rng) -> World {
+  glitch = rng.below(4)
+  kinds = random_kinds(glitch, edit rng)
+  crowding = [0.1, 0.3, 0.6][rng.below(3)]
+
+  var states = List<u8>(), start = rng.below(3)
+  for _ in 0..rng.between(2, 5) {
+    for role in random_roles(edit rng) {
+      kind = rng.choice(kinds.filter(kind => kind.role == role)) else continue
+      end = start + rng.between(kind.shortest, kind.longest)
+      states.grow_to(end, 0)
+      for time in start..end { states[time] |= kind.code }
+      start = if rng.chance(crowding) { rng.between(start, end) } else { end + rng.between(1, 6) }
+    }
+  }
+
+  states.grow_by(glitch + 4, 0)
+  for _ in 0..rng.below(4) {
+    (first, wire) = (rng.below(states.size - glitch - 3), u8(1 << rng.below(8)))
+    for time in first..first + rng.between(1, glitch + 2) { states[time] ^= wire }
+  }
+
+  states.grow_by(glitch + 1, 0)
+  World { kinds, glitch, states }
+}
+
+// A role may have several codes. Each has one to three wires, of a set that's often small.
+fn random_kinds(glitch: Int, edit rng: random.Rng) -> List<Kind> {
+  var roles: List<Role> = [:picture, :button]
+  for role in Role.all[..] + Role.all {
+    if rng.chance(0.4) { roles.push(role) }
+  }
+
+  usable = rng.sample<u8>([1, 2, 4, 8, 16, 32, 64, 128], rng.between(4, 8))
+  var kinds = List<Kind>()
+  while kinds.size < roles.size {
+    code = u8(rng.sample(usable, rng.between(1, 3)).sum(wire => Int(wire)))
+    if kinds.any(kind => kind.code == code) { continue }
+    shortest = glitch + rng.between(1, 5)
+    longest = shortest + rng.below(if rng.chance(0.3) { 6 } else { 2 })
+    kinds.push(Kind { role: roles[kinds.size], code, shortest, longest })
+  }
+
+  kinds
+}
+
+// Returns a trial's roles in order, but now and then with one left out or added.
+fn random_roles(edit rng: random.Rng) -> List<Role> {
+  var roles = Role.all.filter(_ => rng.chance(0.93))
+  if rng.chance(0.15) {
+    roles.insert(rng.between(0, roles.size), Role.all[rng.below(4)])
+  }
+
+  roles
+}
+
 fn World.state(self, time: Int) -> u8 { @states.get(time) else 0 }
 fn World.has(self, role: Role) -> Bool { @kinds.any(kind => kind.role == role) }
 
@@ -401,4 +459,19 @@ test "the decoder agrees with a model that tries every explanation" {
   // The worlds have to reach each kind of answer.
   expect tally.timed > 200 and tally.ambiguous > 400 and tally.unreadable > 50
   expect tally.damaged_worlds > 100 and tally.beside_damage > 20 and tally.unfinished_worlds < 10
+}
+
+test "the decoder agrees with the model on whole sessions, with noise and unreadable wires" {
+  set_time_limit(120s)
+  var rng = random.new(2), tally = Tally {}
+  for _ in 0..2000 { long_world(edit rng).expect_agreement(edit tally) }
+
+  expect tally.timed > 2000 and tally.ambiguous > 1500 and tally.unreadable > 800
+  expect tally.beside_damage > 1500 and tally.unfinished_worlds < 100
+}
+
+// `stet test --for 5m` goes on to other worlds with this one.
+test "the decoder agrees with the model on the session of any seed" (seed: Int) {
+  var rng = random.new(seed), tally = Tally {}
+  long_world(edit rng).expect_agreement(edit tally)
 }
