@@ -115,9 +115,9 @@ Only tested:
   2,000 small recordings. It also checks that where the wires are readable, a glitch is only ever a
   brief state.
 - That a session of isolated valid pulses gives exactly the C decoder's events.
-- That in a clean simulated session of four sample protocols, every decoded trial is either
-  ambiguous or just what was sent. That isn't so for every protocol, such as one whose starts are
-  long enough to overlap.
+- That in a clean simulated session, every decoded trial is either ambiguous or just what was sent,
+  on about 2,000 made-up protocols. That isn't so if two starts were sent overlapping, or if trials
+  run together for so long that the wires count as stuck.
 - Which trials a rehearsal pairs, that each pair is printed as a row, that each difference gets a
   true reason, and that a trial that was decoded as sent is never called misread. A slow model
   checks these on 2,000 made-up protocols.

@@ -270,3 +270,29 @@ test "with any protocol, a missing or misread trial gets a true reason" {
     expect reasons.count(reason => reason.contains(words)) >= 5
   }
 }
+
+// What was sent is then one of the best explanations, so a wrong trial would always have a rival.
+test "with any protocol, a clean session's trial is ambiguous or as sent, unless starts overlap" {
+  var sessions = 0, timed = 0
+  for seed in 0..2000 {
+    var rng = random.new(seed)
+    protocol = random_protocol(edit rng)
+    world = World.of(protocol, simulation.simulate_session(protocol, seed, 10, true))
+    starts = world.sent().filter(pulse => pulse.role == :start)
+    if any at in 1..starts.size { are_on_together(starts[at - 1], starts[at]) } { continue }
+
+    // Trials that run together can hold one state for so long that the wires count as stuck.
+    expect world.decoding.unreadable.all(burst => burst.trouble == :stuck)
+    if not world.decoding.unreadable.is_empty() { continue }
+
+    sessions += 1
+    for trial in world.decoding.trials {
+      if trial.outcome is :ambiguous(_) { continue }
+      expect trial.outcome is :timed(_) | :no_press
+      expect world.made.trials.any(sent => is_same(sent, trial.pulses))
+      if trial.outcome is :timed(_) { timed += 1 }
+    }
+  }
+
+  expect sessions > 1950 and timed > 10_000
+}
