@@ -56,9 +56,27 @@ fn evidence_of(protocol: Protocol, spans: [Span], at: Int) -> Evidence {
   Evidence { start, end, allowed: state | steady, needed: state & steady }
 }
 
+pub spec fn are_apart(bursts: [Burst]) -> Bool {
+  (every burst in bursts { burst.start() < burst.end() }) and every j in 0..bursts.size {
+    every i in 0..j { bursts[i].end() <= bursts[j].start() }
+  }
+}
+
 pub fn bursts_of(protocol: Protocol, spans: [Span]) -> List<Burst> {
+  proved require wires.are_joined(spans)
+  claim are_apart(result)
+
   var bursts = List<Burst>(), current = List<Evidence>()
   for at in 0..spans.size {
+    invariant are_apart(bursts)
+    invariant if not current.is_empty() {
+      at > 0
+        and current[0].start < current[current.size - 1].end == spans[at - 1].end
+        and every burst in bursts { burst.end() <= current[0].start }
+    }
+
+    invariant every burst in bursts { at > 0 and burst.end() <= spans[at - 1].end }
+
     evidence = evidence_of(protocol, spans, at)
     if evidence.allowed != 0 {
       current.push(evidence)

@@ -4,6 +4,7 @@ import ./order { Order }
 import ./protocol { Protocol }
 import ./pulses { Pulse }
 import ./recombine { Glitch }
+import ./rivals
 import ./search { Unreadable }
 import ./trials { Trial }
 import ./wires { Span }
@@ -22,11 +23,27 @@ pub fn Decoding.trial_of(self, pulse: Pulse) -> Size? {
 }
 
 pub fn decode(protocol: Protocol, spans: [Span]) -> Decoding {
+  require wires.are_joined(spans)
   claim recombine.reproduces(spans, result.pulses, result.glitches)
   claim every glitch in result.glitches { recombine.is_real(glitch, spans, result.pulses) }
   claim every at in 0..spans.size {
     if bursts.isolated_pulse(protocol, spans, at) is some(pulse) { result.pulses.has(pulse) }
   }
+
+  claim trials.is_grouping(result.pulses, result.trials.map(trial => trial.pulses))
+  claim every trial in result.trials {
+    if trial.outcome is :timed(ms) { trials.is_reaction_time(trial.pulses, ms) }
+  }
+
+  // Every rival and all the unreadable wires that the search finds reach the trials.
+  spec searched = search.explain(protocol, bursts.bursts_of(protocol, spans))
+  claim result.unreadable == searched.unreadable
+  claim trials.are_judged(
+    Order.of(protocol),
+    result.trials,
+    rivals.rivals_of(result.trials.map(trial => trial.pulses), searched.explanations),
+    result.unreadable,
+  )
 
   found = search.explain(protocol, bursts.bursts_of(protocol, spans))
   pulses = keeping_isolated(protocol, spans, found.simplest())

@@ -7,6 +7,9 @@ import ./pulses { Role }
 pub data Order { has_start: Bool, has_end: Bool }
 
 pub fn Order.of(protocol: Protocol) -> Order {
+  claim result.has_start == any _, marker in protocol.markers { marker.role == :start }
+  claim result.has_end == any _, marker in protocol.markers { marker.role == :end }
+
   Order { has_start: protocol.has(:start), has_end: protocol.has(:end) }
 }
 

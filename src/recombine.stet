@@ -41,7 +41,7 @@ fn is_in_order(pulses: [Pulse]) -> Bool {
 }
 
 pub fn glitches(spans: [Span], pulses: [Pulse]) -> List<Glitch> {
-  require every i in 1..spans.size { spans[i - 1].end == spans[i].start }
+  require wires.are_joined(spans)
   require is_in_order(pulses)
   claim reproduces(spans, pulses, result)
   claim every glitch in result { is_real(glitch, spans, pulses) }

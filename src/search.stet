@@ -2,7 +2,7 @@
 //
 // It takes the candidate pulses in order, and tries each explanation so far with and without the
 // next one. Explanations that have the same future are merged, and only their best are kept.
-import ./bursts { Burst }
+import ./bursts { Burst, are_apart }
 import ./candidates { Budget, Candidate, Due, Puzzle, Trouble }
 import ./lattice { Explanations, Lattice, NodeId }
 import ./order { Order, Progress, largest_comeback }
@@ -51,6 +51,12 @@ type Frontier = Map<State, Best>
 
 pub data Unreadable { start: Int, end: Int, trouble: Trouble }
 
+pub spec fn are_in_order(unreadable: [Unreadable]) -> Bool {
+  (every burst in unreadable { burst.start < burst.end }) and every j in 0..unreadable.size {
+    every i in 0..j { unreadable[i].end <= unreadable[j].start }
+  }
+}
+
 // The explanations have no pulses in the unreadable bursts.
 pub data Found { explanations: Explanations, unreadable: List<Unreadable> }
 
@@ -68,11 +74,17 @@ pub fn Found.simplest(self) -> List<Pulse> {
 }
 
 pub fn explain(protocol: Protocol, bursts: [Burst]) -> Found {
+  proved require are_apart(bursts)
+  claim are_in_order(result.unreadable)
+
   var search = Search { order: Order.of(protocol), lattice: Lattice.new() }
   var frontier = Frontier(), unreadable = List<Unreadable>()
   frontier[State { progress: Progress {} }] = Best { faults: 0, node: lattice.no_pulses }
 
-  for burst in bursts {
+  for at, burst in bursts {
+    invariant are_in_order(unreadable)
+    invariant every lost in unreadable { at > 0 and lost.end <= bursts[at - 1].end() }
+
     frontier = search.after_burst(protocol, burst, frontier) catch trouble {
       unreadable.push(Unreadable { start: burst.start(), end: burst.end(), trouble })
       search.after_losing_track(frontier)

@@ -1,4 +1,6 @@
 // Assembles pulses into trials, and decides which trials get a reaction time.
+part trial_rules
+
 import ./lattice { Explanations }
 import ./order { Order, Progress }
 import ./pulses { Pulse, Role }
@@ -26,13 +28,25 @@ pub fn Trial.reaction_time(self) -> ReactionTime? {
   if @outcome is :timed(ms) { ms } else { none }
 }
 
-// The pulses and the unreadable bursts are in order.
+// The pulses are in order.
 pub fn assemble(
   order: Order,
   pulses: [Pulse],
   explanations: Explanations,
   unreadable: [Unreadable],
 ) -> List<Trial> {
+  proved require search.are_in_order(unreadable)
+  claim is_grouping(pulses, result.map(trial => trial.pulses))
+  claim are_judged(
+    order,
+    result,
+    rivals.rivals_of(result.map(trial => trial.pulses), explanations),
+    unreadable,
+  )
+  claim every trial in result {
+    if trial.outcome is :timed(ms) { is_reaction_time(trial.pulses, ms) }
+  }
+
   groups = group(order, pulses)
   rivals_found = rivals.rivals_of(groups, explanations)
   List.filled_by(groups.size, at => {
@@ -44,8 +58,14 @@ pub fn assemble(
 
 // Presses and ends that come before the first trial belong to none.
 fn group(order: Order, pulses: [Pulse]) -> List<List<Pulse>> {
+  claim is_grouping(pulses, result)
+
   var groups = List<List<Pulse>>(), progress = Progress {}
-  for pulse in pulses {
+  for at, pulse in pulses {
+    invariant is_grouping(pulses[..at], groups)
+    invariant (progress.phase == :started)
+      == (groups.last() is some(trial) and awaits_picture(trial))
+
     step = order.step(progress, pulse.role)
     progress = step.next
     if step.opens_trial { groups.push([]) }
@@ -56,27 +76,16 @@ fn group(order: Order, pulses: [Pulse]) -> List<List<Pulse>> {
 }
 
 fn first_between(unreadable: [Unreadable], start: Int, end: Int) -> Unreadable? {
-  burst = try unreadable.get(unreadable.partition_point(burst => burst.start < start))
+  proved require search.are_in_order(unreadable)
+  claim (result is not none) == any burst in unreadable { start < burst.end and burst.start < end }
+
+  burst = try unreadable.get(unreadable.partition_point(burst => burst.end <= start))
   if burst.start < end { burst } else { none }
 }
 
 fn judge(order: Order, pulses: [Pulse], rival: List<Pulse>?, damage: Unreadable?) -> Outcome {
-  claim (result is :ambiguous(_)) == (rival is not none and damage is none)
-  claim (result is :timed(_))
-    == (rival is none and damage is none and has_roles(pulses, order.expected(true)))
-
-  // No reaction time is ever taken from one of several pictures or presses.
-  claim if result is :timed(ms) {
-    (any picture in pulses { picture.role == :picture })
-      and (any press in pulses { press.role == :button })
-      and every picture in pulses {
-        every press in pulses {
-          if picture.role == :picture and press.role == :button {
-            ms == press.start - picture.start
-          }
-        }
-      }
-  }
+  claim is_judged(order, pulses, result, rival is not none, damage is not none)
+  claim if result is :timed(ms) { is_reaction_time(pulses, ms) }
 
   if damage is some(burst) { return :unreadable(burst) }
   if rival is some(other) { return :ambiguous(other) }

@@ -15,6 +15,11 @@ pub data Change { time: Time, state: u8 }
 // The wires are in one state from `start` until just before `end`.
 pub data Span { start: Int, end: Int, state: u8 } where 0 <= start < end <= end_of_time
 
+// Each span begins where the one before it ends.
+pub fn are_joined(spans: [Span]) -> Bool {
+  every i in 1..spans.size { spans[i - 1].end == spans[i].start }
+}
+
 // Divides all of time into spans. The changes have to be in order, and the wires begin low.
 pub fn spans_of(changes: [Change]) -> List<Span> {
   // The spans begin at time 0, and the wires are low until the first change.
