@@ -2,13 +2,35 @@
 // state says about the pulses behind it.
 import ./protocol { Protocol }
 import ./pulses { Pulse }
-import ./wires { Code, Span }
+import ./wires { Code, Span, end_of_time, is_high }
 
 // From `start` to `end`, pulses may use only the `allowed` wires, and have to cover the `needed`
 // ones. Both are the recorded state, unless that's brief enough to be noise.
 pub data Evidence { start: Int, end: Int, allowed: u8, needed: u8 }
+  where 0 <= start < end <= end_of_time
 
-pub data Burst { evidence: List<Evidence> } where evidence.size > 0
+pub spec fn needs(evidence: [Evidence], wire: Int, time: Int) -> Bool {
+  0 <= wire < 8 and any state in evidence {
+    state.start <= time < state.end and is_high(state.needed, wire)
+  }
+}
+
+pub spec fn allows(evidence: [Evidence], code: u8, time: Int) -> Bool {
+  any state in evidence {
+    state.start <= time < state.end and (state.allowed & code) == code
+  }
+}
+
+// Each state begins where the one before it ends.
+pub spec fn is_unbroken(evidence: [Evidence]) -> Bool {
+  (every i in 1..evidence.size { evidence[i - 1].end == evidence[i].start })
+    and every j in 0..evidence.size {
+      every i in 0..j { evidence[i].end <= evidence[j].start }
+    }
+}
+
+pub type Burst { pub readonly evidence: List<Evidence> } where evidence.size > 0
+  claim is_unbroken(@evidence)
 
 pub fn Burst.start(self) -> Int { @evidence[0].start }
 pub fn Burst.end(self) -> Int { @evidence[@evidence.size - 1].end }
@@ -68,7 +90,7 @@ pub fn bursts_of(protocol: Protocol, spans: [Span]) -> List<Burst> {
 
   var bursts = List<Burst>(), current = List<Evidence>()
   for at in 0..spans.size {
-    invariant are_apart(bursts)
+    invariant are_apart(bursts) and is_unbroken(current)
     invariant if not current.is_empty() {
       at > 0
         and current[0].start < current[current.size - 1].end == spans[at - 1].end

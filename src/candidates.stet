@@ -1,5 +1,5 @@
 // Lists every valid pulse that could lie within a burst.
-import ./bursts { Burst }
+import ./bursts { Burst, Evidence, allows, is_unbroken, needs }
 import ./protocol { Marker, Protocol }
 import ./pulses { Pulse, Role }
 import ./wires { end_of_time, is_high }
@@ -34,11 +34,45 @@ pub const nothing_due: Due = [end_of_time; 8]
 // may cut a start short, or the next picture a picture, at `earliest_end` or later.
 pub data Candidate { pulse: Pulse, earliest_end: Int }
 
-// `ends` has the time at which each of the burst's states ends.
-pub type Puzzle { pub readonly candidates: List<Candidate>, ends: List<Int>, due_from: List<Due> }
+pub type Puzzle {
+  pub readonly candidates: List<Candidate>,
+  pub readonly evidence: List<Evidence>,
+  due_from: List<Due>,
+}
+  claim is_unbroken(@evidence) and are_dues(@evidence, @due_from)
+
+// No wire is needed from a state on until it's due.
+spec fn are_dues(evidence: [Evidence], due_from: [Due]) -> Bool {
+  due_from.size == evidence.size + 1 and every later, state in evidence {
+    every at in 0..=later {
+      every wire in 0..8 {
+        if is_high(state.needed, wire) { due_from[at][wire] <= state.start }
+      }
+    }
+  }
+}
+
+// The pulse is valid, even if it ends at its earliest, and uses only wires that are allowed.
+pub spec fn Candidate.is_fit(self, protocol: Protocol, evidence: [Evidence]) -> Bool {
+  protocol.is_valid(@pulse)
+    and @pulse.start + protocol.shortest(@pulse.code) <= @earliest_end <= @pulse.end
+    and every time in @pulse.start..@pulse.end { allows(evidence, @pulse.code, time) }
+}
+
+pub spec fn are_in_order(candidates: [Candidate]) -> Bool {
+  every j in 0..candidates.size {
+    every i in 0..j { candidates[i].pulse.start <= candidates[j].pulse.start }
+  }
+}
 
 // The candidates are in order of their places.
 pub fn Puzzle.of(protocol: Protocol, burst: Burst, edit budget: Budget) -> Puzzle {
+  claim if succeeds {
+    result.evidence == burst.evidence
+      and are_in_order(result.candidates)
+      and every candidate in result.candidates { candidate.is_fit(protocol, burst.evidence) }
+  }
+
   if burst.end() == end_of_time { fail Trouble.cut_off }
 
   // Any steady state could be read as one pulse sent over and over, which would invent trials.
@@ -50,6 +84,8 @@ pub fn Puzzle.of(protocol: Protocol, burst: Burst, edit budget: Budget) -> Puzzl
     for _, marker in protocol.markers {
       reach = reach_of(burst, at, marker)
       for start in state.start..min(state.end, reach - marker.shortest + 1) {
+        invariant every candidate in candidates { candidate.is_fit(protocol, burst.evidence) }
+
         budget.spend(1)
         end = min(start + marker.longest, reach)
         pulse = Pulse { role: marker.role, code: marker.code, start, end }
@@ -60,11 +96,20 @@ pub fn Puzzle.of(protocol: Protocol, burst: Burst, edit budget: Budget) -> Puzzl
 
   candidates.sort_by(candidate => candidate.pulse.place())
   for role in Role.all { delay_earliest_ends(edit candidates, role) }
-  Puzzle { candidates, ends: burst.evidence.map(state => state.end), due_from: dues_of(burst) }
+  Puzzle { candidates, evidence: burst.evidence, due_from: dues_of(burst) }
 }
 
 // A pulse needn't end early until another could cut it short.
 fn delay_earliest_ends(edit candidates: List<Candidate>, role: Role) {
+  claim candidates.size == old candidates.size
+  claim every at, candidate in candidates {
+    was = (old candidates)[at]
+    candidate.pulse == was.pulse
+      and if was.earliest_end <= was.pulse.end {
+        was.earliest_end <= candidate.earliest_end <= was.pulse.end
+      }
+  }
+
   onsets = candidates.filter_map(candidate => {
     if role.is_exclusive() and candidate.pulse.role == role { candidate.pulse.start } else { none }
   })
@@ -79,6 +124,8 @@ fn delay_earliest_ends(edit candidates: List<Candidate>, role: Role) {
 // Returns how long the marker's wires stay allowed from this state on. It looks no further than a
 // pulse that begins in the state could last.
 fn reach_of(burst: Burst, at: Int, marker: Marker) -> Int {
+  claim every time in burst.evidence[at].start..result { allows(burst.evidence, marker.code, time) }
+
   horizon = burst.evidence[at].end + marker.longest
   for state in burst.evidence[at..] {
     if state.start >= horizon or (state.allowed & marker.code) != marker.code { return state.start }
@@ -89,6 +136,8 @@ fn reach_of(burst: Burst, at: Int, marker: Marker) -> Int {
 
 // Returns what's due from the start of each state on, and then from the burst's end.
 fn dues_of(burst: Burst) -> List<Due> {
+  claim are_dues(burst.evidence, result)
+
   var dues = List.filled(burst.evidence.size + 1, nothing_due)
   for at, state in reverse burst.evidence {
     for wire in 0..8 {
@@ -99,11 +148,25 @@ fn dues_of(burst: Burst) -> List<Due> {
   dues
 }
 
-pub fn Puzzle.due(self) -> Due { @due_from[0] }
+pub fn Puzzle.due(self) -> Due {
+  claim every wire in 0..8 {
+    every time in 0..result[wire] { not needs(@evidence, wire, time) }
+  }
+
+  @due_from[0]
+}
 
 // Returns what's due on a code's wires once its pulse has ended, and 0 for the other wires.
 pub fn Puzzle.due_after(self, code: u8, end: Int) -> Due {
-  at = @ends.partition_point(state_end => state_end <= end)
+  claim every wire in 0..8 {
+    if is_high(code, wire) {
+      every time in end..result[wire] { not needs(@evidence, wire, time) }
+    } else {
+      result[wire] == 0
+    }
+  }
+
+  at = @evidence.partition_point(state => state.end <= end)
   var due: Due = [0; 8]
   for wire in 0..8 {
     if is_high(code, wire) { due[wire] = max(@due_from[at][wire], end) }

@@ -1,5 +1,5 @@
 // An experiment's protocol: which codes are valid, what they mean, and how long their pulses last.
-import ./pulses { Role }
+import ./pulses { Pulse, Role }
 import ./wires { Code, Time }
 
 pub data Marker { code: Code, role: Role, shortest: Time, longest: Time }
@@ -10,6 +10,7 @@ pub type Protocol {
   // A state of the wires that lasts no longer than this may be noise.
   pub readonly glitch_ms: Time,
 }
+  claim every code, marker in @markers { marker.code == code }
 
 pub data BadProtocol { message: Text }
 
@@ -31,6 +32,15 @@ pub fn Protocol.built_in() -> Protocol {
 }
 
 pub fn Protocol.marker(self, state: u8) -> Marker? { @markers.get(try Code.of(state)) }
+
+// The pulse has one of the protocol's codes, with that code's role and one of its lengths.
+pub spec fn Protocol.is_valid(self, pulse: Pulse) -> Bool {
+  @markers.get(pulse.code) is some(marker)
+    and marker.role == pulse.role
+    and marker.shortest <= pulse.end - pulse.start <= marker.longest
+}
+
+pub spec fn Protocol.shortest(self, code: Code) -> Int { @markers.get(code)?.shortest else 1 }
 
 pub fn Protocol.markers_of(self, role: Role) -> List<Marker> {
   @markers.values().filter(marker => marker.role == role).sorted_by(marker => marker.code)
