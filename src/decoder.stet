@@ -46,7 +46,7 @@ pub fn decode(protocol: Protocol, spans: [Span]) -> Decoding {
   )
 
   found = search.explain(protocol, bursts.bursts_of(protocol, spans))
-  pulses = keeping_isolated(protocol, spans, found.simplest())
+  pulses = keeping_isolated(protocol, spans, found.explanations.simplest())
   Decoding {
     glitches: recombine.glitches(spans, pulses),
     trials: trials.assemble(Order.of(protocol), pulses, found.explanations, found.unreadable),

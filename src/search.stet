@@ -7,7 +7,6 @@ import ./candidates { Budget, Candidate, Due, Puzzle, Trouble }
 import ./lattice { Explanations, Lattice, NodeId }
 import ./order { Order, Progress, largest_comeback }
 import ./protocol { Protocol }
-import ./pulses { Pulse }
 import ./wires { end_of_time, is_high }
 
 // All that an explanation's future depends on.
@@ -59,19 +58,6 @@ pub spec fn are_in_order(unreadable: [Unreadable]) -> Bool {
 
 // The explanations have no pulses in the unreadable bursts.
 pub data Found { explanations: Explanations, unreadable: List<Unreadable> }
-
-// Returns an explanation that has the fewest pulses, each of which is as long as it can be.
-pub fn Found.simplest(self) -> List<Pulse> {
-  var pulses = @explanations.simplest(), next_start = end_of_time, next_picture = end_of_time
-  for edit pulse in reverse pulses {
-    if not pulse.role.is_exclusive() { continue }
-    edit next = if pulse.role == :start { next_start } else { next_picture }
-    pulse.end = min(pulse.end, next)
-    next = pulse.start
-  }
-
-  pulses
-}
 
 pub fn explain(protocol: Protocol, bursts: [Burst]) -> Found {
   proved require are_apart(bursts)
