@@ -2,11 +2,15 @@
 //
 // It takes the candidate pulses in order, and tries each explanation so far with and without the
 // next one. Explanations that have the same future are merged, and only their best are kept.
-import ./bursts { Burst, are_apart }
+part search_proof
+
+import ./bursts { Burst, Evidence, allows, are_apart, needs }
 import ./candidates { Budget, Candidate, Due, Puzzle, Trouble }
-import ./lattice { Explanations, Lattice, NodeId }
+import ./explanation { are_possible, drives, is_explanation }
+import ./lattice { Explanations, Lattice, NodeId, followed_by }
 import ./order { Order, Progress, largest_comeback }
 import ./protocol { Protocol }
+import ./pulses { Pulse, Role }
 import ./wires { end_of_time, is_high }
 
 // All that an explanation's future depends on.
@@ -23,6 +27,9 @@ type Ongoing { earliest_end: Int = 0, latest_end: Int = 0, code: u8 = 0 }
 
 // No start or picture begins before this time, so the ongoing ones may last until then.
 fn State.advance(edit self, puzzle: Puzzle, time: Int) {
+  proved require time >= 0
+  claim has_advanced(puzzle.evidence, old self, self, time)
+
   @start.advance(puzzle, time, edit @due)
   @picture.advance(puzzle, time, edit @due)
 }
@@ -56,22 +63,45 @@ pub spec fn are_in_order(unreadable: [Unreadable]) -> Bool {
   }
 }
 
-// The explanations have no pulses in the unreadable bursts.
-pub data Found { explanations: Explanations, unreadable: List<Unreadable> }
+// For the proofs, `readable` has the states of the other bursts.
+pub data Found {
+  explanations: Explanations,
+  unreadable: List<Unreadable>,
+  readable: ProofOnly<List<Evidence>>,
+}
+
+pub spec fn is_accounted_for(burst: Burst, readable: [Evidence], unreadable: [Unreadable]) -> Bool {
+  (every state in burst.evidence { readable.has(state) })
+    or any lost in unreadable { lost.start == burst.start() and lost.end == burst.end() }
+}
 
 pub fn explain(protocol: Protocol, bursts: [Burst]) -> Found {
   proved require are_apart(bursts)
   claim are_in_order(result.unreadable)
+  claim is_explanation(protocol, result.readable, result.explanations.path())
+  claim every state in result.readable {
+    any burst in bursts { burst.evidence.has(state) }
+  }
 
-  var search = Search { order: Order.of(protocol), lattice: Lattice.new() }
+  claim every burst in bursts { is_accounted_for(burst, result.readable, result.unreadable) }
+
+  var search = Search { protocol, order: Order.of(protocol), lattice: Lattice.new() }
   var frontier = Frontier(), unreadable = List<Unreadable>()
   frontier[State { progress: Progress {} }] = Best { faults: 0, node: lattice.no_pulses }
 
   for at, burst in bursts {
     invariant are_in_order(unreadable)
     invariant every lost in unreadable { at > 0 and lost.end <= bursts[at - 1].end() }
+    invariant identical(search.protocol, protocol) and search.explains_all(frontier)
+    invariant every state in search.readable {
+      at > 0
+        and state.end <= bursts[at - 1].end()
+        and any done in bursts { done.evidence.has(state) }
+    }
 
-    frontier = search.after_burst(protocol, burst, frontier) catch trouble {
+    invariant every done in 0..at { is_accounted_for(bursts[done], search.readable, unreadable) }
+
+    frontier = search.after_burst(burst, frontier) catch trouble {
       unreadable.push(Unreadable { start: burst.start(), end: burst.end(), trouble })
       search.after_losing_track(frontier)
     }
@@ -79,26 +109,42 @@ pub fn explain(protocol: Protocol, bursts: [Burst]) -> Found {
     search.collect_garbage(edit frontier)
   }
 
-  Found { explanations: search.finish(frontier), unreadable }
+  Found { readable: search.readable, explanations: search.finish(frontier), unreadable }
 }
 
-type Search { order: Order, lattice: Lattice, nodes_last_kept: Size = 0 }
+type Search {
+  protocol: read Protocol,
+  order: Order,
+  lattice: Lattice,
+  nodes_last_kept: Size = 0,
+  readable: ProofOnly<List<Evidence>> = proof_only([]),
+}
 
 // Only explanations within `largest_comeback` of the best can matter, but the best isn't known in
 // advance. So this guesses a limit on the faults, and raises it until it's high enough.
-fn Search.after_burst(edit self, protocol: Protocol, burst: Burst, before: Frontier) -> Frontier {
+fn Search.after_burst(edit self, burst: Burst, before: Frontier) -> Frontier {
+  proved require @explains_all(before) and every state in @readable { state.end <= burst.start() }
+  claim if succeeds {
+    @readable == old @readable + burst.evidence and @explains_all(result)
+  } else {
+    @readable == old @readable and @explains_all(before)
+  }
+
   var budget = Budget.for_burst(burst)
-  puzzle = Puzzle.of(protocol, burst, edit budget)
+  puzzle = Puzzle.of(@protocol, burst, edit budget)
   faults_before = fewest_faults(before) else panic("some explanation has come this far")
   nodes_before = @lattice.nodes.size
 
   var limit = faults_before + largest_comeback
   loop {
+    invariant @lattice.paths == old @lattice.paths
+
     var attempt = Attempt { limit }
     var after = @try_candidates(puzzle, before, edit attempt, edit budget)
     if fewest_faults(after) is some(fewest) {
       if fewest + largest_comeback <= limit or not attempt.has_met_limit {
         after.retain((_, best) => best.faults <= fewest + largest_comeback)
+        @readable = proof_only(@readable + burst.evidence)
         return after
       }
 
@@ -122,19 +168,47 @@ fn Search.try_candidates(
   edit attempt: Attempt,
   edit budget: Budget,
 ) -> Frontier {
-  var frontier = Frontier()
-  for state, best in before { frontier[State { ..state, due: puzzle.due() }] = best }
-
-  for candidate in puzzle.candidates {
-    budget.spend(frontier.size)
-    frontier = @try_candidate(puzzle, candidate, frontier, edit attempt)
+  proved require @explains_all(before) and candidates.are_in_order(puzzle.candidates)
+  proved require every candidate in puzzle.candidates {
+    candidate.is_fit(@protocol, puzzle.evidence)
+      and every state in @readable { state.end <= candidate.pulse.start }
   }
 
+  claim (old @lattice.paths).is_prefix_of(@lattice.paths)
+  claim if succeeds {
+    explain_all(@protocol, @readable + puzzle.evidence, @lattice.paths, result)
+  }
+
+  spec goal = @goal(puzzle)
+  var frontier = Frontier()
+  for earlier, best in before {
+    invariant are_under_way(goal, @lattice.paths, frontier, onset(puzzle, 0))
+
+    state = State { progress: earlier.progress, due: puzzle.due() }
+    proof beginning(goal, @lattice.paths[best.node], state, onset(puzzle, 0))
+    frontier[state] = best
+  }
+
+  for at, candidate in puzzle.candidates {
+    invariant (old @lattice.paths).is_prefix_of(@lattice.paths)
+    invariant are_under_way(goal, @lattice.paths, frontier, onset(puzzle, at))
+
+    budget.spend(frontier.size)
+    frontier = @try_candidate(puzzle, candidate, frontier, edit attempt)
+    proof all_waiting(goal, @lattice.paths, frontier, candidate.pulse.start, onset(puzzle, at + 1))
+  }
+
+  spec paths = @lattice.paths
   var covered = Frontier()
   for earlier, best in frontier {
+    invariant paths.is_prefix_of(@lattice.paths)
+    invariant explain_all(@protocol, @readable + puzzle.evidence, @lattice.paths, covered)
+
     var state = copy earlier
     state.advance(puzzle, end_of_time)
     if state.due == candidates.nothing_due {
+      proof advancing(goal, paths[best.node], earlier, state, end_of_time)
+      proof finishing(goal, paths[best.node], state, end_of_time)
       @offer(edit covered, State { progress: state.progress }, best)
     }
   }
@@ -149,13 +223,25 @@ fn Search.try_candidate(
   before: Frontier,
   edit attempt: Attempt,
 ) -> Frontier {
+  proved require candidate.is_fit(@protocol, puzzle.evidence)
+  proved require are_under_way(@goal(puzzle), @lattice.paths, before, candidate.pulse.start)
+  claim (old @lattice.paths).is_prefix_of(@lattice.paths)
+  claim are_under_way(@goal(puzzle), @lattice.paths, result, candidate.pulse.start)
+
   Candidate { pulse, earliest_end } = candidate
+  spec goal = @goal(puzzle)
+  spec paths = @lattice.paths
   due_after = puzzle.due_after(pulse.code, earliest_end)
 
   var after = Frontier()
   for earlier, best in before {
+    invariant paths.is_prefix_of(@lattice.paths)
+    invariant are_under_way(goal, @lattice.paths, after, pulse.start)
+
     var state = earlier
     state.advance(puzzle, pulse.start)
+    spec advanced = state
+    proof advancing(goal, paths[best.node], earlier, advanced, pulse.start)
 
     // No later pulse can cover a wire that was due before this one.
     if state.due.any(time => time < pulse.start) { continue }
@@ -176,6 +262,7 @@ fn Search.try_candidate(
 
     state.progress = step.next
     cover(edit state.due, due_after)
+    proof taking(goal, paths[best.node], advanced, state, candidate)
 
     node = @lattice.add(:then(best.node, pulse, step.opens_trial))
     @offer(edit after, state, Best { faults, node })
@@ -185,12 +272,27 @@ fn Search.try_candidate(
 }
 
 fn Search.offer(edit self, edit frontier: Frontier, state: State, offered: Best) {
+  proved require offered.node < @lattice.paths.size
+    and every _, best in frontier { best.node < @lattice.paths.size }
+  claim (old @lattice.paths).is_prefix_of(@lattice.paths)
+  claim every key, best in frontier {
+    best.node < @lattice.paths.size
+      and ((key == state and @lattice.paths[best.node] == @lattice.paths[offered.node])
+        or ((old frontier).get(key) is some(was)
+          and @lattice.paths[best.node] == @lattice.paths[was.node]))
+  }
+
   edit best = frontier.get_or_insert(state, offered)
   best = @better(best, offered)
 }
 
 // A tie keeps both, since that's what makes a trial ambiguous.
 fn Search.better(edit self, a: Best, b: Best) -> Best {
+  proved require max(a.node, b.node) < @lattice.paths.size
+  claim (old @lattice.paths).is_prefix_of(@lattice.paths) and result.node < @lattice.paths.size
+  claim @lattice.paths[result.node] == @lattice.paths[a.node]
+    or @lattice.paths[result.node] == @lattice.paths[b.node]
+
   if a.faults != b.faults {
     return if a.faults < b.faults { a } else { b }
   }
@@ -202,8 +304,13 @@ fn Search.better(edit self, a: Best, b: Best) -> Best {
 fn fewest_faults(frontier: Frontier) -> Int? { frontier.map((_, best) => best.faults).min() }
 
 fn Search.after_losing_track(edit self, before: Frontier) -> Frontier {
+  proved require @explains_all(before)
+  claim @explains_all(result)
+
   var after = Frontier()
   for state, best in before {
+    invariant (old @lattice.paths).is_prefix_of(@lattice.paths) and @explains_all(after)
+
     @offer(edit after, State { progress: Progress { ..state.progress, is_lost: true } }, best)
   }
 
@@ -212,10 +319,16 @@ fn Search.after_losing_track(edit self, before: Frontier) -> Frontier {
 
 // Most nodes belong to explanations that have since been dropped.
 fn Search.collect_garbage(edit self, edit frontier: Frontier) {
+  proved require @explains_all(frontier)
+  claim @explains_all(frontier)
+
   if @lattice.nodes.size <= 2 * @nodes_last_kept { return }
 
-  nodes = @lattice.keep_only(frontier.map((_, best) => best.node))
-  for at, entry in frontier.entry_list() {
+  entries = replace(edit frontier, Frontier()).entry_list()
+  nodes = @lattice.keep_only(entries.map(entry => entry.value.node))
+  for at, entry in entries {
+    invariant @explains_all(frontier)
+
     frontier[entry.key] = Best { ..entry.value, node: nodes[at] }
   }
 
@@ -223,8 +336,17 @@ fn Search.collect_garbage(edit self, edit frontier: Frontier) {
 }
 
 fn Search.finish(take self, frontier: Frontier) -> Explanations {
+  proved require @explains_all(frontier)
+  claim is_explanation(old @protocol, old @readable, result.path())
+
   var search = self, overall: Best? = none
   for state, best in frontier {
+    invariant (old @lattice.paths).is_prefix_of(search.lattice.paths)
+    invariant if overall is some(so_far) {
+      so_far.node < search.lattice.paths.size
+        and is_explanation(old @protocol, old @readable, search.lattice.paths[so_far.node])
+    }
+
     finished = Best { ..best, faults: best.faults + search.order.faults_at_finish(state.progress) }
     overall = search.better(overall else finished, finished)
   }
