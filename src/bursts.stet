@@ -38,20 +38,66 @@ pub fn Burst.end(self) -> Int { @evidence[@evidence.size - 1].end }
 // The wires are low before a recording begins.
 fn state_of(spans: [Span], at: Int) -> u8 { spans.get(at)?.state else 0 }
 
-// Returns the span's pulse, if it has a valid code and length, and quiet wires on both sides.
-pub fn isolated_pulse(protocol: Protocol, spans: [Span], at: Int) -> Pulse? {
-  claim (result is not none)
-    == (0 <= at < spans.size
-      and (at == 0 or spans[at - 1].state == 0)
-      and (at == spans.size - 1 or spans[at + 1].state == 0)
-      and any code, valid in protocol.markers {
-        code == spans[at].state
-          and valid.shortest <= spans[at].end - spans[at].start <= valid.longest
-      })
+// The span has a valid code and length, and quiet wires on both sides.
+pub spec fn is_isolated(protocol: Protocol, spans: [Span], at: Int) -> Bool {
+  0 <= at < spans.size
+    and (at == 0 or spans[at - 1].state == 0)
+    and (at == spans.size - 1 or spans[at + 1].state == 0)
+    and any code, valid in protocol.markers {
+      code == spans[at].state and valid.shortest <= spans[at].end - spans[at].start <= valid.longest
+    }
+}
 
-  claim if result is some(pulse) {
-    pulse.code == spans[at].state and pulse.start == spans[at].start and pulse.end == spans[at].end
+pub spec fn is_whole_of(pulse: Pulse, span: Span) -> Bool {
+  pulse.code == span.state and pulse.start == span.start and pulse.end == span.end
+}
+
+// The wires that README.md's rule on noise lets an explanation differ on.
+pub spec fn in_doubt(protocol: Protocol, spans: [Span], at: Int) -> u8 {
+  span = spans.get(at) else return 0
+  if span.end - span.start > protocol.glitch_ms { return 0 }
+  if is_isolated(protocol, spans, at - 1) or is_isolated(protocol, spans, at + 1) { return 0 }
+  span.state ^ ((spans.get(at - 1)?.state else 0) & (spans.get(at + 1)?.state else 0))
+}
+
+pub spec fn allowed_in(protocol: Protocol, spans: [Span], at: Int) -> u8 {
+  (spans.get(at)?.state else 0) | in_doubt(protocol, spans, at)
+}
+
+pub spec fn needed_in(protocol: Protocol, spans: [Span], at: Int) -> u8 {
+  (spans.get(at)?.state else 0) & ~in_doubt(protocol, spans, at)
+}
+
+pub spec fn is_evidence(state: Evidence, protocol: Protocol, spans: [Span], at: Int) -> Bool {
+  spans.get(at) is some(span)
+    and state.start == span.start
+    and state.end == span.end
+    and state.allowed == allowed_in(protocol, spans, at)
+    and state.needed == needed_in(protocol, spans, at)
+}
+
+// The bursts hold just the spans in which a pulse may be on.
+pub spec fn are_bursts_of(bursts: [Burst], protocol: Protocol, spans: [Span]) -> Bool {
+  (every burst in bursts { is_activity(burst.evidence, protocol, spans) })
+    and every at in 0..spans.size { is_held(bursts, protocol, spans, at) }
+}
+
+spec fn is_activity(evidence: [Evidence], protocol: Protocol, spans: [Span]) -> Bool {
+  every state in evidence {
+    state.allowed != 0 and any at in 0..spans.size { is_evidence(state, protocol, spans, at) }
   }
+}
+
+spec fn is_held(bursts: [Burst], protocol: Protocol, spans: [Span], at: Int) -> Bool {
+  allowed_in(protocol, spans, at) == 0 or any burst in bursts {
+    any state in burst.evidence { is_evidence(state, protocol, spans, at) }
+  }
+}
+
+// Returns the span's pulse, if it's isolated.
+pub fn isolated_pulse(protocol: Protocol, spans: [Span], at: Int) -> Pulse? {
+  claim (result is not none) == is_isolated(protocol, spans, at)
+  claim if result is some(pulse) { protocol.is_valid(pulse) and is_whole_of(pulse, spans[at]) }
 
   span = try spans.get(at)
   marker = try protocol.marker(span.state)
@@ -66,6 +112,8 @@ pub fn isolated_pulse(protocol: Protocol, spans: [Span], at: Int) -> Pulse? {
 // In a brief state, a wire that differs from either neighbor may be a spike or a skewed edge, so it
 // isn't needed. One that's high in both neighbors may have dropped out, so it's allowed.
 fn evidence_of(protocol: Protocol, spans: [Span], at: Int) -> Evidence {
+  claim is_evidence(result, protocol, spans, at)
+
   Span { start, end, state } = spans[at]
   is_trusted = end - start > protocol.glitch_ms
     or isolated_pulse(protocol, spans, at - 1) is not none
@@ -86,11 +134,18 @@ pub spec fn are_apart(bursts: [Burst]) -> Bool {
 
 pub fn bursts_of(protocol: Protocol, spans: [Span]) -> List<Burst> {
   proved require wires.are_joined(spans)
-  claim are_apart(result)
+  claim are_apart(result) and are_bursts_of(result, protocol, spans)
 
   var bursts = List<Burst>(), current = List<Evidence>()
   for at in 0..spans.size {
     invariant are_apart(bursts) and is_unbroken(current)
+    invariant is_activity(current, protocol, spans)
+      and every burst in bursts { is_activity(burst.evidence, protocol, spans) }
+    invariant every done in 0..at {
+      is_held(bursts, protocol, spans, done)
+        or any state in current { is_evidence(state, protocol, spans, done) }
+    }
+
     invariant if not current.is_empty() {
       at > 0
         and current[0].start < current[current.size - 1].end == spans[at - 1].end

@@ -1,5 +1,8 @@
 // The new decoder, from a recording's spans to its pulses, glitches and trials.
-import ./bursts
+part decoder_proof
+
+import ./bursts { Burst, Evidence }
+import ./explanation { drives, is_explanation, is_noise, is_reading, is_unreadable, overlaps }
 import ./order { Order }
 import ./protocol { Protocol }
 import ./pulses { Pulse }
@@ -7,7 +10,7 @@ import ./recombine { Glitch }
 import ./rivals
 import ./search { Unreadable }
 import ./trials { Trial }
-import ./wires { Span }
+import ./wires { Span, is_high }
 
 // Each list is in order of time.
 pub data Decoding {
@@ -26,9 +29,13 @@ pub fn decode(protocol: Protocol, spans: [Span]) -> Decoding {
   require wires.are_joined(spans)
   claim recombine.reproduces(spans, result.pulses, result.glitches)
   claim every glitch in result.glitches { recombine.is_real(glitch, spans, result.pulses) }
-  claim every at in 0..spans.size {
-    if bursts.isolated_pulse(protocol, spans, at) is some(pulse) { result.pulses.has(pulse) }
+  claim every glitch in result.glitches {
+    is_noise(protocol, spans, glitch) or is_unreadable(result.unreadable, glitch.start, glitch.end)
   }
+
+  claim every pulse in result.pulses { protocol.is_valid(pulse) }
+  claim explanation.take_turns(result.pulses)
+  claim keeps_isolated(protocol, spans, result.pulses)
 
   claim trials.is_grouping(result.pulses, result.trials.map(trial => trial.pulses))
   claim every trial in result.trials {
@@ -45,21 +52,58 @@ pub fn decode(protocol: Protocol, spans: [Span]) -> Decoding {
     result.unreadable,
   )
 
-  found = search.explain(protocol, bursts.bursts_of(protocol, spans))
-  pulses = keeping_isolated(protocol, spans, found.explanations.simplest())
+  split = bursts.bursts_of(protocol, spans)
+  found = search.explain(protocol, split)
+  simplest = found.explanations.simplest()
+  prove wires.are_in_order(spans)
+  proof search_gives_a_reading(protocol, spans, split, found.readable, found.unreadable, simplest)
+
+  pulses = keeping_isolated(protocol, spans, simplest)
+  proof still_a_reading(protocol, spans, simplest, pulses, found.unreadable)
+
+  glitches = recombine.glitches(spans, pulses)
+  prove every glitch in glitches {
+    is_noise(protocol, spans, glitch) or is_unreadable(found.unreadable, glitch.start, glitch.end)
+  } by {
+    noise_or_unreadable(protocol, spans, pulses, found.unreadable, glitch)
+  }
+
   Decoding {
-    glitches: recombine.glitches(spans, pulses),
+    glitches,
     trials: trials.assemble(Order.of(protocol), pulses, found.explanations, found.unreadable),
     unreadable: found.unreadable,
     pulses,
   }
 }
 
+// Each isolated valid pulse is recovered whole, and no other pulse is on with it.
+spec fn keeps_isolated(protocol: Protocol, spans: [Span], pulses: [Pulse]) -> Bool {
+  every at, span in spans {
+    if bursts.is_isolated(protocol, spans, at) {
+      (any pulse in pulses { bursts.is_whole_of(pulse, span) }) and every pulse in pulses {
+        if overlaps(pulse, span) { bursts.is_whole_of(pulse, span) }
+      }
+    }
+  }
+}
+
 // An isolated valid pulse is read as the old decoder read it, whatever the search would rather put
 // in its place. The search's reading is then a rival, which makes the trial ambiguous.
 fn keeping_isolated(protocol: Protocol, spans: [Span], searched: [Pulse]) -> List<Pulse> {
+  proved require wires.are_in_order(spans) and explanation.take_turns(searched)
+  proved require every pulse in searched { explanation.fits(protocol, spans, pulse) }
+  claim explanation.take_turns(result) and is_merged(protocol, spans, spans.size, searched, result)
+
+  prove every pulse in searched { stays_within(protocol, spans, pulse) } by {
+    none_reaches_out(protocol, spans, pulse)
+  }
+
   var kept = List<Pulse>(), next = 0
   for at, span in spans {
+    invariant 0 <= next <= searched.size
+      and every i, pulse in searched { (i < next) == (pulse.start < end_of_first(spans, at)) }
+    invariant explanation.take_turns(kept) and is_merged(protocol, spans, at, searched, kept)
+
     first = next
     while next < searched.size and searched[next].start < span.end { next += 1 }
 

@@ -20,6 +20,12 @@ pub fn are_joined(spans: [Span]) -> Bool {
   every i in 1..spans.size { spans[i - 1].end == spans[i].start }
 }
 
+pub spec fn are_in_order(spans: [Span]) -> Bool {
+  (every i in 1..spans.size { spans[i - 1].end == spans[i].start }) and every j in 0..spans.size {
+    every i in 0..j { spans[i].end <= spans[j].start }
+  }
+}
+
 // Divides all of time into spans. The changes have to be in order, and the wires begin low.
 pub fn spans_of(changes: [Change]) -> List<Span> {
   // The spans begin at time 0, and the wires are low until the first change.
