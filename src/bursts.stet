@@ -82,6 +82,15 @@ pub spec fn are_bursts_of(bursts: [Burst], protocol: Protocol, spans: [Span]) ->
     and every at in 0..spans.size { is_held(bursts, protocol, spans, at) }
 }
 
+// From `start` to `end`, the wires are never all low for longer than a glitch.
+pub spec fn is_never_quiet(protocol: Protocol, spans: [Span], start: Int, end: Int) -> Bool {
+  every span in spans {
+    if span.start < end and start < span.end {
+      span.state != 0 or span.end - span.start <= protocol.glitch_ms
+    }
+  }
+}
+
 spec fn is_activity(evidence: [Evidence], protocol: Protocol, spans: [Span]) -> Bool {
   every state in evidence {
     state.allowed != 0 and any at in 0..spans.size { is_evidence(state, protocol, spans, at) }
@@ -133,12 +142,16 @@ pub spec fn are_apart(bursts: [Burst]) -> Bool {
 }
 
 pub fn bursts_of(protocol: Protocol, spans: [Span]) -> List<Burst> {
-  proved require wires.are_joined(spans)
+  proved require wires.are_in_order(spans)
   claim are_apart(result) and are_bursts_of(result, protocol, spans)
+  claim every burst in result { is_never_quiet(protocol, spans, burst.start(), burst.end()) }
 
   var bursts = List<Burst>(), current = List<Evidence>()
   for at in 0..spans.size {
     invariant are_apart(bursts) and is_unbroken(current)
+    invariant every burst in bursts { is_never_quiet(protocol, spans, burst.start(), burst.end()) }
+    invariant current.is_empty()
+      or is_never_quiet(protocol, spans, current[0].start, current[current.size - 1].end)
     invariant is_activity(current, protocol, spans)
       and every burst in bursts { is_activity(burst.evidence, protocol, spans) }
     invariant every done in 0..at {

@@ -13,12 +13,13 @@ import ./trials { Trial }
 import ./wires { Span, is_high }
 
 // Each list is in order of time.
-pub data Decoding {
-  pulses: List<Pulse>,
-  glitches: List<Glitch>,
-  unreadable: List<Unreadable>,
-  trials: List<Trial>,
+pub type Decoding {
+  pub readonly pulses: List<Pulse>,
+  pub readonly glitches: List<Glitch>,
+  pub readonly unreadable: List<Unreadable>,
+  pub readonly trials: List<Trial>,
 }
+  claim recombine.are_in_order(@glitches) and search.are_in_order(@unreadable)
 
 // Returns the position of a recovered pulse's trial, or none if it comes before the first.
 pub fn Decoding.trial_of(self, pulse: Pulse) -> Size? {
@@ -31,6 +32,10 @@ pub fn decode(protocol: Protocol, spans: [Span]) -> Decoding {
   claim every glitch in result.glitches { recombine.is_real(glitch, spans, result.pulses) }
   claim every glitch in result.glitches {
     is_noise(protocol, spans, glitch) or is_unreadable(result.unreadable, glitch.start, glitch.end)
+  }
+
+  claim every lost in result.unreadable {
+    bursts.is_never_quiet(protocol, spans, lost.start, lost.end)
   }
 
   claim every pulse in result.pulses { protocol.is_valid(pulse) }
@@ -52,10 +57,10 @@ pub fn decode(protocol: Protocol, spans: [Span]) -> Decoding {
     result.unreadable,
   )
 
+  prove wires.are_in_order(spans)
   split = bursts.bursts_of(protocol, spans)
   found = search.explain(protocol, split)
   simplest = found.explanations.simplest()
-  prove wires.are_in_order(spans)
   proof search_gives_a_reading(protocol, spans, split, found.readable, found.unreadable, simplest)
 
   pulses = keeping_isolated(protocol, spans, simplest)

@@ -36,6 +36,12 @@ pub spec fn is_real(glitch: Glitch, spans: [Span], pulses: [Pulse]) -> Bool {
     }
 }
 
+pub spec fn are_in_order(glitches: [Glitch]) -> Bool {
+  (every glitch in glitches { glitch.start < glitch.end }) and every j in 0..glitches.size {
+    every i in 0..j { glitches[i].end <= glitches[j].start }
+  }
+}
+
 fn is_in_order(pulses: [Pulse]) -> Bool {
   every i in 1..pulses.size { pulses[i - 1].start <= pulses[i].start }
 }
@@ -43,7 +49,7 @@ fn is_in_order(pulses: [Pulse]) -> Bool {
 pub fn glitches(spans: [Span], pulses: [Pulse]) -> List<Glitch> {
   require wires.are_joined(spans)
   require is_in_order(pulses)
-  claim reproduces(spans, pulses, result)
+  claim reproduces(spans, pulses, result) and are_in_order(result)
   claim every glitch in result { is_real(glitch, spans, pulses) }
 
   var found = List<Glitch>(), ended = 0
@@ -52,8 +58,12 @@ pub fn glitches(spans: [Span], pulses: [Pulse]) -> List<Glitch> {
       every i in 0..ended { pulses[i].end <= spans[at].start }
     }
 
+    invariant are_in_order(found)
+      and every glitch in found { at > 0 and glitch.end <= spans[at - 1].end }
+
     var time = span.start
     while time < span.end {
+      invariant are_in_order(found) and every glitch in found { glitch.end <= time }
       invariant reproduces(spans[..at], pulses, found)
       invariant every glitch in found { is_real(glitch, spans, pulses) }
       invariant every done in span.start..time {

@@ -115,13 +115,23 @@ pub fn of_glitches(decoding: Decoding) -> Text {
   writer.take_text()
 }
 
+const noise_reason = "the state is brief enough to be noise"
+
 fn reason_for(glitch: Glitch, decoding: Decoding) -> Text {
+  claim every burst in decoding.unreadable {
+    if burst.start <= glitch.start < burst.end { result == burst.trouble.message }
+  }
+
+  // `decode` claims that any other glitch really is noise.
+  claim result == noise_reason
+    or any burst in decoding.unreadable { burst.start <= glitch.start < burst.end }
+
   at = decoding.unreadable.partition_point(burst => burst.end <= glitch.start)
   if decoding.unreadable.get(at) is some(burst) and burst.start <= glitch.start {
     return burst.trouble.message
   }
 
-  "the state is brief enough to be noise"
+  noise_reason
 }
 
 pub fn of_disagreements(disagreements: [Disagreement], decoding: Decoding) -> Text {

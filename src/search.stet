@@ -72,12 +72,20 @@ pub data Found {
 
 pub spec fn is_accounted_for(burst: Burst, readable: [Evidence], unreadable: [Unreadable]) -> Bool {
   (every state in burst.evidence { readable.has(state) })
-    or any lost in unreadable { lost.start == burst.start() and lost.end == burst.end() }
+    or any lost in unreadable { is_all_of(lost, burst) }
+}
+
+spec fn is_all_of(lost: Unreadable, burst: Burst) -> Bool {
+  lost.start == burst.start() and lost.end == burst.end()
 }
 
 pub fn explain(protocol: Protocol, bursts: [Burst]) -> Found {
   proved require are_apart(bursts)
   claim are_in_order(result.unreadable)
+  claim every lost in result.unreadable {
+    any burst in bursts { is_all_of(lost, burst) }
+  }
+
   claim is_explanation(protocol, result.readable, result.explanations.path())
   claim every state in result.readable {
     any burst in bursts { burst.evidence.has(state) }
