@@ -1,9 +1,10 @@
 // Lists where the old decoder's events and the recovered pulses disagree, and says why. They agree
 // where an event has a pulse's code and onset.
+part disagreement_rules
+
 import ./decoder { Decoding }
 import ./legacy { Event }
-import ./protocol { Protocol }
-import ./pulses { Pulse, Role }
+import ./pulses { Pulse, Timeline }
 import ./recombine { Glitch }
 import ./wires
 
@@ -24,26 +25,57 @@ pub type Side = old | new
 // Only one side has this code at this time.
 pub data Disagreement { time: Int, code: wires.Code, only_in: Side, cause: Cause }
 
-pub fn between(protocol: Protocol, events: [Event], decoding: Decoding) -> List<Disagreement> {
-  longest = Role.all.map(role => protocol.longest(role)).max() else panic("there are roles")
-  old_readings = Set.of(events.map(event => (Int(event.time), event.code)))
-  new_readings = Set.of(decoding.pulses.map(pulse => (pulse.start, pulse.code)))
+// Every disagreement is listed, in order of time and with its cause, and nothing else is.
+pub fn between(events: [Event], decoding: Decoding) -> List<Disagreement> {
+  claim lists_old(result, events, decoding.pulses) and lists_new(result, events, decoding.pulses)
+  claim every one in result { is_true(one, events, decoding) }
+  claim every at in 1..result.size { result[at - 1].time <= result[at].time }
 
+  recovered = Timeline.of(decoding.pulses)
+  var found = only_old(events, decoding, recovered) + only_new(events, decoding, recovered)
+  found.sort_by(disagreement => disagreement.time)
+  found
+}
+
+fn only_old(events: [Event], decoding: Decoding, recovered: Timeline) -> List<Disagreement> {
+  proved require recovered.pulses == decoding.pulses
+  claim lists_old(result, events, decoding.pulses)
+  claim every one in result { is_true(one, events, decoding) }
+
+  new_readings = Set.of(decoding.pulses.map(pulse => (pulse.start, pulse.code)))
   var found = List<Disagreement>()
-  for Event { time, code } in events {
+  for at, event in events {
+    invariant lists_old(found, events[..at], decoding.pulses)
+    invariant every one in found { is_true(one, events, decoding) }
+
+    Event { time, code } = event
+    prove new_readings.has((time, code)) == is_new(decoding.pulses, time, code)
     if new_readings.has((time, code)) { continue }
-    cause = cause_of_event(glitch_at(decoding, time), pulses_on(decoding, time, longest))
+    cause = cause_of_event(glitch_at(decoding, time), recovered.during(time, time + 1))
     found.push(Disagreement { time, code, only_in: :old, cause })
   }
 
-  for pulse in decoding.pulses {
+  found
+}
+
+fn only_new(events: [Event], decoding: Decoding, recovered: Timeline) -> List<Disagreement> {
+  proved require recovered.pulses == decoding.pulses
+  claim lists_new(result, events, decoding.pulses)
+  claim every one in result { is_true(one, events, decoding) }
+
+  old_readings = Set.of(events.map(event => (Int(event.time), event.code)))
+  var found = List<Disagreement>()
+  for at, pulse in decoding.pulses {
+    invariant lists_new(found, events, decoding.pulses[..at])
+    invariant every one in found { is_true(one, events, decoding) }
+
     time = pulse.start
+    prove old_readings.has((time, pulse.code)) == is_old(events, time, pulse.code)
     if old_readings.has((time, pulse.code)) { continue }
-    cause = cause_of_pulse(pulse, glitch_at(decoding, time), pulses_on(decoding, time, longest))
+    cause = cause_of_pulse(pulse, glitch_at(decoding, time), recovered.during(time, time + 1))
     found.push(Disagreement { time, code: pulse.code, only_in: :new, cause })
   }
 
-  found.sort_by(disagreement => disagreement.time)
   found
 }
 
@@ -63,12 +95,8 @@ fn cause_of_pulse(pulse: Pulse, glitch: Glitch?, on: [Pulse]) -> Cause {
 }
 
 fn glitch_at(decoding: Decoding, time: Int) -> Glitch? {
+  claim (result is not none) == recombine.is_listed(decoding.glitches, time)
+
   glitch = try decoding.glitches.get(decoding.glitches.partition_point(found => found.end <= time))
   if glitch.start <= time { glitch } else { none }
-}
-
-fn pulses_on(decoding: Decoding, time: Int, longest: Int) -> List<Pulse> {
-  first = decoding.pulses.partition_point(pulse => pulse.start <= time - longest)
-  last = decoding.pulses.partition_point(pulse => pulse.start <= time)
-  decoding.pulses[first..last].filter(pulse => time < pulse.end)
 }

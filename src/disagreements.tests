@@ -1,3 +1,4 @@
+import ./protocol { Protocol }
 import ./session { Session }
 import ./wires { Change, Time }
 
@@ -31,8 +32,7 @@ test "isolated valid pulses decode just as they did before, in any order" (
   decoding = recorded.decoded(protocol)
   expect decoding.pulses.map(pulse => Event { time: Time(pulse.start), code: pulse.code })
     == recorded.old_events
-  expect decoding.glitches.is_empty()
-    and between(protocol, recorded.old_events, decoding).is_empty()
+  expect decoding.glitches.is_empty() and between(recorded.old_events, decoding).is_empty()
 }
 
 type ThreeWires = u8 where it < 8
@@ -44,7 +44,7 @@ test "whatever is recorded, each disagreement is listed with a true cause" (
   protocol = Protocol.read("start 1 2-3\npicture 2-3 4-5\nbutton 4 3\nend 6 2\nglitch 1")
   recorded = session_of(states.map(((state, length)) => (u8(state), Int(length))))
   decoding = recorded.decoded(protocol)
-  found = between(protocol, recorded.old_events, decoding)
+  found = between(recorded.old_events, decoding)
 
   old_readings = recorded.old_events.map(event => (Int(event.time), event.code))
   new_readings = decoding.pulses.map(pulse => (pulse.start, pulse.code))

@@ -81,7 +81,7 @@ fn run(options: Options) {
     :compare(file) => {
       recorded = read_session(file)
       decoding = recorded.decoded(protocol)
-      found = disagreements.between(protocol, recorded.old_events, decoding)
+      found = disagreements.between(recorded.old_events, decoding)
       report.of_disagreements(found, decoding)
     }
     :simulate(plan) => report.of_changes(simulated(protocol, plan).recorded().changes)

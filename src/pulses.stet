@@ -23,6 +23,10 @@ pub type Place = (Int, Int, Int)
 // Pulses are sorted by this. The end is left out, since an overlap may hide it.
 pub fn Pulse.place(self) -> Place { (@start, @role.rank, Int(@code)) }
 
+pub fn is_in_order(pulses: [Pulse]) -> Bool {
+  every i in 1..pulses.size { pulses[i - 1].start <= pulses[i].start }
+}
+
 pub fn places(pulses: [Pulse]) -> List<Place> { pulses.map(pulse => pulse.place()) }
 
 pub fn missing_from(these: [Pulse], those: [Pulse]) -> List<Pulse> {
@@ -35,14 +39,23 @@ pub Pulse is Shown {
 }
 
 // Pulses in order, among which those that are on at some time can be found quickly.
-pub type Timeline { pulses: List<Pulse>, longest: Int }
+pub type Timeline { pub readonly pulses: List<Pulse>, longest: Int }
+  claim every pulse in @pulses { pulse.end - pulse.start <= @longest }
+  claim every j, later in @pulses {
+    every i in 0..j { @pulses[i].start <= later.start }
+  }
 
 pub fn Timeline.of(take pulses: List<Pulse>) -> Timeline {
+  require is_in_order(pulses)
+  claim result.pulses == old pulses
+
   Timeline { longest: pulses.map(pulse => pulse.end - pulse.start).max() else 0, pulses }
 }
 
 // Returns the pulses that are on at any time from `start` until just before `end`.
 pub fn Timeline.during(self, start: Int, end: Int) -> List<Pulse> {
+  claim result == @pulses.filter(pulse => start < pulse.end and pulse.start < end)
+
   first = @pulses.partition_point(pulse => pulse.start <= start - @longest)
   last = @pulses.partition_point(pulse => pulse.start < end)
   @pulses[first..last].filter(pulse => start < pulse.end)

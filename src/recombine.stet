@@ -1,5 +1,5 @@
 // Puts pulses back on the wires, and lists every place where that differs from the recording.
-import ./pulses { Pulse }
+import ./pulses { Pulse, is_in_order }
 import ./wires { Span }
 
 pub data Glitch { start: Int, end: Int, recorded: u8, recombined: u8 }
@@ -40,10 +40,6 @@ pub spec fn are_in_order(glitches: [Glitch]) -> Bool {
   (every glitch in glitches { glitch.start < glitch.end }) and every j in 0..glitches.size {
     every i in 0..j { glitches[i].end <= glitches[j].start }
   }
-}
-
-fn is_in_order(pulses: [Pulse]) -> Bool {
-  every i in 1..pulses.size { pulses[i - 1].start <= pulses[i].start }
 }
 
 pub fn glitches(spans: [Span], pulses: [Pulse]) -> List<Glitch> {

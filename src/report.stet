@@ -135,6 +135,9 @@ fn reason_for(glitch: Glitch, decoding: Decoding) -> Text {
 }
 
 pub fn of_disagreements(disagreements: [Disagreement], decoding: Decoding) -> Text {
+  // There's a row for each, after the header.
+  claim csv.Writer.write_row.calls.size == 1 + disagreements.size
+
   var writer = table_with(["time_ms", "code", "only_in", "trial", "explanation"])
   for found in disagreements {
     writer.write_row([

@@ -15,7 +15,19 @@ awk 'BEGIN {
 test "$(grep -c ',2,32,25,ok,$' out)" = 1800
 
 "$PROGRAM" simulate --trials 100000 > long.csv
-for command in trials pulses glitches old compare; do "$PROGRAM" "$command" long.csv > out; done
+for command in trials pulses glitches old compare; do "$PROGRAM" "$command" long.csv > "$command"; done
+
+# `compare` prints just the codes and onsets that only one of `old` and `pulses` does.
+export LC_ALL=C
+tail -n +2 old | sort > old_readings
+tail -n +2 pulses | cut -d, -f1,3 | sort > new_readings
+{
+  comm -23 old_readings new_readings | sed 's/$/,old/'
+  comm -13 old_readings new_readings | sed 's/$/,new/'
+} | sort > differences
+test "$(wc -l < differences)" -gt 10000
+tail -n +2 compare | cut -d, -f1-3 | sort | cmp - differences
+
 "$PROGRAM" rehearse --trials 100000 > out
 test "$(grep -c ',ok,$' out)" -gt 80000
 test "$(grep -c 'no known reason' out)" = 0
