@@ -108,3 +108,9 @@ test "wires that a picture can't hold once the next has begun call for a press" 
   expect decoding.pulses.map(pulse => (u8(pulse.code), pulse.start, pulse.end))
     == [(1, 0, 12), (4, 10, 40), (5, 12, 16), (2, 12, 22)]
 }
+
+test "an explanation that falls two faults behind can still catch up" {
+  protocol = Protocol.read("start 7 2\npicture 1 4-5\nbutton 3 4\nbutton 4 4-5\nglitch 1")
+  decoding = decode(protocol, recorded([(4, 7), (8, 0), (10, 4), (13, 7), (15, 0)]))
+  expect decoding.trials[0].outcome is :ambiguous(_)
+}

@@ -119,6 +119,47 @@ test "each disagreement with the old decoder is explained" with scenarios {
   })
 }
 
+test "an end that begins with the next start stays in its own trial" with scenarios {
+  input = recording("0,1 10,0 100,2 130,0 200,129 210,0 300,4 330,0 400,128 410,0")
+  with_tool(() => {
+    expect run_command("pulses -", input: input).stdout.lines()[3..5]
+      == ["200,210,128,end,1", "200,210,1,start,2"]
+
+    // A disagreement is in the trial that has begun by then.
+    expect run_command("compare -", input: input).stdout.lines()[1]
+      == "200,129,old,2,it's the overlap of end 128 at 200 ms and start 1 at 200 ms"
+  })
+}
+
+test "a trial that has two presses lists both, and gets no reaction time" with scenarios {
+  input = recording("0,1 10,0 100,2 130,0 200,64 210,0 300,32 310,0 400,128 410,0")
+  with_tool(() => {
+    expect run_command("trials -", input: input) == printed([
+      trials_header,
+      "1,0,2,64 32,,out_of_order,its markers were start picture button button end",
+    ])
+  })
+}
+
+test "a note says if another explanation opens the trial with another code" with scenarios {
+  with_tool(() => {
+    scenarios.write_file("lab.txt", "picture 2-3 10\nbutton 1 20")
+    input = recording("0,1 5,3 15,1 20,0")
+    expect run_command("trials - --protocol lab.txt", input: input) == printed([
+      trials_header,
+      "1,5,3,,,ambiguous,in another explanation no trial begins with picture 3 at 5 ms",
+    ])
+  })
+}
+
+test "a session that's too long to record is refused" with scenarios {
+  with_tool(() => {
+    scenarios.write_file("lab.txt", "picture 1 400000000000000\nbutton 2 5")
+    expect run_command("--protocol lab.txt {each("simulate", "rehearse")}")
+      == refused(1, "the session would be too long to record")
+  })
+}
+
 test "a seed always gives the same session, which the decoder can read" with scenarios {
   with_tool(() => {
     session = run_command("simulate --seed 7 --trials 20").stdout

@@ -33,6 +33,15 @@ test "a mistake is refused, with its line" {
   }
 }
 
-expect Protocol.read("picture 1 10") fails BadProtocol {
-  message: "a protocol needs a picture and a button",
+test "a protocol needs a picture and a button" {
+  expect Protocol.read(each("picture 1 10", "button 1 10", "")) fails BadProtocol {
+    message: "a protocol needs a picture and a button",
+  }
+}
+
+test "even a code's shortest pulse has to be longer than a glitch" {
+  expect Protocol.read("picture 1 10\nbutton 2 2-9\nglitch 1") succeeds
+  expect Protocol.read("picture 1 10\nbutton 2 2-9\nglitch 2") fails BadProtocol {
+    message: "code 2's pulse has to be longer than a glitch",
+  }
 }

@@ -34,6 +34,7 @@ pub fn spans_of(changes: [Change]) -> List<Span> {
     result[0].state == 0 and result[0].end == (changes.first()?.time else end_of_time)
   }
 
+  claim are_joined(result) and result[result.size - 1].end == end_of_time
   claim every i, change in changes {
     result.has(Span {
       start: change.time,

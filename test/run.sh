@@ -11,3 +11,8 @@ code=0
 "$PROGRAM" old missing.csv 2> err || code=$?
 test "$code" = 2
 grep -q 'no such file or folder' err
+
+code=0
+"$PROGRAM" trials overlap.csv > /dev/full 2> err || code=$?
+test "$code" = 3
+grep -q 'the output is incomplete' err
