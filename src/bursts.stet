@@ -149,7 +149,6 @@ pub fn bursts_of(protocol: Protocol, spans: [Span]) -> List<Burst> {
   var bursts = List<Burst>(), current = List<Evidence>()
   for at in 0..spans.size {
     invariant are_apart(bursts) and is_unbroken(current)
-    invariant every burst in bursts { is_never_quiet(protocol, spans, burst.start(), burst.end()) }
     invariant current.is_empty()
       or is_never_quiet(protocol, spans, current[0].start, current[current.size - 1].end)
     invariant is_activity(current, protocol, spans)

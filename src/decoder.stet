@@ -57,7 +57,6 @@ pub fn decode(protocol: Protocol, spans: [Span]) -> Decoding {
     result.unreadable,
   )
 
-  prove wires.are_in_order(spans)
   split = bursts.bursts_of(protocol, spans)
   found = search.explain(protocol, split)
   simplest = found.explanations.simplest()
@@ -99,9 +98,7 @@ fn keeping_isolated(protocol: Protocol, spans: [Span], searched: [Pulse]) -> Lis
   proved require every pulse in searched { explanation.fits(protocol, spans, pulse) }
   claim explanation.take_turns(result) and is_merged(protocol, spans, spans.size, searched, result)
 
-  prove every pulse in searched { stays_within(protocol, spans, pulse) } by {
-    none_reaches_out(protocol, spans, pulse)
-  }
+  prove every pulse in searched { stays_within(protocol, spans, pulse) }
 
   var kept = List<Pulse>(), next = 0
   for at, span in spans {

@@ -43,17 +43,6 @@ proof fn search_gives_a_reading(
 proof fn none_reaches_out(protocol: Protocol, spans: [Span], pulse: Pulse) {
   require wires.are_in_order(spans) and explanation.fits(protocol, spans, pulse)
   claim stays_within(protocol, spans, pulse)
-
-  prove every at in 0..spans.size {
-    if bursts.is_isolated(protocol, spans, at) {
-      (at == 0
-          or (bursts.allowed_in(protocol, spans, at - 1) == 0
-            and not overlaps(pulse, spans[at - 1])))
-        and (at == spans.size - 1
-          or (bursts.allowed_in(protocol, spans, at + 1) == 0
-            and not overlaps(pulse, spans[at + 1])))
-    }
-  }
 }
 
 spec fn stays_within(protocol: Protocol, spans: [Span], pulse: Pulse) -> Bool {

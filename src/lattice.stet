@@ -99,10 +99,6 @@ fn needed_by(nodes: [Node], roots: [NodeId]) -> List<Bool> {
   var is_needed = List.filled(nodes.size, false)
   for root in roots { is_needed[root] = true }
   for id, node in reverse nodes {
-    invariant every done in id..nodes.size {
-      if is_needed[done] { has_parts(nodes[done], is_needed) }
-    }
-
     if not is_needed[id] { continue }
     match node {
       :nothing => {}

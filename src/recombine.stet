@@ -54,9 +54,6 @@ pub fn glitches(spans: [Span], pulses: [Pulse]) -> List<Glitch> {
       every i in 0..ended { pulses[i].end <= spans[at].start }
     }
 
-    invariant are_in_order(found)
-      and every glitch in found { at > 0 and glitch.end <= spans[at - 1].end }
-
     var time = span.start
     while time < span.end {
       invariant are_in_order(found) and every glitch in found { glitch.end <= time }

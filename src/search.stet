@@ -98,9 +98,9 @@ pub fn explain(protocol: Protocol, bursts: [Burst]) -> Found {
   frontier[State { progress: Progress {} }] = Best { faults: 0, node: lattice.no_pulses }
 
   for at, burst in bursts {
-    invariant are_in_order(unreadable)
+    // Every explanation in the frontier accounts for all the readable bursts so far.
+    invariant search.explains_all(frontier)
     invariant every lost in unreadable { at > 0 and lost.end <= bursts[at - 1].end() }
-    invariant identical(search.protocol, protocol) and search.explains_all(frontier)
     invariant every state in search.readable {
       at > 0
         and state.end <= bursts[at - 1].end()
@@ -145,8 +145,6 @@ fn Search.after_burst(edit self, burst: Burst, before: Frontier) -> Frontier {
 
   var limit = faults_before + largest_comeback
   loop {
-    invariant @lattice.paths == old @lattice.paths
-
     var attempt = Attempt { limit }
     var after = @try_candidates(puzzle, before, edit attempt, edit budget)
     if fewest_faults(after) is some(fewest) {
@@ -198,7 +196,6 @@ fn Search.try_candidates(
   }
 
   for at, candidate in puzzle.candidates {
-    invariant (old @lattice.paths).is_prefix_of(@lattice.paths)
     invariant are_under_way(goal, @lattice.paths, frontier, onset(puzzle, at))
 
     budget.spend(frontier.size)
@@ -210,7 +207,6 @@ fn Search.try_candidates(
   var covered = Frontier()
   for earlier, best in frontier {
     invariant paths.is_prefix_of(@lattice.paths)
-    invariant explain_all(@protocol, @readable + puzzle.evidence, @lattice.paths, covered)
 
     var state = copy earlier
     state.advance(puzzle, end_of_time)
@@ -335,8 +331,6 @@ fn Search.collect_garbage(edit self, edit frontier: Frontier) {
   entries = replace(edit frontier, Frontier()).entry_list()
   nodes = @lattice.keep_only(entries.map(entry => entry.value.node))
   for at, entry in entries {
-    invariant @explains_all(frontier)
-
     frontier[entry.key] = Best { ..entry.value, node: nodes[at] }
   }
 

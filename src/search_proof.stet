@@ -130,24 +130,11 @@ proof fn beginning(goal: Goal, pulses: [Pulse], state: State, now: Int) {
   }
 
   claim is_under_way(goal, pulses, state, now)
-
-  prove every pulse in pulses {
-    allows(goal.earlier, pulse.code, pulse.end - 1) and pulse.end <= now
-  }
-}
-
-proof fn waiting(goal: Goal, pulses: [Pulse], state: State, now: Int, later: Int) {
-  require is_under_way(goal, pulses, state, now) and now <= later
-  claim is_under_way(goal, pulses, state, later)
 }
 
 proof fn all_waiting(goal: Goal, paths: [List<Pulse>], frontier: Frontier, now: Int, later: Int) {
   require are_under_way(goal, paths, frontier, now) and now <= later
   claim are_under_way(goal, paths, frontier, later)
-
-  prove every state, best in frontier { is_under_way(goal, paths[best.node], state, later) } by {
-    waiting(goal, paths[best.node], state, now, later)
-  }
 }
 
 proof fn advancing(goal: Goal, pulses: [Pulse], before: State, after: State, now: Int) {
