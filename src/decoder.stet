@@ -28,12 +28,15 @@ pub fn Decoding.trial_of(self, pulse: Pulse) -> Size? {
 
 pub fn decode(protocol: Protocol, spans: [Span]) -> Decoding {
   require wires.are_joined(spans)
+
+  // The pulses give the recording, apart from real glitches that are noise or are unreadable.
   claim recombine.reproduces(spans, result.pulses, result.glitches)
   claim every glitch in result.glitches { recombine.is_real(glitch, spans, result.pulses) }
   claim every glitch in result.glitches {
     is_noise(protocol, spans, glitch) or is_unreadable(result.unreadable, glitch.start, glitch.end)
   }
 
+  // Finding that some activity has no explanation is only tested.
   claim every lost in result.unreadable {
     bursts.is_never_quiet(protocol, spans, lost.start, lost.end)
   }

@@ -86,12 +86,14 @@ spec fn is_merged(
     }
 }
 
+// The pulse is never on during an isolated one.
 spec fn is_clear(protocol: Protocol, spans: [Span], pulse: Pulse) -> Bool {
   every at, span in spans {
     if bursts.is_isolated(protocol, spans, at) { not overlaps(pulse, span) }
   }
 }
 
+// Putting the isolated pulses in place of the search's leaves every needed wire driven.
 proof fn still_a_reading(
   protocol: Protocol,
   spans: [Span],

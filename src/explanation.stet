@@ -61,6 +61,7 @@ pub spec fn is_reading(
     }
 }
 
+// The pulse is within the recording, and uses only wires that are allowed while it's on.
 pub spec fn fits(protocol: Protocol, spans: [Span], pulse: Pulse) -> Bool {
   spans.size > 0 and spans[0].start <= pulse.start and every at, span in spans {
     if overlaps(pulse, span) { (allowed_in(protocol, spans, at) & pulse.code) == pulse.code }

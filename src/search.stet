@@ -63,20 +63,12 @@ pub spec fn are_in_order(unreadable: [Unreadable]) -> Bool {
   }
 }
 
-// For the proofs, `readable` has the states of the other bursts.
+// The explanations have no pulses in the unreadable bursts. For the proofs, `readable` has the
+// states of all the others.
 pub data Found {
   explanations: Explanations,
   unreadable: List<Unreadable>,
   readable: ProofOnly<List<Evidence>>,
-}
-
-pub spec fn is_accounted_for(burst: Burst, readable: [Evidence], unreadable: [Unreadable]) -> Bool {
-  (every state in burst.evidence { readable.has(state) })
-    or any lost in unreadable { is_all_of(lost, burst) }
-}
-
-spec fn is_all_of(lost: Unreadable, burst: Burst) -> Bool {
-  lost.start == burst.start() and lost.end == burst.end()
 }
 
 pub fn explain(protocol: Protocol, bursts: [Burst]) -> Found {
@@ -120,6 +112,7 @@ pub fn explain(protocol: Protocol, bursts: [Burst]) -> Found {
   Found { readable: search.readable, explanations: search.finish(frontier), unreadable }
 }
 
+// For the proofs, `readable` has the states of the bursts that have been explained so far.
 type Search {
   protocol: read Protocol,
   order: Order,
@@ -275,6 +268,7 @@ fn Search.try_candidate(
   after
 }
 
+// Keeps the better of the offered explanations and those that the frontier has for this state.
 fn Search.offer(edit self, edit frontier: Frontier, state: State, offered: Best) {
   proved require offered.node < @lattice.paths.size
     and every _, best in frontier { best.node < @lattice.paths.size }

@@ -2,6 +2,16 @@
 // faults, or that no explanation is missed.
 part of search
 
+// The burst is either explained or listed as unreadable.
+pub spec fn is_accounted_for(burst: Burst, readable: [Evidence], unreadable: [Unreadable]) -> Bool {
+  (every state in burst.evidence { readable.has(state) })
+    or any lost in unreadable { is_all_of(lost, burst) }
+}
+
+spec fn is_all_of(lost: Unreadable, burst: Burst) -> Bool {
+  lost.start == burst.start() and lost.end == burst.end()
+}
+
 // `earlier` has the readable bursts before the one that's being searched, which is `current`.
 spec data Goal { protocol: Protocol, earlier: List<Evidence>, current: List<Evidence> }
 
@@ -25,6 +35,7 @@ spec fn explain_all(
   }
 }
 
+// When the candidate at this position begins. No pulse begins after the last one.
 spec fn onset(puzzle: Puzzle, at: Int) -> Int {
   puzzle.candidates.get(at)?.pulse.start else end_of_time
 }
@@ -67,6 +78,7 @@ spec fn sure_end(pulse: Pulse, state: State, now: Int) -> Int {
   }
 }
 
+// The state's ongoing pulse is one of these, and no wire has been due since before it began.
 spec fn is_ongoing(ongoing: Ongoing, role: Role, pulses: [Pulse], due: Due) -> Bool {
   ongoing.code == 0 or any pulse in pulses {
     pulse.role == role
@@ -121,6 +133,7 @@ spec fn has_taken(evidence: [Evidence], before: State, after: State, candidate: 
     }
 }
 
+// These lemmas follow one explanation through a burst, in the order of the search's own steps.
 proof fn beginning(goal: Goal, pulses: [Pulse], state: State, now: Int) {
   require is_explanation(goal.protocol, goal.earlier, pulses)
   require every earlier in goal.earlier { earlier.end <= now }
