@@ -8,6 +8,9 @@
   breaks the trial order no more often than any other does. So a press that's wholly hidden under
   another pulse is ruled out if the trial has a visible press. If someone did press twice, the
   second press is the one that's timed.
+- **May two starts, or two pictures, overlap?** No, however long their pulses may be. If they do on
+  the wires, that activity is read in some other way or is unreadable. `simulate` can still send two
+  starts that overlap, if a protocol's start is long beside its other pulses.
 - **Are two onsets that are 1 ms apart two explanations?** They're taken to be, which loses some
   reaction times but never estimates one. Only a pulse's end may be left uncertain.
 - **What if an isolated valid pulse could also be two pulses?** Both of the spec's rules are kept:
@@ -21,7 +24,7 @@
 
 ## What must always hold
 1. Putting the recovered pulses back on the wires gives exactly what was recorded, apart from the
-   listed glitches.
+   listed glitches. A glitch is brief enough to be noise, or is in unreadable wires.
 2. A valid pulse with quiet wires on both sides is read just as the old decoder read it.
 3. A trial with two possible explanations is marked ambiguous, and gets no reaction time.
 4. A reaction time is the time from a trial's only picture to its only press, in a trial whose
@@ -30,6 +33,7 @@
 6. In a rehearsal, each sent trial and each trial that `trials` lists is on exactly one row.
 7. With any protocol, every difference from what was sent has a true explanation, and a trial that
    was decoded as sent is never called misread.
+8. Every recovered pulse has a valid code and length. No two starts overlap, and no two pictures.
 
 ## Other rules that a user would notice
 - A trial opens at a start marker, or at a picture that doesn't follow one. It lasts until the next
@@ -41,7 +45,8 @@
   that's until the next one begins at the latest.
 - In an ambiguous trial, the pulses that are listed come from an explanation that has the fewest.
 - Activity is unreadable as a whole, from quiet wires to quiet wires. So one wire that's stuck high
-  makes all of that time unreadable. The next marker after it is never counted as a fault.
+  makes all of that time unreadable. The next marker after it is never counted as a fault. If
+  there's none, an unfinished last trial isn't one either.
 - The wires count as stuck if one state outlasts the longest start, picture, button and end pulses
   laid end to end.
 - The search gives up on a stretch of activity after a million steps, and 50 more for each of its

@@ -100,20 +100,38 @@ gives it. Any other row that differs from what was sent gets the first of these 
 Proved, for every recording and protocol for which the decoder gives an answer:
 - The recovered pulses give exactly the recorded state in every millisecond outside the listed
   glitches, and every listed glitch is a real difference.
+- A glitch is either in unreadable wires, or in a brief state and on wires that the rule on noise
+  leaves in doubt. It's called noise only in the second case. Unreadable wires never take in a quiet
+  stretch that's longer than a glitch.
+- Every recovered pulse has a valid code, that code's role and a valid length. No two starts
+  overlap, and no two pictures.
 - A pulse with a valid code, a valid length and quiet wires on both sides is recovered with its own
-  code, onset and end.
-- A trial gets a reaction time just when it has a press, its markers are in the expected order, and
-  neither a second explanation nor unreadable wires were found for it. That time is from its only
-  picture to its only press. If a second explanation was found, and the wires were readable, it's
-  marked ambiguous.
+  code, onset and end, and no other pulse is on with it.
+- The trials hold all the recovered pulses in order, apart from presses and ends before the first.
+  A trial opens just at a start, or at a picture that doesn't follow one.
+- Each trial gets the first status in the table that applies, given the unreadable wires and the
+  second explanations that were found. So it gets a reaction time just when neither was found for
+  it, it has a press, and its markers are in the expected order. That time is from its only picture
+  to its only press.
+- `compare` finds each code and onset that only one of the decoders has, and nothing else, and
+  writes as many rows as it finds. Each one's cause names the glitch at that time, or else just the
+  recovered pulses that are on.
 - When a rehearsal pairs the sent trials with the decoded ones, it lists each of either kind exactly
   once.
 
+The proofs show that what the search finds is an explanation. They don't show that it misses none,
+so they'd still hold if it called readable wires unreadable, or overlooked a second explanation. Nor
+do they show that the decoder always answers. Its indexes and sums, and that its lists are in order,
+are checked as it runs where they aren't proved, and a failed check stops the program.
+
 Only tested:
-- Finding the explanations, grouping pulses into trials, and finding the trials that have a second
-  explanation or unreadable wires. A slow model that tries every explanation checks these on about
-  2,000 small recordings. It also checks that where the wires are readable, a glitch is only ever a
-  brief state.
+- That wires are unreadable only when these rules say so, that the listed pulses have the fewest
+  faults, and finding the trials that have a second explanation. A slow model that tries every
+  explanation checks these, and each trial's status and reaction time. It runs on 2,000 small
+  recordings, and on 2,000 sessions of up to five trials on eight wires, with glitches up to 3 ms.
+  Half of those sessions have unreadable wires. About 4% have too many explanations for the model to
+  list, so only their pulses' fit, their grouping and their unreadable wires are checked.
+- A recording that ends with wires high, and a search that gives up, which have examples only.
 - That a session of isolated valid pulses gives exactly the C decoder's events.
 - That in a clean simulated session, every decoded trial is either ambiguous or just what was sent,
   on about 2,000 made-up protocols. That isn't so if two starts were sent overlapping, or if trials
@@ -121,4 +139,5 @@ Only tested:
 - Which trials a rehearsal pairs, that each pair is printed as a row, that each difference gets a
   true reason, and that a trial that was decoded as sent is never called misread. A slow model
   checks these on 2,000 made-up protocols.
-- The C module, the explanations of disagreements with it, and reading and printing the files.
+- The C module, reading the files, and the words and trial numbers that are printed. That includes
+  whether a disagreement's wording, such as "its wires were high already", is true of the recording.
