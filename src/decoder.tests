@@ -114,3 +114,30 @@ test "an explanation that falls two faults behind can still catch up" {
   decoding = decode(protocol, recorded([(4, 7), (8, 0), (10, 4), (13, 7), (15, 0)]))
   expect decoding.trials[0].outcome is :ambiguous(_)
 }
+
+test "unreadable wires may have held a picture, so the order can't call for a hidden one" {
+  decoding = decode(
+    Protocol.read("picture 1 10\nbutton 3 10\nend 4 10"),
+    recorded([(0, 1), (3, 9), (6, 1), (10, 0), (100, 3), (105, 7), (110, 4), (115, 0)]),
+  )
+
+  expect not decoding.trials.any(trial => trial.is_accepted())
+}
+
+test "a trial is still ambiguous if the picture before it is unreadable" {
+  protocol = Protocol.read("picture 5 4-6\nbutton 11 6-7\nend 4 4-6")
+  picture: List<(Time, u8)> = each([(0, 5), (4, 0)], [(0, 5), (1, 133), (2, 5), (4, 0)])
+
+  // The second picture may have begun at 17, 18 or 19 ms, under the first trial's end.
+  rest: List<(Time, u8)> = [
+    (11, 11),
+    (15, 15),
+    (17, 5),
+    (23, 0),
+    (27, 11),
+    (33, 0),
+    (35, 4),
+    (39, 0),
+  ]
+  expect decode(protocol, recorded(picture + rest)).trials.last()?.outcome is some(:ambiguous(_))
+}
