@@ -155,7 +155,7 @@ fn World.leeways(self) -> List<Leeway> {
 }
 
 // How far a trial has come. `last` is the last marker that wasn't a press.
-data Turn { last: Role = :end, has_press: Bool = false, is_excused: Bool = false }
+data Turn { last: Role = :end, has_press: Bool = false }
 
 fn World.is_over(self, turn: Turn) -> Bool {
   turn.last == :end or (turn.last == :picture and not @has(:end))
@@ -169,7 +169,7 @@ fn World.faults(self, turn: Turn, role: Role) -> Int {
     :end => turn.last == :picture
   }
 
-  if is_in_turn or turn.is_excused { 0 } else { 1 }
+  if is_in_turn { 0 } else { 1 }
 }
 
 fn Turn.after(self, role: Role) -> Turn {
@@ -213,7 +213,10 @@ type Trying {
 fn Trying.moves(self, point: Point) -> List<Move> {
   Point { time, turn, .. } = point
   if @unreadable.first_where(burst => burst.start == time) is some(burst) {
-    return [Move { to: Point { time: burst.end, turn: Turn { ..turn, is_excused: true } } }]
+    // Any markers may have been sent there.
+    return Role.all.map(role => {
+      Move { to: Point { time: burst.end, turn: Turn { last: :picture }.after(role) } }
+    })
   }
 
   var moves = List<Move>()
@@ -260,7 +263,7 @@ fn Point.waited(self, leeway: Leeway) -> Point? {
 // Returns none if no explanation goes on from this point.
 fn Trying.fewest_faults(edit self, point: Point) -> Int? {
   if point.time == @end {
-    return if @world.is_over(point.turn) or point.turn.is_excused { 0 } else { 1 }
+    return if @world.is_over(point.turn) { 0 } else { 1 }
   }
 
   if @fewest.get(point) is some(known) { return known }

@@ -21,6 +21,8 @@ pub data Progress {
   is_lost: Bool = false,
 }
 
+pub fn Progress.after_unreadable_wires(self) -> Progress { Progress { ..self, is_lost: true } }
+
 pub data Step { next: Progress, opens_trial: Bool, faults: Int }
 
 // A press or an end never opens a trial, so a stray one belongs to the trial before it.
@@ -79,4 +81,12 @@ spec fn faults_from(order: Order, progress: Progress, roles: [Role]) -> Int {
 // in the same phase.
 pub proof fn no_larger_comeback(order: Order, a: Progress, b: Progress, roles: [Role]) {
   claim faults_from(order, a, roles) <= faults_from(order, b, roles) + largest_comeback
+}
+
+// Unreadable wires may have left a trial in any phase. So the markers after them have just the
+// faults that they'd have in the phase that suits them best.
+pub proof fn unreadable_wires_may_hold_anything(order: Order, before: Progress, roles: [Role]) {
+  spec counted = faults_from(order, before.after_unreadable_wires(), roles)
+  claim every phase in Phase.all { counted <= faults_from(order, Progress { phase }, roles) }
+  claim any phase in Phase.all { counted == faults_from(order, Progress { phase }, roles) }
 }

@@ -8,7 +8,7 @@ import ./pulses { Pulse, Role }
 import ./rehearsal
 import ./report
 import ./session { Session }
-import ./simulation { Simulation }
+import ./simulation { Noise, Simulation }
 
 // The codes share four wires, so that one pulse often hides or mimics another.
 fn random_protocol(edit rng: random.Rng) -> Protocol {
@@ -271,6 +271,11 @@ test "with any protocol, a missing or misread trial gets a true reason" {
   }
 }
 
+fn has_overlapping_starts(sent: [Pulse]) -> Bool {
+  starts = sent.filter(pulse => pulse.role == :start)
+  any at in 1..starts.size { are_on_together(starts[at - 1], starts[at]) }
+}
+
 // What was sent is then one of the best explanations, so a wrong trial would always have a rival.
 test "with any protocol, a clean session's trial is ambiguous or as sent, unless starts overlap" {
   var sessions = 0, timed = 0
@@ -278,8 +283,7 @@ test "with any protocol, a clean session's trial is ambiguous or as sent, unless
     var rng = random.new(seed)
     protocol = random_protocol(edit rng)
     world = World.of(protocol, simulation.simulate_session(protocol, seed, 10, true))
-    starts = world.sent().filter(pulse => pulse.role == :start)
-    if any at in 1..starts.size { are_on_together(starts[at - 1], starts[at]) } { continue }
+    if has_overlapping_starts(world.sent()) { continue }
 
     // Trials that run together can hold one state for so long that the wires count as stuck.
     expect world.decoding.unreadable.all(burst => burst.trouble == :stuck)
@@ -295,4 +299,31 @@ test "with any protocol, a clean session's trial is ambiguous or as sent, unless
   }
 
   expect sessions > 1950 and timed > 10_000
+}
+
+// No code has the eighth wire, so raising it during a pulse makes that activity unreadable.
+test "with any protocol, unreadable wires never get a trial accepted that wasn't sent" {
+  set_time_limit(120s)
+  var unreadable = 0, accepted = 0
+  for seed in 0..2000 {
+    var rng = random.new(seed)
+    protocol = random_protocol(edit rng)
+    made = simulation.simulate_session(protocol, seed, 10, true)
+    sent = made.trials.flat_map(trial => trial)
+    if has_overlapping_starts(sent) { continue }
+
+    noise = sent
+      .filter(_ => rng.chance(0.15))
+      .map(pulse => { Noise { start: pulse.start, end: pulse.end, flipped: 128 } })
+
+    decoding = Simulation { ..made, noise }.recorded().decoded(protocol)
+    unreadable += decoding.unreadable.size
+    for trial in decoding.trials {
+      if trial.outcome is not :timed(_) | :no_press { continue }
+      expect made.trials.any(other => is_same(other, trial.pulses))
+      accepted += 1
+    }
+  }
+
+  expect unreadable > 5000 and accepted > 5000
 }

@@ -309,7 +309,7 @@ fn Search.after_losing_track(edit self, before: Frontier) -> Frontier {
   for state, best in before {
     invariant (old @lattice.paths).is_prefix_of(@lattice.paths) and @explains_all(after)
 
-    @offer(edit after, State { progress: Progress { ..state.progress, is_lost: true } }, best)
+    @offer(edit after, State { progress: state.progress.after_unreadable_wires() }, best)
   }
 
   after
