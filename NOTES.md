@@ -45,8 +45,8 @@
   that's until the next one begins at the latest.
 - In an ambiguous trial, the pulses that are listed come from an explanation that has the fewest.
 - Activity is unreadable as a whole, from quiet wires to quiet wires. So one wire that's stuck high
-  makes all of that time unreadable. The next marker after it is never counted as a fault. If
-  there's none, an unfinished last trial isn't one either.
+  makes all of that time unreadable. Any markers may have been sent in it, so the order is picked
+  up again wherever that gives the fewest faults.
 - The wires count as stuck if one state outlasts the longest start, picture, button and end pulses
   laid end to end.
 - The search gives up on a stretch of activity after a million steps, and 50 more for each of its

@@ -16,38 +16,44 @@ pub fn Order.of(protocol: Protocol) -> Order {
 pub type Phase = between_trials | started | shown | pressed
 
 pub data Progress {
-  phase: Phase = :between_trials,
-  // The wires have been unreadable since the last marker, so the next one can't be a fault.
-  is_lost: Bool = false,
+  // This is none if the wires have been unreadable since the last marker.
+  phase: Phase? = :between_trials,
+  // Only presses have been read since a start, so a picture would join its trial.
+  awaits_picture: Bool = false,
 }
 
-pub fn Progress.after_unreadable_wires(self) -> Progress { Progress { ..self, is_lost: true } }
+pub fn Progress.after_unreadable_wires(self) -> Progress { Progress { ..self, phase: none } }
 
 pub data Step { next: Progress, opens_trial: Bool, faults: Int }
 
 // A press or an end never opens a trial, so a stray one belongs to the trial before it.
 pub fn Order.step(self, progress: Progress, role: Role) -> Step {
-  phase = progress.phase
-  is_in_turn = match role {
+  Step {
+    next: Progress {
+      phase: phase_after(progress.phase, role),
+      awaits_picture: role == :start or (role == :button and progress.awaits_picture),
+    },
+    opens_trial: role == :start or (role == :picture and not progress.awaits_picture),
+    faults: if progress.phase is some(phase) and not @is_in_turn(phase, role) { 1 } else { 0 },
+  }
+}
+
+fn Order.is_in_turn(self, phase: Phase, role: Role) -> Bool {
+  match role {
     :start => @is_finished(phase)
     :picture => if @has_start { phase == :started } else { @is_finished(phase) }
     :button => phase == :shown
     :end => phase is :shown | :pressed
   }
-
-  Step {
-    next: Progress { phase: phase_after(phase, role) },
-    opens_trial: role == :start or (role == :picture and phase != :started),
-    faults: if is_in_turn or progress.is_lost { 0 } else { 1 },
-  }
 }
 
-table phase_after(phase: Phase, role: Role) -> Phase {
-  _      | :start   => :started
-  _      | :picture => :shown
-  :shown | :button  => :pressed
-  _      | :button  => phase
-  _      | :end     => :between_trials
+// A press that follows unreadable wires is taken to have had its picture in them.
+table phase_after(phase: Phase?, role: Role) -> Phase {
+  _                    | :start   => :started
+  _                    | :picture => :shown
+  none or some(:shown) | :button  => :pressed
+  some(other)          | :button  => other
+  _                    | :end     => :between_trials
 }
 
 fn Order.is_finished(self, phase: Phase) -> Bool {
@@ -55,7 +61,7 @@ fn Order.is_finished(self, phase: Phase) -> Bool {
 }
 
 pub fn Order.faults_at_finish(self, progress: Progress) -> Int {
-  if @is_finished(progress.phase) or progress.is_lost { 0 } else { 1 }
+  if progress.phase is some(phase) and not @is_finished(phase) { 1 } else { 0 }
 }
 
 // Returns the roles of a trial that goes as expected.

@@ -31,6 +31,6 @@ test "a lost marker is one fault, and doesn't merge two trials" {
 }
 
 test "any marker may follow unreadable wires" (phase: Phase, role: Role) {
-  step = full.step(Progress { phase, is_lost: true }, role)
-  expect step.faults == 0 and not step.next.is_lost
+  step = full.step(Progress { phase }.after_unreadable_wires(), role)
+  expect step.faults == 0 and step.next.phase is not none
 }

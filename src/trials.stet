@@ -63,8 +63,7 @@ fn group(order: Order, pulses: [Pulse]) -> List<List<Pulse>> {
   var groups = List<List<Pulse>>(), progress = Progress {}
   for at, pulse in pulses {
     invariant is_grouping(pulses[..at], groups)
-    invariant (progress.phase == :started)
-      == (groups.last() is some(trial) and awaits_picture(trial))
+    invariant progress.awaits_picture == (groups.last() is some(trial) and awaits_picture(trial))
 
     step = order.step(progress, pulse.role)
     progress = step.next
