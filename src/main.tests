@@ -247,3 +247,22 @@ test "a trial is missing from a rehearsal if the wires didn't show its picture" 
     ])
   })
 }
+
+test "`trials` warns of unreadable wires that come before any trial" with scenarios {
+  warning = "markers: trials may be missing at the beginning"
+  with_tool(() => {
+    // The fourth wire is stuck high throughout.
+    stuck = recording("0,8 100,9 110,8 500,10 530,8 700,40 710,8 900,136 910,8 2000,0")
+    expect run_command("trials -", input: stuck) == CommandResult {
+      ..printed([trials_header]),
+      stderr: "{warning}: the wires are stuck from 0 ms\n",
+    }
+
+    // The first picture is too short, so the second trial is listed as the first.
+    short = recording("0,3 15,0 300,2 310,0 1000,3 1020,0 1400,2 1410,0")
+    expect run_command("trials - --protocol loose", input: short) == CommandResult {
+      ..printed([trials_header, "1,1000,3,2,400,ok,"]),
+      stderr: "{warning}: no valid pulses fit the wires from 0 ms\n",
+    }
+  })
+}
