@@ -1,4 +1,6 @@
 // These tests run the real main, with the real C code, on a simulated machine.
+import csv
+import random
 import server/scenarios { CommandResult, run_command }
 
 // One trial, in which button 32 is pressed while picture 2's pulse is still on.
@@ -264,5 +266,62 @@ test "`trials` warns of unreadable wires that come before any trial" with scenar
       ..printed([trials_header, "1,1000,3,2,400,ok,"]),
       stderr: "{warning}: no valid pulses fit the wires from 0 ms\n",
     }
+  })
+}
+
+// The codes share three wires, so that made-up states are often valid, and often not.
+const crowded = "start 1 2-3\npicture 2-3 4-5\nbutton 4 3\nend 6 2\nglitch 1"
+
+// Writes lab.txt, and a recording of a few markers that overlap or are damaged.
+fn write_made_up_files(edit rng: random.Rng) {
+  protocol = Protocol.read(crowded)
+  var states = List.filled(60, u8(0)), start = 0
+  for _ in 0..rng.below(8) {
+    marker = rng.choice(protocol.markers.values()) else panic("the protocol has markers")
+    start += rng.below(7)
+    for time in start..start + marker.shortest { states[time] |= marker.code }
+  }
+
+  if rng.chance(0.5) {
+    first = rng.below(start + 1)
+    for time in first..first + 3 { states[time] |= 8 }
+  }
+
+  scenarios.write_file("lab.txt", crowded)
+  rows = List.filled_by(states.size, time => "{time},{states[time]}")
+  scenarios.write_file("made_up.csv", recording(rows.join(" ")))
+}
+
+fn run_on_made_up(command: Str) -> CommandResult {
+  run_command("--protocol lab.txt {command} made_up.csv")
+}
+
+fn rows_in(outcome: CommandResult) -> List<List<Text>> { copy csv.rows(outcome.stdout, ',')[1..] }
+
+fn number_in(cell: Str) -> Int { cell.to_int() else panic("expected a number") }
+
+test "whatever is recorded, `trials` leaves no unreadable wires unmentioned" with scenarios {
+  with_tool(() => {
+    var rng = random.new(1), warned = 0, marked = 0
+    for _ in 0..200 {
+      write_made_up_files(edit rng)
+      listed = run_on_made_up("trials")
+      var needs_warning = false
+      for glitch in rows_in(run_on_made_up("glitches")) {
+        if glitch[4].contains("noise") { continue }
+        if rows_in(listed).last_where(trial => number_in(trial[1]) <= number_in(glitch[0]))
+            is some(trial) {
+          expect trial[5] == "unreadable"
+          marked += 1
+        } else {
+          needs_warning = true
+        }
+      }
+
+      expect listed.exit_code == 0 and (listed.stderr != "") == needs_warning
+      if needs_warning { warned += 1 }
+    }
+
+    expect warned > 20 and marked > 20
   })
 }
