@@ -73,6 +73,9 @@ all the explanations that have the fewest faults. A trial gets the first status 
 | `no_press` | Nobody responded. |
 | `ok` | The reaction time runs from the picture's onset to the press's. |
 
+Unreadable wires may hold whole trials, which shifts the later trial numbers. If they come before
+the first trial, no row can say so, and `trials` warns of them on standard error.
+
 Some mistakes leave no trace on the wires. If a first press is wholly hidden under another pulse and
 a second is visible, the second is timed. Buttons that have wires of their own avoid that. Noise at
 a pulse's very edge can also move its onset. A whole trial can leave no trace, if its markers are

@@ -74,7 +74,14 @@ fn simulated(protocol: Protocol, plan: Plan) -> Simulation {
 fn run(options: Options) {
   protocol = read_protocol(options.protocol)
   output = match options.command {
-    :trials(file) => report.of_trials(read_session(file).decoded(protocol))
+    :trials(file) => {
+      decoding = read_session(file).decoded(protocol)
+      if report.warning_on_trials(decoding) is some(warning) {
+        io.print_error("markers: {warning}")
+      }
+
+      report.of_trials(decoding)
+    }
     :pulses(file) => report.of_pulses(read_session(file).decoded(protocol))
     :glitches(file) => report.of_glitches(read_session(file).decoded(protocol))
     :old(file) => report.of_old_events(read_session(file).old_events)

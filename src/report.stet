@@ -7,6 +7,7 @@ import ./misreadings
 import ./pulses { Pulse, Role, missing_from }
 import ./recombine { Glitch }
 import ./rehearsal { Row }
+import ./search { Unreadable }
 import ./trials { Outcome, Trial }
 import ./wires { Change }
 
@@ -39,6 +40,15 @@ pub fn of_trials(decoding: Decoding) -> Text {
   writer.take_text()
 }
 
+// Unreadable wires that come before the first trial have no row to be reported on.
+pub fn warning_on_trials(decoding: Decoding) -> Text? {
+  burst = try decoding.unreadable.first()
+  if decoding.trials.first() is some(trial) and trial.start() <= burst.start { return none }
+  "trials may be missing at the beginning: {why_unreadable(burst)}"
+}
+
+fn why_unreadable(burst: Unreadable) -> Text { "{burst.trouble.message} from {burst.start} ms" }
+
 fn reaction_cell(trial: Trial) -> Text {
   claim if trial.outcome is :timed(ms) { result == "{ms}" } else { result == "" }
 
@@ -62,7 +72,7 @@ fn note_on(trial: Trial) -> Text {
     :timed(_) | :no_press => ""
     :out_of_order => "its markers were {trial.pulses.map(pulse => pulse.role.name).join(" ")}"
     :ambiguous(rival) => "in another explanation {difference(trial.pulses, rival)}"
-    :unreadable(burst) => "{burst.trouble.message} from {burst.start} ms"
+    :unreadable(burst) => why_unreadable(burst)
   }
 }
 
@@ -198,7 +208,7 @@ fn disagreement_in(row: Row) -> Text {
 
 fn why_it_differs(cause: misreadings.Cause) -> Text {
   match cause {
-    :lost(burst) => "{burst.trouble.message} from {burst.start} ms"
+    :lost(burst) => why_unreadable(burst)
     :misled_by_noise(noise) => "misread: noise at {noise.start} ms passed for part of the signal"
     :misled_by_press(press) => "misread: the wires didn't show that {press} was an extra press"
     :hidden(pulse) => "misread: the wires didn't show {pulse}"
