@@ -55,3 +55,8 @@ awk 'BEGIN { print "time_ms,state"; for (t = 0; t <= 200000; t++) print t "," 25
   > flicker.csv
 "$PROGRAM" glitches flicker.csv > out
 test "$(grep -c 'too many ways' out)" = 100000
+
+# It takes no longer to give up on that if a picture may stay on for a minute.
+printf 'start 100 10\npicture 1-99 10-60000\nbutton 128 10\nglitch 1\n' > slow.txt
+timeout 30 "$PROGRAM" --protocol slow.txt glitches flicker.csv > out
+test "$(grep -c 'too many ways' out)" = 100000
