@@ -80,9 +80,15 @@ pub fn Puzzle.of(protocol: Protocol, burst: Burst, edit budget: Budget) -> Puzzl
   if burst.evidence.any(state => state.end - state.start > longest_steady) { fail Trouble.stuck }
 
   var candidates = List<Candidate>()
-  for at, state in burst.evidence {
-    for _, marker in protocol.markers {
-      reach = reach_of(burst, at, marker)
+  for _, marker in protocol.markers {
+    // The states before `reach` share it, so each state is looked ahead to only once.
+    var reach = burst.start()
+    for at, state in burst.evidence {
+      invariant if at < burst.evidence.size {
+        every time in burst.evidence[at].start..reach { allows(burst.evidence, marker.code, time) }
+      }
+
+      if reach <= state.start { reach = reach_of(burst, at, marker) }
       for start in state.start..min(state.end, reach - marker.shortest + 1) {
         invariant every candidate in candidates { candidate.is_fit(protocol, burst.evidence) }
 
@@ -121,14 +127,13 @@ fn delay_earliest_ends(edit candidates: List<Candidate>, role: Role) {
   }
 }
 
-// Returns how long the marker's wires stay allowed from this state on. It looks no further than a
-// pulse that begins in the state could last.
+// Returns how long the marker's wires stay allowed from this state on.
 fn reach_of(burst: Burst, at: Int, marker: Marker) -> Int {
+  require 0 <= at < burst.evidence.size
   claim every time in burst.evidence[at].start..result { allows(burst.evidence, marker.code, time) }
 
-  horizon = burst.evidence[at].end + marker.longest
   for state in burst.evidence[at..] {
-    if state.start >= horizon or (state.allowed & marker.code) != marker.code { return state.start }
+    if (state.allowed & marker.code) != marker.code { return state.start }
   }
 
   burst.end()
