@@ -13,16 +13,16 @@ pub fn Order.of(protocol: Protocol) -> Order {
   Order { has_start: protocol.has(:start), has_end: protocol.has(:end) }
 }
 
-pub type Phase = between_trials | started | shown | pressed
+// The phase is unknown if the wires have been unreadable since the last marker.
+pub type Phase = between_trials | started | shown | pressed | unknown
 
 pub data Progress {
-  // This is none if the wires have been unreadable since the last marker.
-  phase: Phase? = :between_trials,
+  phase: Phase = :between_trials,
   // Only presses have been read since a start, so a picture would join its trial.
   awaits_picture: Bool = false,
 }
 
-pub fn Progress.after_unreadable_wires(self) -> Progress { Progress { ..self, phase: none } }
+pub fn Progress.after_unreadable_wires(self) -> Progress { Progress { ..self, phase: :unknown } }
 
 pub data Step { next: Progress, opens_trial: Bool, faults: Int }
 
@@ -34,12 +34,12 @@ pub fn Order.step(self, progress: Progress, role: Role) -> Step {
       awaits_picture: role == :start or (role == :button and progress.awaits_picture),
     },
     opens_trial: role == :start or (role == :picture and not progress.awaits_picture),
-    faults: if progress.phase is some(phase) and not @is_in_turn(phase, role) { 1 } else { 0 },
+    faults: if @is_in_turn(progress.phase, role) { 0 } else { 1 },
   }
 }
 
 fn Order.is_in_turn(self, phase: Phase, role: Role) -> Bool {
-  match role {
+  phase == :unknown or match role {
     :start => @is_finished(phase)
     :picture => if @has_start { phase == :started } else { @is_finished(phase) }
     :button => phase == :shown
@@ -48,12 +48,12 @@ fn Order.is_in_turn(self, phase: Phase, role: Role) -> Bool {
 }
 
 // A press that follows unreadable wires is taken to have had its picture in them.
-table phase_after(phase: Phase?, role: Role) -> Phase {
-  _                    | :start   => :started
-  _                    | :picture => :shown
-  none or some(:shown) | :button  => :pressed
-  some(other)          | :button  => other
-  _                    | :end     => :between_trials
+table phase_after(phase: Phase, role: Role) -> Phase {
+  _                  | :start   => :started
+  _                  | :picture => :shown
+  :shown or :unknown | :button  => :pressed
+  _                  | :button  => phase
+  _                  | :end     => :between_trials
 }
 
 fn Order.is_finished(self, phase: Phase) -> Bool {
@@ -61,7 +61,7 @@ fn Order.is_finished(self, phase: Phase) -> Bool {
 }
 
 pub fn Order.faults_at_finish(self, progress: Progress) -> Int {
-  if progress.phase is some(phase) and not @is_finished(phase) { 1 } else { 0 }
+  if progress.phase == :unknown or @is_finished(progress.phase) { 0 } else { 1 }
 }
 
 // Returns the roles of a trial that goes as expected.
@@ -94,5 +94,7 @@ pub proof fn no_larger_comeback(order: Order, a: Progress, b: Progress, roles: [
 pub proof fn unreadable_wires_may_hold_anything(order: Order, before: Progress, roles: [Role]) {
   spec counted = faults_from(order, before.after_unreadable_wires(), roles)
   claim every phase in Phase.all { counted <= faults_from(order, Progress { phase }, roles) }
-  claim any phase in Phase.all { counted == faults_from(order, Progress { phase }, roles) }
+  claim any phase in Phase.all {
+    phase != :unknown and counted == faults_from(order, Progress { phase }, roles)
+  }
 }

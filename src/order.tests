@@ -32,5 +32,5 @@ test "a lost marker is one fault, and doesn't merge two trials" {
 
 test "any marker may follow unreadable wires" (phase: Phase, role: Role) {
   step = full.step(Progress { phase }.after_unreadable_wires(), role)
-  expect step.faults == 0 and step.next.phase is not none
+  expect step.faults == 0 and step.next.phase != :unknown
 }
