@@ -127,9 +127,12 @@ test "an end that begins with the next start stays in its own trial" with scenar
     expect run_command("pulses -", input: input).stdout.lines()[3..5]
       == ["200,210,128,end,1", "200,210,1,start,2"]
 
-    // A disagreement is in the trial that has begun by then.
-    expect run_command("compare -", input: input).stdout.lines()[1]
-      == "200,129,old,2,it's the overlap of end 128 at 200 ms and start 1 at 200 ms"
+    // An old event is in the trial that has begun by then.
+    expect run_command("compare -", input: input).stdout.lines()[1..] == [
+      "200,129,old,2,it's the overlap of end 128 at 200 ms and start 1 at 200 ms",
+      "200,128,new,1,it began under start 1 at 200 ms",
+      "200,1,new,2,it began under end 128 at 200 ms",
+    ]
   })
 }
 
