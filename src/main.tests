@@ -328,3 +328,22 @@ test "whatever is recorded, `trials` leaves no unreadable wires unmentioned" wit
     expect warned > 20 and marked > 20
   })
 }
+
+test "whatever is recorded, `compare` and `pulses` put a pulse in the same trial" with scenarios {
+  with_tool(() => {
+    var rng = random.new(2), compared = 0
+    for _ in 0..200 {
+      write_made_up_files(edit rng)
+      recovered = rows_in(run_on_made_up("pulses"))
+      for row in rows_in(run_on_made_up("compare")) {
+        if row[2] == "old" { continue }
+        pulse = recovered.first_where(pulse => pulse[0] == row[0] and pulse[2] == row[1])
+          else panic("expected a recovered pulse")
+        expect row[3] == pulse[4]
+        compared += 1
+      }
+    }
+
+    expect compared > 100
+  })
+}
