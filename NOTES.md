@@ -41,6 +41,8 @@
 - Presses and end markers before the first trial belong to no trial.
 - Markers that begin in the same millisecond are taken in the order button, end, start, picture. So
   a press that begins with the picture is early.
+- `compare` puts a recovered pulse in its own trial, and an old event in the last trial that has
+  begun by then.
 - A recovered pulse whose end is hidden is listed as long as it could be. For a start or a picture,
   that's until the next one begins at the latest.
 - In an ambiguous trial, the pulses that are listed come from an explanation that has the fewest.

@@ -26,6 +26,11 @@ pub fn Decoding.trial_of(self, pulse: Pulse) -> Size? {
   Size.of(@trials.partition_point(trial => trial.pulses[0].place() <= pulse.place()) - 1)
 }
 
+// Returns the position of the last trial that has begun by this time, or none if none has.
+pub fn Decoding.trial_at(self, time: Int) -> Size? {
+  Size.of(@trials.partition_point(trial => trial.start() <= time) - 1)
+}
+
 pub fn decode(protocol: Protocol, spans: [Span]) -> Decoding {
   require wires.are_joined(spans)
 

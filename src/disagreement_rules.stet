@@ -39,7 +39,7 @@ spec fn is_true(found: Disagreement, events: [Event], decoding: Decoding) -> Boo
 
 // The cause names the glitch at that time, or else just the recovered pulses that are on.
 spec fn has_true_cause(found: Disagreement, decoding: Decoding) -> Bool {
-  Disagreement { time, code, only_in, cause } = found
+  Disagreement { time, code, only_in, cause, .. } = found
   if recombine.is_listed(decoding.glitches, time) {
     return cause is :glitch(glitch)
       and decoding.glitches.has(glitch)

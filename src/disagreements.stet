@@ -22,8 +22,8 @@ pub type Cause =
 
 pub type Side = old | new
 
-// Only one side has this code at this time.
-pub data Disagreement { time: Int, code: wires.Code, only_in: Side, cause: Cause }
+// Only one side has this code at this time. `trial` is the position of the trial that it's in.
+pub data Disagreement { time: Int, code: wires.Code, only_in: Side, trial: Size?, cause: Cause }
 
 // Every disagreement is listed, in order of time and with its cause, and nothing else is.
 pub fn between(events: [Event], decoding: Decoding) -> List<Disagreement> {
@@ -52,7 +52,7 @@ fn only_old(events: [Event], decoding: Decoding, recovered: Timeline) -> List<Di
     prove new_readings.has((time, code)) == is_new(decoding.pulses, time, code)
     if new_readings.has((time, code)) { continue }
     cause = cause_of_event(glitch_at(decoding, time), recovered.during(time, time + 1))
-    found.push(Disagreement { time, code, only_in: :old, cause })
+    found.push(Disagreement { time, code, only_in: :old, trial: decoding.trial_at(time), cause })
   }
 
   found
@@ -73,7 +73,10 @@ fn only_new(events: [Event], decoding: Decoding, recovered: Timeline) -> List<Di
     prove old_readings.has((time, pulse.code)) == is_old(events, time, pulse.code)
     if old_readings.has((time, pulse.code)) { continue }
     cause = cause_of_pulse(pulse, glitch_at(decoding, time), recovered.during(time, time + 1))
-    found.push(Disagreement { time, code: pulse.code, only_in: :new, cause })
+    trial = decoding.trial_of(pulse)
+    disagreement = Disagreement { time, code: pulse.code, only_in: :new, trial, cause }
+    prove is_true(disagreement, events, decoding)
+    found.push(disagreement)
   }
 
   found

@@ -98,17 +98,14 @@ pub fn of_pulses(decoding: Decoding) -> Text {
       "{pulse.end}",
       "{pulse.code}",
       pulse.role.name,
-      number_cell(decoding.trial_of(pulse).map(at => at + 1)),
+      trial_cell(decoding.trial_of(pulse)),
     ])
   }
 
   writer.take_text()
 }
 
-// What comes before the first trial has the number 0.
-fn trial_cell(number: Int) -> Text {
-  if number == 0 { "" } else { "{number}" }
-}
+fn trial_cell(position: Size?) -> Text { number_cell(position.map(at => at + 1)) }
 
 pub fn of_glitches(decoding: Decoding) -> Text {
   var writer = table_with(["start_ms", "end_ms", "recorded", "recombined", "reason"])
@@ -154,7 +151,7 @@ pub fn of_disagreements(disagreements: [Disagreement], decoding: Decoding) -> Te
       "{found.time}",
       "{found.code}",
       found.only_in.name,
-      trial_cell(decoding.trials.partition_point(trial => trial.start() <= found.time)),
+      trial_cell(found.trial),
       explanation_of(found.cause, decoding),
     ])
   }
