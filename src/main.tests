@@ -347,3 +347,13 @@ test "whatever is recorded, `compare` and `pulses` put a pulse in the same trial
     expect compared > 100
   })
 }
+
+test "a pulse that never ends is a glitch, however long the protocol lets it be" with scenarios {
+  with_tool(() => {
+    scenarios.write_file("lab.txt", "picture 1 5-999999999999999\nbutton 2 5")
+    expect run_command("pulses - --protocol lab.txt", input: recording("5,1"))
+      == printed(["start_ms,end_ms,code,role,trial"])
+    expect run_command("glitches - --protocol lab.txt", input: recording("5,1")).stdout.lines()[1..]
+      == ["5,,1,0,the recording ends with wires high"]
+  })
+}
