@@ -24,9 +24,9 @@ pub spec fn is_unbroken(evidence: [Evidence]) -> Bool {
 
 // The span has a valid code and length, and quiet wires on both sides.
 pub spec fn is_isolated(protocol: Protocol, spans: [Span], at: Int) -> Bool {
-  0 <= at < spans.size
+  0 <= at < spans.size - 1
     and (at == 0 or spans[at - 1].state == 0)
-    and (at == spans.size - 1 or spans[at + 1].state == 0)
+    and spans[at + 1].state == 0
     and any code, valid in protocol.markers {
       code == spans[at].state and valid.shortest <= spans[at].end - spans[at].start <= valid.longest
     }

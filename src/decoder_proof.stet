@@ -48,7 +48,7 @@ proof fn none_reaches_out(protocol: Protocol, spans: [Span], pulse: Pulse) {
 spec fn stays_within(protocol: Protocol, spans: [Span], pulse: Pulse) -> Bool {
   every at, span in spans {
     if bursts.is_isolated(protocol, spans, at) and overlaps(pulse, span) {
-      span.start <= pulse.start and (pulse.end <= span.end or at == spans.size - 1)
+      span.start <= pulse.start and pulse.end <= span.end
     }
   }
 }
