@@ -27,7 +27,7 @@ pub fn isolated_pulse(protocol: Protocol, spans: [Span], at: Int) -> Pulse? {
 
   span = try spans.get(at)
   marker = try protocol.marker(span.state)
-  is_alone = state_of(spans, at - 1) == 0 and state_of(spans, at + 1) == 0
+  is_alone = state_of(spans, at - 1) == 0 and spans.get(at + 1)?.state == 0
   if not is_alone or not (marker.shortest <= span.end - span.start <= marker.longest) {
     return none
   }
