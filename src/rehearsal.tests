@@ -98,3 +98,19 @@ test "a picture that's read as part of the one before says so" {
   expect printed("picture 1 4-10\nbutton 2 3", [[(1, 0, 4)], [(1, 4, 8)]])[1]
     == "2,,,missing,misread: the wires of picture 1 at 4 ms were read as picture 1 at 0 ms"
 }
+
+test "an accepted trial says so if its press was lost in a later trial's unreadable wires" {
+  // The first noise passes for a picture, and the second damages the press.
+  noise = [Noise { start: 20, end: 22, flipped: 1 }, Noise { start: 51, end: 52, flipped: 8 }]
+  expect printed("picture 1 2\nbutton 2 3", [[(1, 0, 2), (2, 50, 53)]], noise)[0]
+    == "1,50,,no_press,no valid pulses fit the wires from 50 ms"
+}
+
+test "noise isn't blamed for a mistake that the trials around it don't repeat" {
+  noise = Noise { start: 100, end: 101, flipped: 2 }
+  made = Simulation { trials: [trial_with([picture, press])], extra_presses: [], noise: [noise] }
+  other = Simulation { ..made, trials: [trial_with([picture, Pulse { ..press, code: 32 }])] }
+  decoding = other.recorded().decoded(Protocol.built_in())
+  expect compare(Protocol.built_in(), made, decoding).map(row => row.verdict)
+    == [:differs(:mistaken([picture], [Pulse { ..picture, start: 101 }]))]
+}

@@ -50,6 +50,12 @@ awk 'BEGIN {
 "$PROGRAM" trials chain.csv > out
 test "$(grep -c ',2,64,30,ok,$' out)" = 50000
 
+# A second press takes the place of every fiftieth end, so that burst has 2,000 faults.
+awk -F, '$2 == 128 && ++ends % 50 == 7 { $0 = $1 ",32" } { print }' chain.csv > faulty.csv
+"$PROGRAM" trials faulty.csv > out
+test "$(grep -c ',2,64,30,ok,$' out)" = 49000
+test "$(grep -c ',2,64 32,,out_of_order,' out)" = 1000
+
 # A loose cable makes every wire flicker, and any pulse could be anywhere.
 awk 'BEGIN { print "time_ms,state"; for (t = 0; t <= 200000; t++) print t "," 255 * (t % 2) }' \
   > flicker.csv
