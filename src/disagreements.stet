@@ -45,6 +45,7 @@ fn only_old(events: [Event], decoding: Decoding, recovered: Timeline) -> List<Di
   new_readings = Set.of(decoding.pulses.map(pulse => (pulse.start, pulse.code)))
   var found = List<Disagreement>()
   for at, event in events {
+    // Each event so far is a pulse's, or is listed.
     invariant lists_old(found, events[..at], decoding.pulses)
     invariant every one in found { is_true(one, events, decoding) }
 
