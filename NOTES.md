@@ -8,9 +8,25 @@
   breaks the trial order no more often than any other does. So a press that's wholly hidden under
   another pulse is ruled out if the trial has a visible press. If someone did press twice, the
   second press is the one that's timed.
+- **Is a brief gap beside an isolated valid pulse ever a dropout?** It's taken to be real. With
+  `picture 2 50-150` and no start or end, a 1 ms dropout can split one picture into two trials, and
+  the press is timed from the second half. Counting the dropout as a second explanation would
+  prevent that, but would also make two real pulses that are that close ambiguous.
+- **Can a recording begin during a trial?** It's taken to begin between trials, with the wires low.
+  If it begins during a picture whose length may vary, the reaction time can come out short. If it
+  begins after a picture, a press that could hide a picture can be listed as a trial. Treating the
+  beginning as unreadable would prevent both, but would cost some sessions their first trial.
+- **Is a valid press ever noise?** It may be, if it's no longer than two glitches and another wire
+  changes during it. A second press is then timed. The alternative is to refuse a protocol that has
+  such short pulses.
+- **How long may the search take?** It has a fixed limit, given below, and a protocol whose codes
+  and lengths overlap a lot can reach it on clean wires. With `picture 1-200`, `button 201-202`,
+  `start 254` and `end 255`, all lasting `5-20`, even trials of isolated pulses are unreadable. A
+  limit that's 100 times higher reads them, but takes up to a second for each.
 - **May two starts, or two pictures, overlap?** No, however long their pulses may be. If they do on
   the wires, that activity is read in some other way or is unreadable. `simulate` can still send two
-  starts that overlap, if a protocol's start is long beside its other pulses.
+  starts that overlap, if a protocol's start is long beside its other pulses, so a rehearsal shows
+  what that would cost. The alternative is to have it wait for a start to end, as for a picture.
 - **Are two onsets that are 1 ms apart two explanations?** They're taken to be, which loses some
   reaction times but never estimates one. Only a pulse's end may be left uncertain.
 - **What if an isolated valid pulse could also be two pulses?** Both of the spec's rules are kept:
@@ -34,6 +50,8 @@
 7. With any protocol, every difference from what was sent has a true explanation, and a trial that
    was decoded as sent is never called misread.
 8. Every recovered pulse has a valid code and length. No two starts overlap, and no two pictures.
+9. `trials` mentions all unreadable wires. In a session that's otherwise clean, they never get a
+   trial accepted that wasn't sent.
 
 ## Other rules that a user would notice
 - A trial opens at a start marker, or at a picture that doesn't follow one. It lasts until the next

@@ -78,9 +78,11 @@ the first trial, no row can say so, and `trials` warns of them on standard error
 
 Some mistakes leave no trace on the wires. If a first press is wholly hidden under another pulse and
 a second is visible, the second is timed. Buttons that have wires of their own avoid that. Noise at
-a pulse's very edge can also move its onset. A whole trial can leave no trace, if its markers are
-hidden under other pulses, and that shifts the later trial numbers. `rehearse` shows how often these
-happen with your protocol, in a session that's deliberately crowded.
+a pulse's very edge can also move its onset. So can a dropout in its middle, if what's left is a
+valid pulse by itself, and a press that's no longer than two glitches can pass for noise. A whole
+trial can leave no trace, if its markers are hidden under other pulses, and that shifts the later
+trial numbers. `rehearse` shows how often these happen with your protocol, in a session that's
+deliberately crowded. Begin recording between trials, or the first one may be misread.
 
 ## How a rehearsal is read
 Each sent trial has a row, with the number that it was sent as. A decoded trial that has just its
@@ -116,6 +118,8 @@ Proved, for every recording and protocol for which the decoder gives an answer:
   second explanations that were found. So it gets a reaction time just when neither was found for
   it, it has a press, and its markers are in the expected order. That time is from its only picture
   to its only press.
+- The rule that counts faults lets unreadable wires leave a trial at any point in its order. That
+  the search follows that rule is only tested.
 - `compare` finds each code and onset that only one of the decoders has, and nothing else, and
   writes as many rows as it finds. Each one's cause names the glitch at that time, or else just the
   recovered pulses that are on.
@@ -137,8 +141,10 @@ Only tested:
 - A recording that ends with wires high, and a search that gives up, which have examples only.
 - That a session of isolated valid pulses gives exactly the C decoder's events.
 - That in a clean simulated session, every decoded trial is either ambiguous or just what was sent,
-  on about 2,000 made-up protocols. That isn't so if two starts were sent overlapping, or if trials
-  run together for so long that the wires count as stuck.
+  on about 2,000 made-up protocols. That isn't so if two starts were sent overlapping, if trials
+  run together for so long that the wires count as stuck, or if the search gives up.
+- That making some of such a session's wires unreadable never gets a trial accepted that wasn't
+  sent, and that `trials` mentions all unreadable wires.
 - Which trials a rehearsal pairs, that each pair is printed as a row, that each difference gets a
   true reason, and that a trial that was decoded as sent is never called misread. A slow model
   checks these on 2,000 made-up protocols.
