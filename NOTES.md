@@ -22,7 +22,7 @@
 - **How long may the search take?** It has a fixed limit, given below, and a protocol whose codes
   and lengths overlap a lot can reach it on clean wires. With `picture 1-200`, `button 201-202`,
   `start 254` and `end 255`, all lasting `5-20`, even trials of isolated pulses are unreadable. A
-  limit that's 100 times higher reads them, but takes up to a second for each.
+  limit that's 100 times higher reads them, but can take over a second for each.
 - **May two starts, or two pictures, overlap?** No, however long their pulses may be. If they do on
   the wires, that activity is read in some other way or is unreadable. `simulate` can still send two
   starts that overlap, if a protocol's start is long beside its other pulses, so a rehearsal shows
