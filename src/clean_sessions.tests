@@ -1,0 +1,142 @@
+// Sessions of whole trials with no noise, on protocols that have many codes and long pulses.
+import random
+import ./decoder { Decoding }
+import ./protocol { Protocol }
+import ./pulses { Pulse, Role }
+import ./simulation { Simulation }
+import ./trials { Outcome }
+
+const shared_wire = """
+  start 1 10-11
+  picture 34 50-500
+  picture 2 50-500
+  button 32 20
+  end 128 10
+  glitch 1
+  """
+
+const many_codes = "start 254 5-20\npicture 1-200 5-20\nbutton 201-202 5-20\nend 255 5-20"
+
+const long_pictures = """
+  start 16 10
+  picture 1-15 200-2000
+  button 32 30-300
+  button 64 30-300
+  end 128 10
+  glitch 1
+  """
+
+// Each role gets one or two ranges of codes, with lengths from milliseconds to seconds.
+fn random_protocol(edit rng: random.Rng) -> Protocol {
+  var roles: List<Role> = [:picture, :button]
+  for role in Role.all {
+    if rng.chance(if role is :start | :end { 0.8 } else { 0.3 }) { roles.push(role) }
+  }
+
+  firsts = rng.sample(List.filled_by(255, n => n + 1), roles.size).sorted() + [256]
+  var text = "glitch {rng.below(3)}\n"
+  for at, role in rng.sample(roles, roles.size) {
+    is_single = rng.chance(if role == :picture { 0.2 } else { 0.7 })
+    last = if is_single { firsts[at] } else { rng.between(firsts[at], firsts[at + 1] - 1) }
+    shortest = rng.between(3, if role == :picture { 300 } else { 30 })
+    longest = shortest * [1, 2, 10][rng.below(3)] + rng.below(2)
+    text.add("{role.name} {firsts[at]}-{last} {shortest}-{longest}\n")
+  }
+
+  Protocol.read(text)
+}
+
+// Markers are 200 ms or more apart, except that a press may come during its picture.
+fn whole_trials(
+  protocol: Protocol,
+  count: Int,
+  overlap_chance: F64,
+  edit rng: random.Rng,
+) -> List<List<Pulse>> {
+  var sent = List<List<Pulse>>(), quiet_from = 0
+  for _ in 0..count {
+    var trial = List<Pulse>()
+    for role in Role.all {
+      if role == :button and rng.chance(0.2) { continue }
+      marker = rng.choice(protocol.markers_of(role)) else continue
+      start = if role == :button and trial.last() is some(picture) and rng.chance(overlap_chance) {
+        rng.between(picture.start + 1, picture.end)
+      } else {
+        quiet_from + rng.between(200, 500)
+      }
+
+      lengths = [marker.shortest, marker.longest, rng.between(marker.shortest, marker.longest)]
+      end = start + lengths[rng.below(3)]
+      trial.push(Pulse { role, code: marker.code, start, end })
+      quiet_from = max(quiet_from, end)
+    }
+
+    sent.push(trial)
+  }
+
+  sent
+}
+
+fn decoded(protocol: Protocol, sent: [List<Pulse>]) -> Decoding {
+  Simulation { trials: sent, extra_presses: [], noise: [] }.recorded().decoded(protocol)
+}
+
+fn outcome_as_sent(trial: [Pulse]) -> Outcome {
+  press = trial.find_where(pulse => pulse.role == :button) else return :no_press
+  :timed(trial[press].start - trial[press - 1].start)
+}
+
+fn could_hide_press(protocol: Protocol, pulse: Pulse) -> Bool {
+  pulse.role is :picture | :end
+    and protocol.markers_of(:button).any(button => (button.code & pulse.code) == button.code)
+}
+
+test "with ordinary protocols, a clean trial is as sent unless it could hide its only press" {
+  set_time_limit(120s)
+  (text, overlap_chance) = each((shared_wire, 0.0), (many_codes, 0.0), (long_pictures, 0.5))
+  protocol = Protocol.read(text)
+  var rng = random.new(1)
+  sent = whole_trials(protocol, 100, overlap_chance, edit rng)
+  decoding = decoded(protocol, sent)
+  expect decoding.unreadable.size == 0 and decoding.trials.size == sent.size
+
+  for at, trial in decoding.trials {
+    outcome = outcome_as_sent(sent[at])
+    if outcome == :no_press and sent[at].any(pulse => could_hide_press(protocol, pulse)) {
+      expect trial.outcome is :ambiguous(_)
+    } else {
+      expect trial.outcome == outcome
+    }
+  }
+}
+
+test "with any protocol, well-spaced trials are read, and each is ambiguous or as sent" {
+  set_time_limit(120s)
+  var timed = 0
+  for seed in 0..300 {
+    var rng = random.new(seed)
+    protocol = random_protocol(edit rng)
+    sent = whole_trials(protocol, 5, 0.0, edit rng)
+    decoding = decoded(protocol, sent)
+    expect decoding.unreadable.size == 0
+    expect decoding.trials.map(trial => trial.pulses) == sent
+
+    for trial in decoding.trials {
+      expect trial.outcome is :ambiguous(_) or trial.outcome == outcome_as_sent(trial.pulses)
+      if trial.outcome is :timed(_) { timed += 1 }
+    }
+  }
+
+  expect timed > 500
+}
+
+test "a trial that has lost a marker doesn't make the others unreadable" {
+  set_time_limit(120s)
+  (text, overlap_chance) = each((shared_wire, 0.0), (many_codes, 0.0), (long_pictures, 0.5))
+  protocol = Protocol.read(text)
+  var rng = random.new(2)
+  var sent = whole_trials(protocol, 20, overlap_chance, edit rng)
+  _ = sent[10].pop()
+  _ = sent[19].remove(0)
+  expect decoded(protocol, sent).unreadable.size == 0
+}
