@@ -17,6 +17,19 @@ pub type Burst { pub readonly evidence: List<Evidence> } where evidence.size > 0
 pub fn Burst.start(self) -> Int { @evidence[0].start }
 pub fn Burst.end(self) -> Int { @evidence[@evidence.size - 1].end }
 
+// Returns the valid pulse that's the whole of the burst, if there is one.
+pub fn Burst.isolated_pulse(self, protocol: Protocol) -> Pulse? {
+  [Evidence { start, end, needed, .. }] = @evidence else return none
+  if end == end_of_time { return none }
+  valid_pulse(protocol, Span { start, end, state: needed })
+}
+
+fn valid_pulse(protocol: Protocol, span: Span) -> Pulse? {
+  marker = try protocol.marker(span.state)
+  if not (marker.shortest <= span.end - span.start <= marker.longest) { return none }
+  Pulse { role: marker.role, code: Code(span.state), start: span.start, end: span.end }
+}
+
 // The wires are low before a recording begins.
 fn state_of(spans: [Span], at: Int) -> u8 { spans.get(at)?.state else 0 }
 
@@ -26,13 +39,8 @@ pub fn isolated_pulse(protocol: Protocol, spans: [Span], at: Int) -> Pulse? {
   claim if result is some(pulse) { protocol.is_valid(pulse) and is_whole_of(pulse, spans[at]) }
 
   span = try spans.get(at)
-  marker = try protocol.marker(span.state)
   is_alone = state_of(spans, at - 1) == 0 and spans.get(at + 1)?.state == 0
-  if not is_alone or not (marker.shortest <= span.end - span.start <= marker.longest) {
-    return none
-  }
-
-  Pulse { role: marker.role, code: Code(span.state), start: span.start, end: span.end }
+  if is_alone { valid_pulse(protocol, span) } else { none }
 }
 
 // In a brief state, a wire that differs from either neighbor may be a spike or a skewed edge, so it

@@ -14,7 +14,7 @@ pub table Trouble | message: Str {
 
 // Covering the wires can take exponential time, so each burst gets only so many steps. A step may
 // add to the lattice, so this limits memory too.
-pub type Budget { steps: Int }
+pub data Budget { steps: Int }
 
 pub fn Budget.for_burst(burst: Burst) -> Budget {
   Budget { steps: 1_000_000 + 50 * burst.evidence.size }

@@ -31,7 +31,11 @@ pub fn Decoding.trial_at(self, time: Int) -> Size? {
   Size.of(@trials.partition_point(trial => trial.start() <= time) - 1)
 }
 
-pub fn decode(protocol: Protocol, spans: [Span]) -> Decoding {
+pub fn decode(
+  protocol: Protocol,
+  spans: [Span],
+  patience: Size = search.usual_patience,
+) -> Decoding {
   require wires.are_joined(spans)
 
   // The pulses give the recording, apart from real glitches that are noise or are unreadable.
@@ -56,7 +60,7 @@ pub fn decode(protocol: Protocol, spans: [Span]) -> Decoding {
   }
 
   // Every rival and all the unreadable wires that the search finds reach the trials.
-  spec searched = search.explain(protocol, bursts.bursts_of(protocol, spans))
+  spec searched = search.explain(protocol, bursts.bursts_of(protocol, spans), patience)
   claim result.unreadable == searched.unreadable
   claim trials.are_judged(
     Order.of(protocol),
@@ -66,7 +70,7 @@ pub fn decode(protocol: Protocol, spans: [Span]) -> Decoding {
   )
 
   split = bursts.bursts_of(protocol, spans)
-  found = search.explain(protocol, split)
+  found = search.explain(protocol, split, patience)
   simplest = found.explanations.simplest()
   proof search_gives_a_reading(protocol, spans, split, found.readable, found.unreadable, simplest)
 

@@ -335,7 +335,7 @@ fn World.plain_outcome(self, trial: [Sent]) -> Outcome {
   :timed(trial[press].start - trial[press - 1].start)
 }
 
-fn World.decoded(self) -> Decoding {
+fn World.decoded(self, patience: Size) -> Decoding {
   var text = "glitch {@glitch}\n"
   for kind in @kinds {
     text.add("{kind.role.name} {kind.code} {kind.shortest}-{kind.longest}\n")
@@ -346,7 +346,7 @@ fn World.decoded(self) -> Decoding {
     if state != @state(time - 1) { changes.push(Change { time: wires.Time(time), state }) }
   }
 
-  decoder.decode(Protocol.read(text), wires.spans_of(changes))
+  decoder.decode(Protocol.read(text), wires.spans_of(changes), patience)
 }
 
 fn as_sent(recovered: [Pulse]) -> List<Sent> {
@@ -388,8 +388,8 @@ type Tally {
   unfinished_worlds: Int = 0,
 }
 
-fn World.expect_agreement(self, edit tally: Tally) {
-  decoding = @decoded()
+fn World.expect_agreement(self, patience: Size, edit tally: Tally) {
+  decoding = @decoded(patience)
   recovered = as_sent(decoding.pulses)
   isolated = @isolated()
   for (pulse, end) in isolated {
@@ -454,10 +454,12 @@ fn is_rival(rival: [Sent], trial: [Sent], readings: [List<List<Sent>>]) -> Bool 
   readings.any(reading => not reading.has(trial) and (rival.is_empty() or reading.has(rival)))
 }
 
+// These worlds are small, so the search only takes its shortcuts in them if it has no patience.
 test "the decoder agrees with a model that tries every explanation" {
   set_time_limit(120s)
+  patience = each(search.usual_patience, 0)
   var rng = random.new(1), tally = Tally {}
-  for _ in 0..2000 { small_world(edit rng).expect_agreement(edit tally) }
+  for _ in 0..2000 { small_world(edit rng).expect_agreement(patience, edit tally) }
 
   // The worlds have to reach each kind of answer.
   expect tally.timed > 200 and tally.ambiguous > 400 and tally.unreadable > 50
@@ -466,8 +468,9 @@ test "the decoder agrees with a model that tries every explanation" {
 
 test "the decoder agrees with the model on whole sessions, with noise and unreadable wires" {
   set_time_limit(120s)
+  patience = each(search.usual_patience, 0)
   var rng = random.new(2), tally = Tally {}
-  for _ in 0..2000 { long_world(edit rng).expect_agreement(edit tally) }
+  for _ in 0..2000 { long_world(edit rng).expect_agreement(patience, edit tally) }
 
   expect tally.timed > 2000 and tally.ambiguous > 1500 and tally.unreadable > 800
   expect tally.beside_damage > 1500 and tally.unfinished_worlds < 100
@@ -475,6 +478,7 @@ test "the decoder agrees with the model on whole sessions, with noise and unread
 
 // `stet test --for 5m` goes on to other worlds with this one.
 test "the decoder agrees with the model on the session of any seed" (seed: Int) {
+  patience = each(search.usual_patience, 0)
   var rng = random.new(seed), tally = Tally {}
-  long_world(edit rng).expect_agreement(edit tally)
+  long_world(edit rng).expect_agreement(patience, edit tally)
 }

@@ -5,6 +5,11 @@ import ./wires { Code, Time }
 pub data Marker { code: Code, role: Role, shortest: Time, longest: Time }
   where 1 <= shortest <= longest
 
+// Could the marker be sent within this pulse, and use only its wires?
+pub fn Marker.fits_in(self, pulse: Pulse) -> Bool {
+  (@code & pulse.code) == @code and @shortest <= pulse.end - pulse.start
+}
+
 pub type Protocol {
   pub readonly markers: Map<Code, Marker>,
   // A state of the wires that lasts no longer than this may be noise.

@@ -8,7 +8,8 @@ import ./bursts { Burst, Evidence, allows, are_apart, needs }
 import ./candidates { Budget, Candidate, Due, Puzzle, Trouble }
 import ./explanation { are_possible, drives, is_explanation }
 import ./lattice { Explanations, Lattice, NodeId, followed_by }
-import ./order { Order, Progress, largest_comeback }
+import ./order { Order, Progress }
+import ./outlook { Outlook }
 import ./protocol { Protocol }
 import ./pulses { Pulse, Role }
 import ./wires { end_of_time, is_high }
@@ -71,7 +72,11 @@ pub data Found {
   readable: ProofOnly<List<Evidence>>,
 }
 
-pub fn explain(protocol: Protocol, bursts: [Burst]) -> Found {
+// The search takes shortcuts on a burst that needs more steps than this without them. They never
+// change a trial's status, but can change which of several equally simple explanations is listed.
+pub const usual_patience = 50_000
+
+pub fn explain(protocol: Protocol, bursts: [Burst], patience: Size = usual_patience) -> Found {
   proved require are_apart(bursts)
   claim are_in_order(result.unreadable)
   claim every lost in result.unreadable {
@@ -85,10 +90,11 @@ pub fn explain(protocol: Protocol, bursts: [Burst]) -> Found {
 
   claim every burst in bursts { is_accounted_for(burst, result.readable, result.unreadable) }
 
-  var search = Search { protocol, order: Order.of(protocol), lattice: Lattice.new() }
+  var search = Search { protocol, order: Order.of(protocol), patience, lattice: Lattice.new() }
   var frontier = Frontier(), unreadable = List<Unreadable>()
   frontier[State { progress: Progress {} }] = Best { faults: 0, node: lattice.no_pulses }
 
+  outlooks = outlook.after_each(protocol, bursts)
   for at, burst in bursts {
     // Every explanation in the frontier accounts for all the readable bursts so far.
     invariant search.explains_all(frontier)
@@ -101,7 +107,7 @@ pub fn explain(protocol: Protocol, bursts: [Burst]) -> Found {
 
     invariant every done in 0..at { is_accounted_for(bursts[done], search.readable, unreadable) }
 
-    frontier = search.after_burst(burst, frontier) catch trouble {
+    frontier = search.after_burst(burst, frontier, outlooks[at]) catch trouble {
       unreadable.push(Unreadable { start: burst.start(), end: burst.end(), trouble })
       search.after_losing_track(frontier)
     }
@@ -116,14 +122,13 @@ pub fn explain(protocol: Protocol, bursts: [Burst]) -> Found {
 type Search {
   protocol: read Protocol,
   order: Order,
+  patience: Size,
   lattice: Lattice,
   nodes_last_kept: Size = 0,
   readable: ProofOnly<List<Evidence>> = proof_only([]),
 }
 
-// Only explanations within `largest_comeback` of the best can matter, but the best isn't known in
-// advance. So this guesses a limit on the faults, and raises it until it's high enough.
-fn Search.after_burst(edit self, burst: Burst, before: Frontier) -> Frontier {
+fn Search.after_burst(edit self, burst: Burst, before: Frontier, ahead: Outlook) -> Frontier {
   proved require @explains_all(before) and every state in @readable { state.end <= burst.start() }
   claim if succeeds {
     @readable == old @readable + burst.evidence and @explains_all(result)
@@ -131,26 +136,47 @@ fn Search.after_burst(edit self, burst: Burst, before: Frontier) -> Frontier {
     @readable == old @readable and @explains_all(before)
   }
 
-  var budget = Budget.for_burst(burst)
+  @try_burst(burst, before, Outlook.blind(), Budget { steps: @patience }) catch :tangled {
+    @try_burst(burst, before, ahead, Budget.for_burst(burst))
+  }
+}
+
+// Only explanations that could still catch up with the best can matter, but the best isn't known in
+// advance. So this guesses a limit on the faults, and raises it until it's high enough.
+fn Search.try_burst(
+  edit self,
+  burst: Burst,
+  before: Frontier,
+  ahead: Outlook,
+  allowed: Budget,
+) -> Frontier {
+  proved require @explains_all(before) and every state in @readable { state.end <= burst.start() }
+  claim if succeeds {
+    @readable == old @readable + burst.evidence and @explains_all(result)
+  } else {
+    @readable == old @readable and @explains_all(before)
+  }
+
+  var budget = allowed
   puzzle = Puzzle.of(@protocol, burst, edit budget)
   faults_before = fewest_faults(before) else panic("some explanation has come this far")
   nodes_before = @lattice.nodes.size
 
-  var limit = faults_before + largest_comeback
+  var limit = faults_before + ahead.least_setback()
   loop {
     var attempt = Attempt { limit }
     var after = @try_candidates(puzzle, before, edit attempt, edit budget)
-    if fewest_faults(after) is some(fewest) {
-      if fewest + largest_comeback <= limit or not attempt.has_met_limit {
-        after.retain((_, best) => best.faults <= fewest + largest_comeback)
+    if after.map((state, best) => best.faults + ahead.setback(state.progress)).min() is some(most) {
+      if most <= limit or not attempt.has_met_limit {
+        after.retain((_, best) => best.faults <= most)
         @readable = proof_only(@readable + burst.evidence)
         return after
       }
 
-      limit = fewest + largest_comeback
+      limit = most
     } else {
       if not attempt.has_met_limit { fail Trouble.no_fit }
-      limit += limit - faults_before
+      limit += max(limit - faults_before, 1)
     }
 
     @lattice.roll_back(nodes_before)
