@@ -1,5 +1,6 @@
 // Lists every valid pulse that could lie within a burst.
 import ./bursts { Burst, Evidence, allows, is_unbroken, needs }
+import ./lookalikes { Lookalikes }
 import ./protocol { Marker, Protocol }
 import ./pulses { Pulse, Role }
 import ./wires { end_of_time, is_high }
@@ -20,6 +21,9 @@ pub fn Budget.for_burst(burst: Burst) -> Budget {
   Budget { steps: 1_000_000 + 50 * burst.evidence.size }
 }
 
+// An isolated valid pulse is never noise or a loose cable, so it's worth more work.
+pub const isolated_pulse_budget = Budget { steps: 10_000_000 }
+
 pub fn Budget.spend(edit self, steps: Size) {
   if steps > @steps { fail Trouble.tangled }
   @steps -= steps
@@ -37,6 +41,8 @@ pub data Candidate { pulse: Pulse, earliest_end: Int }
 pub type Puzzle {
   pub readonly candidates: List<Candidate>,
   pub readonly evidence: List<Evidence>,
+  // If this is given, the candidates are only those that it calls for.
+  pub readonly lookalikes: Lookalikes?,
   due_from: List<Due>,
 }
   claim is_unbroken(@evidence) and are_dues(@evidence, @due_from)
@@ -66,7 +72,12 @@ pub spec fn are_in_order(candidates: [Candidate]) -> Bool {
 }
 
 // The candidates are in order of their places.
-pub fn Puzzle.of(protocol: Protocol, burst: Burst, edit budget: Budget) -> Puzzle {
+pub fn Puzzle.of(
+  protocol: Protocol,
+  burst: Burst,
+  edit budget: Budget,
+  lookalikes: Lookalikes? = none,
+) -> Puzzle {
   claim if succeeds {
     result.evidence == burst.evidence
       and are_in_order(result.candidates)
@@ -81,6 +92,8 @@ pub fn Puzzle.of(protocol: Protocol, burst: Burst, edit budget: Budget) -> Puzzl
 
   var candidates = List<Candidate>()
   for _, marker in protocol.markers {
+    deadline = lookalikes?.deadline(marker.code) else end_of_time
+
     // The states before `reach` share it, so each state is looked ahead to only once.
     var reach = burst.start()
     for at, state in burst.evidence {
@@ -89,10 +102,11 @@ pub fn Puzzle.of(protocol: Protocol, burst: Burst, edit budget: Budget) -> Puzzl
       }
 
       if reach <= state.start { reach = reach_of(burst, at, marker) }
-      for start in state.start..min(state.end, reach - marker.shortest + 1) {
+      too_late = min(min(state.end, deadline), reach - marker.shortest + 1)
+      budget.spend(max(too_late - state.start, 0))
+      for start in state.start..too_late {
         invariant every candidate in candidates { candidate.is_fit(protocol, burst.evidence) }
 
-        budget.spend(1)
         end = min(start + marker.longest, reach)
         pulse = Pulse { role: marker.role, code: marker.code, start, end }
         candidates.push(Candidate { pulse, earliest_end: start + marker.shortest })
@@ -102,7 +116,7 @@ pub fn Puzzle.of(protocol: Protocol, burst: Burst, edit budget: Budget) -> Puzzl
 
   candidates.sort_by(candidate => candidate.pulse.place())
   for role in Role.all { delay_earliest_ends(edit candidates, role) }
-  Puzzle { candidates, evidence: burst.evidence, due_from: dues_of(burst) }
+  Puzzle { candidates, evidence: burst.evidence, lookalikes, due_from: dues_of(burst) }
 }
 
 // A pulse needn't end early until another could cut it short.

@@ -61,11 +61,15 @@ test "an isolated pulse stays as it was, even if the order would rather have two
   expect decoding.trials.size == 1 and decoding.trials[0].outcome is :ambiguous(_)
 }
 
-test "an isolated pulse is kept even if the search gives up on it" {
-  decoding =
-    decode(Protocol.read("picture 255 2000\nbutton 1-254 5-9"), recorded([(0, 255), (2000, 0)]))
-  expect decoding.pulses == [Pulse { role: :picture, code: 255, start: 0, end: 2000 }]
-  expect decoding.glitches.is_empty() and decoding.trials[0].outcome is :unreadable(_)
+test "an isolated pulse is kept even if it could hide any press, or the search gives up on it" {
+  protocol = Protocol.read("picture 255 2000-20000000\nbutton 1-254 5-9")
+  end: Time = each(2000, 20_000_000)
+  decoding = decode(protocol, recorded([(0, 255), (end, 0)]))
+  expect decoding.pulses == [Pulse { role: :picture, code: 255, start: 0, end }]
+  expect decoding.glitches.is_empty()
+
+  outcome = decoding.trials[0].outcome
+  expect if end == 2000 { outcome is :ambiguous(_) } else { outcome is :unreadable(_) }
 }
 
 test "an onset that the lengths can't fix is ambiguous" {

@@ -2,12 +2,13 @@
 //
 // It takes the candidate pulses in order, and tries each explanation so far with and without the
 // next one. Explanations that have the same future are merged, and only their best are kept.
-part search_proof
+part search_proof, search_thinning
 
 import ./bursts { Burst, Evidence, allows, are_apart, needs }
 import ./candidates { Budget, Candidate, Due, Puzzle, Trouble }
 import ./explanation { are_possible, drives, is_explanation }
 import ./lattice { Explanations, Lattice, NodeId, followed_by }
+import ./lookalikes { Lookalikes, Trail }
 import ./order { Order, Progress }
 import ./outlook { Outlook }
 import ./protocol { Protocol }
@@ -20,6 +21,8 @@ type State {
   due: Due = candidates.nothing_due,
   start: Ongoing = Ongoing {},
   picture: Ongoing = Ongoing {},
+  // This is only kept within an isolated pulse, and only to take shortcuts.
+  trail: Trail? = none,
 }
 
 // The latest start or picture has to end before the next one begins, so it counts as covering its
@@ -136,8 +139,10 @@ fn Search.after_burst(edit self, burst: Burst, before: Frontier, ahead: Outlook)
     @readable == old @readable and @explains_all(before)
   }
 
-  @try_burst(burst, before, Outlook.blind(), Budget { steps: @patience }) catch :tangled {
-    @try_burst(burst, before, ahead, Budget.for_burst(burst))
+  @try_burst(burst, before, Outlook.blind(), none, Budget { steps: @patience }) catch :tangled {
+    within = burst.isolated_pulse(@protocol).map(pulse => Lookalikes.of(@protocol, pulse))
+    budget = if within is none { Budget.for_burst(burst) } else { candidates.isolated_pulse_budget }
+    @try_burst(burst, before, ahead, within, budget)
   }
 }
 
@@ -148,6 +153,7 @@ fn Search.try_burst(
   burst: Burst,
   before: Frontier,
   ahead: Outlook,
+  within: Lookalikes?,
   allowed: Budget,
 ) -> Frontier {
   proved require @explains_all(before) and every state in @readable { state.end <= burst.start() }
@@ -158,7 +164,7 @@ fn Search.try_burst(
   }
 
   var budget = allowed
-  puzzle = Puzzle.of(@protocol, burst, edit budget)
+  puzzle = Puzzle.of(@protocol, burst, edit budget, within)
   faults_before = fewest_faults(before) else panic("some explanation has come this far")
   nodes_before = @lattice.nodes.size
 
@@ -209,17 +215,26 @@ fn Search.try_candidates(
   for earlier, best in before {
     invariant are_under_way(goal, @lattice.paths, frontier, onset(puzzle, 0))
 
-    state = State { progress: earlier.progress, due: puzzle.due() }
+    trail = puzzle.lookalikes.map(_ => Trail.new(earlier.progress))
+    state = State { progress: earlier.progress, due: puzzle.due(), trail }
     proof beginning(goal, @lattice.paths[best.node], state, onset(puzzle, 0))
     frontier[state] = best
   }
 
+  var next_chance = 0
   for at, candidate in puzzle.candidates {
     invariant are_under_way(goal, @lattice.paths, frontier, onset(puzzle, at))
 
-    budget.spend(frontier.size)
-    frontier = @try_candidate(puzzle, candidate, frontier, edit attempt)
-    proof all_waiting(goal, @lattice.paths, frontier, candidate.pulse.start, onset(puzzle, at + 1))
+    now = candidate.pulse.start
+    if now >= next_chance {
+      budget.spend(frontier.size)
+      frontier = @try_candidate(puzzle, candidate, frontier, edit attempt)
+      if puzzle.lookalikes is not none and puzzle.candidates.get(at + 1)?.pulse.start != now {
+        next_chance = thin(edit frontier, now, edit budget)
+      }
+    }
+
+    proof all_waiting(goal, @lattice.paths, frontier, now, onset(puzzle, at + 1))
   }
 
   spec paths = @lattice.paths
@@ -277,6 +292,10 @@ fn Search.try_candidate(
     }
 
     step = @order.step(state.progress, pulse.role)
+    if puzzle.lookalikes is some(within) and state.trail is some(trail) {
+      state.trail = trail.after(pulse, step.opens_trial, within) else continue
+    }
+
     faults = best.faults + step.faults
     if faults > attempt.limit {
       attempt.has_met_limit = true
