@@ -402,3 +402,71 @@ test "a picture that stays on for seconds is read, even with a press during it" 
       == printed([trials_header, "1,100,15,32,500,ok,", "2,4000,7,,,no_press,"])
   })
 }
+
+const varied_picture = "picture 2 50-150\nbutton 32 10\nglitch 1"
+const no_trial_at = "ambiguous,in another explanation no trial begins with picture 2 at"
+
+test "a picture that a dropout may have split in two gets no reaction time" with scenarios {
+  split = "100,2 160,0 161,2 220,0 600,32 610,0"
+  with_tool(() => {
+    expect run_with(varied_picture, "trials", "{split} 1000,2 1060,0 1400,32 1410,0") == printed([
+      trials_header,
+      "1,100,2,,,ambiguous,in another explanation it also has button 32 at 600 ms",
+      "2,161,2,32,,{no_trial_at} 161 ms",
+      "3,1000,2,32,400,ok,",
+    ])
+
+    expect run_with(varied_picture, "pulses", split) == printed([
+      "start_ms,end_ms,code,role,trial",
+      "100,160,2,picture,1",
+      "161,220,2,picture,2",
+      "600,610,32,button,2",
+    ])
+
+    expect run_with(varied_picture, "trials", "100,2 160,0 161,2 200,34 210,2 220,0") == printed([
+      trials_header,
+      "1,100,2,,,ambiguous,in another explanation it also has button 32 at 200 ms",
+      "2,161,2,32,,{no_trial_at} 161 ms",
+    ])
+  })
+}
+
+test "a picture whose beginning a dropout may have cut off gets no reaction time" with scenarios {
+  // With 10, the wires can't be read across the gap either.
+  rows = "100,{each(2, 10)} 120,0 121,2 181,0 600,32 610,0"
+  with_tool(() => {
+    expect run_with(varied_picture, "trials", rows) == CommandResult {
+      ..printed([trials_header, "1,121,2,32,,{no_trial_at} 121 ms"]),
+      stderr: "markers: trials may be missing at the beginning: "
+        + "no valid pulses fit the wires from 100 ms\n",
+    }
+  })
+}
+
+test "a gap costs nothing if it's too long, shares no wire or only puts an end in doubt"
+    with scenarios {
+  rows = "100,2 160,0 162,2 220,0 600,32 610,0 "
+    + "1000,2 1060,0 1061,2 1062,0 1400,32 1410,0 "
+    + "2000,2 2060,0 2061,32 2071,0"
+
+  with_tool(() => {
+    expect run_with(varied_picture, "trials", rows) == printed([
+      trials_header,
+      "1,100,2,,,no_press,",
+      "2,162,2,32,438,ok,",
+      "3,1000,2,32,400,ok,",
+      "4,2000,2,32,61,ok,",
+    ])
+  })
+}
+
+test "wires that can't be read across a gap don't cost the trial before them" with scenarios {
+  rows = "100,2 160,0 600,32 610,0 1000,2 1060,0 1061,10 1080,0 1400,32 1410,0"
+  with_tool(() => {
+    expect run_with(varied_picture, "trials", rows) == printed([
+      trials_header,
+      "1,100,2,32,500,ok,",
+      "2,1000,2,32,,unreadable,no valid pulses fit the wires from 1061 ms",
+    ])
+  })
+}
