@@ -1,9 +1,10 @@
-// Sessions of whole trials with no noise, on protocols that have many codes and long pulses.
+// Sessions of whole trials with no noise, or none but dropouts, on protocols that have many codes
+// and long pulses.
 import random
 import ./decoder { Decoding }
 import ./protocol { Protocol }
 import ./pulses { Pulse, Role }
-import ./simulation { Simulation }
+import ./simulation { Noise, Simulation }
 import ./trials { Outcome }
 
 const shared_wire = """
@@ -77,8 +78,8 @@ fn whole_trials(
   sent
 }
 
-fn decoded(protocol: Protocol, sent: [List<Pulse>]) -> Decoding {
-  Simulation { trials: sent, extra_presses: [], noise: [] }.recorded().decoded(protocol)
+fn decoded(protocol: Protocol, sent: [List<Pulse>], noise: List<Noise> = []) -> Decoding {
+  Simulation { trials: sent, extra_presses: [], noise }.recorded().decoded(protocol)
 }
 
 fn outcome_as_sent(trial: [Pulse]) -> Outcome {
@@ -139,4 +140,32 @@ test "a trial that has lost a marker doesn't make the others unreadable" {
   _ = sent[10].pop()
   _ = sent[19].remove(0)
   expect decoded(protocol, sent).unreadable.size == 0
+}
+
+test "with any protocol, a dropout within a pulse never gets a trial accepted that wasn't sent" {
+  set_time_limit(120s)
+  var dropouts = 0, accepted = 0
+  for seed in 0..150 {
+    var rng = random.new(seed)
+    protocol = random_protocol(edit rng)
+    if protocol.glitch_ms == 0 { continue }
+
+    sent = whole_trials(protocol, 5, 0.0, edit rng)
+    var noise = List<Noise>()
+    for pulse in sent.flat_map(trial => trial) {
+      length = rng.between(1, protocol.glitch_ms)
+      if pulse.end - pulse.start < length + 2 or not rng.chance(0.2) { continue }
+      start = rng.between(pulse.start + 1, pulse.end - length - 1)
+      noise.push(Noise { start, end: start + length, flipped: pulse.code })
+    }
+
+    dropouts += noise.size
+    for trial in decoded(protocol, sent, noise).trials {
+      if not trial.is_accepted() { continue }
+      expect sent.any(other => pulses.places(other) == pulses.places(trial.pulses))
+      accepted += 1
+    }
+  }
+
+  expect dropouts > 200 and accepted > 100
 }

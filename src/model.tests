@@ -139,9 +139,8 @@ data Leeway { may: u8, must: u8 }
 
 fn Leeway.accepts(self, state: u8) -> Bool { (state | @may) == @may and (state & @must) == @must }
 
-// Returns the leeway in each millisecond.
-fn World.leeways(self) -> List<Leeway> {
-  isolated = @isolated()
+// Returns the leeway in each millisecond, if the gaps beside these isolated pulses are real.
+fn World.leeways(self, isolated: [(Sent, Int)]) -> List<Leeway> {
   List.filled_by(@states.size, time => {
     (start, end) = @run_at(time)
     now = @state(time)
@@ -324,6 +323,22 @@ fn World.unreadable(self, leeways: [Leeway]) -> List<Unreadable> {
   found
 }
 
+// Returns the trials of each best explanation when any brief gap may be filled in.
+fn World.readings_across_gaps(self, listed: [List<Sent>]) -> List<List<List<Sent>>>? {
+  leeways = @leeways([])
+  unreadable = @unreadable(leeways)
+  var trying = Trying { world: self, leeways, unreadable, end: @states.size }
+  best = try trying.best_explanations()
+
+  // A listed trial that opens in unreadable wires still ends the one before it.
+  lost = listed
+    .map(trial => trial[0].start)
+    .filter(start => unreadable.any(burst => burst.start <= start < burst.end))
+  best.map(pulses => trials_in(pulses).map(trial => {
+    trial.filter(pulse => not lost.any(start => trial[0].start < start < pulse.start))
+  }))
+}
+
 // Returns the outcome of a trial that has one explanation.
 fn World.plain_outcome(self, trial: [Sent]) -> Outcome {
   roles = trial.map(pulse => pulse.role)
@@ -384,6 +399,7 @@ type Tally {
   ambiguous: Int = 0,
   unreadable: Int = 0,
   beside_damage: Int = 0,
+  ambiguous_by_dropout: Int = 0,
   damaged_worlds: Int = 0,
   unfinished_worlds: Int = 0,
 }
@@ -402,7 +418,7 @@ fn World.expect_agreement(self, patience: Size, edit tally: Tally) {
     kinds: @kinds.sorted_by(kind => (turns.find(kind.role) else 0, kind.code)),
   }
 
-  leeways = @leeways()
+  leeways = @leeways(isolated)
   unreadable = ranked.unreadable(leeways)
   expect decoding.unreadable == unreadable
   if not unreadable.is_empty() { tally.damaged_worlds += 1 }
@@ -423,7 +439,15 @@ fn World.expect_agreement(self, patience: Size, edit tally: Tally) {
     pulses.size == fewest and apart_from(isolated, pulses) == apart_from(isolated, recovered)
   })
 
-  readings = best.map(pulses => trials_in(pulses))
+  as_recorded = best.map(pulses => trials_in(pulses))
+  var readings = copy as_recorded
+  if @leeways([]) != leeways {
+    readings += ranked.readings_across_gaps(trials) else {
+      tally.unfinished_worlds += 1
+      return
+    }
+  }
+
   for at, trial in trials {
     outcome = decoding.trials[at].outcome
     end = trials.get(at + 1).map(next => next[0].start) else @states.size
@@ -441,6 +465,7 @@ fn World.expect_agreement(self, patience: Size, edit tally: Tally) {
     } else {
       expect outcome is :ambiguous(rival) and is_rival(as_sent(rival), trial, readings)
       tally.ambiguous += 1
+      if as_recorded.all(reading => reading.has(trial)) { tally.ambiguous_by_dropout += 1 }
     }
   }
 }
@@ -464,6 +489,7 @@ test "the decoder agrees with a model that tries every explanation" {
   // The worlds have to reach each kind of answer.
   expect tally.timed > 200 and tally.ambiguous > 400 and tally.unreadable > 50
   expect tally.damaged_worlds > 100 and tally.beside_damage > 20 and tally.unfinished_worlds < 10
+  expect tally.ambiguous_by_dropout > 10
 }
 
 test "the decoder agrees with the model on whole sessions, with noise and unreadable wires" {
@@ -474,6 +500,7 @@ test "the decoder agrees with the model on whole sessions, with noise and unread
 
   expect tally.timed > 2000 and tally.ambiguous > 1500 and tally.unreadable > 800
   expect tally.beside_damage > 1500 and tally.unfinished_worlds < 100
+  expect tally.ambiguous_by_dropout > 100
 }
 
 // `stet test --for 5m` goes on to other worlds with this one.
