@@ -96,3 +96,31 @@ pub fn bursts_of(protocol: Protocol, spans: [Span]) -> List<Burst> {
   if not current.is_empty() { bursts.push(Burst { evidence: current }) }
   bursts
 }
+
+// Returns the gap between two bursts, if it may be a dropout. The wires that are high on both sides
+// are then allowed. Such a gap only parts two bursts if one of them is an isolated pulse.
+pub fn dropout_between(protocol: Protocol, before: Burst, after: Burst) -> Evidence? {
+  steady = before.evidence[before.evidence.size - 1].allowed & after.evidence[0].allowed
+  if steady == 0 or after.start() - before.end() > protocol.glitch_ms { return none }
+  Evidence { start: before.end(), end: after.start(), allowed: steady, needed: 0 }
+}
+
+pub fn joined_across_dropouts(protocol: Protocol, bursts: [Burst]) -> List<Burst> {
+  proved require are_apart(bursts)
+  claim are_apart(result)
+
+  var joined = List<Burst>()
+  for at, burst in bursts {
+    invariant are_apart(joined)
+    invariant every done in joined { at > 0 and done.end() <= bursts[at - 1].end() }
+
+    if edit joined.last() is some(last) and dropout_between(protocol, last, burst) is some(gap) {
+      last.evidence.push(gap)
+      last.evidence.extend(burst.evidence)
+    } else {
+      joined.push(burst)
+    }
+  }
+
+  joined
+}

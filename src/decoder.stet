@@ -7,7 +7,6 @@ import ./order { Order }
 import ./protocol { Protocol }
 import ./pulses { Pulse }
 import ./recombine { Glitch }
-import ./rivals
 import ./search { Unreadable }
 import ./trials { Trial }
 import ./wires { Span, is_high }
@@ -60,12 +59,18 @@ pub fn decode(
   }
 
   // Every rival and all the unreadable wires that the search finds reach the trials.
-  spec searched = search.explain(protocol, bursts.bursts_of(protocol, spans), patience)
+  spec activity = bursts.bursts_of(protocol, spans)
+  spec searched = search.explain(protocol, activity, patience)
   claim result.unreadable == searched.unreadable
   claim trials.are_judged(
     Order.of(protocol),
     result.trials,
-    rivals.rivals_of(result.trials.map(trial => trial.pulses), searched.explanations),
+    trials.all_rivals(
+      protocol,
+      activity,
+      result.trials.map(trial => trial.pulses),
+      searched.explanations,
+    ),
     result.unreadable,
   )
 
@@ -86,7 +91,7 @@ pub fn decode(
 
   Decoding {
     glitches,
-    trials: trials.assemble(Order.of(protocol), pulses, found.explanations, found.unreadable),
+    trials: trials.assemble(protocol, split, pulses, found.explanations, found.unreadable),
     unreadable: found.unreadable,
     pulses,
   }

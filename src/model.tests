@@ -272,7 +272,7 @@ fn Trying.fewest_faults(edit self, point: Point) -> Int? {
 }
 
 // A recording may have too many explanations to list. The tests expect few such worlds.
-const step_limit = 30_000
+const step_limit = 50_000
 
 // Returns the explanations that have the fewest faults, or none if it runs out of steps.
 fn Trying.best_explanations(edit self) -> List<List<Sent>>? {

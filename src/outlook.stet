@@ -43,9 +43,7 @@ pub fn after_each(protocol: Protocol, bursts: [Burst]) -> List<Outlook> {
 
 // An isolated pulse can always be read as itself, and no other reading has fewer than no faults.
 fn Outlook.before(self, pulse: Pulse, protocol: Protocol, order: Order) -> Outlook {
-  ends_in_one_phase = pulse.role != :button
-    and protocol.markers.all((_, marker) => marker.role == pulse.role or not marker.fits_in(pulse))
-
+  ends_in_one_phase = pulse.role != :button and protocol.hides_no_other_role(pulse)
   Outlook.of(progress => {
     step = order.step(progress, pulse.role)
     if ends_in_one_phase { step.faults } else { step.faults + @setback(step.next) }

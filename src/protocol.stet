@@ -53,6 +53,11 @@ pub fn Protocol.markers_of(self, role: Role) -> List<Marker> {
 
 pub fn Protocol.has(self, role: Role) -> Bool { @markers.any((_, marker) => marker.role == role) }
 
+// Only markers of the pulse's own role could be sent within it.
+pub fn Protocol.hides_no_other_role(self, pulse: Pulse) -> Bool {
+  @markers.all((_, marker) => marker.role == pulse.role or not marker.fits_in(pulse))
+}
+
 // Returns the length of the role's longest pulse, or 0 if the protocol doesn't use the role.
 pub fn Protocol.longest(self, role: Role) -> Time {
   var longest: Time = 0

@@ -16,6 +16,7 @@ const no_trial: DraftId = 0
 type Drafts {
   all: List<Draft> = [Draft { first: (-1, 0, 0), last: none }],
   ids: Map<(DraftId, Place), DraftId> = Map(),
+  lost_openings: [Int],
 }
 
 fn Drafts.extended(edit self, before: DraftId, pulse: Pulse) -> DraftId {
@@ -28,9 +29,11 @@ fn Drafts.extended(edit self, before: DraftId, pulse: Pulse) -> DraftId {
   id
 }
 
-// A pulse that comes before the first trial belongs to none.
+// A pulse that comes before the first trial belongs to none, and so does one of a lost trial.
 fn Drafts.continued(edit self, draft: DraftId, pulse: Pulse) -> DraftId {
-  if draft == no_trial { no_trial } else { @extended(draft, pulse) }
+  last_lost = @lost_openings[..@lost_openings.partition_point(time => time < pulse.start)].last()
+  is_over = last_lost is some(time) and @all[draft].first.0 < time
+  if draft == no_trial or is_over { draft } else { @extended(draft, pulse) }
 }
 
 fn Drafts.id_of(edit self, trial: [Pulse]) -> DraftId {
@@ -86,8 +89,14 @@ fn holdings_of(explanations: Explanations, edit drafts: Drafts) -> List<Holding>
 
 // For each trial, returns what some explanation has in its place, or none if they all have the
 // trial itself. A rival is empty if its explanation has no trial yet. The trials are in order.
-pub fn rivals_of(trials: [List<Pulse>], explanations: Explanations) -> List<List<Pulse>?> {
-  var drafts = Drafts {}
+// So are `lost_openings`, the times at which a trial opens in wires that the explanations leave
+// out.
+pub fn rivals_of(
+  trials: [List<Pulse>],
+  explanations: Explanations,
+  lost_openings: [Int] = [],
+) -> List<List<Pulse>?> {
+  var drafts = Drafts { lost_openings }
   ids = trials.map(trial => drafts.id_of(trial))
   firsts = trials.map(trial => trial[0].place())
 

@@ -1,8 +1,11 @@
 // Assembles pulses into trials, and decides which trials get a reaction time.
 part trial_rules
 
+import ./bursts { Burst }
+import ./dropouts
 import ./lattice { Explanations }
 import ./order { Order, Progress }
+import ./protocol { Protocol }
 import ./pulses { Pulse, Role }
 import ./rivals
 import ./search { Unreadable }
@@ -30,30 +33,49 @@ pub fn Trial.reaction_time(self) -> ReactionTime? {
 
 // The pulses are in order.
 pub fn assemble(
-  order: Order,
+  protocol: Protocol,
+  split: [Burst],
   pulses: [Pulse],
   explanations: Explanations,
   unreadable: [Unreadable],
 ) -> List<Trial> {
-  proved require search.are_in_order(unreadable)
+  proved require search.are_in_order(unreadable) and bursts.are_apart(split)
   claim is_grouping(pulses, result.map(trial => trial.pulses))
   claim are_judged(
-    order,
+    Order.of(protocol),
     result,
-    rivals.rivals_of(result.map(trial => trial.pulses), explanations),
+    all_rivals(protocol, split, result.map(trial => trial.pulses), explanations),
     unreadable,
   )
   claim every trial in result {
     if trial.outcome is :timed(ms) { is_reaction_time(trial.pulses, ms) }
   }
 
+  order = Order.of(protocol)
   groups = group(order, pulses)
-  rivals_found = rivals.rivals_of(groups, explanations)
+  rivals_found = all_rivals(protocol, split, groups, explanations)
   List.filled_by(groups.size, at => {
     next_trial = groups.get(at + 1).map(next => next[0].start) else wires.end_of_time
     damage = first_between(unreadable, groups[at][0].start, next_trial)
     Trial { pulses: groups[at], outcome: judge(order, groups[at], rivals_found[at], damage) }
   })
+}
+
+// Returns a second explanation of each trial that has one, whether or not it needs a dropout.
+pub fn all_rivals(
+  protocol: Protocol,
+  split: [Burst],
+  trials: [List<Pulse>],
+  explanations: Explanations,
+) -> List<List<Pulse>?> {
+  proved require bursts.are_apart(split)
+
+  // Allowing for dropouts never takes a second explanation away.
+  claim every at, rival in rivals.rivals_of(trials, explanations) {
+    if rival is not none { at < result.size and result[at] == rival }
+  }
+
+  dropouts.add_rivals(protocol, split, trials, rivals.rivals_of(trials, explanations))
 }
 
 // Presses and ends that come before the first trial belong to none.
