@@ -272,6 +272,7 @@ fn Search.try_candidate(
   due_after = puzzle.due_after(pulse.code, earliest_end)
 
   var after = Frontier()
+  after.reserve(2 * before.size)
   for earlier, best in before {
     invariant paths.is_prefix_of(@lattice.paths)
     invariant are_under_way(goal, @lattice.paths, after, pulse.start)
