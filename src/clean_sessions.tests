@@ -1,5 +1,5 @@
-// Sessions of whole trials with no noise, or none but dropouts, on protocols that have many codes
-// and long pulses.
+// Sessions of whole trials, on protocols that have many codes and long pulses. Their only noise is
+// dropouts, and most have none.
 import random
 import ./decoder { Decoding }
 import ./protocol { Protocol }
@@ -129,6 +129,19 @@ test "with any protocol, well-spaced trials are read, and each is ambiguous or a
   }
 
   expect timed > 500
+}
+
+test "a long picture is read even if a briefer one and a press could imitate it" {
+  set_time_limit(120s)
+  protocol = Protocol.read(
+    each(
+      "start 1 5-50\npicture 34 200-2000\npicture 2 50-200\nbutton 32 50-500\nend 128 5-10",
+      "picture 34 500-5000\npicture 2 100-1000\nbutton 32 20-200",
+    )
+  )
+
+  var rng = random.new(3)
+  expect decoded(protocol, whole_trials(protocol, 10, 0.0, edit rng)).unreadable.size == 0
 }
 
 test "a trial that has lost a marker doesn't make the others unreadable" {

@@ -56,9 +56,8 @@ fn can_replace(marker: Marker, other: Marker, pulse: Pulse) -> Bool {
 
 // A briefer code of the pulse's role can only help by saving time, and this much time is enough
 // without it. The best way to any outline and phase needs that role just once more, since a second
-// one leaves both as the first did. Around it come fewer than ten other markers, which may each
-// have to wait a millisecond for their turn. Two may be starts or pictures, and wait for a third to
-// end.
+// would leave both as the first did. Other markers may have to follow one another three deep, and
+// up to ten may have to wait a millisecond for their turn.
 fn room_for_anything(own: Marker, useful: [Marker]) -> Int {
   others = useful.filter(marker => marker.role != own.role)
   2 * own.shortest + 3 * (others.map(marker => marker.shortest).max() else 0) + 10
