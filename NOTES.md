@@ -8,25 +8,14 @@
   breaks the trial order no more often than any other does. So a press that's wholly hidden under
   another pulse is ruled out if the trial has a visible press. If someone did press twice, the
   second press is the one that's timed.
-- **Is a brief gap beside an isolated valid pulse ever a dropout?** It's taken to be real. With
-  `picture 2 50-150` and no start or end, a 1 ms dropout can split one picture into two trials, and
-  the press is timed from the second half. Counting the dropout as a second explanation would
-  prevent that, but would also make two real pulses that are that close ambiguous.
-- **Can a recording begin during a trial?** It's taken to begin between trials, with the wires low.
-  If it begins during a picture whose length may vary, the reaction time can come out short. If it
-  begins after a picture, a press that could hide a picture can be listed as a trial. Treating the
-  beginning as unreadable would prevent both, but would cost some sessions their first trial.
-- **Is a valid press ever noise?** It may be, if it's no longer than two glitches and another wire
-  changes during it. A second press is then timed. The alternative is to refuse a protocol that has
-  such short pulses.
-- **How long may the search take?** It has a fixed limit, given below, and a protocol whose codes
-  and lengths overlap a lot can reach it on clean wires. With `picture 1-200`, `button 201-202`,
-  `start 254` and `end 255`, all lasting `5-20`, even trials of isolated pulses are unreadable. A
-  limit that's 100 times higher reads them, but can take over a second for each.
-- **May two starts, or two pictures, overlap?** No, however long their pulses may be. If they do on
-  the wires, that activity is read in some other way or is unreadable. `simulate` can still send two
-  starts that overlap, if a protocol's start is long beside its other pulses, so a rehearsal shows
-  what that would cost. The alternative is to have it wait for a start to end, as for a picture.
+- **What's the status if the wires across a possible dropout can't be read either way?** The ticket
+  only says that the pulse's trial gets no reaction time. It's `ambiguous`, unless it's `unreadable`
+  already, and the trial before it loses nothing. The same goes if the search gives up across the
+  gap, and the note may then name a difference that no explanation really has.
+- **May the search ever give up on an isolated valid pulse?** It may, in the rare cases that
+  README.md gives. One is a picture 255 of 280 ms with `picture 101-141 3`, `end 212 29-290`,
+  `button 246-251 21`, `start 252 13-27` and `picture 254-255 152-304`. Those wires are taken to be
+  really tangled, since a great many runs of trials would look the same.
 - **Are two onsets that are 1 ms apart two explanations?** They're taken to be, which loses some
   reaction times but never estimates one. Only a pulse's end may be left uncertain.
 - **What if an isolated valid pulse could also be two pulses?** Both of the spec's rules are kept:
@@ -35,14 +24,13 @@
   pulses explains all of it. It gets no reaction time either way.
 - **Which disagreements have to be explained?** Both kinds: with the old decoder, and with what a
   simulated session really sent.
-- **Does a rehearsal's row need a reason for each marker that differs?** It gives one reason for the
-  row. If the decoded trial wasn't accepted, that's its note, even if its markers differ too.
 
 ## What must always hold
 1. Putting the recovered pulses back on the wires gives exactly what was recorded, apart from the
    listed glitches. A glitch is brief enough to be noise, or is in unreadable wires.
 2. A valid pulse with quiet wires on both sides is read just as the old decoder read it.
-3. A trial with two possible explanations is marked ambiguous, and gets no reaction time.
+3. A trial with two possible explanations, counting a brief dropout, is marked ambiguous, and gets
+   no reaction time.
 4. A reaction time is the time from a trial's only picture to its only press, in a trial whose
    markers came in the expected order.
 5. No disagreement is left out or left unexplained.
@@ -52,8 +40,19 @@
 8. Every recovered pulse has a valid code and length. No two starts overlap, and no two pictures.
 9. `trials` mentions all unreadable wires. In a session that's otherwise clean, they never get a
    trial accepted that wasn't sent.
+10. Clean, well-spaced trials are never unreadable with ordinary protocols, such as the three in
+    src/clean_sessions.tests.
 
 ## Other rules that a user would notice
+The owner has settled the first five, and README.md gives their limits.
+- A recording is taken to begin between trials.
+- A press that's no longer than two glitches may pass for noise.
+- Two starts, or two pictures, may not overlap. `simulate` may still send such starts, and what each
+  seed sends mustn't change.
+- One reason for each row of a rehearsal is enough.
+- Unreadable wires before the first trial get a warning, with exit code 0.
+- A trial that's ambiguous as recorded stays so, with the same note, even if filling in a dropout
+  would leave it one explanation.
 - A trial opens at a start marker, or at a picture that doesn't follow one. It lasts until the next
   opens, so a stray press or unreadable wires after its end marker still cost it its reaction time.
 - Presses and end markers before the first trial belong to no trial.
@@ -69,8 +68,6 @@
   up again wherever that gives the fewest faults.
 - The wires count as stuck if one state outlasts the longest start, picture, button and end pulses
   laid end to end.
-- The search gives up on a stretch of activity after a million steps, and 50 more for each of its
-  states. Its trial is then unreadable.
 - The wires are low before a recording begins. If it ends with wires high, that last activity is
   unreadable, and its last glitch has no end time.
 - Times and pulse lengths are below 10^15 ms, and every valid pulse is longer than a glitch.

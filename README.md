@@ -59,8 +59,12 @@ and `end`. `glitch` is the longest state that may be noise, and is 0 if it's lef
 ## How a recording is read
 An *explanation* is a list of valid pulses whose OR gives the recorded states. Two starts never
 overlap, and nor do two pictures. In a state that's brief enough to be noise, a high wire may be
-left out unless it's high on both sides, and a low one may be filled in if it is. A brief gap beside
-an isolated valid pulse is always real.
+left out unless it's high on both sides, and a low one may be filled in if it is.
+
+The pulses that are listed take a brief gap beside an isolated valid pulse to be real, as the old
+decoder did. But it may be a dropout, so the wires are also explained with such gaps open to be
+filled in, and a trial has to be the same both ways. If the wires across such a gap can't be read,
+each trial that has a pulse in them is `ambiguous`, unless it's `unreadable` already.
 
 Each marker that's out of its turn is a fault, and so is an unfinished last trial. The decoder finds
 all the explanations that have the fewest faults. A trial gets the first status that applies:
@@ -74,15 +78,29 @@ all the explanations that have the fewest faults. A trial gets the first status 
 | `ok` | The reaction time runs from the picture's onset to the press's. |
 
 Unreadable wires may hold whole trials, which shifts the later trial numbers. If they come before
-the first trial, no row can say so, and `trials` warns of them on standard error.
+the first trial, no row can say so, and `trials` warns of them on standard error. Its exit code is
+still 0.
 
 Some mistakes leave no trace on the wires. If a first press is wholly hidden under another pulse and
 a second is visible, the second is timed. Buttons that have wires of their own avoid that. Noise at
-a pulse's very edge can also move its onset. So can a dropout in its middle, if what's left is a
-valid pulse by itself, and a press that's no longer than two glitches can pass for noise. A whole
-trial can leave no trace, if its markers are hidden under other pulses, and that shifts the later
-trial numbers. `rehearse` shows how often these happen with your protocol, in a session that's
-deliberately crowded. Begin recording between trials, or the first one may be misread.
+a pulse's very edge can also move its onset, and a press that's no longer than two glitches can pass
+for noise. A whole trial can leave no trace, if its markers are hidden under other pulses, and that
+shifts the later trial numbers. `rehearse` shows how often these happen with your protocol, in a
+session that's deliberately crowded. It may even overlap two starts, which are then misread or
+unreadable. Begin recording between trials, or the first one may be misread.
+
+## When the search gives up
+A stretch of activity gets a million steps, and 50 more for each of its states. An isolated valid
+pulse gets ten million. Past that, its note says "there are too many ways to read the wires".
+- Overlapping or noisy pulses can reach the limit if very many codes or onsets fit them. A loose
+  cable does. So may an overlap in a protocol that has hundreds of codes, or a long picture that has
+  a press during it and is in a trial that's out of order.
+- An isolated pulse can reach it by lasting for minutes, or if other markers could imitate it with
+  runs of whole trials. That takes a protocol whose roles share most of their wires, and happened
+  with 4 of 3,000 made-up ones.
+
+Otherwise, clean trials take a few milliseconds each, even with 200 picture codes or with pictures
+that stay on for seconds.
 
 ## How a rehearsal is read
 Each sent trial has a row, with the number that it was sent as. A decoded trial that has just its
@@ -92,7 +110,8 @@ and overlap in time. A sent trial that gets none is `missing`. Decoded trials th
 come last, with no number.
 
 A row whose decoded trial is `unreadable`, `ambiguous` or `out_of_order` has the note that `trials`
-gives it. Any other row that differs from what was sent gets the first of these reasons that's true:
+gives it. Any other row that differs from what was sent gets one reason, the first of these that's
+true:
 1. One of the sent pulses is in unreadable wires.
 2. The trial is missing, and the recording would be the same without its picture.
 3. The trial was accepted, though it was sent with an extra press that the wires didn't show as one.
@@ -117,7 +136,7 @@ Proved, for every recording and protocol for which the decoder gives an answer:
 - Each trial gets the first status in the table that applies, given the unreadable wires and the
   second explanations that were found. So it gets a reaction time just when neither was found for
   it, it has a press, and its markers are in the expected order. That time is from its only picture
-  to its only press.
+  to its only press. Allowing for dropouts never takes away a second explanation that was found.
 - The rule that counts faults lets unreadable wires leave a trial at any point in its order. That
   the search follows that rule is only tested.
 - `compare` finds each code and onset that only one of the decoders has, and nothing else, and
@@ -133,11 +152,17 @@ are checked as it runs where they aren't proved, and a failed check stops the pr
 
 Only tested:
 - That wires are unreadable only when these rules say so, that the listed pulses have the fewest
-  faults, and finding the trials that have a second explanation. A slow model that tries every
-  explanation checks these, and each trial's status and reaction time. It runs on 2,000 small
-  recordings, and on 2,000 sessions of up to five trials on eight wires, with glitches up to 3 ms.
-  Half of those sessions have unreadable wires. About 4% have too many explanations for the model to
-  list, so only their pulses' fit, their grouping and their unreadable wires are checked.
+  faults, and finding the trials that have a second explanation, with or without a dropout. A slow
+  model that tries every explanation checks these, and each trial's status and reaction time. It
+  runs on 2,000 small recordings, and on 2,000 sessions of up to five trials on eight wires, with
+  glitches up to 3 ms. Half of those sessions have unreadable wires. Under 5% have too many
+  explanations for the model to list, so only their pulses' fit, their grouping and their unreadable
+  wires are checked.
+- That the shortcuts that the search takes on hard wires change no status. The model checks the
+  search with and without them, and the two are compared on 600 sessions of longer pulses.
+- That clean, well-spaced trials aren't given up on, with 300 made-up protocols that have many codes
+  and long pulses. With about 100 of them, that a dropout within a pulse never gets a trial accepted that
+  wasn't sent.
 - A recording that ends with wires high, and a search that gives up, which have examples only.
 - That a session of isolated valid pulses gives exactly the C decoder's events.
 - That in a clean simulated session, every decoded trial is either ambiguous or just what was sent,
