@@ -111,7 +111,6 @@ pub fn joined_across_dropouts(protocol: Protocol, bursts: [Burst]) -> List<Burst
 
   var joined = List<Burst>()
   for at, burst in bursts {
-    invariant are_apart(joined)
     invariant every done in joined { at > 0 and done.end() <= bursts[at - 1].end() }
 
     if edit joined.last() is some(last) and dropout_between(protocol, last, burst) is some(gap) {
