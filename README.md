@@ -161,8 +161,8 @@ Only tested:
 - That the shortcuts that the search takes on hard wires change no status. The model checks the
   search with and without them, and the two are compared on 600 sessions of longer pulses.
 - That clean, well-spaced trials aren't given up on, with 300 made-up protocols that have many codes
-  and long pulses. With about 100 of them, that a dropout within a pulse never gets a trial accepted that
-  wasn't sent.
+and long pulses. With about 100 of them, that a dropout within a pulse never gets a trial accepted
+  that wasn't sent.
 - A recording that ends with wires high, and a search that gives up, which have examples only.
 - That a session of isolated valid pulses gives exactly the C decoder's events.
 - That in a clean simulated session, every decoded trial is either ambiguous or just what was sent,
