@@ -1,6 +1,5 @@
 // Looks ahead along a recording's isolated pulses, to see how far an explanation could still fall
 // behind another. In an orderly session it can't, so the search needs only the best ones so far.
-import arrays
 import ./bursts { Burst }
 import ./order { Order, Phase, Progress, largest_comeback }
 import ./protocol { Protocol }
@@ -11,12 +10,12 @@ import ./pulses { Pulse }
 pub type Outlook { setbacks: [u8; 5] }
 
 fn Outlook.of(setback: fn(Progress) -> Int) -> Outlook {
-  Outlook {
-    setbacks: arrays.map(
-      Phase.all,
-      phase => u8(min(setback(Progress { phase }), largest_comeback)),
-    ),
+  var setbacks: [u8; 5] = [0; 5]
+  for at, phase in Phase.all {
+    setbacks[at] = u8(min(setback(Progress { phase }), largest_comeback))
   }
+
+  Outlook { setbacks }
 }
 
 // This holds whatever is ahead.
