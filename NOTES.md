@@ -1,29 +1,7 @@
 # Notes
 
 ## Open questions about the spec
-- **What are the lab's codes, pulse lengths and trial order?** The spec gives none. Codes and
-  lengths come from a protocol file, with a made-up one built in. The order is start, picture, at
-  most one button, end. Times are whole milliseconds, and overlapping pulses combine by OR.
-- **What counts as a possible explanation?** Any list of valid pulses that fits the wires, and that
-  breaks the trial order no more often than any other does. So a press that's wholly hidden under
-  another pulse is ruled out if the trial has a visible press. If someone did press twice, the
-  second press is the one that's timed.
-- **What's the status if the wires across a possible dropout can't be read either way?** The ticket
-  only says that the pulse's trial gets no reaction time. It's `ambiguous`, unless it's `unreadable`
-  already, and the trial before it loses nothing. The same goes if the search gives up across the
-  gap, and the note may then name a difference that no explanation really has.
-- **May the search ever give up on an isolated valid pulse?** It may, in the rare cases that
-  README.md gives. One is a picture 255 of 280 ms with `picture 101-141 3`, `end 212 29-290`,
-  `button 246-251 21`, `start 252 13-27` and `picture 254-255 152-304`. Those wires are taken to be
-  really tangled, since a great many runs of trials would look the same.
-- **Are two onsets that are 1 ms apart two explanations?** They're taken to be, which loses some
-  reaction times but never estimates one. Only a pulse's end may be left uncertain.
-- **What if an isolated valid pulse could also be two pulses?** Both of the spec's rules are kept:
-  it's listed as the old decoder read it, and its trial is ambiguous.
-- **Is a trial with unreadable wires ambiguous?** It's marked unreadable instead, since no list of
-  pulses explains all of it. It gets no reaction time either way.
-- **Which disagreements have to be explained?** Both kinds: with the old decoder, and with what a
-  simulated session really sent.
+There are none.
 
 ## What must always hold
 1. Putting the recovered pulses back on the wires gives exactly what was recorded, apart from the
@@ -42,15 +20,41 @@
    trial accepted that wasn't sent.
 10. Clean, well-spaced trials are never unreadable with ordinary protocols, such as the three in
     src/clean_sessions.tests.
+11. In `match`, each row of the log and each trial is on exactly one line.
+12. A row has a reaction time only if every best pairing gives it that trial, their pictures agree,
+    and `trials` gives that same time.
+13. If a session is decoded as sent, apart from what's lost in unreadable wires, no row of its own
+    log gets another trial's reaction time.
+14. The log never changes how the wires are decoded.
 
 ## Other rules that a user would notice
-The owner has settled the first five, and README.md gives their limits.
+The owner has settled these, and README.md gives their limits:
+- Codes and pulse lengths come from a protocol file, with a made-up one built in. The order is
+  start, picture, at most one button, end. Times are whole milliseconds, and overlapping pulses
+  combine by OR.
+- A possible explanation is any list of valid pulses that fits the wires, and that breaks the trial
+  order no more often than any other does. So a press that's wholly hidden under another pulse is
+  ruled out if the trial has a visible press. If someone did press twice, the second press is timed.
+- If the wires across a possible dropout can't be read either way, the pulse's trial is `ambiguous`,
+  unless it's `unreadable` already, and the trial before it loses nothing. The same goes if the
+  search gives up across the gap, and the note may then name a difference that no explanation has.
+- The search may give up on an isolated valid pulse, in the rare cases that README.md gives. One is
+  a picture 255 of 280 ms with `picture 101-141 3`, `end 212 29-290`, `button 246-251 21`,
+  `start 252 13-27` and `picture 254-255 152-304`, where a great many runs of trials look the same.
+- Two onsets that are 1 ms apart are two explanations. Only a pulse's end may be left uncertain.
+- An isolated valid pulse that could also be two pulses is listed as the old decoder read it, and
+  its trial is ambiguous.
+- A trial with unreadable wires is marked unreadable, and not ambiguous.
+- Both kinds of disagreement are explained: with the old decoder, and with what a simulated session
+  really sent.
 - A recording is taken to begin between trials.
 - A press that's no longer than two glitches may pass for noise.
 - Two starts, or two pictures, may not overlap. `simulate` may still send such starts, and what each
   seed sends mustn't change.
 - One reason for each row of a rehearsal is enough.
 - Unreadable wires before the first trial get a warning, with exit code 0.
+
+These are the program's own choices:
 - A trial that's ambiguous as recorded stays so, with the same note, even if filling in a dropout
   would leave it one explanation.
 - A trial opens at a start marker, or at a picture that doesn't follow one. It lasts until the next
@@ -77,3 +81,9 @@ The owner has settled the first five, and README.md gives their limits.
 - To see whether a mistake goes away without some noise or a press, `rehearse` decodes just that
   trial and three on each side again. A cause that's further off isn't named, and the row says what
   became of a marker instead.
+- A log is read as a recording is: it's UTF-8, blank lines aren't rows, and a code may be spelled
+  ` 32` or `32.0`. Each row has as many cells as the header.
+- A log's `answer` has to be one of the protocol's buttons, or blank. `picture` and `answer` are
+  spelled just so, and each names one column at most. Other columns' names may repeat.
+- A log with no rows, or a recording with no trials, is paired like any other.
+- `match` gives the warning about unreadable wires even if the log then doesn't fit.
