@@ -81,8 +81,8 @@ These are the program's own choices:
 - To see whether a mistake goes away without some noise or a press, `rehearse` decodes just that
   trial and three on each side again. A cause that's further off isn't named, and the row says what
   became of a marker instead.
-- A log is read as a recording is: it's UTF-8, blank lines aren't rows, and a code may be spelled
-  ` 32` or `32.0`. Each row has as many cells as the header.
+- A log is UTF-8, and its blank lines aren't rows. Each row has as many cells as the header. A code
+  is written in digits, and may have spaces around it.
 - A log's `answer` has to be one of the protocol's buttons, or blank. `picture` and `answer` are
   spelled just so, and each names one column at most. Other columns' names may repeat.
 - A log with no rows, or a recording with no trials, is paired like any other.
