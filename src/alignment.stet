@@ -1,0 +1,106 @@
+// Finds the best ways to pair a log's rows with a recording's trials, keeping both orders.
+//
+// A pairing is a walk through both lists, which at each move pairs the next row with the next trial
+// or leaves one of them out. There can be far too many to list, so a table holds the fewest
+// differences that each state of a walk has ahead of it.
+import ./wires { Code }
+
+// No count of differences is above the number of rows and trials, so this lets one fit in a u16.
+pub const max_size = 5000
+
+pub data Sides {
+  // Each row's picture.
+  logged: List<Code>,
+  // Each trial's picture, or none if the trial fits any row.
+  shown: List<Code?>,
+  // For each number of trials, whether unreadable wires may hide more just after that many.
+  may_hide: List<Bool>,
+} where logged.size <= max_size and shown.size <= max_size and may_hide.size == shown.size + 1
+
+pub fn Sides.differ(self, row: Size, trial: Size) -> Bool {
+  @shown[trial] is some(picture) and picture != @logged[row]
+}
+
+// `row` and `trial` come next. A run of rows that are left out is only counted at the pair that
+// follows it, or at the end, since it may lie anywhere among the trials that are left out before
+// then. `in_run` says that there's such a run, and that no unreadable wires have excused it yet.
+data State { row: Size, trial: Size, in_run: Bool }
+
+const beginning = State { row: 0, trial: 0, in_run: false }
+
+type Move = pair | skip_row | skip_trial
+
+data Step { next: State, differences: Int }
+
+fn Sides.owes_run(self, state: State) -> Bool { state.in_run and not @may_hide[state.trial] }
+
+fn one_if(condition: Bool) -> Int {
+  if condition { 1 } else { 0 }
+}
+
+// Returns none if the move needs a row or a trial, and they've run out.
+fn Sides.step(self, state: State, move: Move) -> Step? {
+  State { row, trial, .. } = state
+  if move != :skip_trial and row == @logged.size { return none }
+  if move != :skip_row and trial == @shown.size { return none }
+
+  match move {
+    :pair => Step {
+      next: State { row: row + 1, trial: trial + 1, in_run: false },
+      differences: one_if(@owes_run(state)) + one_if(@differ(row, trial)),
+    }
+    :skip_row => Step { next: State { row: row + 1, trial, in_run: true }, differences: 0 }
+    :skip_trial => Step {
+      next: State { row, trial: trial + 1, in_run: @owes_run(state) },
+      differences: 1,
+    }
+  }
+}
+
+// A value for each state.
+type Table<T> { cells: List<List<[T; 2]>> }
+
+fn Table.filled<T: Plain>(sides: Sides, value: T) -> Table<T> {
+  Table { cells: List.filled(sides.logged.size + 1, List.filled(sides.shown.size + 1, [value; 2])) }
+}
+
+fn Table.at<T: Plain>(self, state: State) -> T {
+  @cells[state.row][state.trial][one_if(state.in_run)]
+}
+
+fn Table.set<T: Plain>(edit self, state: State, value: T) {
+  @cells[state.row][state.trial][one_if(state.in_run)] = value
+}
+
+// Returns the fewest differences from each state to the end.
+fn fewest_ahead(sides: Sides) -> Table<u16> {
+  var ahead = Table.filled(sides, u16(0))
+  for row in reverse 0..=sides.logged.size {
+    for trial in reverse 0..=sides.shown.size {
+      for in_run in [false, true] {
+        state = State { row, trial, in_run }
+        ahead.set(state, u16(fewest_from(sides, ahead, state)))
+      }
+    }
+  }
+
+  ahead
+}
+
+// `ahead` has to be filled in for the states that can follow this one.
+fn fewest_from(sides: Sides, ahead: Table<u16>, state: State) -> Int {
+  var fewest: Int? = none
+  for move in Move.all {
+    step = sides.step(state, move) else continue
+    total = step.differences + ahead.at(step.next)
+    fewest = min(fewest else total, total)
+  }
+
+  fewest else one_if(sides.owes_run(state))  // There's no move at the end.
+}
+
+pub data Alignment { differences: Int }
+
+pub fn align(sides: Sides) -> Alignment {
+  Alignment { differences: fewest_ahead(sides).at(beginning) }
+}
