@@ -99,8 +99,80 @@ fn fewest_from(sides: Sides, ahead: Table<u16>, state: State) -> Int {
   fewest else one_if(sides.owes_run(state))  // There's no move at the end.
 }
 
-pub data Alignment { differences: Int }
+// Returns the step, if it leaves no more differences than there have to be.
+fn best_step(sides: Sides, ahead: Table<u16>, state: State, move: Move) -> Step? {
+  step = try sides.step(state, move)
+  if step.differences + ahead.at(step.next) == ahead.at(state) { step } else { none }
+}
+
+// Marks the states that some best pairing passes through.
+fn states_reached(sides: Sides, ahead: Table<u16>) -> Table<Bool> {
+  var reached = Table.filled(sides, false)
+  reached.set(beginning, true)
+  for row in 0..=sides.logged.size {
+    for trial in 0..=sides.shown.size {
+      for in_run in [false, true] {
+        state = State { row, trial, in_run }
+        if not reached.at(state) { continue }
+        for move in Move.all {
+          if best_step(sides, ahead, state, move) is some(step) { reached.set(step.next, true) }
+        }
+      }
+    }
+  }
+
+  reached
+}
+
+type BestWalks { sides: read Sides, ahead: Table<u16>, reached: Table<Bool> }
+
+// Does some best pairing make this move, with this row and this trial next?
+fn BestWalks.make(self, move: Move, row: Size, trial: Size) -> Bool {
+  [false, true].any(in_run => {
+    state = State { row, trial, in_run }
+    @reached.at(state) and best_step(@sides, @ahead, state, move) is not none
+  })
+}
+
+// The position of the trial that the best pairings give a row.
+pub type Partner = certain(Size) | uncertain(lowest: Size) | missing
+
+fn BestWalks.partner_of(self, row: Size) -> Partner {
+  var lowest: Size? = none, has_alternative = false
+  for trial in 0..=@sides.shown.size {
+    if @make(:skip_row, row, trial) { has_alternative = true }
+    if @make(:pair, row, trial) {
+      if lowest is none { lowest = trial } else { has_alternative = true }
+    }
+  }
+
+  trial = lowest else return :missing
+  if has_alternative { :uncertain(trial) } else { :certain(trial) }
+}
+
+fn BestWalks.lowest_row_of(self, trial: Size) -> Size? {
+  for row in 0..@sides.logged.size {
+    if @make(:pair, row, trial) { return row }
+  }
+
+  none
+}
+
+pub data Alignment {
+  // How many the best pairings have.
+  differences: Int,
+  // One for each row.
+  partners: List<Partner>,
+  // For each trial, the position of the lowest row that any best pairing gives it.
+  lowest_rows: List<Size?>,
+}
 
 pub fn align(sides: Sides) -> Alignment {
-  Alignment { differences: fewest_ahead(sides).at(beginning) }
+  ahead = fewest_ahead(sides)
+  walks = BestWalks { sides, reached: states_reached(sides, ahead), ahead }
+  Alignment {
+    differences: walks.ahead.at(beginning),
+    partners: List.filled_by(sides.logged.size, row => walks.partner_of(row)),
+    lowest_rows: List.filled_by(sides.shown.size, trial => walks.lowest_row_of(trial)),
+  }
 }

@@ -33,6 +33,27 @@ test "a run of rows is free only where it could lie in unreadable wires" {
   expect differences("xxabc", "a?~c") == 1 and differences("abxx", "~ab") == 1
 }
 
+test "a row is certain only if the best pairings all agree on it" {
+  expect align(sides_of("abbc", "abc")) == Alignment {
+    differences: 1,
+    partners: [:certain(0), :uncertain(1), :uncertain(1), :certain(2)],
+    lowest_rows: [0, 1, 3],
+  }
+
+  expect align(sides_of("abc", "xabbc")) == Alignment {
+    differences: 2,
+    partners: [:certain(1), :uncertain(2), :certain(4)],
+    lowest_rows: [none, 0, 1, 1, 2],
+  }
+}
+
+test "unreadable wires show which of several like rows were lost" {
+  expect align(sides_of("aaaa", "a?~a")).partners
+    == [:certain(0), :certain(1), :missing, :certain(2)]
+  expect align(sides_of("aaaa", "?~a?~")).partners
+    == [:certain(0), :uncertain(1), :uncertain(1), :uncertain(2)]
+}
+
 // The positions of a row and of its trial.
 type Pair = (Int, Int)
 
@@ -79,11 +100,39 @@ fn random_sides(seed: Int) -> Sides {
   Sides { logged, shown, may_hide }
 }
 
+fn modeled(sides: Sides) -> Alignment {
+  pairings = all_pairings(sides, 0, 0)
+  differences = pairings.map(pairs => counted(sides, pairs)).min() else panic("one has no pairs")
+  best = pairings.filter(pairs => counted(sides, pairs) == differences)
+  used = best.flat_map(pairs => pairs)
+
+  var partners = List<Partner>()
+  for row in 0..sides.logged.size {
+    partners.push(match used.filter(pair => pair.0 == row).map(pair => pair.1).min() {
+      none => :missing
+      some(trial) if best.all(pairs => pairs.has((row, trial))) => :certain(trial)
+      some(trial) => :uncertain(trial)
+    })
+  }
+
+  lowest_rows = List.filled_by(sides.shown.size, trial => {
+    used.filter(pair => pair.1 == trial).map(pair => Size(pair.0)).min()
+  })
+
+  Alignment { differences, partners, lowest_rows }
+}
+
 test "the alignment agrees with a model that tries every pairing" {
   set_time_limit(120s)
+  var partners = List<Partner>()
   for seed in 0..5000 {
     sides = random_sides(seed)
-    fewest = all_pairings(sides, 0, 0).map(pairs => counted(sides, pairs)).min()
-    expect align(sides).differences == fewest
+    expected = modeled(sides)
+    expect align(sides) == expected
+    partners.extend(expected.partners)
   }
+
+  expect partners.count(partner => partner is :certain(_)) > 1000
+  expect partners.count(partner => partner is :uncertain(_)) > 1000
+  expect partners.count(partner => partner is :missing) > 1000
 }
