@@ -5,7 +5,7 @@
 // differences that each state of a walk has ahead of it.
 import ./wires { Code }
 
-// No count of differences is above the number of rows and trials, so this lets one fit in a u16.
+// The most rows, and the most trials. It also lets a count of differences fit in a u16.
 pub const max_size = 5000
 
 pub data Sides {

@@ -30,6 +30,12 @@ pub fn Decoding.trial_at(self, time: Int) -> Size? {
   Size.of(@trials.partition_point(trial => trial.start() <= time) - 1)
 }
 
+// Returns the first unreadable wires, if no trial has begun by then.
+pub fn Decoding.unreadable_before_trials(self) -> Unreadable? {
+  burst = try @unreadable.first()
+  if @trials.first() is some(trial) and trial.start() <= burst.start { none } else { burst }
+}
+
 pub fn decode(
   protocol: Protocol,
   spans: [Span],

@@ -1,10 +1,9 @@
 // The stimulus computer's own log, which has a row for each trial that was run.
 import csv
+import ./alignment { max_size }
 import ./protocol { Protocol }
 import ./pulses { Role }
 import ./wires { Code }
-
-pub const max_rows = 5000
 
 // `answer` is none if not pressing is right. `cells` has the whole row, as it was written.
 pub data Row { picture: Code, answer: Code?, cells: List<Text> }
@@ -30,8 +29,8 @@ pub fn ExperimentLog.read(protocol: Protocol, bytes: [u8]) -> ExperimentLog {
 
   var rows = List<Row>()
   while next_row(edit reader) {
-    if rows.size == max_rows {
-      fail bad_row(reader, "there are more than {max_rows.with_commas()} rows")
+    if rows.size == max_size {
+      fail bad_row(reader, "there are more than {max_size.with_commas()} rows")
     }
 
     if reader.row.size != columns.size {

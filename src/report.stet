@@ -42,8 +42,7 @@ pub fn of_trials(decoding: Decoding) -> Text {
 
 // Unreadable wires that come before the first trial have no row to be reported on.
 pub fn warning_on_trials(decoding: Decoding) -> Text? {
-  burst = try decoding.unreadable.first()
-  if decoding.trials.first() is some(trial) and trial.start() <= burst.start { return none }
+  burst = try decoding.unreadable_before_trials()
   "trials may be missing at the beginning: {why_unreadable(burst)}"
 }
 
