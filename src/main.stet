@@ -4,7 +4,11 @@
 import cli
 import io
 import system
+import ./alignment
+import ./decoder { Decoding }
 import ./disagreements
+import ./experiment_log { ExperimentLog }
+import ./matching
 import ./protocol { Protocol }
 import ./rehearsal
 import ./report
@@ -19,6 +23,7 @@ data Options {
 
 type Command =
   | trials(recording: cli.FileOrDash)  // list the trials and their reaction times
+  | match(log: cli.File, recording: cli.FileOrDash)  // join the trials to the experiment's log
   | pulses(recording: cli.FileOrDash)  // list the recovered pulses
   | glitches(recording: cli.FileOrDash)  // list where the pulses don't reproduce the recording
   | old(recording: cli.FileOrDash)  // list the events that the old C decoder reads
@@ -42,12 +47,15 @@ const bad_input: u8 = 1
 const unreadable_file: u8 = 2
 const lost_output: u8 = 3
 
-fn read_text(path: Path?, name: Str) -> Text {
-  bytes = io.reader_or_stdin(path).read_all() catch e {
+fn read_bytes(path: Path?) -> List<u8> {
+  io.reader_or_stdin(path).read_all() catch e {
     fail Failure { exit_code: unreadable_file, message: "{e}" }
   }
+}
 
-  bytes.into_text() else fail Failure { exit_code: bad_input, message: "{name}: it isn't UTF-8" }
+fn read_text(path: Path?, name: Str) -> Text {
+  read_bytes(path).into_text()
+    else fail Failure { exit_code: bad_input, message: "{name}: it isn't UTF-8" }
 }
 
 fn read_session(file: cli.FileOrDash) -> Session {
@@ -65,6 +73,36 @@ fn read_protocol(named: cli.File?) -> Protocol {
   }
 }
 
+fn read_log(protocol: Protocol, file: cli.File) -> ExperimentLog {
+  bytes = read_bytes(file.path())
+  ExperimentLog.read(protocol, bytes) catch e {
+    fail Failure { exit_code: bad_input, message: "{file.text()}: line {e.line}: {e.message}" }
+  }
+}
+
+fn decoded_with_warning(protocol: Protocol, file: cli.FileOrDash) -> Decoding {
+  decoding = read_session(file).decoded(protocol)
+  if report.warning_on_trials(decoding) is some(warning) { io.print_error("markers: {warning}") }
+  decoding
+}
+
+fn matched(protocol: Protocol, log_file: cli.File, recording: cli.FileOrDash) -> Text {
+  log = read_log(protocol, log_file)
+  decoding = decoded_with_warning(protocol, recording)
+  lines = matching.lines_of(log, decoding) catch refusal {
+    message = match refusal {
+      :too_many_trials =>
+        "{recording.text()}: there are more than {alignment.max_size.with_commas()} trials"
+      :poor_fit(count) =>
+        "{log_file.text()}: the log doesn't fit the recording, with {count} differences at best"
+    }
+
+    fail Failure { exit_code: bad_input, message }
+  }
+
+  report.of_match(lines, log, decoding)
+}
+
 fn simulated(protocol: Protocol, plan: Plan) -> Simulation {
   simulation.simulate_session(protocol, plan.seed, plan.trials, plan.clean) catch _ {
     fail Failure { exit_code: bad_input, message: "the session would be too long to record" }
@@ -74,14 +112,8 @@ fn simulated(protocol: Protocol, plan: Plan) -> Simulation {
 fn run(options: Options) {
   protocol = read_protocol(options.protocol)
   output = match options.command {
-    :trials(file) => {
-      decoding = read_session(file).decoded(protocol)
-      if report.warning_on_trials(decoding) is some(warning) {
-        io.print_error("markers: {warning}")
-      }
-
-      report.of_trials(decoding)
-    }
+    :trials(file) => report.of_trials(decoded_with_warning(protocol, file))
+    :match(log, file) => matched(protocol, log, file)
     :pulses(file) => report.of_pulses(read_session(file).decoded(protocol))
     :glitches(file) => report.of_glitches(read_session(file).decoded(protocol))
     :old(file) => report.of_old_events(read_session(file).old_events)

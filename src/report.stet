@@ -2,7 +2,9 @@
 import csv
 import ./decoder { Decoding }
 import ./disagreements { Cause, Disagreement }
+import ./experiment_log { ExperimentLog }
 import ./legacy { Event }
+import ./matching { Line }
 import ./misreadings
 import ./pulses { Pulse, Role, missing_from }
 import ./recombine { Glitch }
@@ -23,21 +25,24 @@ pub fn of_old_events(events: [Event]) -> Text {
   writer.take_text()
 }
 
-pub fn of_trials(decoding: Decoding) -> Text {
-  var writer = table_with(["trial", "start_ms", "picture", "button", "rt_ms", "status", "note"])
-  for index, trial in decoding.trials {
-    writer.write_row([
-      "{index + 1}",
-      "{trial.start()}",
-      codes_of(trial, :picture),
-      codes_of(trial, :button),
-      reaction_cell(trial),
-      status_of(trial.outcome),
-      note_on(trial),
-    ])
-  }
+const trial_columns: List<Text> = [
+  "trial", "start_ms", "picture", "button", "rt_ms", "status", "note",
+]
 
+pub fn of_trials(decoding: Decoding) -> Text {
+  var writer = table_with(trial_columns)
+  for at in 0..decoding.trials.size { writer.write_row(trial_cells(decoding.trials, at)) }
   writer.take_text()
+}
+
+fn trial_cells(trials: [Trial], at: Size) -> List<Text> {
+  trial = trials[at]
+  marker_cells(trials, at) + [reaction_cell(trial), status_of(trial.outcome), note_on(trial)]
+}
+
+fn marker_cells(trials: [Trial], at: Size) -> List<Text> {
+  trial = trials[at]
+  ["{at + 1}", "{trial.start()}", codes_of(trial, :picture), codes_of(trial, :button)]
 }
 
 // Unreadable wires that come before the first trial have no row to be reported on.
@@ -89,6 +94,40 @@ fn difference(trial: [Pulse], rival: [Pulse]) -> Text {
 
 fn listed(pulses: [Pulse]) -> Text { pulses.map(pulse => "{pulse}").join(" and ") }
 
+pub fn of_match(lines: [Line], log: ExperimentLog, decoding: Decoding) -> Text {
+  var writer =
+    table_with(["row"] + trial_columns + ["correct"] + log.columns.map(name => "log_{name}"))
+
+  for line in lines { writer.write_row(match_cells(line, log, decoding)) }
+  writer.take_text()
+}
+
+fn match_cells(line: Line, log: ExperimentLog, decoding: Decoding) -> List<Text> {
+  var cells: List<Text> = [position_cell(line.row())]
+  cells.extend(matched_trial_cells(line, decoding.trials))
+  cells.push(match line.is_correct(log, decoding) {
+    some(true) => "yes"
+    some(false) => "no"
+    none => ""
+  })
+
+  cells + if line.row() is some(row) { log.rows[row].cells } else { log.columns.map(_ => "") }
+}
+
+fn matched_trial_cells(line: Line, trials: [Trial]) -> List<Text> {
+  (status, note): (Text, Text) = match line {
+    :paired(_, at) => return trial_cells(trials, at)
+    :wrong_picture(_, _) => ("wrong_picture", "")
+    :missing(_) => ("missing", "")
+    :uncertain_row(_, lowest) => ("uncertain", "it may be trial {lowest + 1}")
+    :extra(_) => ("extra", "")
+    :uncertain_trial(_, lowest) => ("uncertain", "it may be row {lowest + 1}")
+  }
+
+  markers: List<Text> = line.trial().map(at => marker_cells(trials, at)) else ["", "", "", ""]
+  markers + ["", status, note]
+}
+
 pub fn of_pulses(decoding: Decoding) -> Text {
   var writer = table_with(["start_ms", "end_ms", "code", "role", "trial"])
   for pulse in decoding.pulses {
@@ -97,14 +136,14 @@ pub fn of_pulses(decoding: Decoding) -> Text {
       "{pulse.end}",
       "{pulse.code}",
       pulse.role.name,
-      trial_cell(decoding.trial_of(pulse)),
+      position_cell(decoding.trial_of(pulse)),
     ])
   }
 
   writer.take_text()
 }
 
-fn trial_cell(position: Size?) -> Text { number_cell(position.map(at => at + 1)) }
+fn position_cell(position: Size?) -> Text { number_cell(position.map(at => at + 1)) }
 
 pub fn of_glitches(decoding: Decoding) -> Text {
   var writer = table_with(["start_ms", "end_ms", "recorded", "recombined", "reason"])
@@ -150,7 +189,7 @@ pub fn of_disagreements(disagreements: [Disagreement], decoding: Decoding) -> Te
       "{found.time}",
       "{found.code}",
       found.only_in.name,
-      trial_cell(found.trial),
+      position_cell(found.trial),
       explanation_of(found.cause, decoding),
     ])
   }
