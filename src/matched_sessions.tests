@@ -1,0 +1,111 @@
+// Matches made-up sessions with their logs, and checks the printed table against what was sent.
+import csv
+import random
+import ./decoder { Decoding }
+import ./experiment_log { ExperimentLog }
+import ./matching
+import ./protocol { Protocol }
+import ./pulses { Pulse, places }
+import ./report
+import ./simulation { Noise, Simulation }
+
+type World { protocol: Protocol, sent: List<List<Pulse>>, decoding: Decoding }
+
+// There are few pictures, so a row often fits the wrong trial. No code has the eighth wire, so
+// raising it makes the wires unreadable, for one pulse or for several trials.
+fn random_world(edit rng: random.Rng) -> World {
+  var text = "picture 1-{rng.between(1, 3)} 30\nbutton 32 10\nbutton 64 10\nglitch 1\n"
+  if rng.chance(0.6) { text.add("start 8 10\n") }
+  if rng.chance(0.6) { text.add("end 16 10\n") }
+
+  protocol = Protocol.read(text)
+  made = simulation.simulate_session(protocol, rng.below(1 << 30), 12, true)
+  all_sent = made.trials.flat_map(trial => trial)
+  var noise = List<Noise>()
+  for _ in 0..rng.below(4) {
+    first = rng.below(all_sent.size)
+    last = min(first + rng.below(10), all_sent.size - 1)
+    noise.push(Noise { start: all_sent[first].start, end: all_sent[last].end, flipped: 128 })
+  }
+
+  decoding = Simulation { ..made, noise }.recorded().decoded(protocol)
+  World { protocol, sent: made.trials, decoding }
+}
+
+fn World.is_decoded_as_sent(self) -> Bool {
+  kept = @sent.flat_map(trial => trial).filter(pulse => {
+    not @decoding.unreadable.any(burst => burst.start <= pulse.start < burst.end)
+  })
+
+  places(kept).sorted() == places(@decoding.pulses)
+}
+
+fn picture_of(trial: [Pulse]) -> Pulse {
+  trial.first_where(pulse => pulse.role == :picture) else panic("a sent trial has a picture")
+}
+
+fn World.own_pictures(self) -> List<Text> { @sent.map(trial => "{picture_of(trial).code}") }
+
+fn rows_of(printed: Str) -> List<List<Text>> { copy csv.rows(printed, ',')[1..] }
+
+fn World.matched(self, pictures: [Text]) -> List<List<Text>> {
+  log = ExperimentLog.read(@protocol, "picture\n" + pictures.join("\n"))
+  rows_of(report.of_match(matching.lines_of(log, @decoding), log, @decoding))
+}
+
+test "whatever is lost in unreadable wires, no row of the session's log gets another's time" {
+  set_time_limit(120s)
+  var sessions = 0, timed = 0, shifted = 0
+  for seed in 0..2000 {
+    var rng = random.new(seed)
+    world = random_world(edit rng)
+    if not world.is_decoded_as_sent() { continue }
+
+    sessions += 1
+    for at, line in world.matched(world.own_pictures()) {
+      [row, trial, start_ms, _, _, rt_ms, status, ..] = line else panic("a line has ten cells")
+      expect status != "extra" and status != "wrong_picture"
+      if rt_ms == "" { continue }
+
+      sent = world.sent[at]
+      press = sent.first_where(pulse => pulse.role == :button) else panic("it was pressed")
+      expect start_ms == "{sent[0].start}" and rt_ms == "{press.start - picture_of(sent).start}"
+      timed += 1
+      if trial != row { shifted += 1 }
+    }
+  }
+
+  expect sessions > 1500 and timed > 8000 and shifted > 1000
+}
+
+test "with a faulty log too, each row and trial has one line, and a time is that of `trials`" {
+  set_time_limit(120s)
+  var statuses = Map<Text, Int>()
+  for seed in 0..1000 {
+    var rng = random.new(seed)
+    world = random_world(edit rng)
+    var pictures = world.own_pictures()
+    if rng.chance(0.5) { _ = pictures.remove(rng.below(pictures.size)) }
+    if rng.chance(0.5) { pictures.insert(rng.below(pictures.size), "1") }
+    if rng.chance(0.5) { pictures[rng.below(pictures.size)] = "1" }
+
+    listed = rows_of(report.of_trials(world.decoding))
+    lines = world.matched(pictures)
+    for trial in listed { expect lines.count(line => line[1..5] == trial[..4]) == 1 }
+    expect lines.count(line => line[1] != "") == listed.size
+
+    for at, line in lines {
+      [row, _, _, picture, _, rt_ms, status, _, _, logged] = line else panic("it has ten cells")
+      expect (row, logged) == if at < pictures.size { ("{at + 1}", pictures[at]) } else { ("", "") }
+      if rt_ms != "" {
+        expect picture == logged and listed.any(trial => trial == line[1..8])
+      }
+
+      statuses.increment(status)
+    }
+  }
+
+  for status in ["ok", "wrong_picture", "missing", "uncertain", "extra"] {
+    expect (statuses.get(status) else 0) > 20
+  }
+}
