@@ -3,6 +3,8 @@
 // A pairing is a walk through both lists, which at each move pairs the next row with the next trial
 // or leaves one of them out. There can be far too many to list, so a table holds the fewest
 // differences that each state of a walk has ahead of it.
+part alignment_rules, alignment_proof
+
 import ./wires { Code }
 
 // The most rows, and the most trials. It also lets a count of differences fit in a u16.
@@ -74,9 +76,15 @@ fn Table.set<T: Plain>(edit self, state: State, value: T) {
 
 // Returns the fewest differences from each state to the end.
 fn fewest_ahead(sides: Sides) -> Table<u16> {
+  claim sides.is_ahead(result)
+
   var ahead = Table.filled(sides, u16(0))
-  for row in reverse 0..=sides.logged.size {
-    for trial in reverse 0..=sides.shown.size {
+  for row in reverse 0..sides.logged.size + 1 {
+    invariant sides.is_ahead_from(ahead, row, 0)
+
+    for trial in reverse 0..sides.shown.size + 1 {
+      invariant sides.is_ahead_from(ahead, row, trial)
+
       for in_run in [false, true] {
         state = State { row, trial, in_run }
         ahead.set(state, u16(fewest_from(sides, ahead, state)))
@@ -87,8 +95,10 @@ fn fewest_ahead(sides: Sides) -> Table<u16> {
   ahead
 }
 
-// `ahead` has to be filled in for the states that can follow this one.
 fn fewest_from(sides: Sides, ahead: Table<u16>, state: State) -> Int {
+  proved require sides.has(state) and sides.is_ahead_from(ahead, state.row, state.trial + 1)
+  claim result == sides.fewest_at(state)
+
   var fewest: Int? = none
   for move in Move.all {
     step = sides.step(state, move) else continue
@@ -101,22 +111,29 @@ fn fewest_from(sides: Sides, ahead: Table<u16>, state: State) -> Int {
 
 // Returns the step, if it leaves no more differences than there have to be.
 fn best_step(sides: Sides, ahead: Table<u16>, state: State, move: Move) -> Step? {
+  proved require sides.is_ahead(ahead) and sides.has(state)
+  claim result == if sides.is_best_move(state, move) { sides.step(state, move) } else { none }
+
   step = try sides.step(state, move)
   if step.differences + ahead.at(step.next) == ahead.at(state) { step } else { none }
 }
 
 // Marks the states that some best pairing passes through.
 fn states_reached(sides: Sides, ahead: Table<u16>) -> Table<Bool> {
+  proved require sides.is_ahead(ahead)
+  claim sides.is_reached(result)
+
+  proof begins_on_best(sides)
   var reached = Table.filled(sides, false)
   reached.set(beginning, true)
-  for row in 0..=sides.logged.size {
-    for trial in 0..=sides.shown.size {
+  for row in 0..sides.logged.size + 1 {
+    invariant sides.marks_only_best(reached) and sides.is_followed_until(reached, row, 0)
+
+    for trial in 0..sides.shown.size + 1 {
+      invariant sides.marks_only_best(reached) and sides.is_followed_until(reached, row, trial)
+
       for in_run in [false, true] {
-        state = State { row, trial, in_run }
-        if not reached.at(state) { continue }
-        for move in Move.all {
-          if best_step(sides, ahead, state, move) is some(step) { reached.set(step.next, true) }
-        }
+        mark_next(sides, ahead, edit reached, State { row, trial, in_run })
       }
     }
   }
@@ -124,10 +141,31 @@ fn states_reached(sides: Sides, ahead: Table<u16>) -> Table<Bool> {
   reached
 }
 
+fn mark_next(sides: Sides, ahead: Table<u16>, edit reached: Table<Bool>, state: State) {
+  proved require sides.is_ahead(ahead) and sides.marks_only_best(reached) and sides.has(state)
+  claim sides.marks_only_best(reached) and sides.is_followed(reached, state)
+  claim every other: State {
+    if sides.has(other) and reached.at(other) != (old reached).at(other) {
+      reached.at(other) and not is_before(other, state.row, state.trial + 1)
+    }
+  }
+
+  if not reached.at(state) { return }
+  for move in Move.all {
+    step = best_step(sides, ahead, state, move) else continue
+    proof stays_on_best(sides, state, move, step)
+    reached.set(step.next, true)
+  }
+}
+
 type BestWalks { sides: read Sides, ahead: Table<u16>, reached: Table<Bool> }
+  claim @sides.is_ahead(@ahead) and @sides.is_reached(@reached)
 
 // Does some best pairing make this move, with this row and this trial next?
 fn BestWalks.make(self, move: Move, row: Size, trial: Size) -> Bool {
+  require row <= @sides.logged.size and trial <= @sides.shown.size
+  claim result == @sides.marks(@reached, move, row, trial)
+
   [false, true].any(in_run => {
     state = State { row, trial, in_run }
     @reached.at(state) and best_step(@sides, @ahead, state, move) is not none
@@ -138,8 +176,34 @@ fn BestWalks.make(self, move: Move, row: Size, trial: Size) -> Bool {
 pub type Partner = certain(Size) | uncertain(lowest: Size) | missing
 
 fn BestWalks.partner_of(self, row: Size) -> Partner {
+  require row < @sides.logged.size
+  claim @sides.is_partner(row, result)
+
+  prove every given: Int? {
+    @sides.may_give(row, given) == @sides.marks_choice(@reached, row, given)
+  } by {
+    marks_are_exact(@sides, @reached, row, given)
+  }
+
+  prove every trial in 0..=@sides.shown.size {
+    @sides.may_give(row, trial) == @sides.marks(@reached, :pair, row, trial)
+  }
+
   var lowest: Size? = none, has_alternative = false
-  for trial in 0..=@sides.shown.size {
+  for trial in 0..@sides.shown.size + 1 {
+    invariant if lowest is some(first) {
+      first < trial and @sides.marks(@reached, :pair, row, first)
+    }
+
+    invariant every other in 0..(lowest else trial) {
+      not @sides.marks(@reached, :pair, row, other)
+    }
+
+    invariant has_alternative == any other in 0..trial {
+      @sides.marks(@reached, :skip_row, row, other)
+        or (lowest != other and @sides.marks(@reached, :pair, row, other))
+    }
+
     if @make(:skip_row, row, trial) { has_alternative = true }
     if @make(:pair, row, trial) {
       if lowest is none { lowest = trial } else { has_alternative = true }
@@ -151,7 +215,13 @@ fn BestWalks.partner_of(self, row: Size) -> Partner {
 }
 
 fn BestWalks.lowest_row_of(self, trial: Size) -> Size? {
+  require trial < @sides.shown.size
+  claim @sides.is_lowest_row(trial, result)
+
   for row in 0..@sides.logged.size {
+    invariant every earlier in 0..row { not @sides.may_give(earlier, trial) }
+
+    proof marks_are_exact(@sides, @reached, row, trial)
     if @make(:pair, row, trial) { return row }
   }
 
@@ -168,6 +238,9 @@ pub data Alignment {
 }
 
 pub fn align(sides: Sides) -> Alignment {
+  claim sides.is_fewest(result.differences) and sides.is_alignment(result)
+
+  proof best_has_fewest(sides)
   ahead = fewest_ahead(sides)
   walks = BestWalks { sides, reached: states_reached(sides, ahead), ahead }
   Alignment {
