@@ -211,6 +211,10 @@ fn BestWalks.partner_of(self, row: Size) -> Partner {
   }
 
   trial = lowest else return :missing
+  proof is_the_only_choice(@sides, row, trial)
+  prove has_alternative
+    == (@sides.may_give(row, none)
+      or any other in 0..=@sides.shown.size { other != trial and @sides.may_give(row, other) })
   if has_alternative { :uncertain(trial) } else { :certain(trial) }
 }
 
@@ -239,8 +243,10 @@ pub data Alignment {
 
 pub fn align(sides: Sides) -> Alignment {
   claim sides.is_fewest(result.differences) and sides.is_alignment(result)
+  claim shares_no_trial(result.partners)
 
   proof best_has_fewest(sides)
+  proof certain_trials_differ(sides)
   ahead = fewest_ahead(sides)
   walks = BestWalks { sides, reached: states_reached(sides, ahead), ahead }
   Alignment {

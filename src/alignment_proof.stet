@@ -324,3 +324,69 @@ proof fn marks_are_exact(sides: Sides, reached: Table<Bool>, row: Size, given: I
     if sides.step(state, move) is some(step) { stays_on_best(sides, state, move, step) }
   }
 }
+
+// ## What's true of any pairing
+
+proof fn trials_rise(sides: Sides, rest: [Int?], first: Int) {
+  require sides.keeps_order(rest, first)
+  claim every later, given in rest {
+    if given is some(trial) {
+      first <= trial < sides.shown.size and every row in 0..later { rest[row] != given }
+    }
+  }
+
+  if rest.size > 0 {
+    trials_rise(sides, rest[1..], if rest[0] is some(trial) { trial + 1 } else { first })
+  }
+}
+
+proof fn is_the_only_choice(sides: Sides, row: Size, trial: Int) {
+  require row < sides.logged.size
+  claim sides.must_give(row, trial) == every given: Int? {
+    if sides.may_give(row, given) { given == trial }
+  }
+
+  prove every pairing: List<Int?> {
+    if sides.is_best(pairing) { sides.may_give(row, pairing[row]) }
+  }
+}
+
+proof fn certain_trials_differ(sides: Sides) {
+  claim every later in 0..sides.logged.size {
+    every row in 0..later {
+      every trial in 0..sides.shown.size {
+        not (sides.must_give(row, trial) and sides.must_give(later, trial))
+      }
+    }
+  }
+
+  best_has_fewest(sides)
+  prove every pairing: List<Int?> {
+    if sides.is_best(pairing) {
+      every later, given in pairing {
+        if given is not none {
+          every row in 0..later { pairing[row] != given }
+        }
+      }
+    }
+  } by {
+    trials_rise(sides, pairing, 0)
+  }
+}
+
+proof fn never_negative(sides: Sides, rest: [Int?], first: Int, has_run: Bool) {
+  require first <= sides.shown.size and sides.keeps_order(rest, first)
+  claim sides.differences_from(rest, first, has_run) >= 0
+}
+
+pub proof fn faultless_is_best(sides: Sides) {
+  claim every pairing: List<Int?> {
+    if sides.is_faultless(pairing) { sides.is_best(pairing) }
+  }
+
+  prove every pairing: List<Int?> {
+    if sides.is_pairing(pairing) { sides.differences(pairing) >= 0 }
+  } by {
+    never_negative(sides, pairing, 0, false)
+  }
+}

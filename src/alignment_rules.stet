@@ -48,18 +48,21 @@ pub spec fn Sides.may_give(self, row: Int, trial: Int?) -> Bool {
   }
 }
 
-pub spec fn Sides.is_partner(self, row: Int, partner: Partner) -> Bool {
-  match partner {
-    :certain(trial) => @may_give(row, trial) and not @has_alternative(row, trial)
-    :uncertain(lowest) => @may_give(row, lowest)
-      and @has_alternative(row, lowest)
-      and every trial in 0..lowest { not @may_give(row, trial) }
-    :missing => every trial in 0..@shown.size { not @may_give(row, trial) }
+// Every best pairing gives the row this trial.
+pub spec fn Sides.must_give(self, row: Int, trial: Int) -> Bool {
+  every pairing: List<Int?> {
+    if @is_best(pairing) { 0 <= row < pairing.size and pairing[row] == trial }
   }
 }
 
-spec fn Sides.has_alternative(self, row: Int, trial: Int) -> Bool {
-  @may_give(row, none) or any other in 0..@shown.size { other != trial and @may_give(row, other) }
+pub spec fn Sides.is_partner(self, row: Int, partner: Partner) -> Bool {
+  match partner {
+    :certain(trial) => trial < @shown.size and @must_give(row, trial)
+    :uncertain(lowest) => @may_give(row, lowest)
+      and not @must_give(row, lowest)
+      and every trial in 0..lowest { not @may_give(row, trial) }
+    :missing => every trial in 0..@shown.size { not @may_give(row, trial) }
+  }
 }
 
 pub spec fn Sides.is_lowest_row(self, trial: Int, lowest: Size?) -> Bool {
@@ -76,4 +79,16 @@ pub spec fn Sides.is_alignment(self, found: Alignment) -> Bool {
     and found.lowest_rows.size == @shown.size
     and (every row, partner in found.partners { @is_partner(row, partner) })
     and every trial, lowest in found.lowest_rows { @is_lowest_row(trial, lowest) }
+}
+
+pub spec fn shares_no_trial(partners: [Partner]) -> Bool {
+  every later, partner in partners {
+    if partner is :certain(_) {
+      every row in 0..later { partners[row] != partner }
+    }
+  }
+}
+
+pub spec fn Sides.is_faultless(self, pairing: [Int?]) -> Bool {
+  @is_pairing(pairing) and @differences(pairing) == 0
 }

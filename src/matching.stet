@@ -1,4 +1,6 @@
 // Sets the rows of an experiment's log beside the decoded trials, as far as their order allows.
+part matching_rules
+
 import ./alignment { Alignment, Partner, Sides }
 import ./decoder { Decoding }
 import ./experiment_log { ExperimentLog }
@@ -33,10 +35,38 @@ pub type Refusal = too_many_trials | poor_fit(differences: Int)
 
 // Returns a line for each row, and then one for each trial that's on none of those.
 pub fn lines_of(log: ExperimentLog, decoding: Decoding) -> List<Line> {
+  require log.rows.size <= alignment.max_size
+  claim if succeeds { lists_each_once(result, log.rows.size, decoding.trials.size) }
+  claim if succeeds {
+    every line in result { is_true_line(sides_of(log, decoding), line) }
+  }
+
+  claim if decoding.trials.size > 5000 { fails Refusal.too_many_trials }
+  claim if decoding.trials.size <= 5000 {
+    every pairing: List<Int?> {
+      if sides_of(log, decoding).is_best(pairing) {
+        count = sides_of(log, decoding).differences(pairing)
+        fails == (count > 3 and 10 * count > decoding.trials.size)
+      }
+    }
+  }
+
+  // If what really happened has no differences, no row is ever put with another row's trial.
+  claim if succeeds {
+    every truth: List<Int?> {
+      if sides_of(log, decoding).is_faultless(truth) {
+        every line in result {
+          if line is :paired(row, trial) { truth.get(row) == some(trial) }
+        }
+      }
+    }
+  }
+
   if decoding.trials.size > alignment.max_size { fail Refusal.too_many_trials }
 
   sides = sides_of(log, decoding)
   found = alignment.align(sides)
+  proof alignment.faultless_is_best(sides)
   if found.differences > 3 and 10 * found.differences > decoding.trials.size {
     fail Refusal.poor_fit(found.differences)
   }
@@ -45,6 +75,9 @@ pub fn lines_of(log: ExperimentLog, decoding: Decoding) -> List<Line> {
 }
 
 fn sides_of(log: ExperimentLog, decoding: Decoding) -> Sides {
+  require log.rows.size <= alignment.max_size and decoding.trials.size <= alignment.max_size
+  claim are_sides(result, log, decoding)
+
   var may_hide: List<Bool> = [decoding.unreadable_before_trials() is not none]
   may_hide.extend(decoding.trials.map(trial => trial.outcome is :unreadable(_)))
   Sides {
@@ -60,8 +93,33 @@ fn sure_picture(trial: Trial) -> Code? {
 }
 
 fn laid_out(sides: Sides, found: Alignment) -> List<Line> {
+  proved require sides.is_alignment(found) and alignment.shares_no_trial(found.partners)
+  claim lists_each_once(result, sides.logged.size, sides.shown.size)
+  claim every line in result { is_true_line(sides, line) }
+
   var lines = List.filled_by(found.partners.size, row => row_line(sides, row, found.partners[row]))
   for trial, lowest_row in found.lowest_rows {
+    invariant lines.size >= found.partners.size and every at, line in lines {
+      if at < found.partners.size {
+        line == row_line(sides, at, found.partners[at])
+      } else {
+        line.row() is none
+          and line.trial() is some(listed)
+          and listed < trial
+          and not found.partners.has(:certain(listed))
+      }
+    }
+
+    invariant every j in found.partners.size..lines.size {
+      every i in found.partners.size..j { lines[i].trial() != lines[j].trial() }
+    }
+
+    invariant every listed in 0..trial {
+      any line in lines { line.trial() == listed }
+    }
+
+    invariant every line in lines { is_true_line(sides, line) }
+
     if found.partners.has(:certain(trial)) { continue }
     lines.push(if lowest_row is some(row) { :uncertain_trial(trial, row) } else { :extra(trial) })
   }
