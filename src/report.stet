@@ -95,6 +95,9 @@ fn difference(trial: [Pulse], rival: [Pulse]) -> Text {
 fn listed(pulses: [Pulse]) -> Text { pulses.map(pulse => "{pulse}").join(" and ") }
 
 pub fn of_match(lines: [Line], log: ExperimentLog, decoding: Decoding) -> Text {
+  // There's a row for each, after the header.
+  claim csv.Writer.write_row.calls.size == 1 + lines.size
+
   var writer =
     table_with(["row"] + trial_columns + ["correct"] + log.columns.map(name => "log_{name}"))
 
@@ -115,6 +118,13 @@ fn match_cells(line: Line, log: ExperimentLog, decoding: Decoding) -> List<Text>
 }
 
 fn matched_trial_cells(line: Line, trials: [Trial]) -> List<Text> {
+  // Only a paired row has a reaction time, which is the one that `trials` prints.
+  claim if line is :paired(_, at) {
+    result == trial_cells(trials, at)
+  } else {
+    result.size == 7 and result[4] == ""
+  }
+
   (status, note): (Text, Text) = match line {
     :paired(_, at) => return trial_cells(trials, at)
     :wrong_picture(_, _) => ("wrong_picture", "")
