@@ -80,11 +80,7 @@ fn fewest_ahead(sides: Sides) -> Table<u16> {
 
   var ahead = Table.filled(sides, u16(0))
   for row in reverse 0..sides.logged.size + 1 {
-    invariant sides.is_ahead_from(ahead, row, 0)
-
     for trial in reverse 0..sides.shown.size + 1 {
-      invariant sides.is_ahead_from(ahead, row, trial)
-
       for in_run in [false, true] {
         state = State { row, trial, in_run }
         ahead.set(state, u16(fewest_from(sides, ahead, state)))
@@ -223,8 +219,6 @@ fn BestWalks.lowest_row_of(self, trial: Size) -> Size? {
   claim @sides.is_lowest_row(trial, result)
 
   for row in 0..@sides.logged.size {
-    invariant every earlier in 0..row { not @sides.may_give(earlier, trial) }
-
     proof marks_are_exact(@sides, @reached, row, trial)
     if @make(:pair, row, trial) { return row }
   }

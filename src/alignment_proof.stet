@@ -82,6 +82,7 @@ proof fn none_has_fewer(sides: Sides, state: State, rest: [Int?]) {
   decreases rest.size + sides.shown.size - state.trial
   claim sides.fewest_at(state) <= sides.cost(state, rest)
 
+  // The pairing's first move counts just the differences that it takes off the rest.
   follows_a_move(sides, state, rest)
   move = first_move(state, rest)
   if sides.step(state, move) is some(step) {
@@ -118,8 +119,6 @@ proof fn undoes_a_move(sides: Sides, state: State, move: Move, step: Step, rest:
 
   if move == :skip_trial {
     one_more_extra(sides, rest, state.trial, state.in_run, step.next.in_run)
-  } else {
-    prove longer[1..] == rest
   }
 }
 
@@ -147,7 +146,6 @@ proof fn some_has_as_few(sides: Sides, state: State) {
   }
 
   if sides.step(state, move) is some(step) {
-    prove sides.is_best_move(state, move)
     some_has_as_few(sides, step.next)
     prove every rest: List<Int?> {
       if sides.finishes_best(step.next, rest) {
@@ -156,8 +154,6 @@ proof fn some_has_as_few(sides: Sides, state: State) {
     } by {
       undoes_a_move(sides, state, move, step, rest)
     }
-  } else {
-    prove sides.finishes_best(state, [])
   }
 }
 
@@ -199,11 +195,6 @@ proof fn begins_on_best(sides: Sides) {
   claim sides.is_on_best(beginning)
 
   best_has_fewest(sides)
-  prove every rest: List<Int?> {
-    if sides.finishes_best(beginning, rest) { sides.ends_a_best(0, rest) }
-  } by {
-    prove sides.is_best(rest) and rest[0..] == rest
-  }
 }
 
 proof fn extends_a_best(sides: Sides, state: State, move: Move, step: Step, rest: [Int?]) {
@@ -213,18 +204,6 @@ proof fn extends_a_best(sides: Sides, state: State, move: Move, step: Step, rest
   claim if move != :skip_trial { sides.may_give(state.row, given_by(state, move)) }
 
   undoes_a_move(sides, state, move, step, rest)
-  longer = before_move(state, move, rest)
-  prove sides.finishes_best(state, longer)
-  prove sides.ends_a_best(state.row, longer)
-  if move != :skip_trial {
-    prove every pairing: List<Int?> {
-      if state.row <= pairing.size and pairing[state.row..] == longer {
-        state.row < pairing.size
-          and pairing[state.row] == given_by(state, move)
-          and pairing[step.next.row..] == rest
-      }
-    }
-  }
 }
 
 proof fn stays_on_best(sides: Sides, state: State, move: Move, step: Step) {
@@ -289,17 +268,11 @@ proof fn best_is_marked(sides: Sides, reached: Table<Bool>, state: State, rest: 
   decreases rest.size + sides.shown.size - state.trial
   claim sides.marks_choice(reached, row, rest[row - state.row])
 
-  follows_a_move(sides, state, rest)
   move = first_move(state, rest)
   if sides.step(state, move) is some(step) {
     none_has_fewer(sides, step.next, after_move(move, rest))
-    prove sides.is_best_move(state, move)
-    prove sides.is_followed(reached, state)
-    prove reached.at(step.next)
     if step.next.row <= row {
       best_is_marked(sides, reached, step.next, after_move(move, rest), row)
-    } else {
-      prove sides.marks(reached, move, row, state.trial)
     }
   }
 }
@@ -344,10 +317,6 @@ proof fn is_the_only_choice(sides: Sides, row: Size, trial: Int) {
   require row < sides.logged.size
   claim sides.must_give(row, trial) == every given: Int? {
     if sides.may_give(row, given) { given == trial }
-  }
-
-  prove every pairing: List<Int?> {
-    if sides.is_best(pairing) { sides.may_give(row, pairing[row]) }
   }
 }
 

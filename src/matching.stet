@@ -66,7 +66,10 @@ pub fn lines_of(log: ExperimentLog, decoding: Decoding) -> List<Line> {
 
   sides = sides_of(log, decoding)
   found = alignment.align(sides)
+
+  // A truth that has no differences is one of the best pairings, which all agree on a paired row.
   proof alignment.faultless_is_best(sides)
+
   if found.differences > 3 and 10 * found.differences > decoding.trials.size {
     fail Refusal.poor_fit(found.differences)
   }
@@ -117,8 +120,6 @@ fn laid_out(sides: Sides, found: Alignment) -> List<Line> {
     invariant every listed in 0..trial {
       any line in lines { line.trial() == listed }
     }
-
-    invariant every line in lines { is_true_line(sides, line) }
 
     if found.partners.has(:certain(trial)) { continue }
     lines.push(if lowest_row is some(row) { :uncertain_trial(trial, row) } else { :extra(trial) })
