@@ -28,6 +28,7 @@ To decode a simulated session, and then to see how that compares with what it re
 | Command | Prints, as CSV |
 |-|-|
 | `trials FILE` | each trial, with its reaction time or the reason it has none |
+| `match LOG FILE` | each row of the experiment's own log, with its trial |
 | `pulses FILE` | the recovered pulses |
 | `glitches FILE` | each place where those pulses don't reproduce the recording, and why |
 | `old FILE` | the old decoder's events |
@@ -102,6 +103,57 @@ pulse gets ten million. Past that, its note says "there are too many ways to rea
 Otherwise, clean trials take a few milliseconds each, even with 200 picture codes or with pictures
 that stay on for seconds.
 
+## Matching the trials with the experiment's log
+After one lost trial or a few practice ones, joining by trial number puts every later reaction time
+in the wrong condition. `match` joins by the order of the pictures instead. Here the first trial was
+practice, and isn't in the log:
+
+    $ printf '%s\n' 'picture 1-4 50' 'button 32 20' 'button 64 20' > lab.txt
+    $ printf '%s\n' word,picture,answer red,1,32 green,2,32 blue,3, > log.csv
+    $ printf '%s\n' time_ms,state 1000,4 1050,0 3000,1 3050,0 3400,32 3420,0 \
+        5000,2 5050,0 5450,64 5470,0 7000,3 7050,0 > session.csv
+    $ out/markers --protocol lab.txt match log.csv session.csv
+    row,trial,start_ms,picture,button,rt_ms,status,note,correct,log_word,log_picture,log_answer
+    1,2,3000,1,32,400,ok,,yes,red,1,32
+    2,3,5000,2,64,450,ok,,no,green,2,32
+    3,4,7000,3,,,no_press,,yes,blue,3,
+    ,1,1000,4,,,extra,,,,,
+
+The log is CSV with a header, and a row for each trial that was run, in order. Its `picture` column
+has a picture's code. An optional `answer` column has the right button's code, or is empty if not
+pressing is right. All its columns are copied unchanged. A bad log gets exit code 1, and the message
+names the line. There may be up to 5,000 rows and 5,000 trials, which take about a second and
+160 MB. The log never changes how the wires are decoded, and `match` warns as `trials` does.
+
+A *pairing* joins rows one to one with trials, keeping both orders. Each of these is one difference:
+- A trial with no row.
+- A pair whose pictures differ. A trial that's `ambiguous`, `unreadable` or without a picture fits
+  any row.
+- A run of rows with no trial, however long. It's free if, between the pairs around it, it could lie
+  just after an `unreadable` trial, or in unreadable wires before the first trial.
+
+The best pairings have the fewest differences. If that's more than three, and more than a tenth of
+the trials, the log "doesn't fit": nothing is printed, and the exit code is 1. Otherwise each row
+gets a line, in order, and then so does each trial that's on none of those:
+
+| Status | Meaning |
+|-|-|
+| one of `trials` | Every best pairing gives the row this trial, and it has the cells that `trials` gives it. |
+| `wrong_picture` | The same, but their pictures differ, so there's no reaction time and no note. |
+| `missing` | No best pairing gives the row a trial. |
+| `extra` | No best pairing gives the trial a row. |
+| `uncertain` | The best pairings disagree. The note names the lowest trial, or row, that any of them gives it. |
+
+`correct` is `yes` or `no` on `ok` and `no_press` lines, if the log has `answer`.
+
+Order alone can mislead, and a row may then get a wrong reaction time with no warning:
+- In a very short session, almost any log is within three differences, even somebody else's.
+- When a few pictures repeat and there are both lost and extra trials, a wrong pairing may have
+  fewer differences than the true one. If all the pictures are alike, one practice trial and one
+  lost trial cancel out, and each row between them gets its neighbor's time.
+- Wires that go silent, as when a cable is out, aren't unreadable. They can splice one trial's
+  picture and a later trial's press into one trial, whose row then gets a time that's far too long.
+
 ## How a rehearsal is read
 Each sent trial has a row, with the number that it was sent as. A decoded trial that has just its
 codes and onsets goes on that row. Each other sent trial, in order, gets the earliest remaining
@@ -144,6 +196,13 @@ Proved, for every recording and protocol for which the decoder gives an answer:
   recovered pulses that are on.
 - When a rehearsal pairs the sent trials with the decoded ones, it lists each of either kind exactly
   once.
+- `match` has exactly one line for each row of the log and for each trial. A row has a reaction time
+  only if every best pairing gives it that trial and their pictures agree, and it's the time that
+  `trials` gives. Each `wrong_picture`, `missing`, `extra` and `uncertain` is as the table says, and
+  so is the lowest trial or row. A log that has been read is refused just when it doesn't fit, or
+  when there are more than 5,000 trials.
+- If the true pairing of a log has no differences, no row gets another row's trial. That losses in
+  unreadable wires leave it with none is only tested.
 
 The proofs show that what the search finds is an explanation. They don't show that it misses none,
 so they'd still hold if it called readable wires unreadable, or overlooked a second explanation. Nor
@@ -173,5 +232,9 @@ and long pulses. With about 100 of them, that a dropout within a pulse never get
 - Which trials a rehearsal pairs, that each pair is printed as a row, that each difference gets a
   true reason, and that a trial that was decoded as sent is never called misread. A slow model
   checks these on 2,000 made-up protocols.
+- That if a session is decoded as sent, apart from what's lost in unreadable wires, no row of its
+  own log gets another trial's reaction time. Over 1,500 made-up sessions check this.
+- In `match`, reading the log, finding unreadable wires before the first trial, `correct`, and
+  putting a line's cells together.
 - The C module, reading the files, and the words and trial numbers that are printed. That includes
   whether a disagreement's wording, such as "its wires were high already", is true of the recording.
