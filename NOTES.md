@@ -1,7 +1,12 @@
 # Notes
 
 ## Open questions about the spec
-There are none.
+- Rule 9 has `trials` mention all unreadable wires, but `--from` and `--to` leave out trials whose
+  lines would do that. For now the rule is kept whole, by a warning on standard error. Should wires
+  that are wholly outside the block go unmentioned?
+- Can a block's first rows be lost in unreadable wires that belong to the trial before the block?
+  For now they can, since rule 13 needs it. That's so even if those wires end before `--from`, since
+  people will copy `--from` from the first trial that they can see.
 
 ## What must always hold
 1. Putting the recovered pulses back on the wires gives exactly what was recorded, apart from the
@@ -20,12 +25,14 @@ There are none.
    trial accepted that wasn't sent.
 10. Clean, well-spaced trials are never unreadable with ordinary protocols, such as the three in
     src/clean_sessions.tests.
-11. In `match`, each row of the log and each trial is on exactly one line.
+11. In `match`, each row of the log and each kept trial is on exactly one line.
 12. A row has a reaction time only if every best pairing gives it that trial, their pictures agree,
     and `trials` gives that same time.
 13. If a session is decoded as sent, apart from what's lost in unreadable wires, no row of its own
-    log gets another trial's reaction time.
+    log gets another trial's reaction time. The same goes for a block and that block's log.
 14. The log never changes how the wires are decoded.
+15. `trials` prints a kept trial's line just as it does without `--from` and `--to`.
+16. Without `--from` and `--to`, every trial is kept, and there's no warning about a block.
 
 ## Other rules that a user would notice
 The owner has settled these, and README.md gives their limits:
@@ -53,6 +60,8 @@ The owner has settled these, and README.md gives their limits:
   seed sends mustn't change.
 - One reason for each row of a rehearsal is enough.
 - Unreadable wires before the first trial get a warning, with exit code 0.
+- `trials` and `match` keep a trial, whole and with its number, if it starts at or after `--from`
+  and before `--to`. To `match`, the others aren't differences, and count toward no limit.
 
 These are the program's own choices:
 - A trial that's ambiguous as recorded stays so, with the same note, even if filling in a dropout
@@ -87,3 +96,5 @@ These are the program's own choices:
   spelled just so, and each names one column at most. Other columns' names may repeat.
 - A log with no rows, or a recording with no trials, is paired like any other.
 - `match` gives the warning about unreadable wires even if the log then doesn't fit.
+- `--from` and `--to` may be later than any recording's times. If one is repeated, its last value is
+  used.
