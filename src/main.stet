@@ -1,10 +1,12 @@
 // markers COMMAND
 //
 // Reads the files that the command line names, and prints the command's table.
+import big
 import cli
 import io
 import system
 import ./alignment
+import ./blocks { Block, Window }
 import ./decoder { Decoding }
 import ./disagreements
 import ./experiment_log { ExperimentLog }
@@ -14,6 +16,7 @@ import ./rehearsal
 import ./report
 import ./session { Session }
 import ./simulation { Simulation }
+import ./wires { end_of_time }
 
 // Separates experiment markers that overlap on eight shared wires, and assembles them into trials.
 data Options {
@@ -22,7 +25,7 @@ data Options {
 }
 
 type Command =
-  | trials(recording: cli.FileOrDash)  // list the trials and their reaction times
+  | trials(recording: cli.FileOrDash, Bounds)  // list the trials and their reaction times
   | match(log: cli.File, recording: cli.FileOrDash)  // join the trials to the experiment's log
   | pulses(recording: cli.FileOrDash)  // list the recovered pulses
   | glitches(recording: cli.FileOrDash)  // list where the pulses don't reproduce the recording
@@ -30,6 +33,22 @@ type Command =
   | compare(recording: cli.FileOrDash)  // explain each disagreement with the old decoder
   | simulate(Plan)  // print the recording of a made-up session
   | rehearse(Plan)  // decode a made-up session, and explain each difference from what was sent
+
+data Bounds {
+  from: big.Nat = big.Nat.zero(),  // keep only the trials that start at or after this time
+  to: big.Nat?,                    // keep only the trials that start before this time
+} where to.map(ms => ms.compare(from) > 0) else true, "--to has to be later than --from"
+
+Bounds is cli.Cli { from as "--from MS", to as "--to MS" }
+
+fn Bounds.window(self) -> Window {
+  Window { start: time_of(@from), end: @to.map(ms => time_of(ms)) else end_of_time }
+}
+
+// Nothing is recorded after the end of time, so any later bound keeps the same trials.
+fn time_of(ms: big.Nat) -> Int {
+  if ms.to_u64() is some(time) and time < end_of_time { Int(time) } else { end_of_time }
+}
 
 data Plan {
   seed: Int = 1,       // the same seed gives the same session
@@ -112,7 +131,10 @@ fn simulated(protocol: Protocol, plan: Plan) -> Simulation {
 fn run(options: Options) {
   protocol = read_protocol(options.protocol)
   output = match options.command {
-    :trials(file) => report.of_trials(decoded_with_warning(protocol, file))
+    :trials(file, bounds) => {
+      decoding = decoded_with_warning(protocol, file)
+      report.of_trials(Block.of(decoding, bounds.window()))
+    }
     :match(log, file) => matched(protocol, log, file)
     :pulses(file) => report.of_pulses(read_session(file).decoded(protocol))
     :glitches(file) => report.of_glitches(read_session(file).decoded(protocol))

@@ -621,3 +621,85 @@ test "`match` refuses a log that isn't there, and a recording of too many trials
     expect run_match("picture\n1", rows) == refused(1, "-: there are more than 5,000 trials")
   })
 }
+
+const four_trials = "1000,4 1050,0 3000,1 3050,0 3400,32 3420,0 5000,2 5050,0 5450,64 5470,0 "
+  + "7000,3 7050,0 7300,32 7320,0"
+
+fn run_on_four_trials(command: Str) -> CommandResult {
+  run_with(four_pictures, command, four_trials)
+}
+
+test "`trials` lists just the trials that start in the block, with their numbers" with scenarios {
+  with_tool(() => {
+    expect run_on_four_trials("trials --from 3000 --to 7000")
+      == printed([trials_header, "2,3000,1,32,400,ok,", "3,5000,2,64,450,ok,"])
+    expect run_on_four_trials("trials --from 7000")
+      == printed([trials_header, "4,7000,3,32,300,ok,"])
+    expect run_on_four_trials("trials --from 7001") == printed([trials_header])
+  })
+}
+
+test "a trial is kept whole, even if its press comes after `--to`" with scenarios {
+  input = overlap + "2100,1\n2110,0\n2500,4\n2530,0\n2900,128\n2910,0\n"
+  with_tool(() => {
+    expect run_command("trials --to 101 -", input: input)
+      == printed([trials_header, "1,100,2,32,25,ok,"])
+  })
+}
+
+test "a block's bounds may be any whole numbers, however large" with scenarios {
+  huge = each("1000000000000000", "9223372036854775808", "99999999999999999999")
+  with_tool(() => {
+    expect run_on_four_trials("trials --from 0 --to {huge}") == run_on_four_trials("trials")
+    expect run_on_four_trials("trials --from {huge} --to {huge}0") == printed([trials_header])
+  })
+}
+
+test "a bound that isn't a whole number, 0 or more, is a wrong option" with scenarios {
+  option = each("--from", "--to")
+  with_tool(() => {
+    for ms in ["-1", "1.5", "3s", "1e3", ""] {
+      expect run_on_four_trials("trials {option}={ms}")
+        == refused(2, "{option} must be a whole number, 0 or more (see --help)")
+    }
+  })
+}
+
+test "`--to` has to be later than `--from`, which is 0 if it's left out" with scenarios {
+  with_tool(() => {
+    for bounds in ["--from 5000 --to 5000", "--from 5000 --to 4999", "--to 0"] {
+      expect run_on_four_trials("trials {bounds}")
+        == refused(2, "--to has to be later than --from (see --help)")
+    }
+  })
+}
+
+test "the other commands take no bounds, and none come before a command's name" with scenarios {
+  option = each("--from", "--to")
+  with_tool(() => {
+    unknown = refused(2, "unknown option {option} (see --help)")
+    for command in ["pulses", "glitches", "old", "compare", "simulate", "rehearse"] {
+      expect run_on_four_trials("{command} {option} 3000") == unknown
+    }
+
+    expect run_on_four_trials("{option} 3000 trials") == unknown
+  })
+}
+
+test "whatever is recorded, a kept trial has the line that it has without bounds" with scenarios {
+  with_tool(() => {
+    var rng = random.new(3), kept = 0, left_out = 0
+    for _ in 0..200 {
+      write_made_up_files(edit rng)
+      from = rng.below(15)
+      to = from + rng.between(1, 20)
+      whole = rows_in(run_on_made_up("trials"))
+      block = rows_in(run_on_made_up("trials --from {from} --to {to}"))
+      expect block == whole.filter(trial => from <= number_in(trial[1]) < to)
+      kept += block.size
+      left_out += whole.size - block.size
+    }
+
+    expect kept > 50 and left_out > 50
+  })
+}

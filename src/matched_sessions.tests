@@ -1,6 +1,7 @@
 // Matches made-up sessions with their logs, and checks the printed table against what was sent.
 import csv
 import random
+import ./blocks { Block }
 import ./decoder { Decoding }
 import ./experiment_log { ExperimentLog }
 import ./matching
@@ -89,7 +90,7 @@ test "with a faulty log too, each row and trial has one line, and a time is that
     if rng.chance(0.5) { pictures.insert(rng.below(pictures.size), "1") }
     if rng.chance(0.5) { pictures[rng.below(pictures.size)] = "1" }
 
-    listed = rows_of(report.of_trials(world.decoding))
+    listed = rows_of(report.of_trials(Block.of(world.decoding)))
     lines = world.matched(pictures)
     for trial in listed { expect lines.count(line => line[1..5] == trial[..4]) == 1 }
     expect lines.count(line => line[1] != "") == listed.size

@@ -2,6 +2,7 @@
 // written from README.md's rules, and calls none of the rehearsal's code.
 import csv
 import random
+import ./blocks { Block }
 import ./decoder { Decoding }
 import ./protocol { Protocol }
 import ./pulses { Pulse, Role }
@@ -79,7 +80,7 @@ test "with any protocol, each sent trial and each decoded one is on its one row"
   for seed in 0..2000 {
     world = random_world(seed)
     sent = world.made.trials
-    listed = rows_of(report.of_trials(world.decoding))
+    listed = rows_of(report.of_trials(Block.of(world.decoding)))
     rows = world.printed_rows()
     expected = world.expected_rows()
     expect rows.size == expected.size

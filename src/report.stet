@@ -1,5 +1,6 @@
 // The tables that the commands print, as CSV.
 import csv
+import ./blocks { Block }
 import ./decoder { Decoding }
 import ./disagreements { Cause, Disagreement }
 import ./experiment_log { ExperimentLog }
@@ -29,20 +30,20 @@ const trial_columns: List<Text> = [
   "trial", "start_ms", "picture", "button", "rt_ms", "status", "note",
 ]
 
-pub fn of_trials(decoding: Decoding) -> Text {
+pub fn of_trials(block: Block) -> Text {
   var writer = table_with(trial_columns)
-  for at in 0..decoding.trials.size { writer.write_row(trial_cells(decoding.trials, at)) }
+  for at in 0..block.trials.size { writer.write_row(trial_cells(block, at)) }
   writer.take_text()
 }
 
-fn trial_cells(trials: [Trial], at: Size) -> List<Text> {
-  trial = trials[at]
-  marker_cells(trials, at) + [reaction_cell(trial), status_of(trial.outcome), note_on(trial)]
+fn trial_cells(block: Block, at: Size) -> List<Text> {
+  trial = block.trials[at]
+  marker_cells(block, at) + [reaction_cell(trial), status_of(trial.outcome), note_on(trial)]
 }
 
-fn marker_cells(trials: [Trial], at: Size) -> List<Text> {
-  trial = trials[at]
-  ["{at + 1}", "{trial.start()}", codes_of(trial, :picture), codes_of(trial, :button)]
+fn marker_cells(block: Block, at: Size) -> List<Text> {
+  trial = block.trials[at]
+  ["{block.number_of(at)}", "{trial.start()}", codes_of(trial, :picture), codes_of(trial, :button)]
 }
 
 // Unreadable wires that come before the first trial have no row to be reported on.
@@ -107,7 +108,7 @@ pub fn of_match(lines: [Line], log: ExperimentLog, decoding: Decoding) -> Text {
 
 fn match_cells(line: Line, log: ExperimentLog, decoding: Decoding) -> List<Text> {
   var cells: List<Text> = [position_cell(line.row())]
-  cells.extend(matched_trial_cells(line, decoding.trials))
+  cells.extend(matched_trial_cells(line, Block.of(decoding)))
   cells.push(match line.is_correct(log, decoding) {
     some(true) => "yes"
     some(false) => "no"
@@ -117,16 +118,16 @@ fn match_cells(line: Line, log: ExperimentLog, decoding: Decoding) -> List<Text>
   cells + if line.row() is some(row) { log.rows[row].cells } else { log.columns.map(_ => "") }
 }
 
-fn matched_trial_cells(line: Line, trials: [Trial]) -> List<Text> {
+fn matched_trial_cells(line: Line, block: Block) -> List<Text> {
   // Only a paired row has a reaction time, which is the one that `trials` prints.
   claim if line is :paired(_, at) {
-    result == trial_cells(trials, at)
+    result == trial_cells(block, at)
   } else {
     result.size == 7 and result[4] == ""
   }
 
   (status, note): (Text, Text) = match line {
-    :paired(_, at) => return trial_cells(trials, at)
+    :paired(_, at) => return trial_cells(block, at)
     :wrong_picture(_, _) => ("wrong_picture", "")
     :missing(_) => ("missing", "")
     :uncertain_row(_, lowest) => ("uncertain", "it may be trial {lowest + 1}")
@@ -134,7 +135,7 @@ fn matched_trial_cells(line: Line, trials: [Trial]) -> List<Text> {
     :uncertain_trial(_, lowest) => ("uncertain", "it may be row {lowest + 1}")
   }
 
-  markers: List<Text> = line.trial().map(at => marker_cells(trials, at)) else ["", "", "", ""]
+  markers: List<Text> = line.trial().map(at => marker_cells(block, at)) else ["", "", "", ""]
   markers + ["", status, note]
 }
 
