@@ -13,6 +13,8 @@ pub type Block {
   pub readonly skipped: Size,
   // Unreadable wires that may hide trials just before these.
   pub readonly unreadable_before: Unreadable?,
+  // The first unreadable wires that are wholly outside the window.
+  pub readonly unreadable_outside: Unreadable?,
 }
 
 // Keeps the trials that start in the window. The whole recording is decoded first, so where the
@@ -24,6 +26,9 @@ pub fn Block.of(decoding: Decoding, window: Window = Window {}) -> Block {
     trials: decoding.trials[first..end],
     skipped: first,
     unreadable_before: unreadable_just_before(decoding, first),
+    unreadable_outside: decoding.unreadable.first_where(burst => {
+      burst.end <= window.start or burst.start >= window.end
+    }),
   }
 }
 

@@ -99,15 +99,16 @@ fn read_log(protocol: Protocol, file: cli.File) -> ExperimentLog {
   }
 }
 
-fn decoded_with_warning(protocol: Protocol, file: cli.FileOrDash) -> Decoding {
-  decoding = read_session(file).decoded(protocol)
-  if report.warning_on_trials(decoding) is some(warning) { io.print_error("markers: {warning}") }
-  decoding
+fn block_with_warnings(decoding: Decoding, window: Window) -> Block {
+  block = Block.of(decoding, window)
+  for warning in report.warnings_on_trials(block) { io.print_error("markers: {warning}") }
+  block
 }
 
 fn matched(protocol: Protocol, log_file: cli.File, recording: cli.FileOrDash) -> Text {
   log = read_log(protocol, log_file)
-  decoding = decoded_with_warning(protocol, recording)
+  decoding = read_session(recording).decoded(protocol)
+  _ = block_with_warnings(decoding, Window {})
   lines = matching.lines_of(log, decoding) catch refusal {
     message = match refusal {
       :too_many_trials =>
@@ -132,8 +133,8 @@ fn run(options: Options) {
   protocol = read_protocol(options.protocol)
   output = match options.command {
     :trials(file, bounds) => {
-      decoding = decoded_with_warning(protocol, file)
-      report.of_trials(Block.of(decoding, bounds.window()))
+      decoding = read_session(file).decoded(protocol)
+      report.of_trials(block_with_warnings(decoding, bounds.window()))
     }
     :match(log, file) => matched(protocol, log, file)
     :pulses(file) => report.of_pulses(read_session(file).decoded(protocol))

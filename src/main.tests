@@ -703,3 +703,53 @@ test "whatever is recorded, a kept trial has the line that it has without bounds
     expect kept > 50 and left_out > 50
   })
 }
+
+const missing_warning = "markers: trials may be missing at the beginning"
+const outside_warning = "markers: there are unreadable wires outside the block"
+
+test "`trials` warns of unreadable wires whose trial is left out" with scenarios {
+  rows = "1000,1 1050,0 2000,255 4000,0 5000,2 5050,0 7000,3 7050,0"
+  missing = "{missing_warning}: the wires are stuck from 2000 ms\n"
+  outside = "{outside_warning}, first at 2000 ms\n"
+  later_trials = printed([trials_header, "2,5000,2,,,no_press,", "3,7000,3,,,no_press,"])
+
+  with_tool(() => {
+    expect run_with(four_pictures, "trials --from 3999", rows)
+      == CommandResult { ..later_trials, stderr: missing }
+    expect run_with(four_pictures, "trials --from 4000", rows)
+      == CommandResult { ..later_trials, stderr: missing + outside }
+    expect run_with(four_pictures, "trials --from 6000", rows).stderr == outside
+    expect run_with(four_pictures, "trials --to 1000", rows).stderr == outside
+    expect run_with(four_pictures, "trials --to 2000", rows).stderr == outside
+    expect run_with(four_pictures, "trials --to 2001", rows).stderr == ""
+  })
+}
+
+test "whatever is recorded, a block leaves no unreadable wires unmentioned" with scenarios {
+  with_tool(() => {
+    var rng = random.new(4), outside = 0, marked = 0, warned = 0
+    for _ in 0..400 {
+      write_made_up_files(edit rng)
+      lost = rows_in(run_on_made_up("glitches")).filter(glitch => not glitch[4].contains("noise"))
+      for time in lost.map(glitch => number_in(glitch[0])) {
+        from = if rng.chance(0.5) { 0 } else { rng.below(time + 5) }
+        to = from + rng.between(1, 40)
+        listed = run_on_made_up("trials --from {from} --to {to}")
+        expect listed.exit_code == 0
+
+        if not (from <= time < to) {
+          expect listed.stderr != "" or rows_in(listed).last()?.get(5) == "unreadable"
+          outside += 1
+        } else if rows_in(listed).last_where(trial => number_in(trial[1]) <= time) is some(trial) {
+          expect trial[5] == "unreadable"
+          marked += 1
+        } else {
+          expect listed.stderr.starts_with(missing_warning)
+          warned += 1
+        }
+      }
+    }
+
+    expect outside > 20 and marked > 20 and warned > 20
+  })
+}

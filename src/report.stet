@@ -46,10 +46,18 @@ fn marker_cells(block: Block, at: Size) -> List<Text> {
   ["{block.number_of(at)}", "{trial.start()}", codes_of(trial, :picture), codes_of(trial, :button)]
 }
 
-// Unreadable wires that come before the first trial have no row to be reported on.
-pub fn warning_on_trials(decoding: Decoding) -> Text? {
-  burst = try decoding.unreadable_before_trials()
-  "trials may be missing at the beginning: {why_unreadable(burst)}"
+// Unreadable wires that aren't in one of the block's trials have no row to be reported on.
+pub fn warnings_on_trials(block: Block) -> List<Text> {
+  var warnings = List<Text>()
+  if block.unreadable_before is some(burst) {
+    warnings.push("trials may be missing at the beginning: {why_unreadable(burst)}")
+  }
+
+  if block.unreadable_outside is some(burst) {
+    warnings.push("there are unreadable wires outside the block, first at {burst.start} ms")
+  }
+
+  warnings
 }
 
 fn why_unreadable(burst: Unreadable) -> Text { "{burst.trouble.message} from {burst.start} ms" }
