@@ -26,7 +26,8 @@ data Options {
 
 type Command =
   | trials(recording: cli.FileOrDash, Bounds)  // list the trials and their reaction times
-  | match(log: cli.File, recording: cli.FileOrDash)  // join the trials to the experiment's log
+  // join the trials to the experiment's log
+  | match(log: cli.File, recording: cli.FileOrDash, Bounds)
   | pulses(recording: cli.FileOrDash)  // list the recovered pulses
   | glitches(recording: cli.FileOrDash)  // list where the pulses don't reproduce the recording
   | old(recording: cli.FileOrDash)  // list the events that the old C decoder reads
@@ -105,11 +106,16 @@ fn block_with_warnings(decoding: Decoding, window: Window) -> Block {
   block
 }
 
-fn matched(protocol: Protocol, log_file: cli.File, recording: cli.FileOrDash) -> Text {
+fn matched(
+  protocol: Protocol,
+  log_file: cli.File,
+  recording: cli.FileOrDash,
+  window: Window,
+) -> Text {
   log = read_log(protocol, log_file)
   decoding = read_session(recording).decoded(protocol)
-  _ = block_with_warnings(decoding, Window {})
-  lines = matching.lines_of(log, decoding) catch refusal {
+  block = block_with_warnings(decoding, window)
+  lines = matching.lines_of(log, block) catch refusal {
     message = match refusal {
       :too_many_trials =>
         "{recording.text()}: there are more than {alignment.max_size.with_commas()} trials"
@@ -120,7 +126,7 @@ fn matched(protocol: Protocol, log_file: cli.File, recording: cli.FileOrDash) ->
     fail Failure { exit_code: bad_input, message }
   }
 
-  report.of_match(lines, log, decoding)
+  report.of_match(lines, log, block)
 }
 
 fn simulated(protocol: Protocol, plan: Plan) -> Simulation {
@@ -136,7 +142,7 @@ fn run(options: Options) {
       decoding = read_session(file).decoded(protocol)
       report.of_trials(block_with_warnings(decoding, bounds.window()))
     }
-    :match(log, file) => matched(protocol, log, file)
+    :match(log, file, bounds) => matched(protocol, log, file, bounds.window())
     :pulses(file) => report.of_pulses(read_session(file).decoded(protocol))
     :glitches(file) => report.of_glitches(read_session(file).decoded(protocol))
     :old(file) => report.of_old_events(read_session(file).old_events)

@@ -753,3 +753,72 @@ test "whatever is recorded, a block leaves no unreadable wires unmentioned" with
     expect outside > 20 and marked > 20 and warned > 20
   })
 }
+
+fn match_block(bounds: Str, log: Str, rows: Str) -> CommandResult {
+  scenarios.write_file("log.csv", log)
+  run_with(four_pictures, "match {bounds} log.csv", rows)
+}
+
+test "`match` pairs a log with just the block's trials" with scenarios {
+  log = "word,picture,answer\nred,1,32\ngreen,2,32\nblue,3,\n"
+  rows = "1000,1 1050,0 1610,32 1630,0 3000,2 3050,0 3620,64 3640,0 5000,3 5050,0 "
+    + "7000,4 7050,0 7640,32 7660,0 11000,1 11050,0 11400,32 11420,0 13000,2 13050,0 "
+    + "13450,64 13470,0 15000,3 15050,0 21000,1 21050,0 21350,32 21370,0 23000,2 23050,0 "
+    + "23360,32 23380,0"
+
+  with_tool(() => {
+    expect match_block("--from 10000 --to 16000", log, rows) == printed([
+      "{match_header},log_word,log_picture,log_answer",
+      "1,5,11000,1,32,400,ok,,yes,red,1,32",
+      "2,6,13000,2,64,450,ok,,no,green,2,32",
+      "3,7,15000,3,,,no_press,,yes,blue,3,",
+    ])
+
+    expect match_block("--to 1000", "picture\n1\n", rows)
+      == printed(["{match_header},log_picture", "1,,,,,,missing,,,1"])
+    expect match_block("--to 0", log, rows)
+      == refused(2, "--to has to be later than --from (see --help)")
+  })
+}
+
+test "in a block, a note gives the trial's number in the whole recording" with scenarios {
+  rows = "1000,2 1050,0 1610,32 1630,0 3000,1 3050,0 3620,64 3640,0 5000,1 5050,0 "
+    + "5400,32 5420,0 7000,1 7050,0 7450,64 7470,0 9000,2 9050,0 9500,32 9520,0"
+
+  with_tool(() => {
+    expect match_block("--from 4000", "picture\n1\n2\n", rows) == printed([
+      "{match_header},log_picture",
+      "1,,,,,,uncertain,it may be trial 3,,1",
+      "2,5,9000,2,32,500,ok,,,2",
+      ",3,5000,1,32,,uncertain,it may be row 1,,",
+      ",4,7000,1,64,,uncertain,it may be row 1,,",
+    ])
+  })
+}
+
+test "trials outside the block don't help a log to fit" with scenarios {
+  rows = List.filled_by(41, n => {
+    start = 1000 + 2000 * n
+    "{start},{if start < 73000 { 2 } else { 1 }} {start + 50},0"
+  })
+
+  with_tool(() => {
+    expect match_block("--from 73000", "picture\n1\n", rows.join(" "))
+      == refused(1, "log.csv: the log doesn't fit the recording, with 4 differences at best")
+  })
+}
+
+test "unreadable wires before the practice trials can't hide a block's rows" with scenarios {
+  rows = "100,255 900,0 1000,4 1050,0 5000,2 5050,0 5430,32 5450,0"
+  with_tool(() => {
+    expect match_block("--from 4000", "picture\n2\n2\n", rows) == CommandResult {
+      ..printed([
+        "{match_header},log_picture",
+        "1,,,,,,uncertain,it may be trial 2,,2",
+        "2,,,,,,uncertain,it may be trial 2,,2",
+        ",2,5000,2,32,,uncertain,it may be row 1,,",
+      ]),
+      stderr: "{outside_warning}, first at 100 ms\n",
+    }
+  })
+}

@@ -51,7 +51,8 @@ fn rows_of(printed: Str) -> List<List<Text>> { copy csv.rows(printed, ',')[1..] 
 
 fn World.matched(self, pictures: [Text]) -> List<List<Text>> {
   log = ExperimentLog.read(@protocol, "picture\n" + pictures.join("\n"))
-  rows_of(report.of_match(matching.lines_of(log, @decoding), log, @decoding))
+  block = Block.of(@decoding)
+  rows_of(report.of_match(matching.lines_of(log, block), log, block))
 }
 
 test "whatever is lost in unreadable wires, no row of the session's log gets another's time" {

@@ -1,13 +1,14 @@
-// Sets the rows of an experiment's log beside the decoded trials, as far as their order allows.
+// Sets the rows of an experiment's log beside a block's trials, as far as their order allows.
 part matching_rules
 
 import ./alignment { Alignment, Partner, Sides }
-import ./decoder { Decoding }
+import ./blocks { Block }
 import ./experiment_log { ExperimentLog }
 import ./trials { Trial }
 import ./wires { Code }
 
-// Rows and trials are given by their positions. A `lowest_` one has its own line elsewhere.
+// Rows and trials are given by their positions in the log and in the block. A `lowest_` one has its
+// own line elsewhere.
 pub type Line =
   | paired(row: Size, trial: Size)
   | wrong_picture(row: Size, trial: Size)
@@ -34,19 +35,19 @@ pub fn Line.trial(self) -> Size? {
 pub type Refusal = too_many_trials | poor_fit(differences: Int)
 
 // Returns a line for each row, and then one for each trial that's on none of those.
-pub fn lines_of(log: ExperimentLog, decoding: Decoding) -> List<Line> {
+pub fn lines_of(log: ExperimentLog, block: Block) -> List<Line> {
   require log.rows.size <= alignment.max_size
-  claim if succeeds { lists_each_once(result, log.rows.size, decoding.trials.size) }
+  claim if succeeds { lists_each_once(result, log.rows.size, block.trials.size) }
   claim if succeeds {
-    every line in result { is_true_line(sides_of(log, decoding), line) }
+    every line in result { is_true_line(sides_of(log, block), line) }
   }
 
-  claim if decoding.trials.size > 5000 { fails Refusal.too_many_trials }
-  claim if decoding.trials.size <= 5000 {
+  claim if block.trials.size > 5000 { fails Refusal.too_many_trials }
+  claim if block.trials.size <= 5000 {
     every pairing: List<Int?> {
-      if sides_of(log, decoding).is_best(pairing) {
-        count = sides_of(log, decoding).differences(pairing)
-        fails == (count > 3 and 10 * count > decoding.trials.size)
+      if sides_of(log, block).is_best(pairing) {
+        count = sides_of(log, block).differences(pairing)
+        fails == (count > 3 and 10 * count > block.trials.size)
       }
     }
   }
@@ -54,7 +55,7 @@ pub fn lines_of(log: ExperimentLog, decoding: Decoding) -> List<Line> {
   // If what really happened has no differences, no row is ever put with another row's trial.
   claim if succeeds {
     every truth: List<Int?> {
-      if sides_of(log, decoding).is_faultless(truth) {
+      if sides_of(log, block).is_faultless(truth) {
         every line in result {
           if line is :paired(row, trial) { truth.get(row) == some(trial) }
         }
@@ -62,30 +63,30 @@ pub fn lines_of(log: ExperimentLog, decoding: Decoding) -> List<Line> {
     }
   }
 
-  if decoding.trials.size > alignment.max_size { fail Refusal.too_many_trials }
+  if block.trials.size > alignment.max_size { fail Refusal.too_many_trials }
 
-  sides = sides_of(log, decoding)
+  sides = sides_of(log, block)
   found = alignment.align(sides)
 
   // A truth that has no differences is one of the best pairings, which all agree on a paired row.
   proof alignment.faultless_is_best(sides)
 
-  if found.differences > 3 and 10 * found.differences > decoding.trials.size {
+  if found.differences > 3 and 10 * found.differences > block.trials.size {
     fail Refusal.poor_fit(found.differences)
   }
 
   laid_out(sides, found)
 }
 
-fn sides_of(log: ExperimentLog, decoding: Decoding) -> Sides {
-  require log.rows.size <= alignment.max_size and decoding.trials.size <= alignment.max_size
-  claim are_sides(result, log, decoding)
+fn sides_of(log: ExperimentLog, block: Block) -> Sides {
+  require log.rows.size <= alignment.max_size and block.trials.size <= alignment.max_size
+  claim are_sides(result, log, block)
 
-  var may_hide: List<Bool> = [decoding.unreadable_before_trials() is not none]
-  may_hide.extend(decoding.trials.map(trial => trial.outcome is :unreadable(_)))
+  var may_hide: List<Bool> = [block.unreadable_before is not none]
+  may_hide.extend(block.trials.map(trial => trial.outcome is :unreadable(_)))
   Sides {
     logged: log.rows.map(row => row.picture),
-    shown: decoding.trials.map(trial => sure_picture(trial)),
+    shown: block.trials.map(trial => sure_picture(trial)),
     may_hide,
   }
 }
@@ -138,9 +139,9 @@ fn row_line(sides: Sides, row: Size, partner: Partner) -> Line {
 }
 
 // Returns none unless the line is `ok` or `no_press`, and the log has answers.
-pub fn Line.is_correct(self, log: ExperimentLog, decoding: Decoding) -> Bool? {
+pub fn Line.is_correct(self, log: ExperimentLog, block: Block) -> Bool? {
   :paired(row, at) = self else return none
-  trial = decoding.trials[at]
+  trial = block.trials[at]
   if not log.has_answers or not trial.is_accepted() { return none }
   trial.pulses.first_where(pulse => pulse.role == :button)?.code == log.rows[row].answer
 }

@@ -1,3 +1,5 @@
+import ./blocks { Window }
+import ./decoder { Decoding }
 import ./protocol { Protocol }
 import ./session { Session }
 import ./wires { Change, Time }
@@ -29,7 +31,8 @@ fn logged(words: Str) -> ExperimentLog {
 }
 
 fn lines(rows: Str, trials: Str) -> List<Line> {
-  lines_of(logged("picture {rows}"), decoded(trials))
+  decoding = decoded(trials)
+  lines_of(logged("picture {rows}"), Block.of(decoding))
 }
 
 test "the rows come first, and then the trials that no row is sure of" {
@@ -75,7 +78,27 @@ test "there may be 5,000 trials, and no more" {
 test "only an accepted trial with its row's picture is right or wrong" {
   log = logged("picture,answer 1,32 2,32 3,32 4, 1, 2,32 3,32 4,32")
   decoding = decoded("1l 2r 3 4 1l 1l 3ll 4l~")
-  expect lines_of(log, decoding).map(line => line.is_correct(log, decoding))
+  block = Block.of(decoding)
+  expect lines_of(log, block).map(line => line.is_correct(log, block))
     == [true, false, false, true, false, none, none, none]
-  expect Line.paired(0, 0).is_correct(logged("picture 1"), decoding) is none
+  expect Line.paired(0, 0).is_correct(logged("picture 1"), block) is none
+}
+
+// The block begins after the `earlier` trials.
+fn lines_after(earlier: Str, rows: Str, trials: Str) -> List<Line> {
+  decoding = decoded("{earlier} {trials}")
+  window = Window { start: decoding.trials[earlier.words().count()].start() }
+  lines_of(logged("picture {rows}"), Block.of(decoding, window))
+}
+
+test "only a block's trials count toward the tenth, and toward the 5,000" {
+  earlier = "1 ".repeat(5000).trim()
+  expect lines_after(earlier, "1", "1") == [:paired(0, 0)]
+  expect lines_after(earlier, "1 1 1 1", "2 2 2 2") fails :poor_fit(4)
+}
+
+test "a block's first rows may be lost in the unreadable wires of the trial before it" {
+  expect lines_after("4 4~", "1 1 1", "1 1") == [:missing(0), :paired(1, 0), :paired(2, 1)]
+  expect lines_after("4~", "1 1 1", "1~ 1")[..2] == [:uncertain_row(0, 0), :uncertain_row(1, 0)]
+  expect lines_after("4~ 4", "1 1 1", "1 1")[..3].all(line => line is :uncertain_row(_, _))
 }

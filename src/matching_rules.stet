@@ -28,11 +28,11 @@ spec fn is_true_line(sides: Sides, line: Line) -> Bool {
   }
 }
 
-spec fn are_sides(sides: Sides, log: ExperimentLog, decoding: Decoding) -> Bool {
+spec fn are_sides(sides: Sides, log: ExperimentLog, block: Block) -> Bool {
   sides.logged == log.rows.map(row => row.picture)
-    and sides.shown.size == decoding.trials.size
-    and sides.may_hide[0] == (decoding.unreadable_before_trials() is not none)
-    and every at, trial in decoding.trials {
+    and sides.shown.size == block.trials.size
+    and sides.may_hide[0] == (block.unreadable_before is not none)
+    and every at, trial in block.trials {
       sides.may_hide[at + 1] == (trial.outcome is :unreadable(_))
         and is_shown(trial, sides.shown[at])
     }

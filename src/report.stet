@@ -103,21 +103,21 @@ fn difference(trial: [Pulse], rival: [Pulse]) -> Text {
 
 fn listed(pulses: [Pulse]) -> Text { pulses.map(pulse => "{pulse}").join(" and ") }
 
-pub fn of_match(lines: [Line], log: ExperimentLog, decoding: Decoding) -> Text {
+pub fn of_match(lines: [Line], log: ExperimentLog, block: Block) -> Text {
   // There's a row for each, after the header.
   claim csv.Writer.write_row.calls.size == 1 + lines.size
 
   var writer =
     table_with(["row"] + trial_columns + ["correct"] + log.columns.map(name => "log_{name}"))
 
-  for line in lines { writer.write_row(match_cells(line, log, decoding)) }
+  for line in lines { writer.write_row(match_cells(line, log, block)) }
   writer.take_text()
 }
 
-fn match_cells(line: Line, log: ExperimentLog, decoding: Decoding) -> List<Text> {
+fn match_cells(line: Line, log: ExperimentLog, block: Block) -> List<Text> {
   var cells: List<Text> = [position_cell(line.row())]
-  cells.extend(matched_trial_cells(line, Block.of(decoding)))
-  cells.push(match line.is_correct(log, decoding) {
+  cells.extend(matched_trial_cells(line, block))
+  cells.push(match line.is_correct(log, block) {
     some(true) => "yes"
     some(false) => "no"
     none => ""
@@ -138,7 +138,7 @@ fn matched_trial_cells(line: Line, block: Block) -> List<Text> {
     :paired(_, at) => return trial_cells(block, at)
     :wrong_picture(_, _) => ("wrong_picture", "")
     :missing(_) => ("missing", "")
-    :uncertain_row(_, lowest) => ("uncertain", "it may be trial {lowest + 1}")
+    :uncertain_row(_, lowest) => ("uncertain", "it may be trial {block.number_of(lowest)}")
     :extra(_) => ("extra", "")
     :uncertain_trial(_, lowest) => ("uncertain", "it may be row {lowest + 1}")
   }
