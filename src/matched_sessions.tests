@@ -1,7 +1,7 @@
 // Matches made-up sessions with their logs, and checks the printed table against what was sent.
 import csv
 import random
-import ./blocks { Block }
+import ./blocks { Block, Window }
 import ./decoder { Decoding }
 import ./experiment_log { ExperimentLog }
 import ./matching
@@ -49,9 +49,9 @@ fn World.own_pictures(self) -> List<Text> { @sent.map(trial => "{picture_of(tria
 
 fn rows_of(printed: Str) -> List<List<Text>> { copy csv.rows(printed, ',')[1..] }
 
-fn World.matched(self, pictures: [Text]) -> List<List<Text>> {
+fn World.matched(self, pictures: [Text], window: Window = Window {}) -> List<List<Text>> {
   log = ExperimentLog.read(@protocol, "picture\n" + pictures.join("\n"))
-  block = Block.of(@decoding)
+  block = Block.of(@decoding, window)
   rows_of(report.of_match(matching.lines_of(log, block), log, block))
 }
 
@@ -78,6 +78,38 @@ test "whatever is lost in unreadable wires, no row of the session's log gets ano
   }
 
   expect sessions > 1500 and timed > 8000 and shifted > 1000
+}
+
+test "wherever a session is cut into blocks, no row of a block's log gets another's time" {
+  set_time_limit(120s)
+  var timed = 0, lost_at_first = 0
+  for seed in 0..2000 {
+    var rng = random.new(seed)
+    world = random_world(edit rng)
+    if not world.is_decoded_as_sent() { continue }
+
+    first = rng.below(8)
+    end = rng.between(first + 1, 11)
+    cut = Window { start: world.sent[first][0].start, end: world.sent[end][0].start }
+
+    // Someone who can't see the lost trials would begin the block at the first that's listed.
+    seen = Block.of(world.decoding, cut).trials.first().map(trial => trial.start()) else cut.start
+    for window in [cut, Window { ..cut, start: seen }] {
+      for at, line in world.matched(world.own_pictures()[first..end], window) {
+        [_, _, start_ms, _, _, rt_ms, status, ..] = line else panic("a line has ten cells")
+        expect status != "extra" and status != "wrong_picture"
+        if at == 0 and status == "missing" { lost_at_first += 1 }
+        if rt_ms == "" { continue }
+
+        sent = world.sent[first + at]
+        press = sent.first_where(pulse => pulse.role == :button) else panic("it was pressed")
+        expect start_ms == "{sent[0].start}" and rt_ms == "{press.start - picture_of(sent).start}"
+        timed += 1
+      }
+    }
+  }
+
+  expect timed > 5000 and lost_at_first > 200
 }
 
 test "with a faulty log too, each row and trial has one line, and a time is that of `trials`" {

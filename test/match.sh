@@ -21,7 +21,9 @@ write_recording() {
   }" > recording.csv
 }
 
-run_match() { timeout 10 "$PROGRAM" --protocol lab.txt match log.csv recording.csv > out 2> err; }
+run_match() {
+  timeout 10 "$PROGRAM" --protocol lab.txt match "$@" log.csv recording.csv > out 2> err
+}
 
 write_log 5000 1
 write_recording 5000 1 0
@@ -46,3 +48,14 @@ run_match || code=$?
 test "$code" = 1
 test ! -s out
 grep -q "doesn't fit the recording, with 5000 differences" err
+
+# The limit is on a block's trials, however many the recording has.
+write_recording 20000 1 0
+run_match --from 10000000 --to 15000000
+test "$(grep -c ',400,ok,,yes,1,32$' out)" = 5000
+grep -q '^5000,15000,14999000,' out
+
+code=0
+run_match --from 10000000 --to 15000001 || code=$?
+test "$code" = 1
+grep -q 'more than 5,000 trials' err
