@@ -20,6 +20,31 @@ pub type Block {
 // Keeps the trials that start in the window. The whole recording is decoded first, so where the
 // window is cut can't change how a trial is read.
 pub fn Block.of(decoding: Decoding, window: Window = Window {}) -> Block {
+  require are_in_order(decoding.trials)
+
+  // Just the trials that start in the window are kept, and each is whole.
+  claim every at, trial in decoding.trials {
+    (window.start <= trial.start() < window.end)
+      == (result.skipped <= at < result.skipped + result.trials.size)
+  }
+
+  claim result.trials == decoding.trials[result.skipped..result.skipped + result.trials.size]
+
+  // Without bounds, nothing is left out.
+  claim if window == Window {} {
+    result.skipped == 0
+      and result.trials == decoding.trials
+      and result.unreadable_before == decoding.unreadable_before_trials()
+  }
+
+  // Of the trials that are left out, only the one just before the block bears on it.
+  claim (result.unreadable_before is not none)
+    == if result.skipped == 0 {
+      decoding.unreadable_before_trials() is not none
+    } else {
+      decoding.trials[result.skipped - 1].outcome is :unreadable(_)
+    }
+
   first = decoding.trials.partition_point(trial => trial.start() < window.start)
   end = decoding.trials.partition_point(trial => trial.start() < window.end)
   Block {
@@ -30,6 +55,10 @@ pub fn Block.of(decoding: Decoding, window: Window = Window {}) -> Block {
       burst.end <= window.start or burst.start >= window.end
     }),
   }
+}
+
+pub fn are_in_order(trials: [Trial]) -> Bool {
+  every at in 1..trials.size { trials[at - 1].start() <= trials[at].start() }
 }
 
 // A trial lasts until the next one opens, so it's unreadable if any wires between them are.

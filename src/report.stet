@@ -1,6 +1,6 @@
 // The tables that the commands print, as CSV.
 import csv
-import ./blocks { Block }
+import ./blocks { Block, Window }
 import ./decoder { Decoding }
 import ./disagreements { Cause, Disagreement }
 import ./experiment_log { ExperimentLog }
@@ -31,6 +31,9 @@ const trial_columns: List<Text> = [
 ]
 
 pub fn of_trials(block: Block) -> Text {
+  // There's a row for each, after the header.
+  claim csv.Writer.write_row.calls.size == 1 + block.trials.size
+
   var writer = table_with(trial_columns)
   for at in 0..block.trials.size { writer.write_row(trial_cells(block, at)) }
   writer.take_text()
@@ -39,6 +42,14 @@ pub fn of_trials(block: Block) -> Text {
 fn trial_cells(block: Block, at: Size) -> List<Text> {
   trial = block.trials[at]
   marker_cells(block, at) + [reaction_cell(trial), status_of(trial.outcome), note_on(trial)]
+}
+
+// A kept trial has the cells that it has without bounds, including its number.
+pub proof fn bounds_change_no_line(decoding: Decoding, window: Window, at: Size) {
+  require blocks.are_in_order(decoding.trials)
+  require at < Block.of(decoding, window).trials.size
+  claim trial_cells(Block.of(decoding, window), at)
+    == trial_cells(Block.of(decoding), Block.of(decoding, window).skipped + at)
 }
 
 fn marker_cells(block: Block, at: Size) -> List<Text> {
