@@ -36,6 +36,9 @@ To decode a simulated session, and then to see how that compares with what it re
 | `simulate` | a made-up recording. `--clean` leaves out noise and extra presses |
 | `rehearse` | a made-up session's sent and decoded reaction times, and why any trial differs |
 
+`trials` and `match` also take `--from MS` and `--to MS`, to
+[take one block](#taking-one-block-out-of-a-longer-recording) out of a longer recording.
+
 A recording gives the wires' state (0 to 255) at rising times, in whole milliseconds. It may have
 every sample, or only the changes. `-` reads standard input. The exit code is 1 for bad input, 2 for
 a wrong option or a file that can't be read, and 3 if output was lost.
@@ -154,6 +157,32 @@ Order alone can mislead, and a row may then get a wrong reaction time with no wa
 - Wires that go silent, as when a cable is out, aren't unreadable. They can splice one trial's
   picture and a later trial's press into one trial, whose row then gets a time that's far too long.
 
+## Taking one block out of a longer recording
+If a recording holds the practice and several blocks, give `--from MS`, `--to MS` or both after
+`trials` or `match`. Find the times in the `start_ms` column of `trials`. With the files above, this
+leaves out the practice trial, and any block that begins at 9 seconds or later:
+
+    $ out/markers --protocol lab.txt match --from 3000 --to 9000 log.csv session.csv
+    row,trial,start_ms,picture,button,rt_ms,status,note,correct,log_word,log_picture,log_answer
+    1,2,3000,1,32,400,ok,,yes,red,1,32
+    2,3,5000,2,64,450,ok,,no,green,2,32
+    3,4,7000,3,,,no_press,,yes,blue,3,
+
+MS is a whole number of milliseconds, 0 or more, on the recording's own clock. `--to` has to be
+later than `--from`, which is 0 if it's left out. A trial is kept if its `start_ms` is at least
+`--from` and less than `--to`. The whole recording is still decoded, so the trial is kept whole, and
+has the number that `pulses` and `compare` give it.
+
+`match` pairs the whole log with just the kept trials. The others get no line, aren't differences,
+and don't count toward the tenth or the 5,000.
+
+Unreadable wires are still mentioned, on standard error and with exit code 0:
+- If the trial just before the block is `unreadable`, its wires may hide the block's first trials.
+  Both commands warn that "trials may be missing at the beginning", and in `match` a run of rows is
+  free there. The same goes for unreadable wires before the recording's first trial, if no trial
+  comes before the block.
+- If any lie wholly before `--from` or after `--to`, one more warning says where the first begin.
+
 ## How a rehearsal is read
 Each sent trial has a row, with the number that it was sent as. A decoded trial that has just its
 codes and onsets goes on that row. Each other sent trial, in order, gets the earliest remaining
@@ -196,11 +225,14 @@ Proved, for every recording and protocol for which the decoder gives an answer:
   recovered pulses that are on.
 - When a rehearsal pairs the sent trials with the decoded ones, it lists each of either kind exactly
   once.
-- `match` has exactly one line for each row of the log and for each trial. A row has a reaction time
-  only if every best pairing gives it that trial and their pictures agree, and it's the time that
-  `trials` gives. Each `wrong_picture`, `missing`, `extra` and `uncertain` is as the table says, and
-  so is the lowest trial or row. A log that has been read is refused just when it doesn't fit, or
-  when there are more than 5,000 trials.
+- A block keeps just the trials that start within its bounds, or all of them if it has none. A kept
+  trial has the same cells, including its number, as it has without bounds. `trials` writes as many
+  lines as there are kept trials.
+- `match` has exactly one line for each row of the log and for each kept trial. A row has a reaction
+  time only if every best pairing gives it that trial and their pictures agree, and it's the time
+  that `trials` gives. Each `wrong_picture`, `missing`, `extra` and `uncertain` is as the table
+  says, and so is the lowest trial or row. A log that has been read is refused just when it doesn't
+  fit, or when more than 5,000 trials are kept.
 - If the true pairing of a log has no differences, no row gets another row's trial. That losses in
   unreadable wires leave it with none is only tested.
 
@@ -233,7 +265,10 @@ and long pulses. With about 100 of them, that a dropout within a pulse never get
   true reason, and that a trial that was decoded as sent is never called misread. A slow model
   checks these on 2,000 made-up protocols.
 - That if a session is decoded as sent, apart from what's lost in unreadable wires, no row of its
-  own log gets another trial's reaction time. Over 1,500 made-up sessions check this.
+  own log gets another trial's reaction time. Over 1,500 made-up sessions check this, both whole and
+  cut into a block.
+- Reading `--from` and `--to`, that `trials` prints each kept trial's cells in turn, and that a
+  block leaves no unreadable wires unmentioned.
 - In `match`, reading the log, finding unreadable wires before the first trial, `correct`, and
   putting a line's cells together.
 - The C module, reading the files, and the words and trial numbers that are printed. That includes
