@@ -202,44 +202,57 @@ true:
    another trial, or was read on other pulses' wires.
 
 ## What's proved, and what's tested
-Proved, for every recording and protocol for which the decoder gives an answer:
+These are proved, for every recording and protocol for which the decoder gives an answer.
+
+Pulses and glitches:
 - The recovered pulses give exactly the recorded state in every millisecond outside the listed
   glitches, and every listed glitch is a real difference.
-- A glitch is either in unreadable wires, or in a brief state and on wires that the rule on noise
-  leaves in doubt. It's called noise only in the second case. Unreadable wires never take in a quiet
-  stretch that's longer than a glitch.
+- A glitch is either in unreadable wires, or is a brief difference that the rule on noise allows.
+  It's called noise only in the second case. Unreadable wires never include a quiet stretch that's
+  longer than a glitch.
 - Every recovered pulse has a valid code, that code's role and a valid length. No two starts
   overlap, and no two pictures.
 - A pulse with a valid code, a valid length and quiet wires on both sides is recovered with its own
   code, onset and end, and no other pulse is on with it.
+
+Trials:
 - The trials hold all the recovered pulses in order, apart from presses and ends before the first.
-  A trial opens just at a start, or at a picture that doesn't follow one.
-- Each trial gets the first status in the table that applies, given the unreadable wires and the
-  second explanations that were found. So it gets a reaction time just when neither was found for
-  it, it has a press, and its markers are in the expected order. That time is from its only picture
-  to its only press. Allowing for dropouts never takes away a second explanation that was found.
-- The rule that counts faults lets unreadable wires leave a trial at any point in its order. That
-  the search follows that rule is only tested.
-- `compare` finds each code and onset that only one of the decoders has, and nothing else, and
-  writes as many rows as it finds. Each one's cause names the glitch at that time, or else just the
-  recovered pulses that are on.
-- When a rehearsal pairs the sent trials with the decoded ones, it lists each of either kind exactly
-  once.
+  A trial opens at each start, at each picture that doesn't follow one, and nowhere else.
+- Each trial gets the first status in the table that applies, going by the unreadable wires and the
+  second explanations that the search found. Finding them is only tested.
+- A trial has a reaction time just when it's `ok`. The time is from its only picture to its only
+  press.
+- Allowing for dropouts never takes away a second explanation that was found.
+- The rule for counting faults assumes nothing about which markers were sent in unreadable wires.
+  That the search follows that rule is only tested.
 - A block keeps just the trials that start within its bounds, or all of them if it has none. A kept
   trial has the same cells, including its number, as it has without bounds. `trials` writes as many
   lines as there are kept trials.
-- `match` has exactly one line for each row of the log and for each kept trial. A row has a reaction
-  time only if every best pairing gives it that trial and their pictures agree, and it's the time
-  that `trials` gives. Each `wrong_picture`, `missing`, `extra` and `uncertain` is as the table
-  says, and so is the lowest trial or row. A log that has been read is refused just when it doesn't
-  fit, or when more than 5,000 trials are kept.
-- If the true pairing of a log has no differences, no row gets another row's trial. That losses in
-  unreadable wires leave it with none is only tested.
 
-The proofs show that what the search finds is an explanation. They don't show that it misses none,
-so they'd still hold if it called readable wires unreadable, or overlooked a second explanation. Nor
-do they show that the decoder always answers. Its indexes and sums, and that its lists are in order,
-are checked as it runs where they aren't proved, and a failed check stops the program.
+`match`:
+- Each row of the log, and each kept trial, is on exactly one line.
+- A row has a reaction time only if every best pairing gives it that trial and their pictures agree.
+  It's the time that `trials` gives.
+- `wrong_picture`, `missing`, `extra` and `uncertain` mean what the table says. For `uncertain`, the
+  lowest trial or row is the one that's chosen, but its printed number is only tested.
+- A valid log is refused just when it doesn't fit, or when more than 5,000 trials are kept.
+- No row gets another row's trial, as long as the true pairing has no differences. One practice
+  trial, or one trial lost on silent wires, can be enough to end that guarantee. That trials lost in
+  unreadable wires don't end it is only tested.
+
+`compare` and `rehearse`:
+- `compare` finds each code and onset that only one of the decoders has, and nothing else, and
+  writes as many rows as it finds. Each one's cause names the glitch at that time, or else just the
+  recovered pulses that are on.
+- When a rehearsal pairs the sent trials with the decoded ones, it lists each of them exactly once.
+
+What the proofs leave out:
+- They show that the listed pulses fit the wires, and not that those pulses were sent. They'd still
+  hold if the search called readable wires unreadable, missed a second explanation, or reported one
+  that doesn't fit. So it isn't proved that an `ok` trial has only one explanation, or that an
+  `ambiguous` one has two.
+- They don't show that the decoder always answers. Some indexes, sums and orders of lists are
+  checked as it runs, and a failed check stops the program.
 
 Only tested:
 - That wires are unreadable only when these rules say so, that the listed pulses have the fewest
@@ -252,8 +265,9 @@ Only tested:
 - That the shortcuts that the search takes on hard wires change no status. The model checks the
   search with and without them, and the two are compared on 600 sessions of longer pulses.
 - That clean, well-spaced trials aren't given up on, with 300 made-up protocols that have many codes
-and long pulses. With about 100 of them, that a dropout within a pulse never gets a trial accepted
-  that wasn't sent.
+  and long pulses. With about 100 of them, that a dropout never gets a trial accepted that wasn't
+  sent, if all of a pulse's wires drop out together and no other wire changes. Other dropouts can
+  give a wrong time, as REVIEWS.md shows.
 - A recording that ends with wires high, and a search that gives up, which have examples only.
 - That a session of isolated valid pulses gives exactly the C decoder's events.
 - That in a clean simulated session, every decoded trial is either ambiguous or just what was sent,
@@ -271,5 +285,6 @@ and long pulses. With about 100 of them, that a dropout within a pulse never get
   block leaves no unreadable wires unmentioned.
 - In `match`, reading the log, finding unreadable wires before the first trial, `correct`, and
   putting a line's cells together.
-- The C module, reading the files, and the words and trial numbers that are printed. That includes
-  whether a disagreement's wording, such as "its wires were high already", is true of the recording.
+- The C module, reading the files, and printing the answers, with their words and their trial and
+  row numbers. That includes whether a disagreement's wording, such as "its wires were high
+  already", is true of the recording.
