@@ -83,3 +83,78 @@ README.md gives these, and I saw each:
   trials, against the same lines without bounds.
 - Files with byte order marks, CRLF, quotes, blank lines and repeated headers, or cut short.
   Links, pipes, a full disk, the latest time allowed, and `match`'s output as its own log.
+
+## 2027-01-09, second review, at f69aeae
+One new bug, which is about memory and time, and more limits for the owner. I found no new wrong
+reaction time. The code hasn't changed since the review above, so its bug is still open.
+
+### Bug: a small recording can take gigabytes, and minutes
+**A cable that's loose now and then.** This has the built-in protocol, and 500 clean trials. In each
+break, the wires flicker for 200 ms, as they do for the loose cable in test/large.sh:
+
+    awk 'BEGIN { print "time_ms,state"; for (b = 0; b < 2000 * 500; b += 2000) {
+      print b+100 ",1\n" b+110 ",0\n" b+500 ",2\n" b+530 ",0"
+      print b+800 ",32\n" b+810 ",0\n" b+900 ",128\n" b+910 ",0"
+      for (t = 0; t < 200; t++) print b+1200+t "," 255 * (1 - t % 2) } }' > loose.csv
+
+It should take seconds, and little memory. The file is 1 MB, and the ticket on dropouts (863302c)
+says "Busy wires still take only seconds". `trials` gives the right times, but takes 40 s and
+**10 GB**. Each flicker adds 20 MB, so an hour's session would need 36 GB, which I didn't run to its
+end. An hour with flickers of 300 ms needs little memory, but takes 146 s, and every trial is
+`unreadable`. The same amount of flicker in one stretch takes under 3 s.
+
+**No noise at all.** With `picture 1-2 500-3000; button 32 30-500; glitch 1`, repeat this trial,
+whose press comes during its picture, every 4,000 ms:
+
+    1000,1 1500,33 1600,1 3000,0
+
+README.md says that clean trials take a few milliseconds each, even with pictures that stay on for
+seconds, and that matching 5,000 takes about a second and 160 MB. Here 1,000 trials take 22 s and
+1 GB. `match` on 5,000, with a log of as many 1s, takes **133 s and 5 GB**. The times are right.
+
+**One wire that falls 1 ms late.** With
+`start 254 5-20; picture 1-200 5-20; button 201-202 5-20; end 255 5-20; glitch 1`, repeat this every
+2,000 ms:
+
+    100,254 120,0 500,7 520,0 900,201 920,0 1300,255 1320,1 1321,0
+
+1,000 trials get the right times, but take 23 s and 3.6 GB.
+
+### For the owner to decide
+These follow the rules as written, and README.md doesn't warn of the first four.
+
+10. **Somebody else's log can fit a session of ordinary length**, if many trials are `ambiguous`,
+    since those fit any row. I made 100 clean sessions of 100 trials, with
+    `picture 1-2 500-3000; button 32 30-500; button 64 30-500`, and gave each an unrelated random
+    log. 86 logs fitted, and 73 of those got up to 17 `ok` rows, with no warning.
+11. **Most clean trials can be `ambiguous` if there are no start or end markers**, and a picture may
+    last twice its shortest length. It could then be two pictures. With the protocol in 10, that was
+    72% of the trials, such as `1000,1 2000,0 2300,32 2400,0`. The note says "it lacks button 32 at
+    2300 ms", which doesn't point to the picture's lengths.
+12. **A spike on quiet wires can cost an orderly trial its time.** With
+    `start 16 10; picture 1-15 200-2000; button 32 30-300; button 64 30-300; end 128 10; glitch 1`,
+    `100,16 110,0 500,15 1000,47 1100,15 2500,0 2800,128 2810,0` is `ok` with 500 ms. Add
+    `2600,64 2601,0`, and the search gives up on the picture. README.md names that only for a trial
+    that's out of order.
+13. **A recording that stops just after a picture gives `no_press`**, if there are no end markers,
+    as `1000,1 1050,0 1400,32 1420,0 3000,2 3050,0` does with `picture 1-4 50; button 32 20`.
+14. **Skewed edges can lose most of a session that has many codes.** With the 200 pictures above, at
+    random codes and lengths, and one wire of each marker falling 1 ms late, 411 of 500 trials were
+    given up on.
+
+### What else I tried
+- The search's shortcuts, against a scratch build that doesn't take them, on about 18,000 sessions
+  with shared wires, faults and dropouts. The program accepted no trial that the other build didn't.
+  It withheld a trial more in five, which a build with a larger budget doesn't.
+- Time and memory on 13 protocols, with presses during or just after pictures, spikes, skewed edges
+  and double presses.
+- 20,000 trials with the protocol in 12, each with a press during its picture, mostly at extreme
+  lengths and onsets. None was given up on or got a wrong time.
+- 5,000 protocols with long pulses, on isolated pulses with spikes or markers out of order. Seven
+  gave up on a pulse, and in each the roles share wires.
+- About 1,200 protocols with long pulses and glitches up to 8 ms. `rehearse` had the statuses and
+  times of `trials`, and always had a reason. The wording of 113,000 rows of `compare` was true of
+  the recording, and `pulses` had the trial numbers of `trials`.
+- Nearly 3,000 logs with quotes, line breaks, NULs and other odd text, whose cells all came back
+  unchanged. Recordings with fractions, exponents, hex, empty cells and an unclosed quote were each
+  refused.
