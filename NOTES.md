@@ -1,12 +1,7 @@
 # Notes
 
 ## Open questions about the spec
-- Rule 9 has `trials` mention all unreadable wires, but `--from` and `--to` leave out trials whose
-  lines would do that. For now the rule is kept whole, by a warning on standard error. Should wires
-  that are wholly outside the block go unmentioned?
-- Can a block's first rows be lost in unreadable wires that belong to the trial before the block?
-  For now they can, since rule 13 needs it. That's so even if those wires end before `--from`, since
-  people will copy `--from` from the first trial that they can see.
+None.
 
 ## What must always hold
 1. Putting the recovered pulses back on the wires gives exactly what was recorded, apart from the
@@ -62,6 +57,10 @@ The owner has settled these, and README.md gives their limits:
 - Unreadable wires before the first trial get a warning, with exit code 0.
 - `trials` and `match` keep a trial, whole and with its number, if it starts at or after `--from`
   and before `--to`. To `match`, the others aren't differences, and count toward no limit.
+- Unreadable wires that are wholly outside a block still get a warning on standard error.
+- A block's first rows may be lost in unreadable wires that belong to the trial before the block.
+  That's so even if those wires end before `--from`, since people will copy `--from` from the first
+  trial that they can see.
 
 These are the program's own choices:
 - A trial that's ambiguous as recorded stays so, with the same note, even if filling in a dropout
