@@ -471,6 +471,55 @@ test "wires that can't be read across a gap don't cost the trial before them" wi
   })
 }
 
+test "a dropout counts even if its wires fall one after the other" with scenarios {
+  protocol = "picture 3 50-150\nbutton 32 10\nend 128 10\nglitch 2"
+  rows = "100,3 160,1 161,0 162,3 220,0 600,32 610,0 900,128 910,0"
+  with_tool(() => {
+    expect run_with(protocol, "trials", rows) == printed([
+      trials_header,
+      "1,100,3,,,ambiguous,"
+        + "in another explanation it also has button 32 at 600 ms and end 128 at 900 ms",
+      "2,162,3,32,,ambiguous,in another explanation no trial begins with picture 3 at 162 ms",
+    ])
+
+    expect run_with(protocol, "pulses", rows) == printed([
+      "start_ms,end_ms,code,role,trial",
+      "100,160,3,picture,1",
+      "162,220,3,picture,2",
+      "600,610,32,button,2",
+      "900,910,128,end,2",
+    ])
+  })
+}
+
+test "a dropout counts even if a press ends during it, or a spike falls in it" with scenarios {
+  released = "0,2 60,0 400,32 500,34 560,32 561,0 562,2 620,0 1000,32 1050,0"
+  spiked = "10,1 20,0 100,2 160,0 161,8 162,2 220,0 600,32 610,0"
+  with_tool(() => {
+    expect run_with("picture 2 50-150\nbutton 32 30-300\nglitch 2", "trials", released) == printed([
+      trials_header,
+      "1,0,2,32,400,ok,",
+      "2,500,2,,,ambiguous,in another explanation it also has button 32 at 501 ms",
+      "3,562,2,32,,{no_trial_at} 562 ms",
+    ])
+
+    expect run_with("start 1 10\npicture 2 50-150\nbutton 32 10\nglitch 2", "trials", spiked)
+      == printed([
+        trials_header,
+        "1,10,2,,,ambiguous,in another explanation it also has button 32 at 600 ms",
+        "2,162,2,32,,{no_trial_at} 162 ms",
+      ])
+  })
+}
+
+test "a wire that's low for longer than a glitch hasn't dropped out" with scenarios {
+  rows = "100,3 160,1 161,0 163,3 220,0 600,32 610,0"
+  with_tool(() => {
+    expect run_with("picture 3 50-150\nbutton 32 10\nglitch 2", "trials", rows)
+      == printed([trials_header, "1,100,3,,,no_press,", "2,163,3,32,437,ok,"])
+  })
+}
+
 const four_pictures = "picture 1-4 50\nbutton 32 20\nbutton 64 20"
 const match_header = "row,{trials_header},correct"
 
