@@ -182,3 +182,49 @@ test "with any protocol, a dropout within a pulse never gets a trial accepted th
 
   expect dropouts > 200 and accepted > 100
 }
+
+// Most of the pulse's wires drop out, each at its own time. Other wires may spike meanwhile.
+fn ragged_dropout(pulse: Pulse, glitch: Int, edit rng: random.Rng) -> List<Noise> {
+  moment = rng.between(pulse.start + 1, pulse.end - glitch - 2)
+  var noise = List<Noise>()
+  for wire in 0..8 {
+    start = moment + rng.below(2)
+    flipped = u8(1 << wire)
+    if (pulse.code & flipped) != 0 and rng.chance(0.9) {
+      noise.push(Noise { start, end: start + rng.between(1, glitch), flipped })
+    } else if rng.chance(0.1) {
+      noise.push(Noise { start, end: start + 1, flipped })
+    }
+  }
+
+  noise
+}
+
+test "however a pulse's wires drop out, no trial is accepted that wasn't sent" {
+  set_time_limit(120s)
+  var dropouts = 0, accepted = 0
+  for seed in 0..200 {
+    var rng = random.new(seed)
+    glitch = rng.between(2, 4)
+    var text = "picture 1-7 10-40\nbutton 24 8-20\nbutton 32 8\nglitch {glitch}\n"
+    if rng.chance(0.5) { text.add("start 192 8-20\n") }
+    if rng.chance(0.5) { text.add("end 64 8\n") }
+
+    protocol = Protocol.read(text)
+    sent = whole_trials(protocol, 5, 0.3, edit rng)
+    var noise = List<Noise>()
+    for trial in sent {
+      if not rng.chance(0.6) { continue }
+      noise.extend(ragged_dropout(trial[rng.below(trial.size)], glitch, edit rng))
+      dropouts += 1
+    }
+
+    for trial in decoded(protocol, sent, noise).trials {
+      if not trial.is_accepted() { continue }
+      expect sent.any(other => pulses.places(other) == pulses.places(trial.pulses))
+      accepted += 1
+    }
+  }
+
+  expect dropouts > 500 and accepted > 300
+}

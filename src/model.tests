@@ -78,6 +78,23 @@ fn long_world(edit rng: random.Rng) -> World {
   World { kinds, glitch, states }
 }
 
+// The same, but around a few moments, each wire is likely to drop out at a time of its own.
+fn ragged_world(edit rng: random.Rng) -> World {
+  var world = long_world(edit rng)
+  for _ in 0..rng.between(1, 3) {
+    moment = rng.below(world.states.size)
+    for wire in 0..8 {
+      if not rng.chance(0.8) { continue }
+      first = moment + rng.below(2)
+      for time in first..min(first + rng.between(0, world.glitch), world.states.size) {
+        world.states[time] &= ~u8(1 << wire)
+      }
+    }
+  }
+
+  world
+}
+
 // A role may have several codes. Each has one to three wires, of a set that's often small.
 fn random_kinds(glitch: Int, edit rng: random.Rng) -> List<Kind> {
   var roles: List<Role> = [:picture, :button]
@@ -151,6 +168,20 @@ fn World.leeways(self, isolated: [(Sent, Int)]) -> List<Leeway> {
     doubtful = now ^ (@state(start - 1) & @state(end))
     Leeway { may: now | doubtful, must: now & ~doubtful }
   })
+}
+
+// Returns the leeway in each millisecond, if any wire that's briefly low may have dropped out.
+fn World.leeways_with_dropouts(self) -> List<Leeway> {
+  var leeways = @leeways(@isolated())
+  for start in 0..@states.size {
+    for end in start + 1..=start + @glitch {
+      for time in start..min(end, @states.size) {
+        leeways[time].may |= @state(start - 1) & @state(end)
+      }
+    }
+  }
+
+  leeways
 }
 
 // How far a trial has come. `last` is the last marker that wasn't a press.
@@ -323,9 +354,9 @@ fn World.unreadable(self, leeways: [Leeway]) -> List<Unreadable> {
   found
 }
 
-// Returns the trials of each best explanation when any brief gap may be filled in.
-fn World.readings_across_gaps(self, listed: [List<Sent>]) -> List<List<List<Sent>>>? {
-  leeways = @leeways([])
+// Returns the trials of each best explanation when any dropout may be filled in.
+fn World.readings_across_dropouts(self, listed: [List<Sent>]) -> List<List<List<Sent>>>? {
+  leeways = @leeways_with_dropouts()
   unreadable = @unreadable(leeways)
   var trying = Trying { world: self, leeways, unreadable, end: @states.size }
   best = try trying.best_explanations()
@@ -441,8 +472,8 @@ fn World.expect_agreement(self, patience: Size, edit tally: Tally) {
 
   as_recorded = best.map(pulses => trials_in(pulses))
   var readings = copy as_recorded
-  if @leeways([]) != leeways {
-    readings += ranked.readings_across_gaps(trials) else {
+  if @leeways_with_dropouts() != leeways {
+    readings += ranked.readings_across_dropouts(trials) else {
       tally.unfinished_worlds += 1
       return
     }
@@ -503,9 +534,20 @@ test "the decoder agrees with the model on whole sessions, with noise and unread
   expect tally.ambiguous_by_dropout > 100
 }
 
+test "the decoder agrees with the model on sessions whose wires drop out one by one" {
+  set_time_limit(120s)
+  var rng = random.new(3), tally = Tally {}
+  for _ in 0..2000 {
+    ragged_world(edit rng).expect_agreement(search.usual_patience, edit tally)
+  }
+
+  expect tally.timed > 1500 and tally.ambiguous_by_dropout > 200 and tally.unfinished_worlds < 100
+}
+
 // `stet test --for 5m` goes on to other worlds with this one.
 test "the decoder agrees with the model on the session of any seed" (seed: Int) {
   patience = each(search.usual_patience, 0)
   var rng = random.new(seed), tally = Tally {}
   long_world(edit rng).expect_agreement(patience, edit tally)
+  ragged_world(edit rng).expect_agreement(patience, edit tally)
 }
