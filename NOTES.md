@@ -7,8 +7,8 @@ None.
 1. Putting the recovered pulses back on the wires gives exactly what was recorded, apart from the
    listed glitches. A glitch is brief enough to be noise, or is in unreadable wires.
 2. A valid pulse with quiet wires on both sides is read just as the old decoder read it.
-3. A trial with two possible explanations, counting a brief dropout, is marked ambiguous, and gets
-   no reaction time.
+3. A trial with two possible explanations, counting any wire's brief dropout, is marked ambiguous,
+   and gets no reaction time.
 4. A reaction time is the time from a trial's only picture to its only press, in a trial whose
    markers came in the expected order.
 5. No disagreement is left out or left unexplained.
@@ -39,7 +39,7 @@ The owner has settled these, and README.md gives their limits:
   ruled out if the trial has a visible press. If someone did press twice, the second press is timed.
 - If the wires across a possible dropout can't be read either way, the pulse's trial is `ambiguous`,
   unless it's `unreadable` already, and the trial before it loses nothing. The same goes if the
-  search gives up across the gap, and the note may then name a difference that no explanation has.
+  search gives up across it, and the note may then name a difference that no explanation has.
 - The search may give up on an isolated valid pulse, in the rare cases that README.md gives. One is
   a picture 255 of 280 ms with `picture 101-141 3`, `end 212 29-290`, `button 246-251 21`,
   `start 252 13-27` and `picture 254-255 152-304`, where a great many runs of trials look the same.

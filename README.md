@@ -65,10 +65,12 @@ An *explanation* is a list of valid pulses whose OR gives the recorded states. T
 overlap, and nor do two pictures. In a state that's brief enough to be noise, a high wire may be
 left out unless it's high on both sides, and a low one may be filled in if it is.
 
-The pulses that are listed take a brief gap beside an isolated valid pulse to be real, as the old
-decoder did. But it may be a dropout, so the wires are also explained with such gaps open to be
-filled in, and a trial has to be the same both ways. If the wires across such a gap can't be read,
-each trial that has a pulse in them is `ambiguous`, unless it's `unreadable` already.
+The pulses that are listed follow that rule, and take a brief gap beside an isolated valid pulse to
+be real, as the old decoder did. But any wire that's low for no longer than `glitch`, and high just
+before and after, may have dropped out, whatever the other wires do meanwhile. So the wires are also
+explained with every such dropout open to be filled in, and a trial has to be the same both ways. If
+the wires across a dropout can't be read, each trial that has a pulse in them is `ambiguous`, unless
+it's `unreadable` already.
 
 Each marker that's out of its turn is a fault, and so is an unfinished last trial. The decoder finds
 all the explanations that have the fewest faults. A trial gets the first status that applies:
@@ -258,16 +260,16 @@ Only tested:
 - That wires are unreadable only when these rules say so, that the listed pulses have the fewest
   faults, and finding the trials that have a second explanation, with or without a dropout. A slow
   model that tries every explanation checks these, and each trial's status and reaction time. It
-  runs on 2,000 small recordings, and on 2,000 sessions of up to five trials on eight wires, with
-  glitches up to 3 ms. Half of those sessions have unreadable wires. Under 5% have too many
-  explanations for the model to list, so only their pulses' fit, their grouping and their unreadable
-  wires are checked.
+  runs on 2,000 small recordings, and on 4,000 sessions of up to five trials on eight wires, with
+  glitches up to 3 ms. In half of those sessions, wires drop out one by one, and about half have
+  unreadable wires. Under 5% have too many explanations for the model to list, so only their pulses'
+  fit, their grouping and their unreadable wires are checked.
 - That the shortcuts that the search takes on hard wires change no status. The model checks the
   search with and without them, and the two are compared on 600 sessions of longer pulses.
 - That clean, well-spaced trials aren't given up on, with 300 made-up protocols that have many codes
-  and long pulses. With about 100 of them, that a dropout never gets a trial accepted that wasn't
-  sent, if all of a pulse's wires drop out together and no other wire changes. Other dropouts can
-  give a wrong time, as REVIEWS.md shows.
+  and long pulses.
+- That a dropout within a pulse never gets a trial accepted that wasn't sent. In about 100 made-up
+  sessions its wires drop out together, and in 200 they do so one by one, while others may spike.
 - A recording that ends with wires high, and a search that gives up, which have examples only.
 - That a session of isolated valid pulses gives exactly the C decoder's events.
 - That in a clean simulated session, every decoded trial is either ambiguous or just what was sent,

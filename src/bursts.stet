@@ -97,29 +97,52 @@ pub fn bursts_of(protocol: Protocol, spans: [Span]) -> List<Burst> {
   bursts
 }
 
-// Returns the gap between two bursts, if it may be a dropout. The wires that are high on both sides
-// are then allowed. Such a gap only parts two bursts if one of them is an isolated pulse.
-pub fn dropout_between(protocol: Protocol, before: Burst, after: Burst) -> Evidence? {
-  steady = before.evidence[before.evidence.size - 1].allowed & after.evidence[0].allowed
-  if steady == 0 or after.start() - before.end() > protocol.glitch_ms { return none }
-  Evidence { start: before.end(), end: after.start(), allowed: steady, needed: 0 }
-}
-
-pub fn joined_across_dropouts(protocol: Protocol, bursts: [Burst]) -> List<Burst> {
+// Returns the bursts with each possible dropout open to be filled in, which may join some of them.
+pub fn across_dropouts(protocol: Protocol, bursts: [Burst]) -> List<Burst> {
   proved require are_apart(bursts)
   claim are_apart(result)
 
-  var joined = List<Burst>()
-  for at, burst in bursts {
-    invariant every done in joined { at > 0 and done.end() <= bursts[at - 1].end() }
+  var states = with_gaps(bursts)
+  for wire in 0..8 { allow_dropouts(edit states, wire, protocol.glitch_ms) }
 
-    if edit joined.last() is some(last) and dropout_between(protocol, last, burst) is some(gap) {
-      last.evidence.push(gap)
-      last.evidence.extend(burst.evidence)
-    } else {
-      joined.push(burst)
-    }
+  var joined = List<Burst>(), first = 0
+  for end in 0..=states.size {
+    if end < states.size and states[end].allowed != 0 { continue }
+    if first < end { joined.push(Burst { evidence: states[first..end] }) }
+    first = end + 1
   }
 
   joined
+}
+
+// Returns the bursts' states, with the quiet ones between them.
+fn with_gaps(bursts: [Burst]) -> List<Evidence> {
+  proved require are_apart(bursts)
+  claim is_unbroken(result)
+
+  var states = List<Evidence>()
+  for burst in bursts {
+    if states.last()?.end is some(start) and start < burst.start() {
+      states.push(Evidence { start, end: burst.start(), allowed: 0, needed: 0 })
+    }
+
+    states.extend(burst.evidence)
+  }
+
+  states
+}
+
+// A wire may have dropped out if it's low for no longer than a glitch, and high on both sides.
+fn allow_dropouts(edit states: List<Evidence>, wire: Int, glitch_ms: Int) {
+  require 0 <= wire < 8
+
+  var last_high: Size? = none
+  for at in 0..states.size {
+    if not is_high(states[at].allowed, wire) { continue }
+    if last_high is some(before) and states[at].start - states[before].end <= glitch_ms {
+      for low in before + 1..at { states[low].allowed |= u8(1 << wire) }
+    }
+
+    last_high = at
+  }
 }

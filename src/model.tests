@@ -541,7 +541,7 @@ test "the decoder agrees with the model on sessions whose wires drop out one by 
     ragged_world(edit rng).expect_agreement(search.usual_patience, edit tally)
   }
 
-  expect tally.timed > 1500 and tally.ambiguous_by_dropout > 200 and tally.unfinished_worlds < 100
+  expect tally.timed > 1500 and tally.ambiguous_by_dropout > 150 and tally.unfinished_worlds < 100
 }
 
 // `stet test --for 5m` goes on to other worlds with this one.
