@@ -653,6 +653,32 @@ test "somebody else's log is refused" with scenarios {
   })
 }
 
+// Each digit is a picture. Every fifth trial's is long enough to be two, so ten are ambiguous.
+fn match_fifty(logged: Str) -> CommandResult {
+  shown = "22341143224442224112131344444231124234344342313231"
+  rows = List.filled_by(shown.size, at => {
+    start = 1000 + 1000 * at
+    end = start + if at % 5 == 4 { 100 } else { 50 }
+    "{start},{Char(shown[at])} {end},0 {start + 400 + at},32 {start + 420 + at},0"
+  })
+
+  scenarios.write_file("log.csv", "picture\n" + logged.bytes.map(code => "{Char(code)}\n").join(""))
+  run_with("picture 1-4 50-100\nbutton 32 20", "match log.csv", rows.join(" "))
+}
+
+test "ambiguous trials don't help a log to fit" with scenarios {
+  with_tool(() => {
+    expect match_fifty("22441143224412224112132344444231224234344312313231")
+      == refused(1, "log.csv: the log doesn't fit the recording, with 5 differences at best")
+
+    fitted = match_fifty("22441143224412224112132344444231224234344342313231")
+    expect fitted.exit_code == 0 and fitted.stderr == ""
+    for (status, count) in [("ok", 36), ("ambiguous", 10), ("wrong_picture", 4)] {
+      expect rows_in(fitted).count(line => line[6] == status) == count
+    }
+  })
+}
+
 test "a bad log is refused, with its line" with scenarios {
   log = "picture\n1\n32\n"
   rows = "1000,1 1050,0 1410,32 1430,0"
