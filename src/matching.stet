@@ -47,7 +47,7 @@ pub fn lines_of(log: ExperimentLog, block: Block) -> List<Line> {
     every pairing: List<Int?> {
       if sides_of(log, block).is_best(pairing) {
         count = sides_of(log, block).differences(pairing)
-        fails == (count > 3 and 10 * count > block.trials.size)
+        fails == (count > 3 and 10 * count > block.trials.count(trial => not fits_any_row(trial)))
       }
     }
   }

@@ -70,6 +70,13 @@ test "a log doesn't fit if it has more than three differences, and more than a t
   expect with_wrong_pictures(5, 49) fails :poor_fit(5)
 }
 
+test "however many trials fit any row, they don't count toward the tenth" {
+  (word, count) = (each("1~", "l"), each(1, 100))
+  trials = "2 2 2 2 " + "1 ".repeat(35) + "{word} ".repeat(count)
+  expect lines("1 ".repeat(39 + count), trials.trim()) fails :poor_fit(4)
+  expect lines("1 ".repeat(40 + count), trials + "1").size >= 40 + count
+}
+
 test "there may be 5,000 trials, and no more" {
   expect lines("1", "1 ".repeat(5000).trim()) fails :poor_fit(4999)
   expect lines("1", "1 ".repeat(5001).trim()) fails :too_many_trials

@@ -39,7 +39,12 @@ spec fn are_sides(sides: Sides, log: ExperimentLog, block: Block) -> Bool {
 }
 
 spec fn is_shown(trial: Trial, shown: Code?) -> Bool {
-  is_doubtful = trial.outcome is :ambiguous(_) | :unreadable(_)
-  code = shown else return is_doubtful or every pulse in trial.pulses { pulse.role != :picture }
-  not is_doubtful and any pulse in trial.pulses { pulse.role == :picture and pulse.code == code }
+  code = shown else return fits_any_row(trial)
+  not fits_any_row(trial)
+    and any pulse in trial.pulses { pulse.role == :picture and pulse.code == code }
+}
+
+spec fn fits_any_row(trial: Trial) -> Bool {
+  trial.outcome is :ambiguous(_) | :unreadable(_)
+    or every pulse in trial.pulses { pulse.role != :picture }
 }
