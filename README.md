@@ -133,13 +133,13 @@ names the line. There may be up to 5,000 rows and 5,000 trials, which take about
 A *pairing* joins rows one to one with trials, keeping both orders. Each of these is one difference:
 - A trial with no row.
 - A pair whose pictures differ. A trial that's `ambiguous`, `unreadable` or without a picture fits
-  any row.
+  any row. The others have a *sure* picture.
 - A run of rows with no trial, however long. It's free if, between the pairs around it, it could lie
   just after an `unreadable` trial, or in unreadable wires before the first trial.
 
 The best pairings have the fewest differences. If that's more than three, and more than a tenth of
-the trials, the log "doesn't fit": nothing is printed, and the exit code is 1. Otherwise each row
-gets a line, in order, and then so does each trial that's on none of those:
+the trials that have a sure picture, the log "doesn't fit": nothing is printed, and the exit code
+is 1. Otherwise each row gets a line, in order, and then so does each trial that's on none of those:
 
 | Status | Meaning |
 |-|-|
@@ -152,7 +152,9 @@ gets a line, in order, and then so does each trial that's on none of those:
 `correct` is `yes` or `no` on `ok` and `no_press` lines, if the log has `answer`.
 
 Order alone can mislead, and a row may then get a wrong reaction time with no warning:
-- In a very short session, almost any log is within three differences, even somebody else's.
+- If few trials have a sure picture, wrong logs still fit, even somebody else's, since they're
+  within three differences. That's so in a very short session, or if nearly all trials are
+  `ambiguous`. With two pictures and about 20 sure trials in 100, 4 of 100 unrelated logs fitted.
 - When a few pictures repeat and there are both lost and extra trials, a wrong pairing may have
   fewer differences than the true one. If all the pictures are alike, one practice trial and one
   lost trial cancel out, and each row between them gets its neighbor's time.

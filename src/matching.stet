@@ -71,7 +71,9 @@ pub fn lines_of(log: ExperimentLog, block: Block) -> List<Line> {
   // A truth that has no differences is one of the best pairings, which all agree on a paired row.
   proof alignment.faultless_is_best(sides)
 
-  if found.differences > 3 and 10 * found.differences > block.trials.size {
+  // A trial that fits any row says nothing for this log.
+  sure_trials = block.trials.count(trial => sure_picture(trial) is not none)
+  if found.differences > 3 and 10 * found.differences > sure_trials {
     fail Refusal.poor_fit(found.differences)
   }
 
