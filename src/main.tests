@@ -403,6 +403,29 @@ test "a picture that stays on for seconds is read, even with a press during it" 
   })
 }
 
+test "a lone spike doesn't cost a trial its time, and is still listed" with scenarios {
+  protocol =
+    "start 16 10\npicture 1-15 200-2000\nbutton 32 30-300\nbutton 64 30-300\nend 128 10\nglitch 1"
+  rows = "100,16 110,0 300,8 301,0 500,15 1000,47 1100,15 2500,0 2600,64 2601,0 2800,128 2810,0"
+
+  with_tool(() => {
+    expect run_with(protocol, "trials", rows) == printed([trials_header, "1,100,15,32,500,ok,"])
+    expect run_with(protocol, "glitches", rows) == printed([
+      "start_ms,end_ms,recorded,recombined,reason",
+      "300,301,8,0,the state is brief enough to be noise",
+      "2600,2601,64,0,the state is brief enough to be noise",
+    ])
+  })
+}
+
+test "a lone spike is noise even if a wire stays high through its several states" with scenarios {
+  rows = "100,2 150,0 300,8 301,24 302,8 303,0 600,32 610,0"
+  with_tool(() => {
+    expect run_with("picture 2 50\nbutton 32 10\nglitch 3", "trials", rows)
+      == printed([trials_header, "1,100,2,32,500,ok,"])
+  })
+}
+
 const varied_picture = "picture 2 50-150\nbutton 32 10\nglitch 1"
 const no_trial_at = "ambiguous,in another explanation no trial begins with picture 2 at"
 
