@@ -36,6 +36,27 @@ pub spec fn is_whole_of(pulse: Pulse, span: Span) -> Bool {
   pulse.code == span.state and pulse.start == span.start and pulse.end == span.end
 }
 
+// The wires are quiet for longer than a glitch in this span. They're low before a recording begins.
+spec fn is_calm(protocol: Protocol, spans: [Span], at: Int) -> Bool {
+  span = spans.get(at) else return at == -1
+  span.state == 0 and (at == 0 or span.end - span.start > protocol.glitch_ms)
+}
+
+// The spans from `first` until `end` last no longer than a glitch, with more quiet on each side.
+pub spec fn is_lone_spike(protocol: Protocol, spans: [Span], first: Int, end: Int) -> Bool {
+  0 <= first < end < spans.size
+    and spans[first].state != 0
+    and spans[end - 1].end - spans[first].start <= protocol.glitch_ms
+    and is_calm(protocol, spans, first - 1)
+    and is_calm(protocol, spans, end)
+}
+
+pub spec fn is_in_lone_spike(protocol: Protocol, spans: [Span], at: Int) -> Bool {
+  any first in 0..=at {
+    any end in at + 1..spans.size { is_lone_spike(protocol, spans, first, end) }
+  }
+}
+
 // The wires that README.md's rule on noise lets an explanation differ on.
 pub spec fn in_doubt(protocol: Protocol, spans: [Span], at: Int) -> u8 {
   span = spans.get(at) else return 0

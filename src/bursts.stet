@@ -65,6 +65,15 @@ pub fn bursts_of(protocol: Protocol, spans: [Span]) -> List<Burst> {
   claim are_apart(result) and are_bursts_of(result, protocol, spans)
   claim every burst in result { is_never_quiet(protocol, spans, burst.start(), burst.end()) }
 
+  // Trials are worked out from the bursts, and a lone spike is in none.
+  claim every at, span in spans {
+    if is_in_lone_spike(protocol, spans, at) {
+      every burst in result {
+        every state in burst.evidence { state.end <= span.start or span.end <= state.start }
+      }
+    }
+  }
+
   var bursts = List<Burst>(), current = List<Evidence>()
   for at in 0..spans.size {
     invariant are_apart(bursts) and is_unbroken(current)

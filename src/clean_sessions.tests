@@ -228,3 +228,55 @@ test "however a pulse's wires drop out, no trial is accepted that wasn't sent" {
 
   expect dropouts > 500 and accepted > 300
 }
+
+// Most quiet stretches get a spike, whose wires may change in each of its milliseconds. It's often
+// as near to a pulse, or to the recording's beginning, as a lone spike can be.
+fn lone_spikes(sent: [List<Pulse>], glitch: Int, edit rng: random.Rng) -> List<Noise> {
+  var noise = List<Noise>(), earliest = 0
+  for pulse in sent.flat_map(trial => trial) {
+    length = rng.between(1, glitch)
+    latest = pulse.start - glitch - 1 - length
+    if earliest <= latest and rng.chance(0.7) {
+      first = [earliest, latest, rng.between(earliest, latest)][rng.below(3)]
+      for start in first..first + length {
+        noise.push(Noise { start, end: start + 1, flipped: u8(rng.between(1, 255)) })
+      }
+    }
+
+    earliest = max(earliest, pulse.end + glitch + 1)
+  }
+
+  noise
+}
+
+test "with any protocol, lone spikes change no trial and no pulse, and each is listed" {
+  set_time_limit(120s)
+  var spikes = 0
+  for seed in 0..150 {
+    var rng = random.new(seed)
+    protocol = if seed % 10 == 0 {
+      Protocol.read(long_pictures)
+    } else if seed % 2 == 0 {
+      Protocol.read("start 1 10\npicture 2-7 10-40\nbutton 12 10\nglitch {rng.between(1, 6)}")
+    } else {
+      random_protocol(edit rng)
+    }
+
+    if protocol.glitch_ms == 0 { continue }
+
+    sent = whole_trials(protocol, 3, 0.5, edit rng)
+    noise = lone_spikes(sent, protocol.glitch_ms, edit rng)
+    (clean, spiked) = (decoded(protocol, sent), decoded(protocol, sent, noise))
+    expect spiked.trials == clean.trials
+    expect spiked.pulses == clean.pulses and spiked.unreadable == clean.unreadable
+    for Noise { start, flipped, .. } in noise {
+      expect spiked.glitches.any(glitch => {
+        glitch.start <= start < glitch.end and glitch.recorded == flipped
+      })
+    }
+
+    spikes += noise.size
+  }
+
+  expect spikes > 1000
+}

@@ -151,6 +151,15 @@ fn World.isolated(self) -> List<(Sent, Int)> {
   found
 }
 
+// This time is in activity that's no longer than a glitch, with more quiet than that on each side.
+fn World.is_lone_spike(self, time: Int) -> Bool {
+  any start in time + 1 - @glitch..=time {
+    any end in time + 1..=start + @glitch {
+      every apart in 0..=@glitch { @state(start - 1 - apart) == 0 and @state(end + apart) == 0 }
+    }
+  }
+}
+
 // Pulses may use any of the wires in `may`, and have to use all of those in `must`.
 data Leeway { may: u8, must: u8 }
 
@@ -159,6 +168,8 @@ fn Leeway.accepts(self, state: u8) -> Bool { (state | @may) == @may and (state &
 // Returns the leeway in each millisecond, if the gaps beside these isolated pulses are real.
 fn World.leeways(self, isolated: [(Sent, Int)]) -> List<Leeway> {
   List.filled_by(@states.size, time => {
+    if @is_lone_spike(time) { return Leeway { may: 0, must: 0 } }
+
     (start, end) = @run_at(time)
     now = @state(time)
     is_real_gap = isolated.any(((pulse, pulse_end)) => end == pulse.start or start == pulse_end)
