@@ -28,6 +28,7 @@ None.
 14. The log never changes how the wires are decoded.
 15. `trials` prints a kept trial's line just as it does without `--from` and `--to`.
 16. Without `--from` and `--to`, every trial is kept, and there's no warning about a block.
+17. A lone spike on quiet wires changes no trial.
 
 ## Other rules that a user would notice
 The owner has settled these, and README.md gives their limits:

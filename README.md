@@ -63,7 +63,9 @@ and `end`. `glitch` is the longest state that may be noise, and is 0 if it's lef
 ## How a recording is read
 An *explanation* is a list of valid pulses whose OR gives the recorded states. Two starts never
 overlap, and nor do two pictures. In a state that's brief enough to be noise, a high wire may be
-left out unless it's high on both sides, and a low one may be filled in if it is.
+left out unless it's high on both sides, and a low one may be filled in if it is. A *lone spike* is
+any activity that's no longer than `glitch`, with more quiet than that on each side. It's always
+noise, so it changes no trial, and `glitches` lists it.
 
 The pulses that are listed follow that rule, and take a brief gap beside an isolated valid pulse to
 be real, as the old decoder did. But any wire that's low for no longer than `glitch`, and high just

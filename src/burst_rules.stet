@@ -43,15 +43,16 @@ spec fn is_calm(protocol: Protocol, spans: [Span], at: Int) -> Bool {
 }
 
 // The spans from `first` until `end` last no longer than a glitch, with more quiet on each side.
-pub spec fn is_lone_spike(protocol: Protocol, spans: [Span], first: Int, end: Int) -> Bool {
+spec fn is_lone_spike(protocol: Protocol, spans: [Span], first: Int, end: Int) -> Bool {
   0 <= first < end < spans.size
-    and spans[first].state != 0
+    and not is_calm(protocol, spans, first)
     and spans[end - 1].end - spans[first].start <= protocol.glitch_ms
     and is_calm(protocol, spans, first - 1)
     and is_calm(protocol, spans, end)
 }
 
 pub spec fn is_in_lone_spike(protocol: Protocol, spans: [Span], at: Int) -> Bool {
+  opaque
   any first in 0..=at {
     any end in at + 1..spans.size { is_lone_spike(protocol, spans, first, end) }
   }
@@ -61,11 +62,14 @@ pub spec fn is_in_lone_spike(protocol: Protocol, spans: [Span], at: Int) -> Bool
 pub spec fn in_doubt(protocol: Protocol, spans: [Span], at: Int) -> u8 {
   span = spans.get(at) else return 0
   if span.end - span.start > protocol.glitch_ms { return 0 }
+  if is_in_lone_spike(protocol, spans, at) { return span.state }
   if is_isolated(protocol, spans, at - 1) or is_isolated(protocol, spans, at + 1) { return 0 }
   span.state ^ ((spans.get(at - 1)?.state else 0) & (spans.get(at + 1)?.state else 0))
 }
 
+// No valid pulse is brief enough to fit in a lone spike.
 pub spec fn allowed_in(protocol: Protocol, spans: [Span], at: Int) -> u8 {
+  if is_in_lone_spike(protocol, spans, at) { return 0 }
   (spans.get(at)?.state else 0) | in_doubt(protocol, spans, at)
 }
 

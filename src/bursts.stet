@@ -43,10 +43,33 @@ pub fn isolated_pulse(protocol: Protocol, spans: [Span], at: Int) -> Pulse? {
   if is_alone { valid_pulse(protocol, span) } else { none }
 }
 
+// Marks the spans of any activity that's no longer than a glitch, with more quiet than that on each
+// side. Left in, such a spike would keep the search from looking ahead past it.
+fn lone_spikes(protocol: Protocol, spans: [Span]) -> List<Bool> {
+  proved require wires.are_in_order(spans)
+  claim result.size == spans.size
+  claim every at, span in spans {
+    result[at] == is_in_lone_spike(protocol, spans, at)
+      and if result[at] { span.end - span.start <= protocol.glitch_ms }
+  }
+
+  var is_spike = List.filled(spans.size, false), first = 0
+  for at, span in spans {
+    if span.state != 0 or (at > 0 and span.end - span.start <= protocol.glitch_ms) { continue }
+    if first < at and span.start - spans[first].start <= protocol.glitch_ms {
+      for within in first..at { is_spike[within] = true }
+    }
+
+    first = at + 1
+  }
+
+  is_spike
+}
+
 // In a brief state, a wire that differs from either neighbor may be a spike or a skewed edge, so it
 // isn't needed. One that's high in both neighbors may have dropped out, so it's allowed.
 fn evidence_of(protocol: Protocol, spans: [Span], at: Int) -> Evidence {
-  claim is_evidence(result, protocol, spans, at)
+  claim is_in_lone_spike(protocol, spans, at) or is_evidence(result, protocol, spans, at)
 
   Span { start, end, state } = spans[at]
   is_trusted = end - start > protocol.glitch_ms
@@ -74,6 +97,7 @@ pub fn bursts_of(protocol: Protocol, spans: [Span]) -> List<Burst> {
     }
   }
 
+  is_spike = lone_spikes(protocol, spans)
   var bursts = List<Burst>(), current = List<Evidence>()
   for at in 0..spans.size {
     invariant are_apart(bursts) and is_unbroken(current)
@@ -95,7 +119,7 @@ pub fn bursts_of(protocol: Protocol, spans: [Span]) -> List<Burst> {
     invariant every burst in bursts { at > 0 and burst.end() <= spans[at - 1].end }
 
     evidence = evidence_of(protocol, spans, at)
-    if evidence.allowed != 0 {
+    if evidence.allowed != 0 and not is_spike[at] {
       current.push(evidence)
     } else if not current.is_empty() {
       bursts.push(Burst { evidence: replace(edit current, []) })

@@ -14,9 +14,14 @@ test "quiet wires separate bursts" {
 }
 
 test "a spike or a skewed edge isn't needed" {
-  expect split([(5, 8), (6, 0)]) == [[(5, 8, 0)]]
+  expect split([(5, 8), (6, 0), (7, 2), (37, 0)]) == [[(5, 8, 0)], [(7, 2, 2)]]
   expect split([(5, 2), (6, 6), (36, 0)]) == [[(5, 2, 0), (6, 6, 6)]]
   expect split([(5, 2), (9, 10), (10, 2), (35, 0)]) == [[(5, 2, 2), (9, 10, 2), (10, 2, 2)]]
+}
+
+test "a lone spike is in no burst" {
+  start: Time = each(0, 1, 5)
+  expect split([(start, 8), (Time(start + 1), 0), (8, 2), (38, 0)]) == [[(8, 2, 2)]]
 }
 
 test "a pulse may cross a dropout" {
