@@ -58,6 +58,17 @@ pub spec fn is_in_lone_spike(protocol: Protocol, spans: [Span], at: Int) -> Bool
   }
 }
 
+// The spans between two calm ones are a lone spike together, or none of them is in one.
+proof fn between_calms(protocol: Protocol, spans: [Span], first: Int, end: Int) {
+  require wires.are_in_order(spans) and 0 <= first <= end < spans.size
+  require is_calm(protocol, spans, first - 1) and is_calm(protocol, spans, end)
+  require every at in first..end { not is_calm(protocol, spans, at) }
+  claim every at in first..=end {
+    is_in_lone_spike(protocol, spans, at)
+      == (at < end and spans[end].start - spans[first].start <= protocol.glitch_ms)
+  }
+}
+
 // The wires that README.md's rule on noise lets an explanation differ on.
 pub spec fn in_doubt(protocol: Protocol, spans: [Span], at: Int) -> u8 {
   span = spans.get(at) else return 0

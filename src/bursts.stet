@@ -55,7 +55,15 @@ fn lone_spikes(protocol: Protocol, spans: [Span]) -> List<Bool> {
 
   var is_spike = List.filled(spans.size, false), first = 0
   for at, span in spans {
+    invariant 0 <= first <= at and is_calm(protocol, spans, first - 1)
+    invariant every since in first..at { not is_calm(protocol, spans, since) }
+    invariant is_spike.size == spans.size and every done in 0..spans.size {
+      is_spike[done] == (done < first and is_in_lone_spike(protocol, spans, done))
+        and if is_spike[done] { spans[done].end - spans[done].start <= protocol.glitch_ms }
+    }
+
     if span.state != 0 or (at > 0 and span.end - span.start <= protocol.glitch_ms) { continue }
+    proof between_calms(protocol, spans, first, at)
     if first < at and span.start - spans[first].start <= protocol.glitch_ms {
       for within in first..at { is_spike[within] = true }
     }
@@ -136,10 +144,19 @@ pub fn across_dropouts(protocol: Protocol, bursts: [Burst]) -> List<Burst> {
   claim are_apart(result)
 
   var states = with_gaps(bursts)
-  for wire in 0..8 { allow_dropouts(edit states, wire, protocol.glitch_ms) }
+  for wire in 0..8 {
+    invariant is_unbroken(states)
+
+    allow_dropouts(edit states, wire, protocol.glitch_ms)
+  }
 
   var joined = List<Burst>(), first = 0
-  for end in 0..=states.size {
+  for end in 0..states.size + 1 {
+    invariant 0 <= first <= end and are_apart(joined)
+    invariant every burst in joined {
+      every later in first..states.size { burst.end() <= states[later].start }
+    }
+
     if end < states.size and states[end].allowed != 0 { continue }
     if first < end { joined.push(Burst { evidence: states[first..end] }) }
     first = end + 1
@@ -168,6 +185,9 @@ fn with_gaps(bursts: [Burst]) -> List<Evidence> {
 // A wire may have dropped out if it's low for no longer than a glitch, and high on both sides.
 fn allow_dropouts(edit states: List<Evidence>, wire: Int, glitch_ms: Int) {
   require 0 <= wire < 8
+  claim states.size == old states.size and every at, state in states {
+    state.start == (old states)[at].start and state.end == (old states)[at].end
+  }
 
   var last_high: Size? = none
   for at in 0..states.size {

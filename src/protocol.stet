@@ -15,7 +15,7 @@ pub type Protocol {
   // A state of the wires that lasts no longer than this may be noise.
   pub readonly glitch_ms: Time,
 }
-  claim every code, marker in @markers { marker.code == code }
+  claim every code, marker in @markers { marker.code == code and marker.shortest > @glitch_ms }
 
 pub data BadProtocol { message: Text }
 
@@ -77,21 +77,25 @@ pub fn Protocol.read(text: Str) -> Protocol {
     }
   }
 
-  protocol = Protocol { markers, glitch_ms: glitch_ms else 0 }
-  if not protocol.has(:picture) or not protocol.has(:button) {
+  roles = markers.map((_, marker) => marker.role)
+  if not roles.has(:picture) or not roles.has(:button) {
     fail BadProtocol { message: "a protocol needs a picture and a button" }
   }
 
-  for code, marker in protocol.markers {
-    if marker.shortest <= protocol.glitch_ms {
+  for code, marker in markers {
+    if marker.shortest <= (glitch_ms else 0) {
       fail BadProtocol { message: "code {code}'s pulse has to be longer than a glitch" }
     }
   }
 
-  protocol
+  Protocol { markers, glitch_ms: glitch_ms else 0 }
 }
 
 fn read_line(line: Str, edit markers: Map<Code, Marker>, edit glitch_ms: Time?) {
+  claim if every code, marker in old markers { marker.code == code } {
+    every code, marker in markers { marker.code == code }
+  }
+
   match line.words().list() {
     [] => {}
     ["glitch", length] => {
