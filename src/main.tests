@@ -920,3 +920,44 @@ test "unreadable wires before the practice trials can't hide a block's rows" wit
     }
   })
 }
+
+const picture_in_press = "picture 2 10\nbutton 6 10\nend 128 10"
+const hidden_trial = "100,6 110,0 500,128 510,0"
+
+const two_trials =
+  "1000,2 1010,0 1400,6 1410,0 1800,128 1810,0 " + "2000,2 2010,0 2300,6 2310,0 2800,128 2810,0"
+
+const hidden_warning = "{missing_warning}: picture 2 at 100 ms may be hidden under another marker\n"
+
+test "`trials` warns of a trial that's hidden under markers before the first" with scenarios {
+  with_tool(() => {
+    expect run_with(picture_in_press, "trials", hidden_trial)
+      == CommandResult { ..printed([trials_header]), stderr: hidden_warning }
+    expect run_with(picture_in_press, "trials", "{hidden_trial} {two_trials}") == CommandResult {
+      ..printed([trials_header, "1,1000,2,6,400,ok,", "2,2000,2,6,300,ok,"]),
+      stderr: hidden_warning,
+    }
+
+    // An end can't hide a picture.
+    expect run_with(picture_in_press, "trials", "500,128 510,0 {two_trials}").stderr == ""
+  })
+}
+
+test "a block is warned of a hidden first trial only if no trial comes before it" with scenarios {
+  rows = "{hidden_trial} {two_trials}"
+  with_tool(() => {
+    expect run_with(picture_in_press, "trials --from 1000", rows).stderr == hidden_warning
+    expect run_with(picture_in_press, "trials --to 50", rows).stderr == hidden_warning
+    expect run_with(picture_in_press, "trials --from 1001", rows).stderr == ""
+  })
+}
+
+test "`match` warns of a hidden first trial too, but no row is free to be lost there"
+    with scenarios {
+  with_tool(() => {
+    scenarios.write_file("log.csv", "picture\n2\n2\n2\n")
+    matched = run_with(picture_in_press, "match log.csv", "{hidden_trial} {two_trials}")
+    expect matched.exit_code == 0 and matched.stderr == hidden_warning
+    expect rows_in(matched).map(line => line[6]) == List.filled(5, "uncertain")
+  })
+}
