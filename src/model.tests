@@ -1,9 +1,11 @@
 // Compares the decoder with a slow model, which tries every list of pulses a millisecond at a time.
 // The model is written from README.md's rules, and calls none of the decoder's code.
 import random
+import ./blocks { Block }
 import ./decoder { Decoding }
 import ./protocol { Protocol }
 import ./pulses { Pulse, Role }
+import ./report
 import ./search { Unreadable }
 import ./trials { Outcome }
 import ./wires { Change }
@@ -443,6 +445,7 @@ type Tally {
   beside_damage: Int = 0,
   ambiguous_by_dropout: Int = 0,
   damaged_worlds: Int = 0,
+  hidden_first_trials: Int = 0,
   unfinished_worlds: Int = 0,
 }
 
@@ -480,6 +483,22 @@ fn World.expect_agreement(self, patience: Size, edit tally: Tally) {
   expect best.any(pulses => {
     pulses.size == fewest and apart_from(isolated, pulses) == apart_from(isolated, recovered)
   })
+
+  // A warning is needed if every explanation has a trial before the first, and wrong if none has.
+  first_listed = trials.first().map(trial => trial[0].start) else @states.size
+  hiding = best.count(pulses => trials_in(pulses).any(trial => trial[0].start < first_listed))
+  is_warned = report.warnings_on_trials(Block.of(decoding)).any(warning => {
+    warning.starts_with("trials may be missing at the beginning")
+  })
+
+  if unreadable.any(burst => burst.start < first_listed) {
+    expect is_warned
+  } else if hiding == best.size {
+    expect is_warned
+    tally.hidden_first_trials += 1
+  } else if hiding == 0 {
+    expect not is_warned
+  }
 
   as_recorded = best.map(pulses => trials_in(pulses))
   var readings = copy as_recorded
@@ -531,7 +550,7 @@ test "the decoder agrees with a model that tries every explanation" {
   // The worlds have to reach each kind of answer.
   expect tally.timed > 200 and tally.ambiguous > 400 and tally.unreadable > 50
   expect tally.damaged_worlds > 100 and tally.beside_damage > 20 and tally.unfinished_worlds < 10
-  expect tally.ambiguous_by_dropout > 10
+  expect tally.ambiguous_by_dropout > 10 and tally.hidden_first_trials > 10
 }
 
 test "the decoder agrees with the model on whole sessions, with noise and unreadable wires" {
