@@ -86,8 +86,9 @@ all the explanations that have the fewest faults. A trial gets the first status 
 | `ok` | The reaction time runs from the picture's onset to the press's. |
 
 Unreadable wires may hold whole trials, which shifts the later trial numbers. If they come before
-the first trial, no row can say so, and `trials` warns of them on standard error. Its exit code is
-still 0.
+the first trial, no row can say so, and `trials` warns on standard error that "trials may be missing
+at the beginning". It does so too if every best explanation opens a trial under the presses or ends
+that are listed before the first trial. Its exit code is still 0.
 
 Some mistakes leave no trace on the wires. If a first press is wholly hidden under another pulse and
 a second is visible, the second is timed. Buttons that have wires of their own avoid that. Noise at
@@ -188,6 +189,9 @@ Unreadable wires are still mentioned, on standard error and with exit code 0:
   free there. The same goes for unreadable wires before the recording's first trial, if no trial
   comes before the block.
 - If any lie wholly before `--from` or after `--to`, one more warning says where the first begin.
+
+A trial that's hidden under markers before the first trial is warned of only if no trial comes
+before the block. It doesn't make a run of rows free.
 
 ## How a rehearsal is read
 Each sent trial has a row, with the number that it was sent as. A decoded trial that has just its

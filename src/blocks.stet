@@ -1,5 +1,6 @@
 // Takes the trials of one block out of a longer recording.
 import ./decoder { Decoding }
+import ./pulses { Pulse }
 import ./search { Unreadable }
 import ./trials { Trial }
 import ./wires { end_of_time }
@@ -13,6 +14,8 @@ pub type Block {
   pub readonly skipped: Size,
   // Unreadable wires that may hide trials just before these.
   pub readonly unreadable_before: Unreadable?,
+  // A hidden marker that may open a trial just before these.
+  pub readonly hidden_opening: Pulse?,
   // The first unreadable wires that are wholly outside the window.
   pub readonly unreadable_outside: Unreadable?,
 }
@@ -51,6 +54,7 @@ pub fn Block.of(decoding: Decoding, window: Window = Window {}) -> Block {
     trials: decoding.trials[first..end],
     skipped: first,
     unreadable_before: unreadable_just_before(decoding, first),
+    hidden_opening: if first == 0 { decoding.hidden_opening } else { none },
     unreadable_outside: decoding.unreadable.first_where(burst => {
       burst.end <= window.start or burst.start >= window.end
     }),

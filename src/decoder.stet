@@ -17,6 +17,8 @@ pub type Decoding {
   pub readonly glitches: List<Glitch>,
   pub readonly unreadable: List<Unreadable>,
   pub readonly trials: List<Trial>,
+  // A start or a picture that the search puts under an isolated pulse, before the first trial.
+  pub readonly hidden_opening: Pulse?,
 }
   claim recombine.are_in_order(@glitches) and search.are_in_order(@unreadable)
 
@@ -95,12 +97,21 @@ pub fn decode(
     noise_or_unreadable(protocol, spans, pulses, found.unreadable, glitch)
   }
 
+  listed = trials.assemble(protocol, split, pulses, found.explanations, found.unreadable)
   Decoding {
     glitches,
-    trials: trials.assemble(protocol, split, pulses, found.explanations, found.unreadable),
+    hidden_opening: opening_before(listed, simplest),
+    trials: listed,
     unreadable: found.unreadable,
     pulses,
   }
+}
+
+// Later on, a trial that only the search has would make a listed one ambiguous. Before the first,
+// there's none to mark.
+fn opening_before(listed: [Trial], searched: [Pulse]) -> Pulse? {
+  opening = try searched.first_where(pulse => pulse.role is :start | :picture)
+  if listed.first() is some(trial) and trial.start() <= opening.start { none } else { opening }
 }
 
 // Each isolated valid pulse is recovered whole, and no other pulse is on with it.

@@ -57,11 +57,15 @@ fn marker_cells(block: Block, at: Size) -> List<Text> {
   ["{block.number_of(at)}", "{trial.start()}", codes_of(trial, :picture), codes_of(trial, :button)]
 }
 
-// Unreadable wires that aren't in one of the block's trials have no row to be reported on.
+// Unreadable wires and hidden markers that aren't in one of the block's trials have no row to be
+// reported on.
 pub fn warnings_on_trials(block: Block) -> List<Text> {
   var warnings = List<Text>()
+  missing = "trials may be missing at the beginning"
   if block.unreadable_before is some(burst) {
-    warnings.push("trials may be missing at the beginning: {why_unreadable(burst)}")
+    warnings.push("{missing}: {why_unreadable(burst)}")
+  } else if block.hidden_opening is some(pulse) {
+    warnings.push("{missing}: {pulse} may be hidden under another marker")
   }
 
   if block.unreadable_outside is some(burst) {
