@@ -79,6 +79,9 @@ pub data Found {
 // change a trial's status, but can change which of several equally simple explanations is listed.
 pub const usual_patience = 50_000
 
+// However long a recording is, its explanations may keep only this many nodes.
+pub const usual_room = 2_000_000
+
 pub fn explain(protocol: Protocol, bursts: [Burst], patience: Size = usual_patience) -> Found {
   proved require are_apart(bursts)
   claim are_in_order(result.unreadable)
@@ -92,6 +95,7 @@ pub fn explain(protocol: Protocol, bursts: [Burst], patience: Size = usual_patie
   }
 
   claim every burst in bursts { is_accounted_for(burst, result.readable, result.unreadable) }
+  claim result.explanations.nodes.size <= usual_room
 
   var search = Search { protocol, order: Order.of(protocol), patience, lattice: Lattice.new() }
   var frontier = Frontier(), unreadable = List<Unreadable>()
