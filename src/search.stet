@@ -2,7 +2,7 @@
 //
 // It takes the candidate pulses in order, and tries each explanation so far with and without the
 // next one. Explanations that have the same future are merged, and only their best are kept.
-part search_proof, search_thinning
+part search_proof, search_sweep, search_thinning
 
 import ./bursts { Burst, Evidence, allows, are_apart, needs }
 import ./candidates { Budget, Candidate, Due, Puzzle, Trouble }
@@ -57,7 +57,8 @@ fn cover(edit due: Due, due_after: Due) {
 // The best explanations that reach a state, which all have the same number of faults.
 type Best { faults: Int, node: NodeId }
 
-type Frontier = Map<State, Best>
+// Between bursts, a state is just its progress.
+type Frontier = Map<Progress, Best>
 
 pub data Unreadable { start: Int, end: Int, trouble: Trouble }
 
@@ -99,7 +100,7 @@ pub fn explain(protocol: Protocol, bursts: [Burst], patience: Size = usual_patie
 
   var search = Search { protocol, order: Order.of(protocol), patience, lattice: Lattice.new() }
   var frontier = Frontier(), unreadable = List<Unreadable>()
-  frontier[State { progress: Progress {} }] = Best { faults: 0, node: lattice.no_pulses }
+  frontier[Progress {}] = Best { faults: 0, node: lattice.no_pulses }
 
   outlooks = outlook.after_each(protocol, bursts)
   for at, burst in bursts {
@@ -176,7 +177,7 @@ fn Search.try_burst(
   loop {
     var attempt = Attempt { limit }
     var after = @try_candidates(puzzle, before, edit attempt, edit budget)
-    if after.map((state, best) => best.faults + ahead.setback(state.progress)).min() is some(most) {
+    if after.map((progress, best) => best.faults + ahead.setback(progress)).min() is some(most) {
       if most <= limit or not attempt.has_met_limit {
         after.retain((_, best) => best.faults <= most)
         @readable = proof_only(@readable + burst.evidence)
@@ -215,43 +216,46 @@ fn Search.try_candidates(
   }
 
   spec goal = @goal(puzzle)
-  var frontier = Frontier()
-  for earlier, best in before {
-    invariant are_under_way(goal, @lattice.paths, frontier, onset(puzzle, 0))
+  var sweep = Sweep {}
+  for progress, best in before {
+    invariant are_under_way(goal, @lattice.paths, sweep, onset(puzzle, 0))
 
-    trail = puzzle.lookalikes.map(_ => Trail.new(earlier.progress))
-    state = State { progress: earlier.progress, due: puzzle.due(), trail }
+    trail = puzzle.lookalikes.map(_ => Trail.new(progress))
+    state = State { progress, due: puzzle.due(), trail }
     proof beginning(goal, @lattice.paths[best.node], state, onset(puzzle, 0))
-    frontier[state] = best
+    sweep.push(state, best)
   }
 
   var next_chance = 0
   for at, candidate in puzzle.candidates {
-    invariant are_under_way(goal, @lattice.paths, frontier, onset(puzzle, at))
+    invariant are_under_way(goal, @lattice.paths, sweep, onset(puzzle, at))
 
     now = candidate.pulse.start
     if now >= next_chance {
-      budget.spend(frontier.size)
-      frontier = @try_candidate(puzzle, candidate, frontier, edit attempt)
+      budget.spend(sweep.entries.size)
+      @try_candidate(puzzle, candidate, edit sweep, edit attempt)
       if puzzle.lookalikes is not none and puzzle.candidates.get(at + 1)?.pulse.start != now {
-        next_chance = thin(edit frontier, now, edit budget)
+        next_chance = thin(edit sweep, now, edit budget)
       }
+
+      sweep.forget_old_states()
     }
 
-    proof all_waiting(goal, @lattice.paths, frontier, now, onset(puzzle, at + 1))
+    proof all_waiting(goal, @lattice.paths, sweep, now, onset(puzzle, at + 1))
   }
 
   spec paths = @lattice.paths
   var covered = Frontier()
-  for earlier, best in frontier {
+  for Entry { id, best } in sweep.entries {
     invariant paths.is_prefix_of(@lattice.paths)
 
-    var state = copy earlier
+    var state = copy sweep.states.key_at(id)
+    spec earlier = state
     state.advance(puzzle, end_of_time)
     if state.due == candidates.nothing_due {
       proof advancing(goal, paths[best.node], earlier, state, end_of_time)
       proof finishing(goal, paths[best.node], state, end_of_time)
-      @offer(edit covered, State { progress: state.progress }, best)
+      @offer(edit covered, state.progress, best)
     }
   }
 
@@ -262,43 +266,41 @@ fn Search.try_candidate(
   edit self,
   puzzle: Puzzle,
   candidate: Candidate,
-  before: Frontier,
+  edit sweep: Sweep,
   edit attempt: Attempt,
-) -> Frontier {
+) {
   proved require candidate.is_fit(@protocol, puzzle.evidence)
-  proved require are_under_way(@goal(puzzle), @lattice.paths, before, candidate.pulse.start)
+  proved require are_under_way(@goal(puzzle), @lattice.paths, sweep, candidate.pulse.start)
   claim (old @lattice.paths).is_prefix_of(@lattice.paths)
-  claim are_under_way(@goal(puzzle), @lattice.paths, result, candidate.pulse.start)
+  claim are_under_way(@goal(puzzle), @lattice.paths, sweep, candidate.pulse.start)
 
   Candidate { pulse, earliest_end } = candidate
   spec goal = @goal(puzzle)
   spec paths = @lattice.paths
   due_after = puzzle.due_after(pulse.code, earliest_end)
 
-  var after = Frontier()
-  after.reserve(2 * before.size)
-  for earlier, best in before {
+  before = replace(edit sweep.entries, [])
+  sweep.entries.reserve(2 * before.size)
+  for earlier in before {
     invariant paths.is_prefix_of(@lattice.paths)
-    invariant are_under_way(goal, @lattice.paths, after, pulse.start)
+    invariant are_under_way(goal, @lattice.paths, sweep, pulse.start)
 
-    var state = earlier
-    state.advance(puzzle, pulse.start)
-    spec advanced = state
-    proof advancing(goal, paths[best.node], earlier, advanced, pulse.start)
-
-    // No later pulse can cover a wire that was due before this one.
-    if state.due.any(time => time < pulse.start) { continue }
-    @offer(edit after, state, best)
-
-    if pulse.role.is_exclusive() {
-      edit ongoing = if pulse.role == :start { state.start } else { state.picture }
-      if ongoing.earliest_end != 0 { continue }
-      ongoing = Ongoing { earliest_end, latest_end: pulse.end, code: pulse.code }
+    best = earlier.best
+    var id = earlier.id
+    if sweep.states.value_at(id).steady_until <= pulse.start {
+      id = sweep.advanced(id, puzzle, pulse.start) else continue
     }
 
-    step = @order.step(state.progress, pulse.role)
-    if puzzle.lookalikes is some(within) and state.trail is some(trail) {
-      state.trail = trail.after(pulse, step.opens_trial, within) else continue
+    @enter(edit sweep, Entry { id, best })
+
+    advanced = sweep.states.key_at(id)
+    if pulse.role == :start and advanced.start.earliest_end != 0 { continue }
+    if pulse.role == :picture and advanced.picture.earliest_end != 0 { continue }
+
+    step = @order.step(advanced.progress, pulse.role)
+    var trail = advanced.trail
+    if puzzle.lookalikes is some(within) and advanced.trail is some(so_far) {
+      trail = so_far.after(pulse, step.opens_trial, within) else continue
     }
 
     faults = best.faults + step.faults
@@ -307,30 +309,34 @@ fn Search.try_candidate(
       continue
     }
 
-    state.progress = step.next
+    var state = State { ..advanced, progress: step.next, trail }
+    if pulse.role.is_exclusive() {
+      edit ongoing = if pulse.role == :start { state.start } else { state.picture }
+      ongoing = Ongoing { earliest_end, latest_end: pulse.end, code: pulse.code }
+    }
+
     cover(edit state.due, due_after)
     proof taking(goal, paths[best.node], advanced, state, candidate)
 
     node = @lattice.add(:then(best.node, pulse, step.opens_trial))
-    @offer(edit after, state, Best { faults, node })
+    taken = sweep.id_of(state)
+    @enter(edit sweep, Entry { id: taken, best: Best { faults, node } })
   }
-
-  after
 }
 
-// Keeps the better of the offered explanations and those that the frontier has for this state.
-fn Search.offer(edit self, edit frontier: Frontier, state: State, offered: Best) {
+// Keeps the better of the offered explanations and those that the frontier has with this progress.
+fn Search.offer(edit self, edit frontier: Frontier, progress: Progress, offered: Best) {
   proved require offered.node < @lattice.paths.size
     and every _, best in frontier { best.node < @lattice.paths.size }
   claim (old @lattice.paths).is_prefix_of(@lattice.paths)
   claim every key, best in frontier {
     best.node < @lattice.paths.size
-      and ((key == state and @lattice.paths[best.node] == @lattice.paths[offered.node])
+      and ((key == progress and @lattice.paths[best.node] == @lattice.paths[offered.node])
         or ((old frontier).get(key) is some(was)
           and @lattice.paths[best.node] == @lattice.paths[was.node]))
   }
 
-  edit best = frontier.get_or_insert(state, offered)
+  edit best = frontier.get_or_insert(progress, offered)
   best = @better(best, offered)
 }
 
@@ -356,10 +362,10 @@ fn Search.after_losing_track(edit self, before: Frontier) -> Frontier {
   claim @explains_all(result)
 
   var after = Frontier()
-  for state, best in before {
+  for progress, best in before {
     invariant (old @lattice.paths).is_prefix_of(@lattice.paths) and @explains_all(after)
 
-    @offer(edit after, State { progress: state.progress.after_unreadable_wires() }, best)
+    @offer(edit after, progress.after_unreadable_wires(), best)
   }
 
   after
@@ -386,14 +392,14 @@ fn Search.finish(take self, frontier: Frontier) -> Explanations {
   claim is_explanation(old @protocol, old @readable, result.path())
 
   var search = self, overall: Best? = none
-  for state, best in frontier {
+  for progress, best in frontier {
     invariant (old @lattice.paths).is_prefix_of(search.lattice.paths)
     invariant if overall is some(so_far) {
       so_far.node < search.lattice.paths.size
         and is_explanation(old @protocol, old @readable, search.lattice.paths[so_far.node])
     }
 
-    finished = Best { ..best, faults: best.faults + search.order.faults_at_finish(state.progress) }
+    finished = Best { ..best, faults: best.faults + search.order.faults_at_finish(progress) }
     overall = search.better(overall else finished, finished)
   }
 

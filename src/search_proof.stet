@@ -41,9 +41,11 @@ spec fn onset(puzzle: Puzzle, at: Int) -> Int {
 }
 
 // This is what holds within a burst, when the next pulse begins at `now` or later.
-spec fn are_under_way(goal: Goal, paths: [List<Pulse>], frontier: Frontier, now: Int) -> Bool {
-  every state, best in frontier {
-    best.node < paths.size and is_under_way(goal, paths[best.node], state, now)
+spec fn are_under_way(goal: Goal, paths: [List<Pulse>], sweep: Sweep, now: Int) -> Bool {
+  every entry in sweep.entries {
+    entry.id < sweep.states.size
+      and entry.best.node < paths.size
+      and is_under_way(goal, paths[entry.best.node], sweep.states.keys()[entry.id], now)
   }
 }
 
@@ -145,9 +147,9 @@ proof fn beginning(goal: Goal, pulses: [Pulse], state: State, now: Int) {
   claim is_under_way(goal, pulses, state, now)
 }
 
-proof fn all_waiting(goal: Goal, paths: [List<Pulse>], frontier: Frontier, now: Int, later: Int) {
-  require are_under_way(goal, paths, frontier, now) and now <= later
-  claim are_under_way(goal, paths, frontier, later)
+proof fn all_waiting(goal: Goal, paths: [List<Pulse>], sweep: Sweep, now: Int, later: Int) {
+  require are_under_way(goal, paths, sweep, now) and now <= later
+  claim are_under_way(goal, paths, sweep, later)
 }
 
 proof fn advancing(goal: Goal, pulses: [Pulse], before: State, after: State, now: Int) {

@@ -1,19 +1,21 @@
 // Within an isolated pulse, drops the explanations that can't change the answer.
 part of search
 
-type Contender { state: State, trail: Trail, faults: Int }
+type Contender { id: StateId, state: State, trail: Trail, faults: Int }
 
 // This is called once all the candidates that begin at `now` have been tried. It returns the next
 // time at which one is worth trying.
-fn thin(edit frontier: Frontier, now: Int, edit budget: Budget) -> Int {
-  claim every state, best in frontier { (old frontier).get(state) == best }
+fn thin(edit sweep: Sweep, now: Int, edit budget: Budget) -> Int {
+  claim identical(sweep.states, old sweep.states)
+  claim every entry in sweep.entries { (old sweep.entries).has(entry) }
 
-  var contenders = frontier.map((state, best) => {
+  var contenders = sweep.entries.map(entry => {
+    state = sweep.states.key_at(entry.id)
     trail = state.trail else panic("each explanation of an isolated pulse has a trail")
-    Contender { state, trail, faults: best.faults }
+    Contender { id: entry.id, state, trail, faults: entry.best.faults }
   })
 
-  // Of two that could replace each other, the older one stays, so that the frontier comes to rest.
+  // Of two that could replace each other, the older one stays, so that the sweep comes to rest.
   contenders.sort_by_int(contender => contender.trail.last_onset)
 
   var kept = List<Contender>()
@@ -24,8 +26,8 @@ fn thin(edit frontier: Frontier, now: Int, edit budget: Budget) -> Int {
     kept.push(contender)
   }
 
-  states = Set.of(kept.map(contender => contender.state))
-  frontier.retain((state, _) => states.has(state))
+  ids = Set.of(kept.map(contender => contender.id))
+  sweep.entries.retain(entry => ids.has(entry.id))
   kept.map(contender => contender.next_chance(now)).min() else end_of_time
 }
 
