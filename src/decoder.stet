@@ -84,7 +84,7 @@ pub fn decode(
 
   split = bursts.bursts_of(protocol, spans)
   found = search.explain(protocol, split, patience)
-  simplest = found.explanations.simplest()
+  simplest = found.explanations.simplest
   proof search_gives_a_reading(protocol, spans, split, found.readable, found.unreadable, simplest)
 
   pulses = keeping_isolated(protocol, spans, simplest)

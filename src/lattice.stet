@@ -53,18 +53,21 @@ pub fn Lattice.roll_back(edit self, size: Size) {
   @paths = proof_only(@paths[..size])
 }
 
-// Drops the nodes that the roots don't need, and returns the roots' new ids.
-pub fn Lattice.keep_only(edit self, roots: [NodeId]) -> List<NodeId> {
+// Drops all but the simplest explanation of each root, and returns the roots' new ids.
+pub fn Lattice.keep_simplest(edit self, roots: [NodeId]) -> List<NodeId> {
   claim result.size == roots.size
   claim every at, root in roots {
     root < old @paths.size and result[at] < @paths.size and @paths[result[at]] == (old @paths)[root]
   }
 
-  claim if roots.size == 1 { result[0] == @paths.size - 1 }
+  stand_ins = @stand_ins()
+  var is_needed = List.filled(@nodes.size, false)
+  for root in roots { is_needed[stand_ins[root]] = true }
+  for id, node in reverse @nodes {
+    if is_needed[id] and node is :then(before, _, _) { is_needed[stand_ins[before]] = true }
+  }
 
-  is_needed = needed_by(@nodes, roots)
-  var kept = Lattice { nodes: [], paths: proof_only([]) }
-  var new_ids = List.filled(@nodes.size, no_pulses)
+  var kept = Lattice.new(), new_ids = List.filled(@nodes.size, no_pulses)
   for id, node in @nodes {
     invariant every done in 0..id {
       if is_needed[done] {
@@ -72,84 +75,52 @@ pub fn Lattice.keep_only(edit self, roots: [NodeId]) -> List<NodeId> {
       }
     }
 
-    invariant if roots.size == 1 and roots[0] < id { new_ids[roots[0]] == kept.paths.size - 1 }
-
-    if not is_needed[id] { continue }
-    new_ids[id] = kept.add(match node {
-      :nothing => :nothing
-      :then(before, pulse, opens_trial) => :then(new_ids[before], pulse, opens_trial)
-      :either(a, b) => :either(new_ids[a], new_ids[b])
-    })
+    if is_needed[id] and node is :then(before, pulse, opens_trial) {
+      new_ids[id] = kept.add(:then(new_ids[stand_ins[before]], pulse, opens_trial))
+    }
   }
 
   self = kept
-  roots.map(root => new_ids[root])
+  roots.map(root => new_ids[stand_ins[root]])
 }
 
-// Marks the roots, and every node that one of them refers to, however indirectly.
-fn needed_by(nodes: [Node], roots: [NodeId]) -> List<Bool> {
-  proved require every id, node in nodes { is_linked(node, id) }
-  claim result.size == nodes.size and every root in roots { root < nodes.size and result[root] }
-  claim every id, node in nodes {
-    if result[id] {
-      has_parts(node, result) and any root in roots { id <= root }
+// For each node, returns one that isn't a fork, and that has the same simplest explanation.
+fn Lattice.stand_ins(self) -> List<NodeId> {
+  claim result.size == @nodes.size and every id, other in result {
+    other <= id and @nodes[other] is not :either(_, _) and @paths[other] == @paths[id]
+  }
+
+  var fewest = List<Int>(), stand_ins = List<NodeId>()
+  for id, node in @nodes {
+    invariant fewest.size == id and every done in 0..id { fewest[done] == @paths[done].size }
+
+    (count, stand_in) = match node {
+      :nothing => (0, id)
+      :then(before, _, _) => (fewest[before] + 1, id)
+      :either(a, b) if fewest[a] <= fewest[b] => (fewest[a], stand_ins[a])
+      :either(_, b) => (fewest[b], stand_ins[b])
     }
+
+    fewest.push(count)
+    stand_ins.push(stand_in)
   }
 
-  var is_needed = List.filled(nodes.size, false)
-  for root in roots { is_needed[root] = true }
-  for id, node in reverse nodes {
-    if not is_needed[id] { continue }
-    match node {
-      :nothing => {}
-      :then(before, _, _) => is_needed[before] = true
-      :either(a, b) => {
-        is_needed[a] = true
-        is_needed[b] = true
-      }
-    }
-  }
-
-  is_needed
+  stand_ins
 }
 
-// A finished lattice. Its last node stands for all the explanations, and needs every other node.
-pub type Explanations { pub readonly nodes: List<Node>, paths: ProofOnly<List<List<Pulse>>> }
-  claim @nodes.size > 0 and are_paths(@nodes, @paths)
+// Returns the root's explanation that has the fewest pulses, each of which is as long as it can be.
+pub fn Lattice.simplest(self, root: NodeId) -> List<Pulse> {
+  require root < @nodes.size
+  claim result == @paths[root]
 
-// What `simplest` returns.
-pub spec fn Explanations.path(self) -> [Pulse] { @paths[@nodes.size - 1] }
-
-pub fn Lattice.finish(take self, root: NodeId) -> Explanations {
-  claim root < old @paths.size and result.path() == (old @paths)[root]
-
-  var lattice = self
-  _ = lattice.keep_only([root])
-  Explanations { paths: lattice.paths, nodes: take lattice.nodes }
-}
-
-// Returns an explanation that has the fewest pulses, each of which is as long as it can be.
-pub fn Explanations.simplest(self) -> List<Pulse> {
-  claim result == @path()
-
-  var fewest = List<Int>()
-  for at, node in @nodes {
-    invariant fewest.size == at and every done in 0..at { fewest[done] == @paths[done].size }
-
-    fewest.push(match node {
-      :nothing => 0
-      :then(before, _, _) => fewest[before] + 1
-      :either(a, b) => min(fewest[a], fewest[b])
-    })
-  }
-
-  var backward = List<Pulse>(), id = @nodes.size - 1
+  stand_ins = @stand_ins()
+  var backward = List<Pulse>(), id = root
   var next_start = end_of_time, next_picture = end_of_time
   loop {
-    invariant 0 <= id < @nodes.size and @path().size == @paths[id].size + backward.size
-    invariant every at, pulse in backward { pulse == @path()[@path().size - 1 - at] }
+    invariant 0 <= id < @nodes.size and @paths[root].size == @paths[id].size + backward.size
+    invariant every at, pulse in backward { pulse == @paths[root][@paths[root].size - 1 - at] }
     invariant every at, pulse in @paths[id] {
-      @path()[at] == match pulse.role {
+      @paths[root][at] == match pulse.role {
         :start => ended_by(pulse, next_start)
         :picture => ended_by(pulse, next_picture)
         :button | :end => pulse
@@ -168,7 +139,7 @@ pub fn Explanations.simplest(self) -> List<Pulse> {
         backward.push(Pulse { ..pulse, end })
         id = before
       }
-      :either(a, b) => id = if fewest[a] <= fewest[b] { a } else { b }
+      :either(_, _) => id = stand_ins[id]
     }
   }
 }

@@ -1,6 +1,6 @@
 fn press(start: u8) -> Pulse { Pulse { role: :button, code: 1, start, end: Int(start) + 1 } }
 
-test "the simplest explanation has the fewest pulses, and unused nodes are dropped" {
+test "the simplest explanation has the fewest pulses, and the other nodes can be dropped" {
   var lattice = Lattice.new()
   one = lattice.add(:then(no_pulses, press(1), false))
   _ = lattice.add(:then(one, press(2), false))
@@ -8,7 +8,8 @@ test "the simplest explanation has the fewest pulses, and unused nodes are dropp
   both = lattice.add(if each(true, false) { :either(one, two) } else { :either(two, one) })
   root = lattice.add(:then(both, press(4), false))
 
-  explanations = lattice.finish(root)
-  expect explanations.simplest() == [press(1), press(4)]
-  expect explanations.nodes.size == 5
+  expect lattice.simplest(root) == [press(1), press(4)]
+  kept = lattice.keep_simplest([root, two])
+  expect kept.map(id => lattice.simplest(id)) == [[press(1), press(4)], [press(1), press(3)]]
+  expect lattice.nodes.size == 4
 }

@@ -1,5 +1,5 @@
 // What the lattice's claims say. A node's path is the simplest of its explanations. The code only
-// works out the last node's, but the proofs follow them all.
+// works out one node's, but the proofs follow them all.
 part of lattice
 
 spec fn are_paths(nodes: [Node], paths: [List<Pulse>]) -> Bool {
@@ -34,12 +34,4 @@ pub spec fn cut_short(pulse: Pulse, next: Pulse) -> Pulse {
 
 spec fn ended_by(pulse: Pulse, time: Int) -> Pulse {
   Pulse { ..pulse, end: min(pulse.end, max(time, pulse.start + 1)) }
-}
-
-spec fn has_parts(node: Node, is_needed: [Bool]) -> Bool {
-  is_linked(node, is_needed.size) and match node {
-    :nothing => true
-    :then(before, _, _) => is_needed[before]
-    :either(a, b) => is_needed[a] and is_needed[b]
-  }
 }

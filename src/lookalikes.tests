@@ -83,7 +83,7 @@ test "the shortcuts change no trial's status, nor the fewest pulses that an expl
     found = patiences.map(
       patience => search.explain(protocol, bursts.bursts_of(protocol, spans), patience)
     )
-    expect found[0].explanations.simplest().size == found[1].explanations.simplest().size
+    expect found[0].explanations.simplest.size == found[1].explanations.simplest.size
 
     decoded = patiences.map(patience => decoder.decode(protocol, spans, patience).trials)
     for at, trial in decoded[1] {

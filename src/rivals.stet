@@ -3,8 +3,9 @@
 // In one explanation, a trial holds the stretch from its first pulse up to the next trial's. So
 // each explanation has just one trial at any place, and a trial is certain if they all have it at
 // the place where it begins.
-import ./lattice { Explanations }
+import ./pieces { Ends, Piece }
 import ./pulses { Place, Pulse }
+import ./search { Explanations }
 
 // A trial's pulses so far. Drafts with the same pulses have the same id.
 type DraftId = Size
@@ -15,12 +16,17 @@ const no_trial: DraftId = 0
 
 type Drafts {
   all: List<Draft> = [Draft { first: (-1, 0, 0), last: none }],
-  ids: Map<(DraftId, Place), DraftId> = Map(),
+  // The listed trials' drafts come first in `all`, and are kept for good. The others come and go.
+  listed: Map<(DraftId, Place), DraftId> = Map(),
+  others: Map<(DraftId, Place), DraftId> = Map(),
   lost_openings: [Int],
 }
 
 fn Drafts.extended(edit self, before: DraftId, pulse: Pulse) -> DraftId {
-  id = @ids.get_or_insert((before, pulse.place()), @all.size)
+  key = (before, pulse.place())
+  if before <= @listed.size and @listed.get(key) is some(id) { return id }
+
+  id = @others.get_or_insert(key, @all.size)
   if id == @all.size {
     first = if before == no_trial { pulse.place() } else { @all[before].first }
     @all.push(Draft { first, last: (before, pulse) })
@@ -62,29 +68,75 @@ fn Drafts.earliest(self, a: Open, b: Open) -> Open {
   [ids[0], ids.first_where(id => id != ids[0]) else ids[0]]
 }
 
-// A draft that some explanation has as a whole trial, until the next trial begins or for good.
-type Holding { draft: DraftId, until: Place? }
+// Forgets the drafts that are neither listed nor open, and gives the open ones their new ids. They
+// keep their order, since that decides which one a note names.
+fn Drafts.keep_only(edit self, edit open: List<Open>) {
+  kept = Set.of(open.flat_map(pair => [pair[0], pair[1]])).keys().sorted()
+  contents = kept.map(draft => @pulses_of(draft))
+  @all.truncate(@listed.size + 1)
+  @others.clear()
 
-fn holdings_of(explanations: Explanations, edit drafts: Drafts) -> List<Holding> {
-  var open = List<Open>(), holdings = List<Holding>()
-  for node in explanations.nodes {
-    open.push(match node {
-      :nothing => [no_trial, no_trial]
-      :either(a, b) => drafts.earliest(open[a], open[b])
+  var new_ids = Map<DraftId, DraftId>()
+  for at, draft in kept { new_ids[draft] = @id_of(contents[at]) }
+  for edit pair in open { pair = [new_ids[pair[0]], new_ids[pair[1]]] }
+}
+
+// Follows the explanations one piece at a time, and notes the first rival that each trial meets.
+type Tracker {
+  drafts: Drafts,
+  ids: List<DraftId>,
+  firsts: List<Place>,
+  rivals: List<List<Pulse>?>,
+  // What's open at each exit of the latest piece.
+  open: List<Open> = [[no_trial, no_trial]],
+}
+
+fn Tracker.new(trials: [List<Pulse>], lost_openings: [Int]) -> Tracker {
+  var drafts = Drafts { lost_openings }
+  ids = trials.map(trial => drafts.id_of(trial))
+  drafts.listed = replace(edit drafts.others, Map())
+  firsts = trials.map(trial => trial[0].place())
+  Tracker { drafts, ids, firsts, rivals: List.filled(trials.size, none) }
+}
+
+fn Tracker.follow(edit self, piece: Piece, used: Ends) {
+  is_needed = piece.needed_by(used)
+  var open = List<Open>.filled(piece.nodes.size, [no_trial, no_trial])
+  for id, node in piece.nodes {
+    if not is_needed[id] { continue }
+    open[id] = match node {
+      :nothing => @open[id]
+      :either(a, b) => @drafts.earliest(open[a], open[b])
       :then(before, pulse, true) => {
-        for draft in open[before] { holdings.push(Holding { draft, until: pulse.place() }) }
-        opened = drafts.extended(no_trial, pulse)
+        for draft in open[before] { @meet(draft, until: pulse.place()) }
+        opened = @drafts.extended(no_trial, pulse)
         [opened, opened]
       }
       :then(before, pulse, false) => [
-        drafts.continued(open[before][0], pulse),
-        drafts.continued(open[before][1], pulse),
+        @drafts.continued(open[before][0], pulse),
+        @drafts.continued(open[before][1], pulse),
       ]
-    })
+    }
   }
 
-  for draft in open[open.size - 1] { holdings.push(Holding { draft, until: none }) }
-  holdings
+  @open = piece.exits.map(exit => open[exit])
+  @drafts.keep_only(edit @open)
+}
+
+// Some explanation has this draft as a whole trial, until the next trial begins or for good.
+fn Tracker.meet(edit self, draft: DraftId, until: Place?) {
+  from = @firsts.partition_point(first => first < @drafts.all[draft].first)
+  for at in from..@firsts.size {
+    if until is some(next_trial) and @firsts[at] >= next_trial { break }
+    if @ids[at] != draft and @rivals[at] is none { @rivals[at] = @drafts.pulses_of(draft) }
+  }
+}
+
+// The last piece has just one exit.
+fn Tracker.finish(take self) -> List<List<Pulse>?> {
+  var tracker = self
+  for draft in copy tracker.open[0] { tracker.meet(draft, until: none) }
+  take tracker.rivals
 }
 
 // For each trial, returns what some explanation has in its place, or none if they all have the
@@ -96,18 +148,7 @@ pub fn rivals_of(
   explanations: Explanations,
   lost_openings: [Int] = [],
 ) -> List<List<Pulse>?> {
-  var drafts = Drafts { lost_openings }
-  ids = trials.map(trial => drafts.id_of(trial))
-  firsts = trials.map(trial => trial[0].place())
-
-  var rivals = List<List<Pulse>?>.filled(trials.size, none)
-  for Holding { draft, until } in holdings_of(explanations, edit drafts) {
-    from = firsts.partition_point(first => first < drafts.all[draft].first)
-    for at in from..trials.size {
-      if until is some(next_trial) and firsts[at] >= next_trial { break }
-      if ids[at] != draft and rivals[at] is none { rivals[at] = drafts.pulses_of(draft) }
-    }
-  }
-
-  rivals
+  var tracker = Tracker.new(trials, lost_openings)
+  explanations.each_piece((piece, used) => tracker.follow(piece, used))
+  tracker.finish()
 }

@@ -15,12 +15,28 @@ fn trials_of(choices: [Choice]) -> List<List<Pulse>> {
   trials
 }
 
+fn rivals_in(trials: [List<Pulse>], cut: [Piece]) -> List<List<Pulse>?> {
+  var tracker = Tracker.new(trials, [])
+  for piece in cut { tracker.follow(piece, Ends.only(0)) }
+  tracker.finish()
+}
+
 // At each of up to six times, the explanations make either of two choices.
 type Forks = List<(Choice, Choice)> where it.size <= 6
 
-test "a trial has a rival just when some explanation lacks it" (forks: Forks, asked: [Choice; 6]) {
+test "a trial has a rival just when some explanation lacks it, wherever the pieces are cut" (
+  forks: Forks,
+  asked: [Choice; 6],
+  is_cut: [Bool; 6],
+) {
   var built = Lattice.new(), root = lattice.no_pulses, listed: List<List<Choice>> = [[]]
+  var cut = List<Piece>(), entry = root
   for time, (a, b) in forks {
+    if is_cut[time] {
+      cut.push(Piece.of(built, entry + 1, [entry], [root]))
+      entry = root
+    }
+
     sides = [a, b].map(choice => {
       if choice == :skips { root } else { built.add(:then(root, pulse_at(time), choice == :opens)) }
     })
@@ -29,10 +45,12 @@ test "a trial has a rival just when some explanation lacks it" (forks: Forks, as
     listed = listed.map(before => before + [a]) + listed.map(before => before + [b])
   }
 
-  explanations = built.finish(root)
+  cut.push(Piece.of(built, entry + 1, [entry], [root]))
+  whole = Piece.of(built, 1, [lattice.no_pulses], [root])
   readings = listed.map(choices => trials_of(choices))
   for trials in [readings[0], trials_of(asked)] {
-    for at, found in rivals_of(trials, explanations) {
+    expect rivals_in(trials, cut) == rivals_in(trials, [whole])
+    for at, found in rivals_in(trials, cut) {
       expect (found is none) == readings.all(reading => reading.has(trials[at]))
       if found is some(rival) and not rival.is_empty() {
         expect rival != trials[at] and readings.any(reading => reading.has(rival))

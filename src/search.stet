@@ -2,15 +2,16 @@
 //
 // It takes the candidate pulses in order, and tries each explanation so far with and without the
 // next one. Explanations that have the same future are merged, and only their best are kept.
-part search_proof, search_sweep, search_thinning
+part search_legs, search_proof, search_sweep, search_thinning
 
 import ./bursts { Burst, Evidence, allows, are_apart, needs }
 import ./candidates { Budget, Candidate, Due, Puzzle, Trouble }
 import ./explanation { are_possible, drives, is_explanation }
-import ./lattice { Explanations, Lattice, NodeId, followed_by }
+import ./lattice { Lattice, NodeId, followed_by }
 import ./lookalikes { Lookalikes, Trail }
 import ./order { Order, Progress }
 import ./outlook { Outlook }
+import ./pieces { Ends, Piece }
 import ./protocol { Protocol }
 import ./pulses { Pulse, Role }
 import ./wires { end_of_time, is_high }
@@ -90,18 +91,19 @@ pub fn explain(protocol: Protocol, bursts: [Burst], patience: Size = usual_patie
     any burst in bursts { is_all_of(lost, burst) }
   }
 
-  claim is_explanation(protocol, result.readable, result.explanations.path())
+  claim is_explanation(protocol, result.readable, result.explanations.simplest)
   claim every state in result.readable {
     any burst in bursts { burst.evidence.has(state) }
   }
 
   claim every burst in bursts { is_accounted_for(burst, result.readable, result.unreadable) }
-  claim result.explanations.nodes.size <= usual_room
+  claim result.explanations.legs.sum(leg => leg.piece.nodes.size) <= usual_room
 
   var search = Search { protocol, order: Order.of(protocol), patience, lattice: Lattice.new() }
   var frontier = Frontier(), unreadable = List<Unreadable>()
   frontier[Progress {}] = Best { faults: 0, node: lattice.no_pulses }
 
+  var outset = Outset { frontier, first_node: search.lattice.nodes.size }
   outlooks = outlook.after_each(protocol, bursts)
   for at, burst in bursts {
     // Every explanation in the frontier accounts for all the readable bursts so far.
@@ -120,10 +122,18 @@ pub fn explain(protocol: Protocol, bursts: [Burst], patience: Size = usual_patie
       search.after_losing_track(frontier)
     }
 
-    search.collect_garbage(edit frontier)
+    // Ending a leg goes over the whole lattice, so it waits until that has doubled.
+    if search.lattice.nodes.size > 2 * outset.first_node {
+      search.set_aside(outset, nodes_of(frontier))
+      search.keep_simplest(edit frontier)
+      outset = Outset { frontier, first_node: search.lattice.nodes.size }
+    }
   }
 
-  Found { readable: search.readable, explanations: search.finish(frontier), unreadable }
+  root = search.finish(frontier)
+  search.set_aside(outset, [root])
+  explanations = Explanations { simplest: search.lattice.simplest(root), legs: take search.legs }
+  Found { readable: search.readable, explanations, unreadable }
 }
 
 // For the proofs, `readable` has the states of the bursts that have been explained so far.
@@ -132,7 +142,7 @@ type Search {
   order: Order,
   patience: Size,
   lattice: Lattice,
-  nodes_last_kept: Size = 0,
+  legs: List<Leg> = [],
   readable: ProofOnly<List<Evidence>> = proof_only([]),
 }
 
@@ -371,38 +381,34 @@ fn Search.after_losing_track(edit self, before: Frontier) -> Frontier {
   after
 }
 
-// Most nodes belong to explanations that have since been dropped.
-fn Search.collect_garbage(edit self, edit frontier: Frontier) {
+fn Search.keep_simplest(edit self, edit frontier: Frontier) {
   proved require @explains_all(frontier)
   claim @explains_all(frontier)
 
-  if @lattice.nodes.size <= 2 * @nodes_last_kept { return }
-
   entries = replace(edit frontier, Frontier()).entry_list()
-  nodes = @lattice.keep_only(entries.map(entry => entry.value.node))
+  nodes = @lattice.keep_simplest(entries.map(entry => entry.value.node))
   for at, entry in entries {
     frontier[entry.key] = Best { ..entry.value, node: nodes[at] }
   }
-
-  @nodes_last_kept = @lattice.nodes.size
 }
 
-fn Search.finish(take self, frontier: Frontier) -> Explanations {
+// Returns the node that stands for all the best explanations of the whole recording.
+fn Search.finish(edit self, frontier: Frontier) -> NodeId {
   proved require @explains_all(frontier)
-  claim is_explanation(old @protocol, old @readable, result.path())
+  claim result < @lattice.paths.size
+    and is_explanation(@protocol, @readable, @lattice.paths[result])
 
-  var search = self, overall: Best? = none
+  var overall: Best? = none
   for progress, best in frontier {
-    invariant (old @lattice.paths).is_prefix_of(search.lattice.paths)
+    invariant (old @lattice.paths).is_prefix_of(@lattice.paths)
     invariant if overall is some(so_far) {
-      so_far.node < search.lattice.paths.size
-        and is_explanation(old @protocol, old @readable, search.lattice.paths[so_far.node])
+      so_far.node < @lattice.paths.size
+        and is_explanation(@protocol, @readable, @lattice.paths[so_far.node])
     }
 
-    finished = Best { ..best, faults: best.faults + search.order.faults_at_finish(progress) }
-    overall = search.better(overall else finished, finished)
+    finished = Best { ..best, faults: best.faults + @order.faults_at_finish(progress) }
+    overall = @better(overall else finished, finished)
   }
 
-  root = overall?.node else panic("some explanation has reached the end")
-  (take search.lattice).finish(root)
+  overall?.node else panic("some explanation has reached the end")
 }

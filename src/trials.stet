@@ -3,12 +3,11 @@ part trial_rules
 
 import ./bursts { Burst }
 import ./dropouts
-import ./lattice { Explanations }
 import ./order { Order, Progress }
 import ./protocol { Protocol }
 import ./pulses { Pulse, Role }
 import ./rivals
-import ./search { Unreadable }
+import ./search { Explanations, Unreadable }
 import ./wires
 
 // A press that begins with the picture is ranked before it, so it's never a reaction.

@@ -1,0 +1,77 @@
+// A stretch of a lattice that stands by itself, so that the whole needn't be held at once.
+import ./lattice { Lattice, Node, NodeId }
+
+// The first nodes are the entries, which are each `nothing`. They stand for the previous piece's
+// exits, in order, or for the one explanation that has no pulses.
+pub type Piece { pub readonly nodes: List<Node>, pub readonly exits: List<NodeId> }
+
+// Some of a piece's entries, or of its exits, by position. There's at most one for each `Progress`.
+pub type Ends { bits: u16 }
+
+pub fn Ends.empty() -> Ends { Ends { bits: 0 } }
+pub fn Ends.only(at: Int) -> Ends { Ends { bits: u16(1 << at) } }
+pub fn Ends.union(self, other: Ends) -> Ends { Ends { bits: @bits | other.bits } }
+pub fn Ends.has(self, at: Int) -> Bool { (@bits & Ends.only(at).bits) != 0 }
+
+// Copies the nodes from `first` on that the exits need. The only earlier ones that those refer to
+// have to be the entries.
+pub fn Piece.of(whole: Lattice, first: NodeId, entries: [NodeId], exits: [NodeId]) -> Piece {
+  is_needed = needed_nodes(whole.nodes, exits)
+  var nodes = List<Node>.filled(entries.size, :nothing)
+  var new_ids = List.filled(whole.nodes.size, lattice.no_pulses)
+  for at, entry in entries { new_ids[entry] = at }
+  for id in first..whole.nodes.size {
+    if not is_needed[id] { continue }
+    new_ids[id] = nodes.size
+    nodes.push(match whole.nodes[id] {
+      :nothing => :nothing
+      :then(before, pulse, opens_trial) => :then(new_ids[before], pulse, opens_trial)
+      :either(a, b) => :either(new_ids[a], new_ids[b])
+    })
+  }
+
+  Piece { nodes, exits: exits.map(exit => new_ids[exit]) }
+}
+
+// For each exit, returns the entries that it can be reached from.
+pub fn Piece.sources(self) -> List<Ends> {
+  var sources = List<Ends>()
+  for id, node in @nodes {
+    sources.push(match node {
+      :nothing => Ends.only(id)
+      :then(before, _, _) => sources[before]
+      :either(a, b) => sources[a].union(sources[b])
+    })
+  }
+
+  @exits.map(exit => sources[exit])
+}
+
+// Marks the nodes that lead to one of these exits.
+pub fn Piece.needed_by(self, used: Ends) -> List<Bool> {
+  var roots = List<NodeId>()
+  for at, exit in @exits {
+    if used.has(at) { roots.push(exit) }
+  }
+
+  needed_nodes(@nodes, roots)
+}
+
+// Marks the roots, and every node that one of them refers to, however indirectly.
+fn needed_nodes(nodes: [Node], roots: [NodeId]) -> List<Bool> {
+  var is_needed = List.filled(nodes.size, false)
+  for root in roots { is_needed[root] = true }
+  for id, node in reverse nodes {
+    if not is_needed[id] { continue }
+    match node {
+      :nothing => {}
+      :then(before, _, _) => is_needed[before] = true
+      :either(a, b) => {
+        is_needed[a] = true
+        is_needed[b] = true
+      }
+    }
+  }
+
+  is_needed
+}
