@@ -80,9 +80,8 @@ test "the shortcuts change no trial's status, nor the fewest pulses that an expl
     protocol = random_protocol(edit rng)
     spans = recorded(random_changes(protocol, edit rng))
     patiences: [Size; 2] = [0, 1_000_000_000]
-    found = patiences.map(
-      patience => search.explain(protocol, bursts.bursts_of(protocol, spans), patience)
-    )
+    split = bursts.bursts_of(protocol, spans)
+    found = patiences.map(patience => search.explain(protocol, split, patience))
     expect found[0].explanations.simplest.size == found[1].explanations.simplest.size
 
     decoded = patiences.map(patience => decoder.decode(protocol, spans, patience).trials)

@@ -2,13 +2,15 @@
 // The model is written from README.md's rules, and calls none of the decoder's code.
 import random
 import ./blocks { Block }
+import ./bursts
 import ./decoder { Decoding }
 import ./protocol { Protocol }
 import ./pulses { Pulse, Role }
 import ./report
+import ./rivals
 import ./search { Unreadable }
 import ./trials { Outcome }
-import ./wires { Change }
+import ./wires { Change, Span }
 
 data Kind { role: Role, code: u8, shortest: Int, longest: Int }
 data Sent { role: Role, code: u8, start: Int }
@@ -394,18 +396,22 @@ fn World.plain_outcome(self, trial: [Sent]) -> Outcome {
   :timed(trial[press].start - trial[press - 1].start)
 }
 
-fn World.decoded(self, patience: Size) -> Decoding {
+fn World.protocol(self) -> Protocol {
   var text = "glitch {@glitch}\n"
   for kind in @kinds {
     text.add("{kind.role.name} {kind.code} {kind.shortest}-{kind.longest}\n")
   }
 
+  Protocol.read(text)
+}
+
+fn World.spans(self) -> List<Span> {
   var changes = List<Change>()
   for time, state in @states {
     if state != @state(time - 1) { changes.push(Change { time: wires.Time(time), state }) }
   }
 
-  decoder.decode(Protocol.read(text), wires.spans_of(changes), patience)
+  wires.spans_of(changes)
 }
 
 fn as_sent(recovered: [Pulse]) -> List<Sent> {
@@ -450,7 +456,7 @@ type Tally {
 }
 
 fn World.expect_agreement(self, patience: Size, edit tally: Tally) {
-  decoding = @decoded(patience)
+  decoding = decoder.decode(@protocol(), @spans(), patience)
   recovered = as_sent(decoding.pulses)
   isolated = @isolated()
   for (pulse, end) in isolated {
@@ -572,6 +578,26 @@ test "the decoder agrees with the model on sessions whose wires drop out one by 
   }
 
   expect tally.timed > 1500 and tally.ambiguous_by_dropout > 150 and tally.unfinished_worlds < 100
+}
+
+// These worlds are small, so their legs are only searched again if there's little or no room.
+test "each trial has the same rival, however much of a session has to be searched again" {
+  set_time_limit(120s)
+  var rng = random.new(4), rivals_found = 0
+  for _ in 0..1000 {
+    world = long_world(edit rng)
+    (protocol, spans) = (world.protocol(), world.spans())
+    split = bursts.bursts_of(protocol, spans)
+    trials = decoder.decode(protocol, spans).trials.map(trial => trial.pulses)
+    found = [search.usual_room, 20, 0].map(room => {
+      rivals.rivals_of(trials, search.explain(protocol, split, room: room).explanations)
+    })
+
+    expect found[1] == found[0] and found[2] == found[0]
+    rivals_found += found[0].count(rival => rival is not none)
+  }
+
+  expect rivals_found > 700
 }
 
 // `stet test --for 5m` goes on to other worlds with this one.

@@ -81,10 +81,15 @@ pub data Found {
 // change a trial's status, but can change which of several equally simple explanations is listed.
 pub const usual_patience = 50_000
 
-// However long a recording is, its explanations may keep only this many nodes.
+// However long a recording is, its legs keep only this many nodes, which is about 60 MB.
 pub const usual_room = 2_000_000
 
-pub fn explain(protocol: Protocol, bursts: [Burst], patience: Size = usual_patience) -> Found {
+pub fn explain(
+  protocol: Protocol,
+  bursts: [Burst],
+  patience: Size = usual_patience,
+  room: Size = usual_room,
+) -> Found {
   proved require are_apart(bursts)
   claim are_in_order(result.unreadable)
   claim every lost in result.unreadable {
@@ -97,17 +102,18 @@ pub fn explain(protocol: Protocol, bursts: [Burst], patience: Size = usual_patie
   }
 
   claim every burst in bursts { is_accounted_for(burst, result.readable, result.unreadable) }
-  claim result.explanations.legs.sum(leg => leg.piece.nodes.size) <= usual_room
+  claim nodes_kept(result.explanations.legs) <= room
 
-  var search = Search { protocol, order: Order.of(protocol), patience, lattice: Lattice.new() }
+  var search = Search.new(protocol, patience, room)
   var frontier = Frontier(), unreadable = List<Unreadable>()
   frontier[Progress {}] = Best { faults: 0, node: lattice.no_pulses }
 
-  var outset = Outset { frontier, first_node: search.lattice.nodes.size }
+  var outset = Outset { first_burst: 0, frontier, first_node: search.lattice.nodes.size }
   outlooks = outlook.after_each(protocol, bursts)
   for at, burst in bursts {
     // Every explanation in the frontier accounts for all the readable bursts so far.
     invariant search.explains_all(frontier)
+    invariant nodes_kept(search.legs) + search.room == room
     invariant every lost in unreadable { at > 0 and lost.end <= bursts[at - 1].end() }
     invariant every state in search.readable {
       at > 0
@@ -123,16 +129,19 @@ pub fn explain(protocol: Protocol, bursts: [Burst], patience: Size = usual_patie
     }
 
     // Ending a leg goes over the whole lattice, so it waits until that has doubled.
-    if search.lattice.nodes.size > 2 * outset.first_node {
-      search.set_aside(outset, nodes_of(frontier))
-      search.keep_simplest(edit frontier)
-      outset = Outset { frontier, first_node: search.lattice.nodes.size }
+    if search.lattice.nodes.size > 2 * outset.first_node or at == bursts.size - 1 {
+      outset = search.end_leg(outset, at + 1, edit frontier)
     }
   }
 
   root = search.finish(frontier)
-  search.set_aside(outset, [root])
-  explanations = Explanations { simplest: search.lattice.simplest(root), legs: take search.legs }
+  explanations = Explanations {
+    simplest: search.lattice.simplest(root),
+    task: Task { protocol, bursts, outlooks, patience },
+    ending: outset.piece(search.lattice, [root]),
+    legs: take search.legs,
+  }
+
   Found { readable: search.readable, explanations, unreadable }
 }
 
@@ -143,7 +152,13 @@ type Search {
   patience: Size,
   lattice: Lattice,
   legs: List<Leg> = [],
+  // How many more nodes the legs may keep.
+  room: Size,
   readable: ProofOnly<List<Evidence>> = proof_only([]),
+}
+
+fn Search.new(protocol: Protocol, patience: Size, room: Size) -> Search {
+  Search { protocol, order: Order.of(protocol), patience, lattice: Lattice.new(), room }
 }
 
 fn Search.after_burst(edit self, burst: Burst, before: Frontier, ahead: Outlook) -> Frontier {

@@ -1,8 +1,12 @@
 import ./fixtures { recorded }
 import ./wires { Time }
 
-fn search(changes: [(Time, u8)], protocol: Protocol) -> Found {
-  explain(protocol, bursts.bursts_of(protocol, recorded(changes)))
+data Searched { simplest: List<Pulse>, unreadable: List<Unreadable> }
+
+fn search(changes: [(Time, u8)], protocol: Protocol) -> Searched {
+  split = bursts.bursts_of(protocol, recorded(changes))
+  found = explain(protocol, split)
+  Searched { simplest: found.explanations.simplest, unreadable: found.unreadable }
 }
 
 // Returns the pulses that are found for these changes, between a start marker and an end marker.
@@ -10,7 +14,7 @@ fn within_trial(changes: [(Time, u8)]) -> List<Text> {
   var all: List<(Time, u8)> = [(0, 1), (10, 0)]
   all.extend(changes)
   all.extend([(900, 128), (910, 0)])
-  pulses = search(all, Protocol.built_in()).explanations.simplest
+  pulses = search(all, Protocol.built_in()).simplest
   pulses[1..pulses.size - 1].map(pulse => "{pulse}")
 }
 
@@ -51,7 +55,7 @@ test "a burst that no valid pulses fit is unreadable, and the search goes on" {
 
   found = search(burst + [(500, 1), (510, 0)], Protocol.built_in())
   expect found.unreadable.map(each_one => (each_one.start, each_one.trouble)) == [(100, :no_fit)]
-  expect found.explanations.simplest.map(pulse => "{pulse}") == ["start 1 at 500 ms"]
+  expect found.simplest.map(pulse => "{pulse}") == ["start 1 at 500 ms"]
 }
 
 test "the search gives up on a burst that has too many readings" {
