@@ -19,6 +19,7 @@ pub fn Piece.of(whole: Lattice, first: NodeId, entries: [NodeId], exits: [NodeId
   is_needed = needed_nodes(whole.nodes, exits)
   var nodes = List<Node>.filled(entries.size, :nothing)
   var new_ids = List.filled(whole.nodes.size, lattice.no_pulses)
+  nodes.reserve(is_needed[first..].count(is_kept => is_kept))
   for at, entry in entries { new_ids[entry] = at }
   for id in first..whole.nodes.size {
     if not is_needed[id] { continue }

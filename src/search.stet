@@ -154,6 +154,8 @@ type Search {
   legs: List<Leg> = [],
   // How many more nodes the legs may keep.
   room: Size,
+  // The starts of the leg's bursts that are known to outlast the search's patience.
+  hard_bursts: Set<Int> = Set(),
   readable: ProofOnly<List<Evidence>> = proof_only([]),
 }
 
@@ -169,7 +171,9 @@ fn Search.after_burst(edit self, burst: Burst, before: Frontier, ahead: Outlook)
     @readable == old @readable and @explains_all(before)
   }
 
-  @try_burst(burst, before, Outlook.blind(), none, Budget { steps: @patience }) catch :tangled {
+  patience = if @hard_bursts.has(burst.start()) { 0 } else { @patience }
+  @try_burst(burst, before, Outlook.blind(), none, Budget { steps: patience }) catch :tangled {
+    @hard_bursts.add(burst.start())
     within = burst.isolated_pulse(@protocol).map(pulse => Lookalikes.of(@protocol, pulse))
     budget = if within is none { Budget.for_burst(burst) } else { candidates.isolated_pulse_budget }
     @try_burst(burst, before, ahead, within, budget)

@@ -20,7 +20,13 @@ type Task { protocol: read Protocol, bursts: [Burst], outlooks: List<Outlook>, p
 type Outset { first_burst: Size, frontier: Frontier, first_node: NodeId }
 
 // `sources` has the entries that each of the leg's exits can be reached from.
-type Leg { outset: Outset, end_burst: Size, sources: List<Ends>, kept: Piece? }
+type Leg {
+  outset: Outset,
+  end_burst: Size,
+  hard_bursts: Set<Int>,
+  sources: List<Ends>,
+  kept: Piece?,
+}
 
 spec fn nodes_kept(legs: [Leg]) -> Int { legs.sum(leg => leg.kept?.nodes.size else 0) }
 
@@ -63,7 +69,8 @@ fn Search.end_leg(
   claim nodes_kept(@legs) + @room == old (nodes_kept(@legs) + @room)
 
   piece = outset.piece(@lattice, nodes_of(frontier))
-  var leg = Leg { outset, end_burst, sources: piece.sources(), kept: none }
+  hard_bursts = replace(edit @hard_bursts, Set())
+  var leg = Leg { outset, end_burst, hard_bursts, sources: piece.sources(), kept: none }
   if piece.nodes.size <= @room {
     @room -= piece.nodes.size
     leg.kept = piece
@@ -78,6 +85,7 @@ fn Search.end_leg(
 // same steps as the first search did.
 fn Task.search_again(self, leg: Leg) -> Piece {
   var search = Search.new(@protocol, @patience, room: 0), frontier = Frontier()
+  search.hard_bursts = leg.hard_bursts
   for progress, best in leg.outset.frontier {
     invariant search.readable.is_empty() and search.explains_all(frontier)
 

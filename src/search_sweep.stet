@@ -37,14 +37,14 @@ fn Sweep.advanced(edit self, id: StateId, puzzle: Puzzle, time: Int) -> StateId?
   if first_due < time { return none }
   if state != @states.key_at(id) { return @id_of(state) }
 
-  @states.value_at(id).steady_until =
-    min(min(state.start.steady_until(), state.picture.steady_until()), first_due + 1)
+  next_change = min(state.start.steady_until(time), state.picture.steady_until(time))
+  @states.value_at(id).steady_until = min(next_change, first_due + 1)
   id
 }
 
 // Once a pulse may end, it covers more of its wires in each millisecond that it's left on.
-fn Ongoing.steady_until(self) -> Int {
-  if @earliest_end == 0 and @code == 0 { end_of_time } else { @earliest_end }
+fn Ongoing.steady_until(self, now: Int) -> Int {
+  if @earliest_end != 0 { @earliest_end } else if @code != 0 { now + 1 } else { end_of_time }
 }
 
 // Keeps the better of the offered explanations and those that the sweep has for this state.
