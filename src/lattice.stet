@@ -61,14 +61,11 @@ pub fn Lattice.keep_simplest(edit self, roots: [NodeId]) -> List<NodeId> {
   }
 
   stand_ins = @stand_ins()
-  var is_needed = List.filled(@nodes.size, false)
-  for root in roots { is_needed[stand_ins[root]] = true }
-  for id, node in reverse @nodes {
-    if is_needed[id] and node is :then(before, _, _) { is_needed[stand_ins[before]] = true }
-  }
-
+  is_needed = @on_simplest_paths(roots, stand_ins)
   var kept = Lattice.new(), new_ids = List.filled(@nodes.size, no_pulses)
   for id, node in @nodes {
+    invariant kept.paths.size > 0 and kept.paths[no_pulses].is_empty()
+    invariant every later in id..@nodes.size { new_ids[later] == no_pulses }
     invariant every done in 0..id {
       if is_needed[done] {
         new_ids[done] < kept.paths.size and kept.paths[new_ids[done]] == @paths[done]
@@ -82,6 +79,27 @@ pub fn Lattice.keep_simplest(edit self, roots: [NodeId]) -> List<NodeId> {
 
   self = kept
   roots.map(root => new_ids[stand_ins[root]])
+}
+
+// Marks the nodes of each root's simplest explanation, apart from its forks.
+fn Lattice.on_simplest_paths(self, roots: [NodeId], stand_ins: [NodeId]) -> List<Bool> {
+  proved require stand_ins.size == @nodes.size
+    and every id, other in stand_ins { other <= id and @nodes[other] is not :either(_, _) }
+  claim result.size == @nodes.size
+  claim every root in roots { root < @nodes.size and result[stand_ins[root]] }
+  claim every id, node in @nodes {
+    if result[id] {
+      node is :nothing or (node is :then(before, _, _) and result[stand_ins[before]])
+    }
+  }
+
+  var is_needed = List.filled(@nodes.size, false)
+  for root in roots { is_needed[stand_ins[root]] = true }
+  for id, node in reverse @nodes {
+    if is_needed[id] and node is :then(before, _, _) { is_needed[stand_ins[before]] = true }
+  }
+
+  is_needed
 }
 
 // For each node, returns one that isn't a fork, and that has the same simplest explanation.

@@ -308,19 +308,30 @@ fn Search.try_candidate(
   spec paths = @lattice.paths
   due_after = puzzle.due_after(pulse.code, earliest_end)
 
+  spec states = sweep.states.keys()
   before = replace(edit sweep.entries, [])
   sweep.entries.reserve(2 * before.size)
   for earlier in before {
-    invariant paths.is_prefix_of(@lattice.paths)
+    invariant paths.is_prefix_of(@lattice.paths) and states.is_prefix_of(sweep.states.keys())
     invariant are_under_way(goal, @lattice.paths, sweep, pulse.start)
 
     best = earlier.best
     var id = earlier.id
     if sweep.states.value_at(id).steady_until <= pulse.start {
       id = sweep.advanced(id, puzzle, pulse.start) else continue
+      proof advancing(
+        goal,
+        paths[best.node],
+        states[earlier.id],
+        sweep.states.keys()[id],
+        pulse.start,
+      )
     }
 
+    prove is_under_way(goal, paths[best.node], sweep.states.keys()[id], pulse.start)
+    prove every wire in 0..8 { pulse.start <= sweep.states.keys()[id].due[wire] }
     @enter(edit sweep, Entry { id, best })
+    prove are_under_way(goal, @lattice.paths, sweep, pulse.start)
 
     advanced = sweep.states.key_at(id)
     if pulse.role == :start and advanced.start.earliest_end != 0 { continue }

@@ -49,6 +49,13 @@ spec fn are_under_way(goal: Goal, paths: [List<Pulse>], sweep: Sweep, now: Int) 
   }
 }
 
+// The entries have the same state, and the same simplest explanation.
+spec fn is_like(a: Entry, b: Entry, paths: [List<Pulse>]) -> Bool {
+  a.id == b.id
+    and max(a.best.node, b.best.node) < paths.size
+    and paths[a.best.node] == paths[b.best.node]
+}
+
 // The pulses drive each wire until it's due, and stay valid however a later one cuts them short.
 spec fn is_under_way(goal: Goal, pulses: [Pulse], state: State, now: Int) -> Bool {
   opaque

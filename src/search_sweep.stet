@@ -9,6 +9,9 @@ type Entry { id: StateId, best: Best }
 
 // The order of the entries decides which of two equally good explanations is listed or named.
 type Sweep { states: Map<State, Memo> = Map(), entries: List<Entry> = [] }
+  claim every state, memo in @states {
+    memo.steady_until == 0 or every wire in 0..8 { memo.steady_until <= state.due[wire] + 1 }
+  }
 
 // Advancing the state to any time before `steady_until` would neither change it nor drop it.
 // `position` is where its entry was last put, which may be out of date.
@@ -29,6 +32,14 @@ fn Sweep.push(edit self, state: State, best: Best) {
 
 // Returns the state that this one is in at a later time, or none if it has left a wire uncovered.
 fn Sweep.advanced(edit self, id: StateId, puzzle: Puzzle, time: Int) -> StateId? {
+  proved require time >= 0 and id < @states.size
+  claim @entries == old @entries and (old @states.keys()).is_prefix_of(@states.keys())
+  claim if result is some(later) {
+    later < @states.size
+      and has_advanced(puzzle.evidence, @states.keys()[id], @states.keys()[later], time)
+      and every wire in 0..8 { time <= @states.keys()[later].due[wire] }
+  }
+
   var state = copy @states.key_at(id)
   state.advance(puzzle, time)
 
@@ -49,6 +60,17 @@ fn Ongoing.steady_until(self, now: Int) -> Int {
 
 // Keeps the better of the offered explanations and those that the sweep has for this state.
 inline fn Search.enter(edit self, edit sweep: Sweep, offered: Entry) {
+  proved require offered.id < sweep.states.size
+    and offered.best.node < @lattice.paths.size
+    and every entry in sweep.entries { entry.best.node < @lattice.paths.size }
+  claim (old @lattice.paths).is_prefix_of(@lattice.paths)
+  claim sweep.states.keys() == old sweep.states.keys()
+  claim every entry in sweep.entries {
+    entry.best.node < @lattice.paths.size
+      and (is_like(entry, offered, @lattice.paths)
+        or any was in old sweep.entries { is_like(entry, was, @lattice.paths) })
+  }
+
   edit memo = sweep.states.value_at(offered.id)
   if edit sweep.entries.get(memo.position) is some(entry) and entry.id == offered.id {
     entry.best = @better(entry.best, offered.best)
