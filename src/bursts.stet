@@ -113,6 +113,8 @@ pub fn bursts_of(protocol: Protocol, spans: [Span]) -> List<Burst> {
       or is_never_quiet(protocol, spans, current[0].start, current[current.size - 1].end)
     invariant is_activity(current, protocol, spans)
       and every burst in bursts { is_activity(burst.evidence, protocol, spans) }
+
+    // Each span so far that a pulse could be on in is in a finished burst, or in the current one.
     invariant every done in 0..at {
       is_held(bursts, protocol, spans, done)
         or any state in current { is_evidence(state, protocol, spans, done) }
@@ -144,11 +146,7 @@ pub fn across_dropouts(protocol: Protocol, bursts: [Burst]) -> List<Burst> {
   claim are_apart(result)
 
   var states = with_gaps(bursts)
-  for wire in 0..8 {
-    invariant is_unbroken(states)
-
-    allow_dropouts(edit states, wire, protocol.glitch_ms)
-  }
+  for wire in 0..8 { allow_dropouts(edit states, wire, protocol.glitch_ms) }
 
   var joined = List<Burst>(), first = 0
   for end in 0..states.size + 1 {

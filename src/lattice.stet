@@ -64,8 +64,6 @@ pub fn Lattice.keep_simplest(edit self, roots: [NodeId]) -> List<NodeId> {
   is_needed = @on_simplest_paths(roots, stand_ins)
   var kept = Lattice.new(), new_ids = List.filled(@nodes.size, no_pulses)
   for id, node in @nodes {
-    invariant kept.paths.size > 0 and kept.paths[no_pulses].is_empty()
-    invariant every later in id..@nodes.size { new_ids[later] == no_pulses }
     invariant every done in 0..id {
       if is_needed[done] {
         new_ids[done] < kept.paths.size and kept.paths[new_ids[done]] == @paths[done]

@@ -431,10 +431,6 @@ fn Search.finish(edit self, frontier: Frontier) -> NodeId {
   var overall: Best? = none
   for progress, best in frontier {
     invariant (old @lattice.paths).is_prefix_of(@lattice.paths)
-    invariant if overall is some(so_far) {
-      so_far.node < @lattice.paths.size
-        and is_explanation(@protocol, @readable, @lattice.paths[so_far.node])
-    }
 
     finished = Best { ..best, faults: best.faults + @order.faults_at_finish(progress) }
     overall = @better(overall else finished, finished)

@@ -95,7 +95,6 @@ fn Task.search_again(self, leg: Leg) -> Piece {
   outset = Outset { ..leg.outset, frontier, first_node: search.lattice.nodes.size }
   bursts = @bursts[outset.first_burst..leg.end_burst]
   for at, burst in bursts {
-    invariant search.explains_all(frontier)
     invariant every state in search.readable { at > 0 and state.end <= bursts[at - 1].end() }
 
     frontier = search.after_burst(burst, frontier, @outlooks[outset.first_burst + at]) catch _ {
