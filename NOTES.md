@@ -69,8 +69,8 @@ These are the program's own choices:
 - A trial opens at a start marker, or at a picture that doesn't follow one. It lasts until the next
   opens, so a stray press or unreadable wires after its end marker still cost it its reaction time.
 - Presses and end markers before the first trial belong to no trial.
-- If only some best explanations open a trial under those, the warning is given just if the one
-  that's listed from, which has the fewest pulses, does. Dropouts aren't filled in for this.
+- If only some best explanations open a trial under those, there's a warning just if the one that
+  the listed pulses come from does. Dropouts aren't filled in for this.
 - There's one warning at most that trials may be missing at the beginning. It names unreadable
   wires if there are any, and otherwise the first hidden start or picture.
 - Markers that begin in the same millisecond are taken in the order button, end, start, picture. So

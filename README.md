@@ -102,14 +102,28 @@ unreadable. Begin recording between trials, or the first one may be misread.
 A stretch of activity gets a million steps, and 50 more for each of its states. An isolated valid
 pulse gets ten million. Past that, its note says "there are too many ways to read the wires".
 - Overlapping or noisy pulses can reach the limit if very many codes or onsets fit them. A loose
-  cable does. So may an overlap in a protocol that has hundreds of codes, or a long picture that has
-  a press during it and is in a trial that's out of order.
+  cable does, after about 300 ms. So may an overlap in a protocol that has hundreds of codes, or a
+  long picture that has a press during it, above all if its trial is out of order or the protocol
+  has no start or end markers.
 - An isolated pulse can reach it by lasting for minutes, or if other markers could imitate it with
   runs of whole trials. That takes a protocol whose roles share most of their wires, and happened
   with 4 of 3,000 made-up ones.
 
-Otherwise, clean trials take a few milliseconds each, even with 200 picture codes or with pictures
-that stay on for seconds.
+## Time and memory
+The time depends on how many ways there are to read each trial. `slow/memory.sh` checks the last
+three of these, which were measured on one core:
+
+| Each trial | 500 trials | 2,000 trials |
+|-|-|-|
+| is simulated, with the built-in protocol | 0.01 s, 4 MB | 0.03 s, 7 MB |
+| has a press during a picture of 2 seconds, and no start or end marker | 3 s, 75 MB | 14 s, 75 MB |
+| has one wire that falls 1 ms late, with 200 picture codes | 6 s, 75 MB | 28 s, 80 MB |
+| is followed by 200 ms of flicker on all wires, with the built-in protocol | 21 s, 100 MB | 80 s, 125 MB |
+
+A stretch of activity that nearly reaches the search's limit takes about a tenth of a second, and an
+isolated pulse that does takes about a second. An isolated pulse that lasts for hours can take
+400 MB. Beyond that, memory grows only with the size of the recording: 100,000 simulated trials take
+under 2 seconds and 170 MB.
 
 ## Matching the trials with the experiment's log
 After one lost trial or a few practice ones, joining by trial number puts every later reaction time
@@ -130,8 +144,9 @@ practice, and isn't in the log:
 The log is CSV with a header, and a row for each trial that was run, in order. Its `picture` column
 has a picture's code. An optional `answer` column has the right button's code, or is empty if not
 pressing is right. All its columns are copied unchanged. A bad log gets exit code 1, and the message
-names the line. There may be up to 5,000 rows and 5,000 trials, which take about a second and
-160 MB. The log never changes how the wires are decoded, and `match` warns as `trials` does.
+names the line. There may be up to 5,000 rows and 5,000 trials. Once they're decoded, pairing them
+takes about a second and 160 MB. The log never changes how the wires are decoded, and `match` warns
+as `trials` does.
 
 A *pairing* joins rows one to one with trials, keeping both orders. Each of these is one difference:
 - A trial with no row.
@@ -224,6 +239,9 @@ Pulses and glitches:
   overlap, and no two pictures.
 - A pulse with a valid code, a valid length and quiet wires on both sides is recovered with its own
   code, onset and end, and no other pulse is on with it.
+- A lone spike is left out of the activity that's searched.
+- A search sets aside only a fixed amount of its explanations, however long the recording is. The
+  rest of its memory, and its time, are only measured.
 
 Trials:
 - The trials hold all the recovered pulses in order, apart from presses and ends before the first.
@@ -278,6 +296,10 @@ Only tested:
   and long pulses.
 - That a dropout within a pulse never gets a trial accepted that wasn't sent. In about 100 made-up
   sessions its wires drop out together, and in 200 they do so one by one, while others may spike.
+- That lone spikes change no trial and no pulse, on about 100 made-up sessions.
+- That searching part of a recording again, to save memory, finds the same second explanations, on
+  1,000 small sessions and four large ones.
+- When a trial that's hidden before the first is warned of, which the model checks too.
 - A recording that ends with wires high, and a search that gives up, which have examples only.
 - That a session of isolated valid pulses gives exactly the C decoder's events.
 - That in a clean simulated session, every decoded trial is either ambiguous or just what was sent,
