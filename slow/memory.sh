@@ -1,7 +1,7 @@
 #!/bin/sh
-# On sessions whose trials each have very many explanations, the built program, $PROGRAM, has to take
-# under half a minute for 500 trials, and under 500 MB for 2,000. Run this in an empty folder. It
-# needs GNU time, and takes a few minutes.
+# On sessions whose trials each have very many explanations, the built program, $PROGRAM, has to
+# take under half a minute for 500 trials, and under 500 MB for 2,000. Run this in an empty folder.
+# It needs GNU time, and takes a few minutes.
 set -eu
 
 # Takes a count, and a trial as pairs of a time and a state, which it sends every 4 seconds.

@@ -18,7 +18,7 @@ pub type Lattice {
 }
   claim are_paths(@nodes, @paths)
 
-fn is_linked(node: Node, size: Int) -> Bool {
+pub fn is_linked(node: Node, size: Int) -> Bool {
   match node {
     :nothing => true
     :then(before, _, _) => before < size
