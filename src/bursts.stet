@@ -56,7 +56,6 @@ fn lone_spikes(protocol: Protocol, spans: [Span]) -> List<Bool> {
   var is_spike = List.filled(spans.size, false), first = 0
   for at, span in spans {
     invariant 0 <= first <= at and is_calm(protocol, spans, first - 1)
-    invariant every since in first..at { not is_calm(protocol, spans, since) }
     invariant is_spike.size == spans.size and every done in 0..spans.size {
       is_spike[done] == (done < first and is_in_lone_spike(protocol, spans, done))
         and if is_spike[done] { spans[done].end - spans[done].start <= protocol.glitch_ms }

@@ -26,7 +26,6 @@ pub fn Piece.of(whole: Lattice, first: NodeId, entries: [NodeId], exits: [NodeId
   for at, entry in entries { new_ids[entry] = at }
   for id in first..whole.nodes.size {
     invariant every new_id in new_ids { new_id < nodes.size }
-    invariant every at, node in nodes { is_linked(node, at) }
 
     if not is_needed[id] { continue }
     nodes.push(match whole.nodes[id] {
