@@ -4,7 +4,7 @@ import random
 import server/scenarios { CommandResult, run_command }
 
 // One trial, in which button 32 is pressed while picture 2's pulse is still on.
-const overlap = "time_ms,state\n100,1\n110,0\n500,2\n525,34\n530,32\n535,0\n900,128\n910,0\n"
+const overlap = "100,1 110,0 500,2 525,34 530,32 535,0 900,128 910,0"
 
 const loose = "picture 3 20\nbutton 2 10-11\n"
 
@@ -12,10 +12,35 @@ const loose = "picture 3 20\nbutton 2 10-11\n"
 fn recording(rows: Str) -> Text { "time_ms,state\n{rows.replace(" ", "\n")}\n" }
 
 fn with_tool(scene: fn()) {
-  scenarios.run(main, autostart: false, files: [("overlap.csv", overlap), ("loose", loose)], scene)
+  scenarios.run(main, autostart: false, files: [("overlap.csv", recording(overlap))], scene)
 }
 
-fn printed(lines: [Str]) -> CommandResult { CommandResult { stdout: lines.join("\n") + "\n" } }
+// Runs the command with whichever of these it's given: a recording's rows on standard input, a
+// protocol in lab.txt, and a log in log.csv.
+fn run_tool(
+  command: Str,
+  rows: Str? = none,
+  protocol: Str? = none,
+  log: Str? = none,
+) -> CommandResult {
+  var arguments = "{command}"
+  if protocol is some(text) {
+    scenarios.write_file("lab.txt", text)
+    arguments = "--protocol lab.txt {arguments}"
+  }
+
+  if log is some(text) {
+    scenarios.write_file("log.csv", text)
+    arguments.add(" log.csv")
+  }
+
+  given = rows else return run_command(arguments)
+  run_command("{arguments} -", input: recording(given))
+}
+
+fn printed(lines: [Str], stderr: Str = "") -> CommandResult {
+  CommandResult { stdout: lines.join("\n") + "\n", stderr }
+}
 
 fn refused(exit_code: u8, message: Str) -> CommandResult {
   CommandResult { exit_code, stderr: "markers: {message}\n" }
@@ -25,7 +50,7 @@ test "the old decoder reads every change as an event" with scenarios {
   with_tool(() => {
     expected = printed(["time_ms,code", "100,1", "500,2", "525,34", "530,32", "900,128"])
     expect run_command("old overlap.csv") == expected
-    expect run_command("old -", input: overlap) == expected
+    expect run_tool("old", overlap) == expected
   })
 }
 
@@ -33,11 +58,11 @@ test "a bad recording is refused" with scenarios {
   with_tool(() => {
     expect run_command("old x") == refused(2, "\"x\": no such file or folder")
     expect run_command("old -", input: [0xff]) == refused(1, "-: it isn't UTF-8")
-    expect run_command("old -", input: "time_ms,state\n5,1\n5,0\n")
+    expect run_tool("old", "5,1 5,0")
       == refused(1, "-: the sample at 5 ms isn't later than the one before it")
 
     for row in ["5,256", "-1,1", "5.5,1", "5", "1000000000000000,1"] {
-      outcome = run_command("old -", input: "time_ms,state\n{row}\n")
+      outcome = run_tool("old", row)
       expect outcome.exit_code == 1 and outcome.stderr.contains("line 2")
     }
   })
@@ -60,15 +85,13 @@ test "overlapping pulses are separated and timed" with scenarios {
 }
 
 test "a trial without a reaction time says why" with scenarios {
-  input = recording(
-    "0,1 10,0 100,2 130,0 200,128 210,0 "
-      + "1000,1 1010,0 1100,34 1130,0 1200,128 1210,0 "
-      + "2000,1 2010,0 2050,64 2060,0 2100,4 2130,0 2200,128 2210,0 "
-      + "3000,1 3010,0 3100,9 3130,0 3150,64 3160,0 3200,128 3210,0"
-  )
+  rows = "0,1 10,0 100,2 130,0 200,128 210,0 "
+    + "1000,1 1010,0 1100,34 1130,0 1200,128 1210,0 "
+    + "2000,1 2010,0 2050,64 2060,0 2100,4 2130,0 2200,128 2210,0 "
+    + "3000,1 3010,0 3100,9 3130,0 3150,64 3160,0 3200,128 3210,0"
 
   with_tool(() => {
-    expect run_command("trials -", input: input) == printed([
+    expect run_tool("trials", rows) == printed([
       trials_header,
       "1,0,2,,,no_press,",
       "2,1000,34,,,ambiguous,in another explanation it also has button 32 at 1101 ms",
@@ -80,8 +103,8 @@ test "a trial without a reaction time says why" with scenarios {
 
 test "each glitch is listed with its reason" with scenarios {
   with_tool(() => {
-    input = recording("0,2 10,0 11,2 30,0 50,8 51,0 60,8 70,0 100,1 500,0 600,2")
-    expect run_command("glitches -", input: input) == printed([
+    rows = "0,2 10,0 11,2 30,0 50,8 51,0 60,8 70,0 100,1 500,0 600,2"
+    expect run_tool("glitches", rows) == printed([
       "start_ms,end_ms,recorded,recombined,reason",
       "10,11,0,2,the state is brief enough to be noise",
       "50,51,8,0,the state is brief enough to be noise",
@@ -94,7 +117,7 @@ test "each glitch is listed with its reason" with scenarios {
 
 test "a protocol file replaces the built-in one" with scenarios {
   with_tool(() => {
-    expect run_command("trials - --protocol loose", input: recording("0,3 20,2 25,0")) == printed([
+    expect run_tool("trials", "0,3 20,2 25,0", loose) == printed([
       trials_header,
       "1,0,3,2,,ambiguous,in another explanation it has button 2 at 14 ms in place of button 2 at 15 ms",
     ])
@@ -113,7 +136,7 @@ test "each disagreement with the old decoder is explained" with scenarios {
       "530,32,old,1,it's the rest of button 32 at 525 ms",
     ])
 
-    expect run_command("compare -", input: recording("0,8 1,0 10,32 30,0")) == printed([
+    expect run_tool("compare", "0,8 1,0 10,32 30,0") == printed([
       header,
       "0,8,old,,it's in a glitch: the state is brief enough to be noise",
       "20,32,new,,its wires were high already",
@@ -122,13 +145,13 @@ test "each disagreement with the old decoder is explained" with scenarios {
 }
 
 test "an end that begins with the next start stays in its own trial" with scenarios {
-  input = recording("0,1 10,0 100,2 130,0 200,129 210,0 300,4 330,0 400,128 410,0")
+  rows = "0,1 10,0 100,2 130,0 200,129 210,0 300,4 330,0 400,128 410,0"
   with_tool(() => {
-    expect run_command("pulses -", input: input).stdout.lines()[3..5]
+    expect run_tool("pulses", rows).stdout.lines()[3..5]
       == ["200,210,128,end,1", "200,210,1,start,2"]
 
     // An old event is in the trial that has begun by then.
-    expect run_command("compare -", input: input).stdout.lines()[1..] == [
+    expect run_tool("compare", rows).stdout.lines()[1..] == [
       "200,129,old,2,it's the overlap of end 128 at 200 ms and start 1 at 200 ms",
       "200,128,new,1,it began under start 1 at 200 ms",
       "200,1,new,2,it began under end 128 at 200 ms",
@@ -137,9 +160,9 @@ test "an end that begins with the next start stays in its own trial" with scenar
 }
 
 test "a trial that has two presses lists both, and gets no reaction time" with scenarios {
-  input = recording("0,1 10,0 100,2 130,0 200,64 210,0 300,32 310,0 400,128 410,0")
+  rows = "0,1 10,0 100,2 130,0 200,64 210,0 300,32 310,0 400,128 410,0"
   with_tool(() => {
-    expect run_command("trials -", input: input) == printed([
+    expect run_tool("trials", rows) == printed([
       trials_header,
       "1,0,2,64 32,,out_of_order,its markers were start picture button button end",
     ])
@@ -148,9 +171,7 @@ test "a trial that has two presses lists both, and gets no reaction time" with s
 
 test "a note says if another explanation opens the trial with another code" with scenarios {
   with_tool(() => {
-    scenarios.write_file("lab.txt", "picture 2-3 10\nbutton 1 20")
-    input = recording("0,1 5,3 15,1 20,0")
-    expect run_command("trials - --protocol lab.txt", input: input) == printed([
+    expect run_tool("trials", "0,1 5,3 15,1 20,0", "picture 2-3 10\nbutton 1 20") == printed([
       trials_header,
       "1,5,3,,,ambiguous,in another explanation no trial begins with picture 3 at 5 ms",
     ])
@@ -158,20 +179,20 @@ test "a note says if another explanation opens the trial with another code" with
 }
 
 test "a session that's too long to record is refused" with scenarios {
+  protocol = "picture 1 400000000000000\nbutton 2 5"
   with_tool(() => {
-    scenarios.write_file("lab.txt", "picture 1 400000000000000\nbutton 2 5")
-    expect run_command("--protocol lab.txt {each("simulate", "rehearse")}")
+    expect run_tool(each("simulate", "rehearse"), protocol: protocol)
       == refused(1, "the session would be too long to record")
   })
 }
 
 test "a seed always gives the same session, which the decoder can read" with scenarios {
   with_tool(() => {
-    session = run_command("simulate --seed 7 --trials 20").stdout
-    expect run_command("simulate --seed 7 --trials 20").stdout == session
-    expect run_command("simulate --seed 8 --trials 20").stdout != session
+    session = run_tool("simulate --seed 7 --trials 20").stdout
+    expect run_tool("simulate --seed 7 --trials 20").stdout == session
+    expect run_tool("simulate --seed 8 --trials 20").stdout != session
     expect run_command("trials -", input: session).stdout.lines().size == 21
-    expect run_command("simulate --trials 0") == printed(["time_ms,state"])
+    expect run_tool("simulate --trials 0") == printed(["time_ms,state"])
   })
 }
 
@@ -184,35 +205,30 @@ const equal_lengths = """
   glitch 1
   """
 
-fn rehearsed(protocol: Str, options: Str) -> CommandResult {
-  scenarios.write_file("lab.txt", protocol)
-  run_command("--protocol lab.txt rehearse {options}")
-}
-
 const rehearsal_header = "trial,sent_rt_ms,rt_ms,status,disagreement"
 
 test "a rehearsal shows each decoded trial on its own sent trial's row" with scenarios {
   with_tool(() => {
-    expect rehearsed(long_end, "--clean --seed 126 --trials 2") == printed([
+    expect run_tool("rehearse --clean --seed 126 --trials 2", protocol: long_end) == printed([
       rehearsal_header,
       "1,243,243,ok,",
       "2,285,,ambiguous,in another explanation no trial begins with picture 4 at 1276 ms",
     ])
 
-    expect rehearsed(long_end, "--clean --seed 110 --trials 2") == printed([
+    expect run_tool("rehearse --clean --seed 110 --trials 2", protocol: long_end) == printed([
       rehearsal_header,
       "1,582,582,ok,",
       "2,,,ambiguous,in another explanation no trial begins with picture 4 at 1611 ms",
     ])
 
-    expect rehearsed(equal_lengths, "--clean --seed 1364 --trials 3") == printed([
+    expect run_tool("rehearse --clean --seed 1364 --trials 3", protocol: equal_lengths) == printed([
       rehearsal_header,
       "1,,,no_press,",
       "2,1,1,ok,",
       "3,9,,ambiguous,in another explanation no trial begins with start 1 at 2843 ms",
     ])
 
-    expect run_command("rehearse --clean --seed 7 --trials 8") == printed([
+    expect run_tool("rehearse --clean --seed 7 --trials 8") == printed([
       rehearsal_header,
       "1,13,,ambiguous,in another explanation it also has button 32 at 1508 ms",
       "2,251,251,ok,",
@@ -230,13 +246,13 @@ const hidden_picture = "picture 1 8-9\npicture 24 5\nbutton 15 10-12\n"
 
 test "a trial is missing from a rehearsal if the wires didn't show its picture" with scenarios {
   with_tool(() => {
-    expect rehearsed(hidden_picture, "--clean --seed 199 --trials 2") == printed([
+    expect run_tool("rehearse --clean --seed 199 --trials 2", protocol: hidden_picture) == printed([
       rehearsal_header,
       "1,672,672,ok,",
       "2,,,missing,misread: the wires didn't show picture 1 at 1676 ms",
     ])
 
-    expect rehearsed(hidden_picture, "--clean --seed 251 --trials 4") == printed([
+    expect run_tool("rehearse --clean --seed 251 --trials 4", protocol: hidden_picture) == printed([
       rehearsal_header,
       "1,547,547,ok,",
       "2,,,missing,misread: the wires didn't show picture 1 at 1550 ms",
@@ -244,7 +260,7 @@ test "a trial is missing from a rehearsal if the wires didn't show its picture" 
       "4,461,461,ok,",
     ])
 
-    expect rehearsed(long_end, "--clean --seed 0 --trials 3") == printed([
+    expect run_tool("rehearse --clean --seed 0 --trials 3", protocol: long_end) == printed([
       rehearsal_header,
       "1,558,,ambiguous,in another explanation it lacks button 101 at 2110 ms and end 255 at 2329 ms",
       "2,258,,missing,misread: the wires didn't show picture 3 at 1852 ms",
@@ -254,29 +270,26 @@ test "a trial is missing from a rehearsal if the wires didn't show its picture" 
 }
 
 test "`trials` warns of unreadable wires that come before any trial" with scenarios {
-  warning = "markers: trials may be missing at the beginning"
   with_tool(() => {
     // The fourth wire is stuck high throughout.
-    stuck = recording("0,8 100,9 110,8 500,10 530,8 700,40 710,8 900,136 910,8 2000,0")
-    expect run_command("trials -", input: stuck) == CommandResult {
-      ..printed([trials_header]),
-      stderr: "{warning}: the wires are stuck from 0 ms\n",
-    }
+    stuck = "0,8 100,9 110,8 500,10 530,8 700,40 710,8 900,136 910,8 2000,0"
+    expect run_tool("trials", stuck)
+      == printed([trials_header], stderr: "{missing_warning}: the wires are stuck from 0 ms\n")
 
     // The first picture is too short, so the second trial is listed as the first.
-    short = recording("0,3 15,0 300,2 310,0 1000,3 1020,0 1400,2 1410,0")
-    expect run_command("trials - --protocol loose", input: short) == CommandResult {
-      ..printed([trials_header, "1,1000,3,2,400,ok,"]),
-      stderr: "{warning}: no valid pulses fit the wires from 0 ms\n",
-    }
+    short = "0,3 15,0 300,2 310,0 1000,3 1020,0 1400,2 1410,0"
+    expect run_tool("trials", short, loose) == printed(
+      [trials_header, "1,1000,3,2,400,ok,"],
+      stderr: "{missing_warning}: no valid pulses fit the wires from 0 ms\n",
+    )
   })
 }
 
 // The codes share three wires, so that made-up states are often valid, and often not.
 const crowded = "start 1 2-3\npicture 2-3 4-5\nbutton 4 3\nend 6 2\nglitch 1"
 
-// Writes lab.txt, and a recording of a few markers that overlap or are damaged.
-fn write_made_up_files(edit rng: random.Rng) {
+// Returns a recording of a few of the crowded protocol's markers, which overlap or are damaged.
+fn made_up_rows(edit rng: random.Rng) -> Text {
   protocol = Protocol.read(crowded)
   var states = List.filled(60, u8(0)), start = 0
   for _ in 0..rng.below(8) {
@@ -290,13 +303,7 @@ fn write_made_up_files(edit rng: random.Rng) {
     for time in first..first + 3 { states[time] |= 8 }
   }
 
-  scenarios.write_file("lab.txt", crowded)
-  rows = List.filled_by(states.size, time => "{time},{states[time]}")
-  scenarios.write_file("made_up.csv", recording(rows.join(" ")))
-}
-
-fn run_on_made_up(command: Str) -> CommandResult {
-  run_command("--protocol lab.txt {command} made_up.csv")
+  List.filled_by(states.size, time => "{time},{states[time]}").join(" ")
 }
 
 fn rows_in(outcome: CommandResult) -> List<List<Text>> { copy csv.rows(outcome.stdout, ',')[1..] }
@@ -307,10 +314,10 @@ test "whatever is recorded, `trials` leaves no unreadable wires unmentioned" wit
   with_tool(() => {
     var rng = random.new(1), warned = 0, marked = 0
     for _ in 0..200 {
-      write_made_up_files(edit rng)
-      listed = run_on_made_up("trials")
+      rows = made_up_rows(edit rng)
+      listed = run_tool("trials", rows, crowded)
       var needs_warning = false
-      for glitch in rows_in(run_on_made_up("glitches")) {
+      for glitch in rows_in(run_tool("glitches", rows, crowded)) {
         if glitch[4].contains("noise") { continue }
         if rows_in(listed).last_where(trial => number_in(trial[1]) <= number_in(glitch[0]))
             is some(trial) {
@@ -333,9 +340,9 @@ test "whatever is recorded, `compare` and `pulses` put a pulse in the same trial
   with_tool(() => {
     var rng = random.new(2), compared = 0
     for _ in 0..200 {
-      write_made_up_files(edit rng)
-      recovered = rows_in(run_on_made_up("pulses"))
-      for row in rows_in(run_on_made_up("compare")) {
+      rows = made_up_rows(edit rng)
+      recovered = rows_in(run_tool("pulses", rows, crowded))
+      for row in rows_in(run_tool("compare", rows, crowded)) {
         if row[2] == "old" { continue }
         pulse = recovered.first_where(pulse => pulse[0] == row[0] and pulse[2] == row[1])
           else panic("expected a recovered pulse")
@@ -349,18 +356,12 @@ test "whatever is recorded, `compare` and `pulses` put a pulse in the same trial
 }
 
 test "a pulse that never ends is a glitch, however long the protocol lets it be" with scenarios {
+  protocol = "picture 1 5-999999999999999\nbutton 2 5"
   with_tool(() => {
-    scenarios.write_file("lab.txt", "picture 1 5-999999999999999\nbutton 2 5")
-    expect run_command("pulses - --protocol lab.txt", input: recording("5,1"))
-      == printed(["start_ms,end_ms,code,role,trial"])
-    expect run_command("glitches - --protocol lab.txt", input: recording("5,1")).stdout.lines()[1..]
+    expect run_tool("pulses", "5,1", protocol) == printed(["start_ms,end_ms,code,role,trial"])
+    expect run_tool("glitches", "5,1", protocol).stdout.lines()[1..]
       == ["5,,1,0,the recording ends with wires high"]
   })
-}
-
-fn run_with(protocol: Str, command: Str, rows: Str) -> CommandResult {
-  scenarios.write_file("lab.txt", protocol)
-  run_command("--protocol lab.txt {command} -", input: recording(rows))
 }
 
 test "a long picture that has a button's wire is read" with scenarios {
@@ -371,7 +372,7 @@ test "a long picture that has a button's wire is read" with scenarios {
     + "4000,1 4010,0 4500,34 5000,0 5500,128 5510,0"
 
   with_tool(() => {
-    expect run_with(protocol, "trials", rows) == printed([
+    expect run_tool("trials", rows, protocol) == printed([
       trials_header,
       "1,100,34,32,700,ok,",
       "2,2000,34,32,700,ok,",
@@ -386,7 +387,7 @@ test "pulses that could hide hundreds of other codes are read" with scenarios {
     + "2100,254 2120,0 2500,127 2520,0 2950,202 2970,0 3500,255 3520,0"
 
   with_tool(() => {
-    expect run_with(protocol, "trials", rows)
+    expect run_tool("trials", rows, protocol)
       == printed([trials_header, "1,100,17,201,400,ok,", "2,2100,127,202,450,ok,"])
   })
 }
@@ -398,7 +399,7 @@ test "a picture that stays on for seconds is read, even with a press during it" 
     + "4000,16 4010,0 4500,7 5500,0 6000,128 6010,0"
 
   with_tool(() => {
-    expect run_with(protocol, "trials", rows)
+    expect run_tool("trials", rows, protocol)
       == printed([trials_header, "1,100,15,32,500,ok,", "2,4000,7,,,no_press,"])
   })
 }
@@ -409,8 +410,8 @@ test "a lone spike doesn't cost a trial its time, and is still listed" with scen
   rows = "100,16 110,0 300,8 301,0 500,15 1000,47 1100,15 2500,0 2600,64 2601,0 2800,128 2810,0"
 
   with_tool(() => {
-    expect run_with(protocol, "trials", rows) == printed([trials_header, "1,100,15,32,500,ok,"])
-    expect run_with(protocol, "glitches", rows) == printed([
+    expect run_tool("trials", rows, protocol) == printed([trials_header, "1,100,15,32,500,ok,"])
+    expect run_tool("glitches", rows, protocol) == printed([
       "start_ms,end_ms,recorded,recombined,reason",
       "300,301,8,0,the state is brief enough to be noise",
       "2600,2601,64,0,the state is brief enough to be noise",
@@ -421,7 +422,7 @@ test "a lone spike doesn't cost a trial its time, and is still listed" with scen
 test "a lone spike is noise even if a wire stays high through its several states" with scenarios {
   rows = "100,2 150,0 300,8 301,24 302,8 303,0 600,32 610,0"
   with_tool(() => {
-    expect run_with("picture 2 50\nbutton 32 10\nglitch 3", "trials", rows)
+    expect run_tool("trials", rows, "picture 2 50\nbutton 32 10\nglitch 3")
       == printed([trials_header, "1,100,2,32,500,ok,"])
   })
 }
@@ -432,21 +433,21 @@ const no_trial_at = "ambiguous,in another explanation no trial begins with pictu
 test "a picture that a dropout may have split in two gets no reaction time" with scenarios {
   split = "100,2 160,0 161,2 220,0 600,32 610,0"
   with_tool(() => {
-    expect run_with(varied_picture, "trials", "{split} 1000,2 1060,0 1400,32 1410,0") == printed([
+    expect run_tool("trials", "{split} 1000,2 1060,0 1400,32 1410,0", varied_picture) == printed([
       trials_header,
       "1,100,2,,,ambiguous,in another explanation it also has button 32 at 600 ms",
       "2,161,2,32,,{no_trial_at} 161 ms",
       "3,1000,2,32,400,ok,",
     ])
 
-    expect run_with(varied_picture, "pulses", split) == printed([
+    expect run_tool("pulses", split, varied_picture) == printed([
       "start_ms,end_ms,code,role,trial",
       "100,160,2,picture,1",
       "161,220,2,picture,2",
       "600,610,32,button,2",
     ])
 
-    expect run_with(varied_picture, "trials", "100,2 160,0 161,2 200,34 210,2 220,0") == printed([
+    expect run_tool("trials", "100,2 160,0 161,2 200,34 210,2 220,0", varied_picture) == printed([
       trials_header,
       "1,100,2,,,ambiguous,in another explanation it also has button 32 at 200 ms",
       "2,161,2,32,,{no_trial_at} 161 ms",
@@ -458,11 +459,10 @@ test "a picture whose beginning a dropout may have cut off gets no reaction time
   // With 10, the wires can't be read across the gap either.
   rows = "100,{each(2, 10)} 120,0 121,2 181,0 600,32 610,0"
   with_tool(() => {
-    expect run_with(varied_picture, "trials", rows) == CommandResult {
-      ..printed([trials_header, "1,121,2,32,,{no_trial_at} 121 ms"]),
-      stderr: "markers: trials may be missing at the beginning: "
-        + "no valid pulses fit the wires from 100 ms\n",
-    }
+    expect run_tool("trials", rows, varied_picture) == printed(
+      [trials_header, "1,121,2,32,,{no_trial_at} 121 ms"],
+      stderr: "{missing_warning}: no valid pulses fit the wires from 100 ms\n",
+    )
   })
 }
 
@@ -473,7 +473,7 @@ test "a gap costs nothing if it's too long, shares no wire or only puts an end i
     + "2000,2 2060,0 2061,32 2071,0"
 
   with_tool(() => {
-    expect run_with(varied_picture, "trials", rows) == printed([
+    expect run_tool("trials", rows, varied_picture) == printed([
       trials_header,
       "1,100,2,,,no_press,",
       "2,162,2,32,438,ok,",
@@ -486,7 +486,7 @@ test "a gap costs nothing if it's too long, shares no wire or only puts an end i
 test "wires that can't be read across a gap don't cost the trial before them" with scenarios {
   rows = "100,2 160,0 600,32 610,0 1000,2 1060,0 1061,10 1080,0 1400,32 1410,0"
   with_tool(() => {
-    expect run_with(varied_picture, "trials", rows) == printed([
+    expect run_tool("trials", rows, varied_picture) == printed([
       trials_header,
       "1,100,2,32,500,ok,",
       "2,1000,2,32,,unreadable,no valid pulses fit the wires from 1061 ms",
@@ -498,14 +498,14 @@ test "a dropout counts even if its wires fall one after the other" with scenario
   protocol = "picture 3 50-150\nbutton 32 10\nend 128 10\nglitch 2"
   rows = "100,3 160,1 161,0 162,3 220,0 600,32 610,0 900,128 910,0"
   with_tool(() => {
-    expect run_with(protocol, "trials", rows) == printed([
+    expect run_tool("trials", rows, protocol) == printed([
       trials_header,
       "1,100,3,,,ambiguous,"
         + "in another explanation it also has button 32 at 600 ms and end 128 at 900 ms",
       "2,162,3,32,,ambiguous,in another explanation no trial begins with picture 3 at 162 ms",
     ])
 
-    expect run_with(protocol, "pulses", rows) == printed([
+    expect run_tool("pulses", rows, protocol) == printed([
       "start_ms,end_ms,code,role,trial",
       "100,160,3,picture,1",
       "162,220,3,picture,2",
@@ -519,14 +519,14 @@ test "a dropout counts even if a press ends during it, or a spike falls in it" w
   released = "0,2 60,0 400,32 500,34 560,32 561,0 562,2 620,0 1000,32 1050,0"
   spiked = "10,1 20,0 100,2 160,0 161,8 162,2 220,0 600,32 610,0"
   with_tool(() => {
-    expect run_with("picture 2 50-150\nbutton 32 30-300\nglitch 2", "trials", released) == printed([
+    expect run_tool("trials", released, "picture 2 50-150\nbutton 32 30-300\nglitch 2") == printed([
       trials_header,
       "1,0,2,32,400,ok,",
       "2,500,2,,,ambiguous,in another explanation it also has button 32 at 501 ms",
       "3,562,2,32,,{no_trial_at} 562 ms",
     ])
 
-    expect run_with("start 1 10\npicture 2 50-150\nbutton 32 10\nglitch 2", "trials", spiked)
+    expect run_tool("trials", spiked, "start 1 10\npicture 2 50-150\nbutton 32 10\nglitch 2")
       == printed([
         trials_header,
         "1,10,2,,,ambiguous,in another explanation it also has button 32 at 600 ms",
@@ -538,7 +538,7 @@ test "a dropout counts even if a press ends during it, or a spike falls in it" w
 test "a wire that's low for longer than a glitch hasn't dropped out" with scenarios {
   rows = "100,3 160,1 161,0 163,3 220,0 600,32 610,0"
   with_tool(() => {
-    expect run_with("picture 3 50-150\nbutton 32 10\nglitch 2", "trials", rows)
+    expect run_tool("trials", rows, "picture 3 50-150\nbutton 32 10\nglitch 2")
       == printed([trials_header, "1,100,3,,,no_press,", "2,163,3,32,437,ok,"])
   })
 }
@@ -546,18 +546,13 @@ test "a wire that's low for longer than a glitch hasn't dropped out" with scenar
 const four_pictures = "picture 1-4 50\nbutton 32 20\nbutton 64 20"
 const match_header = "row,{trials_header},correct"
 
-fn run_match(log: Str, rows: Str) -> CommandResult {
-  scenarios.write_file("log.csv", log)
-  run_with(four_pictures, "match log.csv", rows)
-}
-
 test "each row of a log gets its trial, and says whether the answer was right" with scenarios {
   log = "word,picture,answer\n\"red, bold\",1,32\ngreen,2,32\nblue,3,\nred,1,64\ngreen,2,\n"
   rows = "1000,1 1050,0 1400,32 1420,0 3000,2 3050,0 3450,64 3470,0 5000,3 5050,0 7000,1 7050,0 "
     + "9000,2 9050,0 9300,32 9320,0"
 
   with_tool(() => {
-    expect run_match(log, rows) == printed([
+    expect run_tool("match", rows, four_pictures, log) == printed([
       "{match_header},log_word,log_picture,log_answer",
       "1,1,1000,1,32,400,ok,,yes,\"red, bold\",1,32",
       "2,2,3000,2,64,450,ok,,no,green,2,32",
@@ -570,12 +565,12 @@ test "each row of a log gets its trial, and says whether the answer was right" w
 
 test "rows that were lost in unreadable wires are missing, and the later ones keep their trials"
     with scenarios {
-  log = "picture\n1\n2\n2\n2\n2\n3\n"
+  log = log_of("122223")
   rows = "1000,1 1050,0 1410,32 1430,0 3000,2 3050,0 3420,32 3440,0 4500,255 8500,0 "
     + "9000,2 9050,0 9450,32 9470,0 11000,3 11050,0 11460,32 11480,0"
 
   with_tool(() => {
-    expect run_match(log, rows) == printed([
+    expect run_tool("match", rows, four_pictures, log) == printed([
       "{match_header},log_picture",
       "1,1,1000,1,32,410,ok,,,1",
       "2,2,3000,2,32,,unreadable,the wires are stuck from 4500 ms,,2",
@@ -594,7 +589,7 @@ test "if either of two rows could be the lost one, neither gets a reaction time"
     + "13000,3 13050,0 13470,32 13490,0"
 
   with_tool(() => {
-    expect run_match(log, rows) == printed([
+    expect run_tool("match", rows, four_pictures, log) == printed([
       "{match_header},log_picture,log_answer",
       "1,1,1000,1,32,410,ok,,yes,1,32",
       "2,2,3000,3,32,420,ok,,yes,3,32",
@@ -615,7 +610,7 @@ test "practice trials are extra, and a wrong picture gets no reaction time" with
     + "15440,32 15460,0 17000,2 17050,0 17450,32 17470,0"
 
   with_tool(() => {
-    expect run_match(log, rows) == printed([
+    expect run_tool("match", rows, four_pictures, log) == printed([
       "{match_header},log_picture,log_answer",
       "1,3,9000,1,32,410,ok,,yes,1,32",
       "2,4,11000,2,32,420,ok,,yes,2,32",
@@ -635,8 +630,7 @@ test "a trial that's ambiguous or has no picture fits any row" with scenarios {
     + "6950,64 6960,0 7500,128 7510,0"
 
   with_tool(() => {
-    scenarios.write_file("log.csv", log)
-    expect run_command("match log.csv -", input: recording(rows)) == printed([
+    expect run_tool("match", rows, log: log) == printed([
       "{match_header},log_picture,log_answer",
       "1,1,100,4,64,400,ok,,yes,4,64",
       "2,2,2100,34,,,ambiguous,in another explanation it also has button 32 at 2501 ms,,2,32",
@@ -648,53 +642,57 @@ test "a trial that's ambiguous or has no picture fits any row" with scenarios {
 
 test "`match` warns of unreadable wires before the first trial, where rows may be lost"
     with scenarios {
-  log = "picture\n2\n2\n2\n2\n"
+  log = log_of("2222")
   rows = "500,255 4000,0 5000,2 5050,0 5430,32 5450,0 7000,2 7050,0 7440,32 7460,0"
 
   with_tool(() => {
-    expect run_match(log, rows) == CommandResult {
-      ..printed([
+    expect run_tool("match", rows, four_pictures, log) == printed(
+      [
         "{match_header},log_picture",
         "1,,,,,,missing,,,2",
         "2,,,,,,missing,,,2",
         "3,1,5000,2,32,430,ok,,,2",
         "4,2,7000,2,32,440,ok,,,2",
-      ]),
-      stderr: "markers: trials may be missing at the beginning: the wires are stuck from 500 ms\n",
-    }
+      ],
+      stderr: "{missing_warning}: the wires are stuck from 500 ms\n",
+    )
   })
 }
 
 test "somebody else's log is refused" with scenarios {
-  log = "picture\n1\n2\n1\n2\n1\n"
+  log = log_of("12121")
   rows = "1000,1 1050,0 1410,32 1430,0 3000,3 3050,0 3420,32 3440,0 5000,4 5050,0 "
     + "5430,32 5450,0 7000,3 7050,0 7440,32 7460,0 9000,4 9050,0 9450,32 9470,0"
 
   with_tool(() => {
-    expect run_match(log, rows)
+    expect run_tool("match", rows, four_pictures, log)
       == refused(1, "log.csv: the log doesn't fit the recording, with 4 differences at best")
   })
 }
 
-// Each digit is a picture. Every fifth trial's is long enough to be two, so ten are ambiguous.
-fn match_fifty(logged: Str) -> CommandResult {
+// Makes a log from digits, each of which is a picture.
+fn log_of(pictures: Str) -> Text {
+  "picture\n" + pictures.bytes.map(code => "{Char(code)}\n").join("")
+}
+
+test "ambiguous trials don't help a log to fit" with scenarios {
+  protocol = "picture 1-4 50-100\nbutton 32 20"
   shown = "22341143224442224112131344444231124234344342313231"
+  four_wrong = log_of("22441143224412224112132344444231224234344342313231")
+  five_wrong = log_of("22441143224412224112132344444231224234344312313231")
+
+  // Every fifth trial's picture is long enough to be two, so ten are ambiguous.
   rows = List.filled_by(shown.size, at => {
     start = 1000 + 1000 * at
     end = start + if at % 5 == 4 { 100 } else { 50 }
     "{start},{Char(shown[at])} {end},0 {start + 400 + at},32 {start + 420 + at},0"
   })
 
-  scenarios.write_file("log.csv", "picture\n" + logged.bytes.map(code => "{Char(code)}\n").join(""))
-  run_with("picture 1-4 50-100\nbutton 32 20", "match log.csv", rows.join(" "))
-}
-
-test "ambiguous trials don't help a log to fit" with scenarios {
   with_tool(() => {
-    expect match_fifty("22441143224412224112132344444231224234344312313231")
+    expect run_tool("match", rows.join(" "), protocol, five_wrong)
       == refused(1, "log.csv: the log doesn't fit the recording, with 5 differences at best")
 
-    fitted = match_fifty("22441143224412224112132344444231224234344342313231")
+    fitted = run_tool("match", rows.join(" "), protocol, four_wrong)
     expect fitted.exit_code == 0 and fitted.stderr == ""
     for (status, count) in [("ok", 36), ("ambiguous", 10), ("wrong_picture", 4)] {
       expect rows_in(fitted).count(line => line[6] == status) == count
@@ -707,7 +705,7 @@ test "a bad log is refused, with its line" with scenarios {
   rows = "1000,1 1050,0 1410,32 1430,0"
 
   with_tool(() => {
-    expect run_match(log, rows)
+    expect run_tool("match", rows, four_pictures, log)
       == refused(1, "log.csv: line 3: expected a picture's code, but got '32'")
   })
 }
@@ -716,40 +714,38 @@ test "`match` refuses a log that isn't there, and a recording of too many trials
   rows = List.filled_by(5001, n => "{100 * n},1 {100 * n + 50},0").join(" ")
   with_tool(() => {
     expect run_command("match x overlap.csv") == refused(2, "\"x\": no such file or folder")
-    expect run_match("picture\n1", rows) == refused(1, "-: there are more than 5,000 trials")
+    expect run_tool("match", rows, four_pictures, "picture\n1")
+      == refused(1, "-: there are more than 5,000 trials")
   })
 }
 
 const four_trials = "1000,4 1050,0 3000,1 3050,0 3400,32 3420,0 5000,2 5050,0 5450,64 5470,0 "
   + "7000,3 7050,0 7300,32 7320,0"
 
-fn run_on_four_trials(command: Str) -> CommandResult {
-  run_with(four_pictures, command, four_trials)
-}
-
 test "`trials` lists just the trials that start in the block, with their numbers" with scenarios {
   with_tool(() => {
-    expect run_on_four_trials("trials --from 3000 --to 7000")
+    expect run_tool("trials --from 3000 --to 7000", four_trials, four_pictures)
       == printed([trials_header, "2,3000,1,32,400,ok,", "3,5000,2,64,450,ok,"])
-    expect run_on_four_trials("trials --from 7000")
+    expect run_tool("trials --from 7000", four_trials, four_pictures)
       == printed([trials_header, "4,7000,3,32,300,ok,"])
-    expect run_on_four_trials("trials --from 7001") == printed([trials_header])
+    expect run_tool("trials --from 7001", four_trials, four_pictures) == printed([trials_header])
   })
 }
 
 test "a trial is kept whole, even if its press comes after `--to`" with scenarios {
-  input = overlap + "2100,1\n2110,0\n2500,4\n2530,0\n2900,128\n2910,0\n"
+  rows = "{overlap} 2100,1 2110,0 2500,4 2530,0 2900,128 2910,0"
   with_tool(() => {
-    expect run_command("trials --to 101 -", input: input)
-      == printed([trials_header, "1,100,2,32,25,ok,"])
+    expect run_tool("trials --to 101", rows) == printed([trials_header, "1,100,2,32,25,ok,"])
   })
 }
 
 test "a block's bounds may be any whole numbers, however large" with scenarios {
   huge = each("1000000000000000", "9223372036854775808", "99999999999999999999")
   with_tool(() => {
-    expect run_on_four_trials("trials --from 0 --to {huge}") == run_on_four_trials("trials")
-    expect run_on_four_trials("trials --from {huge} --to {huge}0") == printed([trials_header])
+    expect run_tool("trials --from 0 --to {huge}", four_trials, four_pictures)
+      == run_tool("trials", four_trials, four_pictures)
+    expect run_tool("trials --from {huge} --to {huge}0", four_trials, four_pictures)
+      == printed([trials_header])
   })
 }
 
@@ -757,7 +753,7 @@ test "a bound that isn't a whole number, 0 or more, is a wrong option" with scen
   option = each("--from", "--to")
   with_tool(() => {
     for ms in ["-1", "1.5", "3s", "1e3", ""] {
-      expect run_on_four_trials("trials {option}={ms}")
+      expect run_tool("trials {option}={ms}", four_trials, four_pictures)
         == refused(2, "{option} must be a whole number, 0 or more (see --help)")
     }
   })
@@ -766,7 +762,7 @@ test "a bound that isn't a whole number, 0 or more, is a wrong option" with scen
 test "`--to` has to be later than `--from`, which is 0 if it's left out" with scenarios {
   with_tool(() => {
     for bounds in ["--from 5000 --to 5000", "--from 5000 --to 4999", "--to 0"] {
-      expect run_on_four_trials("trials {bounds}")
+      expect run_tool("trials {bounds}", four_trials, four_pictures)
         == refused(2, "--to has to be later than --from (see --help)")
     }
   })
@@ -777,10 +773,10 @@ test "the other commands take no bounds, and none come before a command's name" 
   with_tool(() => {
     unknown = refused(2, "unknown option {option} (see --help)")
     for command in ["pulses", "glitches", "old", "compare", "simulate", "rehearse"] {
-      expect run_on_four_trials("{command} {option} 3000") == unknown
+      expect run_tool("{command} {option} 3000", four_trials, four_pictures) == unknown
     }
 
-    expect run_on_four_trials("{option} 3000 trials") == unknown
+    expect run_tool("{option} 3000 trials", four_trials, four_pictures) == unknown
   })
 }
 
@@ -788,11 +784,11 @@ test "whatever is recorded, a kept trial has the line that it has without bounds
   with_tool(() => {
     var rng = random.new(3), kept = 0, left_out = 0
     for _ in 0..200 {
-      write_made_up_files(edit rng)
+      rows = made_up_rows(edit rng)
       from = rng.below(15)
       to = from + rng.between(1, 20)
-      whole = rows_in(run_on_made_up("trials"))
-      block = rows_in(run_on_made_up("trials --from {from} --to {to}"))
+      whole = rows_in(run_tool("trials", rows, crowded))
+      block = rows_in(run_tool("trials --from {from} --to {to}", rows, crowded))
       expect block == whole.filter(trial => from <= number_in(trial[1]) < to)
       kept += block.size
       left_out += whole.size - block.size
@@ -809,17 +805,17 @@ test "`trials` warns of unreadable wires whose trial is left out" with scenarios
   rows = "1000,1 1050,0 2000,255 4000,0 5000,2 5050,0 7000,3 7050,0"
   missing = "{missing_warning}: the wires are stuck from 2000 ms\n"
   outside = "{outside_warning}, first at 2000 ms\n"
-  later_trials = printed([trials_header, "2,5000,2,,,no_press,", "3,7000,3,,,no_press,"])
+  later_trials: List<Str> = [trials_header, "2,5000,2,,,no_press,", "3,7000,3,,,no_press,"]
 
   with_tool(() => {
-    expect run_with(four_pictures, "trials --from 3999", rows)
-      == CommandResult { ..later_trials, stderr: missing }
-    expect run_with(four_pictures, "trials --from 4000", rows)
-      == CommandResult { ..later_trials, stderr: missing + outside }
-    expect run_with(four_pictures, "trials --from 6000", rows).stderr == outside
-    expect run_with(four_pictures, "trials --to 1000", rows).stderr == outside
-    expect run_with(four_pictures, "trials --to 2000", rows).stderr == outside
-    expect run_with(four_pictures, "trials --to 2001", rows).stderr == ""
+    expect run_tool("trials --from 3999", rows, four_pictures)
+      == printed(later_trials, stderr: missing)
+    expect run_tool("trials --from 4000", rows, four_pictures)
+      == printed(later_trials, stderr: missing + outside)
+    expect run_tool("trials --from 6000", rows, four_pictures).stderr == outside
+    expect run_tool("trials --to 1000", rows, four_pictures).stderr == outside
+    expect run_tool("trials --to 2000", rows, four_pictures).stderr == outside
+    expect run_tool("trials --to 2001", rows, four_pictures).stderr == ""
   })
 }
 
@@ -827,12 +823,13 @@ test "whatever is recorded, a block leaves no unreadable wires unmentioned" with
   with_tool(() => {
     var rng = random.new(4), outside = 0, marked = 0, warned = 0
     for _ in 0..400 {
-      write_made_up_files(edit rng)
-      lost = rows_in(run_on_made_up("glitches")).filter(glitch => not glitch[4].contains("noise"))
+      rows = made_up_rows(edit rng)
+      lost = rows_in(run_tool("glitches", rows, crowded))
+        .filter(glitch => not glitch[4].contains("noise"))
       for time in lost.map(glitch => number_in(glitch[0])) {
         from = if rng.chance(0.5) { 0 } else { rng.below(time + 5) }
         to = from + rng.between(1, 40)
-        listed = run_on_made_up("trials --from {from} --to {to}")
+        listed = run_tool("trials --from {from} --to {to}", rows, crowded)
         expect listed.exit_code == 0
 
         if not (from <= time < to) {
@@ -852,11 +849,6 @@ test "whatever is recorded, a block leaves no unreadable wires unmentioned" with
   })
 }
 
-fn match_block(bounds: Str, log: Str, rows: Str) -> CommandResult {
-  scenarios.write_file("log.csv", log)
-  run_with(four_pictures, "match {bounds} log.csv", rows)
-}
-
 test "`match` pairs a log with just the block's trials" with scenarios {
   log = "word,picture,answer\nred,1,32\ngreen,2,32\nblue,3,\n"
   rows = "1000,1 1050,0 1610,32 1630,0 3000,2 3050,0 3620,64 3640,0 5000,3 5050,0 "
@@ -865,16 +857,16 @@ test "`match` pairs a log with just the block's trials" with scenarios {
     + "23360,32 23380,0"
 
   with_tool(() => {
-    expect match_block("--from 10000 --to 16000", log, rows) == printed([
+    expect run_tool("match --from 10000 --to 16000", rows, four_pictures, log) == printed([
       "{match_header},log_word,log_picture,log_answer",
       "1,5,11000,1,32,400,ok,,yes,red,1,32",
       "2,6,13000,2,64,450,ok,,no,green,2,32",
       "3,7,15000,3,,,no_press,,yes,blue,3,",
     ])
 
-    expect match_block("--to 1000", "picture\n1\n", rows)
+    expect run_tool("match --to 1000", rows, four_pictures, log_of("1"))
       == printed(["{match_header},log_picture", "1,,,,,,missing,,,1"])
-    expect match_block("--to 0", log, rows)
+    expect run_tool("match --to 0", rows, four_pictures, log)
       == refused(2, "--to has to be later than --from (see --help)")
   })
 }
@@ -884,7 +876,7 @@ test "in a block, a note gives the trial's number in the whole recording" with s
     + "5400,32 5420,0 7000,1 7050,0 7450,64 7470,0 9000,2 9050,0 9500,32 9520,0"
 
   with_tool(() => {
-    expect match_block("--from 4000", "picture\n1\n2\n", rows) == printed([
+    expect run_tool("match --from 4000", rows, four_pictures, log_of("12")) == printed([
       "{match_header},log_picture",
       "1,,,,,,uncertain,it may be trial 3,,1",
       "2,5,9000,2,32,500,ok,,,2",
@@ -901,7 +893,7 @@ test "trials outside the block don't help a log to fit" with scenarios {
   })
 
   with_tool(() => {
-    expect match_block("--from 73000", "picture\n1\n", rows.join(" "))
+    expect run_tool("match --from 73000", rows.join(" "), four_pictures, log_of("1"))
       == refused(1, "log.csv: the log doesn't fit the recording, with 4 differences at best")
   })
 }
@@ -909,15 +901,15 @@ test "trials outside the block don't help a log to fit" with scenarios {
 test "unreadable wires before the practice trials can't hide a block's rows" with scenarios {
   rows = "100,255 900,0 1000,4 1050,0 5000,2 5050,0 5430,32 5450,0"
   with_tool(() => {
-    expect match_block("--from 4000", "picture\n2\n2\n", rows) == CommandResult {
-      ..printed([
+    expect run_tool("match --from 4000", rows, four_pictures, log_of("22")) == printed(
+      [
         "{match_header},log_picture",
         "1,,,,,,uncertain,it may be trial 2,,2",
         "2,,,,,,uncertain,it may be trial 2,,2",
         ",2,5000,2,32,,uncertain,it may be row 1,,",
-      ]),
+      ],
       stderr: "{outside_warning}, first at 100 ms\n",
-    }
+    )
   })
 }
 
@@ -931,32 +923,31 @@ const hidden_warning = "{missing_warning}: picture 2 at 100 ms may be hidden und
 
 test "`trials` warns of a trial that's hidden under markers before the first" with scenarios {
   with_tool(() => {
-    expect run_with(picture_in_press, "trials", hidden_trial)
-      == CommandResult { ..printed([trials_header]), stderr: hidden_warning }
-    expect run_with(picture_in_press, "trials", "{hidden_trial} {two_trials}") == CommandResult {
-      ..printed([trials_header, "1,1000,2,6,400,ok,", "2,2000,2,6,300,ok,"]),
+    expect run_tool("trials", hidden_trial, picture_in_press)
+      == printed([trials_header], stderr: hidden_warning)
+    expect run_tool("trials", "{hidden_trial} {two_trials}", picture_in_press) == printed(
+      [trials_header, "1,1000,2,6,400,ok,", "2,2000,2,6,300,ok,"],
       stderr: hidden_warning,
-    }
+    )
 
     // An end can't hide a picture.
-    expect run_with(picture_in_press, "trials", "500,128 510,0 {two_trials}").stderr == ""
+    expect run_tool("trials", "500,128 510,0 {two_trials}", picture_in_press).stderr == ""
   })
 }
 
 test "a block is warned of a hidden first trial only if no trial comes before it" with scenarios {
   rows = "{hidden_trial} {two_trials}"
   with_tool(() => {
-    expect run_with(picture_in_press, "trials --from 1000", rows).stderr == hidden_warning
-    expect run_with(picture_in_press, "trials --to 50", rows).stderr == hidden_warning
-    expect run_with(picture_in_press, "trials --from 1001", rows).stderr == ""
+    expect run_tool("trials --from 1000", rows, picture_in_press).stderr == hidden_warning
+    expect run_tool("trials --to 50", rows, picture_in_press).stderr == hidden_warning
+    expect run_tool("trials --from 1001", rows, picture_in_press).stderr == ""
   })
 }
 
 test "`match` warns of a hidden first trial too, but no row is free to be lost there"
     with scenarios {
   with_tool(() => {
-    scenarios.write_file("log.csv", "picture\n2\n2\n2\n")
-    matched = run_with(picture_in_press, "match log.csv", "{hidden_trial} {two_trials}")
+    matched = run_tool("match", "{hidden_trial} {two_trials}", picture_in_press, log_of("222"))
     expect matched.exit_code == 0 and matched.stderr == hidden_warning
     expect rows_in(matched).map(line => line[6]) == List.filled(5, "uncertain")
   })
