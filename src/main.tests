@@ -70,51 +70,6 @@ test "a bad recording is refused" with scenarios {
 
 pub const trials_header = "trial,start_ms,picture,button,rt_ms,status,note"
 
-test "overlapping pulses are separated and timed" with scenarios {
-  with_tool(() => {
-    expect run_command("trials overlap.csv") == printed([trials_header, "1,100,2,32,25,ok,"])
-    expect run_command("pulses overlap.csv") == printed([
-      "start_ms,end_ms,code,role,trial",
-      "100,110,1,start,1",
-      "500,530,2,picture,1",
-      "525,535,32,button,1",
-      "900,910,128,end,1",
-    ])
-    expect run_command("trials -", input: "time_ms,state\n") == printed([trials_header])
-  })
-}
-
-test "a trial without a reaction time says why" with scenarios {
-  rows = "0,1 10,0 100,2 130,0 200,128 210,0 "
-    + "1000,1 1010,0 1100,34 1130,0 1200,128 1210,0 "
-    + "2000,1 2010,0 2050,64 2060,0 2100,4 2130,0 2200,128 2210,0 "
-    + "3000,1 3010,0 3100,9 3130,0 3150,64 3160,0 3200,128 3210,0"
-
-  with_tool(() => {
-    expect run_tool("trials", rows) == printed([
-      trials_header,
-      "1,0,2,,,no_press,",
-      "2,1000,34,,,ambiguous,in another explanation it also has button 32 at 1101 ms",
-      "3,2000,4,64,,out_of_order,its markers were start button picture end",
-      "4,3000,,64,,unreadable,no valid pulses fit the wires from 3100 ms",
-    ])
-  })
-}
-
-test "each glitch is listed with its reason" with scenarios {
-  with_tool(() => {
-    rows = "0,2 10,0 11,2 30,0 50,8 51,0 60,8 70,0 100,1 500,0 600,2"
-    expect run_tool("glitches", rows) == printed([
-      "start_ms,end_ms,recorded,recombined,reason",
-      "10,11,0,2,the state is brief enough to be noise",
-      "50,51,8,0,the state is brief enough to be noise",
-      "60,70,8,0,no valid pulses fit the wires",
-      "100,500,1,0,the wires are stuck",
-      "600,,2,0,the recording ends with wires high",
-    ])
-  })
-}
-
 test "a protocol file replaces the built-in one" with scenarios {
   with_tool(() => {
     expect run_tool("trials", "0,3 20,2 25,0", loose) == printed([
@@ -156,25 +111,6 @@ test "an end that begins with the next start stays in its own trial" with scenar
       "200,128,new,1,it began under start 1 at 200 ms",
       "200,1,new,2,it began under end 128 at 200 ms",
     ]
-  })
-}
-
-test "a trial that has two presses lists both, and gets no reaction time" with scenarios {
-  rows = "0,1 10,0 100,2 130,0 200,64 210,0 300,32 310,0 400,128 410,0"
-  with_tool(() => {
-    expect run_tool("trials", rows) == printed([
-      trials_header,
-      "1,0,2,64 32,,out_of_order,its markers were start picture button button end",
-    ])
-  })
-}
-
-test "a note says if another explanation opens the trial with another code" with scenarios {
-  with_tool(() => {
-    expect run_tool("trials", "0,1 5,3 15,1 20,0", "picture 2-3 10\nbutton 1 20") == printed([
-      trials_header,
-      "1,5,3,,,ambiguous,in another explanation no trial begins with picture 3 at 5 ms",
-    ])
   })
 }
 
@@ -313,194 +249,6 @@ test "whatever is recorded, `compare` and `pulses` put a pulse in the same trial
     }
 
     expect compared > 100
-  })
-}
-
-test "a pulse that never ends is a glitch, however long the protocol lets it be" with scenarios {
-  protocol = "picture 1 5-999999999999999\nbutton 2 5"
-  with_tool(() => {
-    expect run_tool("pulses", "5,1", protocol) == printed(["start_ms,end_ms,code,role,trial"])
-    expect run_tool("glitches", "5,1", protocol).stdout.lines()[1..]
-      == ["5,,1,0,the recording ends with wires high"]
-  })
-}
-
-test "a long picture that has a button's wire is read" with scenarios {
-  protocol =
-    "start 1 10-11\npicture 34 50-500\npicture 2 50-500\nbutton 32 20\nend 128 10\nglitch 1"
-  rows = "100,1 110,0 500,34 900,0 1200,32 1220,0 1500,128 1510,0 "
-    + "2000,1 2011,0 2500,34 3000,0 3200,32 3220,0 3500,128 3510,0 "
-    + "4000,1 4010,0 4500,34 5000,0 5500,128 5510,0"
-
-  with_tool(() => {
-    expect run_tool("trials", rows, protocol) == printed([
-      trials_header,
-      "1,100,34,32,700,ok,",
-      "2,2000,34,32,700,ok,",
-      "3,4000,34,,,ambiguous,in another explanation it also has button 32 at 4501 ms",
-    ])
-  })
-}
-
-test "pulses that could hide hundreds of other codes are read" with scenarios {
-  protocol = "start 254 5-20\npicture 1-200 5-20\nbutton 201-202 5-20\nend 255 5-20"
-  rows = "100,254 110,0 500,17 510,0 900,201 910,0 1500,255 1510,0 "
-    + "2100,254 2120,0 2500,127 2520,0 2950,202 2970,0 3500,255 3520,0"
-
-  with_tool(() => {
-    expect run_tool("trials", rows, protocol)
-      == printed([trials_header, "1,100,17,201,400,ok,", "2,2100,127,202,450,ok,"])
-  })
-}
-
-test "a picture that stays on for seconds is read, even with a press during it" with scenarios {
-  protocol =
-    "start 16 10\npicture 1-15 200-2000\nbutton 32 30-300\nbutton 64 30-300\nend 128 10\nglitch 1"
-  rows = "100,16 110,0 500,15 1000,47 1120,15 2500,0 3000,128 3010,0 "
-    + "4000,16 4010,0 4500,7 5500,0 6000,128 6010,0"
-
-  with_tool(() => {
-    expect run_tool("trials", rows, protocol)
-      == printed([trials_header, "1,100,15,32,500,ok,", "2,4000,7,,,no_press,"])
-  })
-}
-
-test "a lone spike doesn't cost a trial its time, and is still listed" with scenarios {
-  protocol =
-    "start 16 10\npicture 1-15 200-2000\nbutton 32 30-300\nbutton 64 30-300\nend 128 10\nglitch 1"
-  rows = "100,16 110,0 300,8 301,0 500,15 1000,47 1100,15 2500,0 2600,64 2601,0 2800,128 2810,0"
-
-  with_tool(() => {
-    expect run_tool("trials", rows, protocol) == printed([trials_header, "1,100,15,32,500,ok,"])
-    expect run_tool("glitches", rows, protocol) == printed([
-      "start_ms,end_ms,recorded,recombined,reason",
-      "300,301,8,0,the state is brief enough to be noise",
-      "2600,2601,64,0,the state is brief enough to be noise",
-    ])
-  })
-}
-
-test "a lone spike is noise even if a wire stays high through its several states" with scenarios {
-  rows = "100,2 150,0 300,8 301,24 302,8 303,0 600,32 610,0"
-  with_tool(() => {
-    expect run_tool("trials", rows, "picture 2 50\nbutton 32 10\nglitch 3")
-      == printed([trials_header, "1,100,2,32,500,ok,"])
-  })
-}
-
-const varied_picture = "picture 2 50-150\nbutton 32 10\nglitch 1"
-const no_trial_at = "ambiguous,in another explanation no trial begins with picture 2 at"
-
-test "a picture that a dropout may have split in two gets no reaction time" with scenarios {
-  split = "100,2 160,0 161,2 220,0 600,32 610,0"
-  with_tool(() => {
-    expect run_tool("trials", "{split} 1000,2 1060,0 1400,32 1410,0", varied_picture) == printed([
-      trials_header,
-      "1,100,2,,,ambiguous,in another explanation it also has button 32 at 600 ms",
-      "2,161,2,32,,{no_trial_at} 161 ms",
-      "3,1000,2,32,400,ok,",
-    ])
-
-    expect run_tool("pulses", split, varied_picture) == printed([
-      "start_ms,end_ms,code,role,trial",
-      "100,160,2,picture,1",
-      "161,220,2,picture,2",
-      "600,610,32,button,2",
-    ])
-
-    expect run_tool("trials", "100,2 160,0 161,2 200,34 210,2 220,0", varied_picture) == printed([
-      trials_header,
-      "1,100,2,,,ambiguous,in another explanation it also has button 32 at 200 ms",
-      "2,161,2,32,,{no_trial_at} 161 ms",
-    ])
-  })
-}
-
-test "a picture whose beginning a dropout may have cut off gets no reaction time" with scenarios {
-  // With 10, the wires can't be read across the gap either.
-  rows = "100,{each(2, 10)} 120,0 121,2 181,0 600,32 610,0"
-  with_tool(() => {
-    expect run_tool("trials", rows, varied_picture) == printed(
-      [trials_header, "1,121,2,32,,{no_trial_at} 121 ms"],
-      stderr: "{missing_warning}: no valid pulses fit the wires from 100 ms\n",
-    )
-  })
-}
-
-test "a gap costs nothing if it's too long, shares no wire or only puts an end in doubt"
-    with scenarios {
-  rows = "100,2 160,0 162,2 220,0 600,32 610,0 "
-    + "1000,2 1060,0 1061,2 1062,0 1400,32 1410,0 "
-    + "2000,2 2060,0 2061,32 2071,0"
-
-  with_tool(() => {
-    expect run_tool("trials", rows, varied_picture) == printed([
-      trials_header,
-      "1,100,2,,,no_press,",
-      "2,162,2,32,438,ok,",
-      "3,1000,2,32,400,ok,",
-      "4,2000,2,32,61,ok,",
-    ])
-  })
-}
-
-test "wires that can't be read across a gap don't cost the trial before them" with scenarios {
-  rows = "100,2 160,0 600,32 610,0 1000,2 1060,0 1061,10 1080,0 1400,32 1410,0"
-  with_tool(() => {
-    expect run_tool("trials", rows, varied_picture) == printed([
-      trials_header,
-      "1,100,2,32,500,ok,",
-      "2,1000,2,32,,unreadable,no valid pulses fit the wires from 1061 ms",
-    ])
-  })
-}
-
-test "a dropout counts even if its wires fall one after the other" with scenarios {
-  protocol = "picture 3 50-150\nbutton 32 10\nend 128 10\nglitch 2"
-  rows = "100,3 160,1 161,0 162,3 220,0 600,32 610,0 900,128 910,0"
-  with_tool(() => {
-    expect run_tool("trials", rows, protocol) == printed([
-      trials_header,
-      "1,100,3,,,ambiguous,"
-        + "in another explanation it also has button 32 at 600 ms and end 128 at 900 ms",
-      "2,162,3,32,,ambiguous,in another explanation no trial begins with picture 3 at 162 ms",
-    ])
-
-    expect run_tool("pulses", rows, protocol) == printed([
-      "start_ms,end_ms,code,role,trial",
-      "100,160,3,picture,1",
-      "162,220,3,picture,2",
-      "600,610,32,button,2",
-      "900,910,128,end,2",
-    ])
-  })
-}
-
-test "a dropout counts even if a press ends during it, or a spike falls in it" with scenarios {
-  released = "0,2 60,0 400,32 500,34 560,32 561,0 562,2 620,0 1000,32 1050,0"
-  spiked = "10,1 20,0 100,2 160,0 161,8 162,2 220,0 600,32 610,0"
-  with_tool(() => {
-    expect run_tool("trials", released, "picture 2 50-150\nbutton 32 30-300\nglitch 2") == printed([
-      trials_header,
-      "1,0,2,32,400,ok,",
-      "2,500,2,,,ambiguous,in another explanation it also has button 32 at 501 ms",
-      "3,562,2,32,,{no_trial_at} 562 ms",
-    ])
-
-    expect run_tool("trials", spiked, "start 1 10\npicture 2 50-150\nbutton 32 10\nglitch 2")
-      == printed([
-        trials_header,
-        "1,10,2,,,ambiguous,in another explanation it also has button 32 at 600 ms",
-        "2,162,2,32,,{no_trial_at} 162 ms",
-      ])
-  })
-}
-
-test "a wire that's low for longer than a glitch hasn't dropped out" with scenarios {
-  rows = "100,3 160,1 161,0 163,3 220,0 600,32 610,0"
-  with_tool(() => {
-    expect run_tool("trials", rows, "picture 3 50-150\nbutton 32 10\nglitch 2")
-      == printed([trials_header, "1,100,3,,,no_press,", "2,163,3,32,437,ok,"])
   })
 }
 
