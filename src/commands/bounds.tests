@@ -93,6 +93,20 @@ test "trials outside the block don't help a log to fit" with scenarios {
   })
 }
 
+test "any log fits a block that has no trials, as when the bounds are in seconds" with scenarios {
+  rows = "1000,1 1050,0 1400,32 1420,0 3000,2 3050,0"
+  with_tool(() => {
+    expect run_tool("match --from 1 --to 9", rows, four_pictures, log_of("12341")) == printed([
+      "{match_header},log_picture",
+      "1,,,,,,missing,,,1",
+      "2,,,,,,missing,,,2",
+      "3,,,,,,missing,,,3",
+      "4,,,,,,missing,,,4",
+      "5,,,,,,missing,,,1",
+    ])
+  })
+}
+
 test "a block's bounds may be any whole numbers, however large" with scenarios {
   huge = each("1000000000000000", "9223372036854775808", "99999999999999999999")
   with_tool(() => {

@@ -11,20 +11,41 @@ test "the old decoder reads every change as an event" with scenarios {
   })
 }
 
+test "the old decoder reads no event from a sample that repeats the state" with scenarios {
+  with_tool(() => {
+    expect run_tool("old", "0,0 1,2 2,2 3,34 4,34 5,32 6,0 7,0 8,32 9,0")
+      == printed(["time_ms,code", "1,2", "3,34", "5,32", "8,32"])
+  })
+}
+
+const compare_header = "time_ms,code,only_in,trial,explanation"
+
 test "each disagreement with the old decoder is explained" with scenarios {
-  header = "time_ms,code,only_in,trial,explanation"
   with_tool(() => {
     expect run_command("compare overlap.csv") == printed([
-      header,
+      compare_header,
       "525,34,old,1,it's the overlap of picture 2 at 500 ms and button 32 at 525 ms",
       "525,32,new,1,it began under picture 2 at 500 ms",
       "530,32,old,1,it's the rest of button 32 at 525 ms",
     ])
 
     expect run_tool("compare", "0,8 1,0 10,32 30,0") == printed([
-      header,
+      compare_header,
       "0,8,old,,it's in a glitch: the state is brief enough to be noise",
       "20,32,new,,its wires were high already",
+    ])
+  })
+}
+
+test "a spike within a trial is put in that trial, after its overlap" with scenarios {
+  rows = "100,1 110,0 500,4 525,68 530,64 535,0 700,8 701,0 900,128 910,0"
+  with_tool(() => {
+    expect run_tool("compare", rows) == printed([
+      compare_header,
+      "525,68,old,1,it's the overlap of picture 4 at 500 ms and button 64 at 525 ms",
+      "525,64,new,1,it began under picture 4 at 500 ms",
+      "530,64,old,1,it's the rest of button 64 at 525 ms",
+      "700,8,old,1,it's in a glitch: the state is brief enough to be noise",
     ])
   })
 }

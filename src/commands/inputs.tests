@@ -16,6 +16,13 @@ test "a bad recording is refused" with scenarios {
   })
 }
 
+test "`trials` refuses two samples that have the same time" with scenarios {
+  with_tool(() => {
+    expect run_tool("trials", "100,1 110,0 110,2 140,0")
+      == refused(1, "-: the sample at 110 ms isn't later than the one before it")
+  })
+}
+
 test "a protocol file replaces the built-in one" with scenarios {
   with_tool(() => {
     expect run_tool("trials", "0,3 20,2 25,0", loose) == printed([
@@ -24,5 +31,12 @@ test "a protocol file replaces the built-in one" with scenarios {
     ])
     expect run_command("trials overlap.csv --protocol overlap.csv")
       == refused(1, "overlap.csv: line 1: expected ROLE CODES LENGTHS, or glitch LENGTH")
+  })
+}
+
+test "a protocol that gives one code two roles is refused, with its line" with scenarios {
+  with_tool(() => {
+    expect run_tool("trials", "100,1 150,0", "picture 1-4 50\nbutton 4 20\n")
+      == refused(1, "lab.txt: line 2: code 4 is given twice")
   })
 }

@@ -2,16 +2,33 @@
 import server/scenarios
 import ../main { missing_warning, printed, run_tool, trials_header, with_tool }
 
+const glitches_header = "start_ms,end_ms,recorded,recombined,reason"
+
 test "each glitch is listed with its reason" with scenarios {
   with_tool(() => {
     rows = "0,2 10,0 11,2 30,0 50,8 51,0 60,8 70,0 100,1 500,0 600,2"
     expect run_tool("glitches", rows) == printed([
-      "start_ms,end_ms,recorded,recombined,reason",
+      glitches_header,
       "10,11,0,2,the state is brief enough to be noise",
       "50,51,8,0,the state is brief enough to be noise",
       "60,70,8,0,no valid pulses fit the wires",
       "100,500,1,0,the wires are stuck",
       "600,,2,0,the recording ends with wires high",
+    ])
+  })
+}
+
+test "each state of a spike is a glitch of its own" with scenarios {
+  rows = "100,2 150,0 300,8 301,24 302,8 303,0 600,16 620,0 800,2 900,0 1000,32"
+  with_tool(() => {
+    expect run_tool("glitches", rows, "picture 2 50\nbutton 32 10\nglitch 3\n") == printed([
+      glitches_header,
+      "300,301,8,0,the state is brief enough to be noise",
+      "301,302,24,0,the state is brief enough to be noise",
+      "302,303,8,0,the state is brief enough to be noise",
+      "600,620,16,0,no valid pulses fit the wires",
+      "800,900,2,0,the wires are stuck",
+      "1000,,32,0,the recording ends with wires high",
     ])
   })
 }
@@ -33,7 +50,7 @@ test "a lone spike doesn't cost a trial its time, and is still listed" with scen
   with_tool(() => {
     expect run_tool("trials", rows, protocol) == printed([trials_header, "1,100,15,32,500,ok,"])
     expect run_tool("glitches", rows, protocol) == printed([
-      "start_ms,end_ms,recorded,recombined,reason",
+      glitches_header,
       "300,301,8,0,the state is brief enough to be noise",
       "2600,2601,64,0,the state is brief enough to be noise",
     ])

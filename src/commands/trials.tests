@@ -91,3 +91,17 @@ test "a picture that stays on for seconds is read, even with a press during it" 
       == printed([trials_header, "1,100,15,32,500,ok,", "2,4000,7,,,no_press,"])
   })
 }
+
+// README.md gives these as limits.
+test "without starts or ends, a long picture is two, and any later press is timed" with scenarios {
+  rows = "1000,1 1100,0 1500,32 1600,0 3000,2 3050,0 63000,32 63100,0 65000,4 65050,0"
+  with_tool(() => {
+    expect run_tool("trials", rows, "picture 1-4 50-60\nbutton 32 100\n") == printed([
+      trials_header,
+      "1,1000,1,,,no_press,",
+      "2,1050,1,32,450,ok,",
+      "3,3000,2,32,60000,ok,",
+      "4,65000,4,,,no_press,",
+    ])
+  })
+}

@@ -87,6 +87,23 @@ test "`trials` warns of unreadable wires whose trial is left out" with scenarios
   })
 }
 
+test "`match` warns of unreadable wires just before a block, where rows may be lost"
+    with scenarios {
+  rows = "1000,1 1050,0 2000,255 4000,0 5000,2 5050,0 5430,32 5450,0 7000,2 7050,0 7440,32 7460,0"
+  with_tool(() => {
+    expect run_tool("match --from 5000", rows, four_pictures, log_of("222")) == printed(
+      [
+        "{match_header},log_picture",
+        "1,,,,,,missing,,,2",
+        "2,2,5000,2,32,430,ok,,,2",
+        "3,3,7000,2,32,440,ok,,,2",
+      ],
+      stderr: "{missing_warning}: the wires are stuck from 2000 ms\n"
+        + "{outside_warning}, first at 2000 ms\n",
+    )
+  })
+}
+
 test "unreadable wires before the practice trials can't hide a block's rows" with scenarios {
   rows = "100,255 900,0 1000,4 1050,0 5000,2 5050,0 5430,32 5450,0"
   with_tool(() => {
