@@ -19,7 +19,7 @@ None.
 9. `trials` mentions all unreadable wires. In a session that's otherwise clean, they never get a
    trial accepted that wasn't sent.
 10. Clean, well-spaced trials are never unreadable with ordinary protocols, such as the three in
-    src/clean_sessions.tests.
+    src/fixtures.tests.
 11. In `match`, each row of the log and each kept trial is on exactly one line.
 12. A row has a reaction time only if every best pairing gives it that trial, their pictures agree,
     and `trials` gives that same time.

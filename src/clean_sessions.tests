@@ -2,30 +2,11 @@
 // dropouts, and most have none.
 import random
 import ./decoder { Decoding }
+import ./fixtures { long_pictures, many_codes, shared_wire }
 import ./protocol { Protocol }
 import ./pulses { Pulse, Role }
 import ./simulation { Noise, Simulation }
 import ./trials { Outcome }
-
-const shared_wire = """
-  start 1 10-11
-  picture 34 50-500
-  picture 2 50-500
-  button 32 20
-  end 128 10
-  glitch 1
-  """
-
-const many_codes = "start 254 5-20\npicture 1-200 5-20\nbutton 201-202 5-20\nend 255 5-20"
-
-const long_pictures = """
-  start 16 10
-  picture 1-15 200-2000
-  button 32 30-300
-  button 64 30-300
-  end 128 10
-  glitch 1
-  """
 
 // Each role gets one or two ranges of codes, with lengths from milliseconds to seconds.
 fn random_protocol(edit rng: random.Rng) -> Protocol {

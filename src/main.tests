@@ -1,6 +1,5 @@
 // The tests in commands/ share these helpers, which run the real main, with the real C code, on a
 // simulated machine.
-import csv
 import random
 import server/scenarios { CommandResult, run_command }
 
@@ -76,10 +75,6 @@ pub fn printed(lines: [Str], stderr: Str = "") -> CommandResult {
 
 pub fn refused(exit_code: u8, message: Str) -> CommandResult {
   CommandResult { exit_code, stderr: "markers: {message}\n" }
-}
-
-pub fn rows_in(outcome: CommandResult) -> List<List<Text>> {
-  copy csv.rows(outcome.stdout, ',')[1..]
 }
 
 pub fn number_in(cell: Str) -> Int { cell.to_int() else panic("expected a number") }

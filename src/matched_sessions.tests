@@ -1,9 +1,9 @@
 // Matches made-up sessions with their logs, and checks the printed table against what was sent.
-import csv
 import random
 import ./blocks { Block, Window }
 import ./decoder { Decoding }
 import ./experiment_log { ExperimentLog }
+import ./fixtures { rows_of }
 import ./matching
 import ./protocol { Protocol }
 import ./pulses { Pulse, places }
@@ -46,8 +46,6 @@ fn picture_of(trial: [Pulse]) -> Pulse {
 }
 
 fn World.own_pictures(self) -> List<Text> { @sent.map(trial => "{picture_of(trial).code}") }
-
-fn rows_of(printed: Str) -> List<List<Text>> { copy csv.rows(printed, ',')[1..] }
 
 fn World.matched(self, pictures: [Text], window: Window = Window {}) -> List<List<Text>> {
   log = ExperimentLog.read(@protocol, "picture\n" + pictures.join("\n"))

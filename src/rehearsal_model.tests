@@ -1,9 +1,9 @@
 // Rehearses made-up protocols, and checks the printed table against a slow model. The model is
 // written from README.md's rules, and calls none of the rehearsal's code.
-import csv
 import random
 import ./blocks { Block }
 import ./decoder { Decoding }
+import ./fixtures { rows_of }
 import ./protocol { Protocol }
 import ./pulses { Pulse, Role }
 import ./rehearsal
@@ -39,8 +39,6 @@ fn random_world(seed: Int) -> World {
   protocol = random_protocol(edit rng)
   World.of(protocol, simulation.simulate_session(protocol, seed, 20, rng.chance(0.3)))
 }
-
-fn rows_of(printed: Str) -> List<List<Text>> { copy csv.rows(printed, ',')[1..] }
 
 fn World.printed_rows(self) -> List<List<Text>> {
   rows_of(report.of_rehearsal(rehearsal.compare(@protocol, @made, @decoding)))

@@ -1,9 +1,10 @@
 // How `--from` and `--to` take one block out of a recording. Its warnings are in warnings.tests.
 import random
 import server/scenarios
+import ../fixtures { rows_of }
 import ../main {
   crowded, four_pictures, log_of, made_up_rows, match_header, number_in, overlap, printed, refused,
-  rows_in, run_tool, trials_header, with_tool,
+  run_tool, trials_header, with_tool,
 }
 
 const four_trials = "1000,4 1050,0 3000,1 3050,0 3400,32 3420,0 5000,2 5050,0 5450,64 5470,0 "
@@ -33,8 +34,8 @@ test "whatever is recorded, a kept trial has the line that it has without bounds
       rows = made_up_rows(edit rng)
       from = rng.below(15)
       to = from + rng.between(1, 20)
-      whole = rows_in(run_tool("trials", rows, crowded))
-      block = rows_in(run_tool("trials --from {from} --to {to}", rows, crowded))
+      whole = rows_of(run_tool("trials", rows, crowded).stdout)
+      block = rows_of(run_tool("trials --from {from} --to {to}", rows, crowded).stdout)
       expect block == whole.filter(trial => from <= number_in(trial[1]) < to)
       kept += block.size
       left_out += whole.size - block.size

@@ -1,7 +1,8 @@
 // What `old` lists, and how `compare` explains where the new decoder differs.
 import random
 import server/scenarios { run_command }
-import ../main { crowded, made_up_rows, overlap, printed, rows_in, run_tool, with_tool }
+import ../fixtures { rows_of }
+import ../main { crowded, made_up_rows, overlap, printed, run_tool, with_tool }
 
 test "the old decoder reads every change as an event" with scenarios {
   with_tool(() => {
@@ -70,8 +71,8 @@ test "whatever is recorded, `compare` and `pulses` put a pulse in the same trial
     var rng = random.new(2), compared = 0
     for _ in 0..200 {
       rows = made_up_rows(edit rng)
-      recovered = rows_in(run_tool("pulses", rows, crowded))
-      for row in rows_in(run_tool("compare", rows, crowded)) {
+      recovered = rows_of(run_tool("pulses", rows, crowded).stdout)
+      for row in rows_of(run_tool("compare", rows, crowded).stdout) {
         if row[2] == "old" { continue }
         pulse = recovered.first_where(pulse => pulse[0] == row[0] and pulse[2] == row[1])
           else panic("expected a recovered pulse")

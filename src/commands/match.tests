@@ -1,8 +1,7 @@
 // How `match` joins a log to the trials, and when it refuses to.
 import server/scenarios { run_command }
-import ../main {
-  four_pictures, log_of, match_header, printed, refused, rows_in, run_tool, with_tool,
-}
+import ../fixtures { rows_of }
+import ../main { four_pictures, log_of, match_header, printed, refused, run_tool, with_tool }
 
 test "each row of a log gets its trial, and says whether the answer was right" with scenarios {
   log = "word,picture,answer\n\"red, bold\",1,32\ngreen,2,32\nblue,3,\nred,1,64\ngreen,2,\n"
@@ -129,7 +128,7 @@ test "ambiguous trials don't help a log to fit" with scenarios {
     fitted = run_tool("match", rows.join(" "), protocol, four_wrong)
     expect fitted.exit_code == 0 and fitted.stderr == ""
     for (status, count) in [("ok", 36), ("ambiguous", 10), ("wrong_picture", 4)] {
-      expect rows_in(fitted).count(line => line[6] == status) == count
+      expect rows_of(fitted.stdout).count(line => line[6] == status) == count
     }
   })
 }

@@ -1,5 +1,6 @@
 // What `glitches` lists, and what spikes and dropouts do to a trial.
 import server/scenarios
+import ../fixtures { long_pictures }
 import ../main { missing_warning, printed, run_tool, trials_header, with_tool }
 
 const glitches_header = "start_ms,end_ms,recorded,recombined,reason"
@@ -43,13 +44,12 @@ test "a pulse that never ends is a glitch, however long the protocol lets it be"
 }
 
 test "a lone spike doesn't cost a trial its time, and is still listed" with scenarios {
-  protocol =
-    "start 16 10\npicture 1-15 200-2000\nbutton 32 30-300\nbutton 64 30-300\nend 128 10\nglitch 1"
   rows = "100,16 110,0 300,8 301,0 500,15 1000,47 1100,15 2500,0 2600,64 2601,0 2800,128 2810,0"
 
   with_tool(() => {
-    expect run_tool("trials", rows, protocol) == printed([trials_header, "1,100,15,32,500,ok,"])
-    expect run_tool("glitches", rows, protocol) == printed([
+    expect run_tool("trials", rows, long_pictures)
+      == printed([trials_header, "1,100,15,32,500,ok,"])
+    expect run_tool("glitches", rows, long_pictures) == printed([
       glitches_header,
       "300,301,8,0,the state is brief enough to be noise",
       "2600,2601,64,0,the state is brief enough to be noise",

@@ -1,5 +1,6 @@
 // What `trials` and `pulses` list, and what a trial's note says.
 import server/scenarios { run_command }
+import ../fixtures { long_pictures, many_codes, shared_wire }
 import ../main { printed, run_tool, trials_header, with_tool }
 
 test "overlapping pulses are separated and timed" with scenarios {
@@ -53,14 +54,12 @@ test "a note says if another explanation opens the trial with another code" with
 }
 
 test "a long picture that has a button's wire is read" with scenarios {
-  protocol =
-    "start 1 10-11\npicture 34 50-500\npicture 2 50-500\nbutton 32 20\nend 128 10\nglitch 1"
   rows = "100,1 110,0 500,34 900,0 1200,32 1220,0 1500,128 1510,0 "
     + "2000,1 2011,0 2500,34 3000,0 3200,32 3220,0 3500,128 3510,0 "
     + "4000,1 4010,0 4500,34 5000,0 5500,128 5510,0"
 
   with_tool(() => {
-    expect run_tool("trials", rows, protocol) == printed([
+    expect run_tool("trials", rows, shared_wire) == printed([
       trials_header,
       "1,100,34,32,700,ok,",
       "2,2000,34,32,700,ok,",
@@ -70,24 +69,21 @@ test "a long picture that has a button's wire is read" with scenarios {
 }
 
 test "pulses that could hide hundreds of other codes are read" with scenarios {
-  protocol = "start 254 5-20\npicture 1-200 5-20\nbutton 201-202 5-20\nend 255 5-20"
   rows = "100,254 110,0 500,17 510,0 900,201 910,0 1500,255 1510,0 "
     + "2100,254 2120,0 2500,127 2520,0 2950,202 2970,0 3500,255 3520,0"
 
   with_tool(() => {
-    expect run_tool("trials", rows, protocol)
+    expect run_tool("trials", rows, many_codes)
       == printed([trials_header, "1,100,17,201,400,ok,", "2,2100,127,202,450,ok,"])
   })
 }
 
 test "a picture that stays on for seconds is read, even with a press during it" with scenarios {
-  protocol =
-    "start 16 10\npicture 1-15 200-2000\nbutton 32 30-300\nbutton 64 30-300\nend 128 10\nglitch 1"
   rows = "100,16 110,0 500,15 1000,47 1120,15 2500,0 3000,128 3010,0 "
     + "4000,16 4010,0 4500,7 5500,0 6000,128 6010,0"
 
   with_tool(() => {
-    expect run_tool("trials", rows, protocol)
+    expect run_tool("trials", rows, long_pictures)
       == printed([trials_header, "1,100,15,32,500,ok,", "2,4000,7,,,no_press,"])
   })
 }

@@ -1,9 +1,10 @@
 // What `trials` and `match` say on standard error about trials and wires that have no row.
 import random
 import server/scenarios
+import ../fixtures { rows_of }
 import ../main {
   crowded, four_pictures, log_of, loose, made_up_rows, match_header, missing_warning, number_in,
-  printed, rows_in, run_tool, trials_header, with_tool,
+  printed, run_tool, trials_header, with_tool,
 }
 
 const outside_warning = "markers: there are unreadable wires outside the block"
@@ -50,9 +51,9 @@ test "whatever is recorded, `trials` leaves no unreadable wires unmentioned" wit
       rows = made_up_rows(edit rng)
       listed = run_tool("trials", rows, crowded)
       var needs_warning = false
-      for glitch in rows_in(run_tool("glitches", rows, crowded)) {
+      for glitch in rows_of(run_tool("glitches", rows, crowded).stdout) {
         if glitch[4].contains("noise") { continue }
-        if rows_in(listed).last_where(trial => number_in(trial[1]) <= number_in(glitch[0]))
+        if rows_of(listed.stdout).last_where(trial => number_in(trial[1]) <= number_in(glitch[0]))
             is some(trial) {
           expect trial[5] == "unreadable"
           marked += 1
@@ -124,7 +125,7 @@ test "whatever is recorded, a block leaves no unreadable wires unmentioned" with
     var rng = random.new(4), outside = 0, marked = 0, warned = 0
     for _ in 0..400 {
       rows = made_up_rows(edit rng)
-      lost = rows_in(run_tool("glitches", rows, crowded))
+      lost = rows_of(run_tool("glitches", rows, crowded).stdout)
         .filter(glitch => not glitch[4].contains("noise"))
       for time in lost.map(glitch => number_in(glitch[0])) {
         from = if rng.chance(0.5) { 0 } else { rng.below(time + 5) }
@@ -133,9 +134,10 @@ test "whatever is recorded, a block leaves no unreadable wires unmentioned" with
         expect listed.exit_code == 0
 
         if not (from <= time < to) {
-          expect listed.stderr != "" or rows_in(listed).last()?.get(5) == "unreadable"
+          expect listed.stderr != "" or rows_of(listed.stdout).last()?.get(5) == "unreadable"
           outside += 1
-        } else if rows_in(listed).last_where(trial => number_in(trial[1]) <= time) is some(trial) {
+        } else if rows_of(listed.stdout).last_where(trial => number_in(trial[1]) <= time)
+            is some(trial) {
           expect trial[5] == "unreadable"
           marked += 1
         } else {
@@ -185,6 +187,6 @@ test "`match` warns of a hidden first trial too, but no row is free to be lost t
   with_tool(() => {
     matched = run_tool("match", "{hidden_trial} {two_trials}", picture_in_press, log_of("222"))
     expect matched.exit_code == 0 and matched.stderr == hidden_warning
-    expect rows_in(matched).map(line => line[6]) == List.filled(5, "uncertain")
+    expect rows_of(matched.stdout).map(line => line[6]) == List.filled(5, "uncertain")
   })
 }
