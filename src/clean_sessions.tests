@@ -1,9 +1,9 @@
 // Sessions of whole trials that have no noise.
 import random
 import ./fixtures { long_pictures, many_codes, shared_wire }
-import ./made_up { decoded, whole_trials, wide_protocol }
+import ./made_up { crowded_trials, decoded, four_wire_protocol, whole_trials, wide_protocol }
 import ./protocol { Protocol }
-import ./pulses { Pulse }
+import ./pulses { Pulse, places }
 import ./trials { Outcome }
 
 fn outcome_as_sent(trial: [Pulse]) -> Outcome {
@@ -77,4 +77,29 @@ test "a trial that has lost a marker doesn't make the others unreadable" {
   _ = sent[10].pop()
   _ = sent[19].remove(0)
   expect decoded(protocol, sent).unreadable.size == 0
+}
+
+// What was sent is then one of the best explanations, so a wrong trial would always have a rival.
+test "with any protocol, a clean session's trial is ambiguous or as sent, unless starts overlap" {
+  var sessions = 0, timed = 0
+  for seed in 0..2000 {
+    var rng = random.new(seed)
+    protocol = four_wire_protocol(edit rng)
+    sent = crowded_trials(protocol, seed) else continue
+    decoding = decoded(protocol, sent)
+
+    // Trials that run together can hold one state for so long that the wires count as stuck.
+    expect decoding.unreadable.all(burst => burst.trouble == :stuck)
+    if not decoding.unreadable.is_empty() { continue }
+
+    sessions += 1
+    for trial in decoding.trials {
+      if trial.outcome is :ambiguous(_) { continue }
+      expect trial.outcome is :timed(_) | :no_press
+      expect sent.any(other => places(other) == places(trial.pulses))
+      if trial.outcome is :timed(_) { timed += 1 }
+    }
+  }
+
+  expect sessions > 1950 and timed > 10_000
 }

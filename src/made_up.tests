@@ -25,6 +25,23 @@ pub fn wide_protocol(edit rng: random.Rng) -> Protocol {
   Protocol.read(text)
 }
 
+// The codes share four wires, so that one pulse often hides or mimics another.
+pub fn four_wire_protocol(edit rng: random.Rng) -> Protocol {
+  var roles: List<Role> = [:picture, :button]
+  for role in Role.all {
+    if rng.chance(0.6) { roles.push(role) }
+  }
+
+  glitch = rng.below(3)
+  var text = "glitch {glitch}\n"
+  for at, code in rng.sample(List.filled_by(15, n => n + 1), roles.size) {
+    shortest = glitch + rng.between(1, if rng.chance(0.3) { 12 } else { 4 })
+    text.add("{roles[at].name} {code} {shortest}-{shortest + rng.below(3)}\n")
+  }
+
+  Protocol.read(text)
+}
+
 // Markers are 200 ms or more apart, except that a press may come during its picture.
 pub fn whole_trials(
   protocol: Protocol,
@@ -54,6 +71,13 @@ pub fn whole_trials(
   }
 
   sent
+}
+
+// Returns ten crowded trials with no noise and no extra presses, or none if two starts overlap.
+pub fn crowded_trials(protocol: Protocol, seed: Int) -> List<List<Pulse>>? {
+  sent = simulation.simulate_session(protocol, seed, 10, true).trials
+  starts = sent.flat_map(trial => trial).filter(pulse => pulse.role == :start)
+  if any at in 1..starts.size { starts[at].start < starts[at - 1].end } { none } else { sent }
 }
 
 pub fn decoded(protocol: Protocol, sent: [List<Pulse>], noise: List<Noise> = []) -> Decoding {

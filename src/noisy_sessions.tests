@@ -1,8 +1,8 @@
-// Sessions of whole trials, with noise added.
+// Sessions of whole trials, with dropouts, spikes or unreadable wires added.
 import random
 import ./decoder { Decoding }
 import ./fixtures { long_pictures }
-import ./made_up { decoded, whole_trials, wide_protocol }
+import ./made_up { crowded_trials, decoded, four_wire_protocol, whole_trials, wide_protocol }
 import ./protocol { Protocol }
 import ./pulses { Pulse, places }
 import ./simulation { Noise }
@@ -133,4 +133,22 @@ test "with any protocol, lone spikes change no trial and no pulse, and each is l
   }
 
   expect spikes > 1000
+}
+
+// No code has the eighth wire, so raising it during a pulse makes that activity unreadable.
+test "with any protocol, unreadable wires never get a trial accepted that wasn't sent" {
+  set_time_limit(120s)
+  var unreadable = 0, accepted = 0
+  for seed in 0..2000 {
+    var rng = random.new(seed)
+    protocol = four_wire_protocol(edit rng)
+    sent = crowded_trials(protocol, seed) else continue
+    damaged = sent.flat_map(trial => trial).filter(_ => rng.chance(0.15))
+    noise = damaged.map(pulse => Noise { start: pulse.start, end: pulse.end, flipped: 128 })
+    decoding = decoded(protocol, sent, noise)
+    unreadable += decoding.unreadable.size
+    accepted += expect_accepted_were_sent(decoding, sent)
+  }
+
+  expect unreadable > 5000 and accepted > 5000
 }

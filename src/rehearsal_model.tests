@@ -4,29 +4,13 @@ import random
 import ./blocks { Block }
 import ./decoder { Decoding }
 import ./fixtures { rows_of }
+import ./made_up { four_wire_protocol }
 import ./protocol { Protocol }
-import ./pulses { Pulse, Role }
+import ./pulses { Pulse }
 import ./rehearsal
 import ./report
 import ./session { Session }
-import ./simulation { Noise, Simulation }
-
-// The codes share four wires, so that one pulse often hides or mimics another.
-fn random_protocol(edit rng: random.Rng) -> Protocol {
-  var roles: List<Role> = [:picture, :button]
-  for role in Role.all {
-    if rng.chance(0.6) { roles.push(role) }
-  }
-
-  glitch = rng.below(3)
-  var text = "glitch {glitch}\n"
-  for at, code in rng.sample(List.filled_by(15, n => n + 1), roles.size) {
-    shortest = glitch + rng.between(1, if rng.chance(0.3) { 12 } else { 4 })
-    text.add("{roles[at].name} {code} {shortest}-{shortest + rng.below(3)}\n")
-  }
-
-  Protocol.read(text)
-}
+import ./simulation { Simulation }
 
 type World { protocol: Protocol, made: Simulation, decoding: Decoding }
 
@@ -36,7 +20,7 @@ fn World.of(protocol: Protocol, made: Simulation) -> World {
 
 fn random_world(seed: Int) -> World {
   var rng = random.new(seed)
-  protocol = random_protocol(edit rng)
+  protocol = four_wire_protocol(edit rng)
   World.of(protocol, simulation.simulate_session(protocol, seed, 20, rng.chance(0.3)))
 }
 
@@ -268,61 +252,4 @@ test "with any protocol, a missing or misread trial gets a true reason" {
   ] {
     expect reasons.count(reason => reason.contains(words)) >= 5
   }
-}
-
-fn has_overlapping_starts(sent: [Pulse]) -> Bool {
-  starts = sent.filter(pulse => pulse.role == :start)
-  any at in 1..starts.size { are_on_together(starts[at - 1], starts[at]) }
-}
-
-// What was sent is then one of the best explanations, so a wrong trial would always have a rival.
-test "with any protocol, a clean session's trial is ambiguous or as sent, unless starts overlap" {
-  var sessions = 0, timed = 0
-  for seed in 0..2000 {
-    var rng = random.new(seed)
-    protocol = random_protocol(edit rng)
-    world = World.of(protocol, simulation.simulate_session(protocol, seed, 10, true))
-    if has_overlapping_starts(world.sent()) { continue }
-
-    // Trials that run together can hold one state for so long that the wires count as stuck.
-    expect world.decoding.unreadable.all(burst => burst.trouble == :stuck)
-    if not world.decoding.unreadable.is_empty() { continue }
-
-    sessions += 1
-    for trial in world.decoding.trials {
-      if trial.outcome is :ambiguous(_) { continue }
-      expect trial.outcome is :timed(_) | :no_press
-      expect world.made.trials.any(sent => is_same(sent, trial.pulses))
-      if trial.outcome is :timed(_) { timed += 1 }
-    }
-  }
-
-  expect sessions > 1950 and timed > 10_000
-}
-
-// No code has the eighth wire, so raising it during a pulse makes that activity unreadable.
-test "with any protocol, unreadable wires never get a trial accepted that wasn't sent" {
-  set_time_limit(120s)
-  var unreadable = 0, accepted = 0
-  for seed in 0..2000 {
-    var rng = random.new(seed)
-    protocol = random_protocol(edit rng)
-    made = simulation.simulate_session(protocol, seed, 10, true)
-    sent = made.trials.flat_map(trial => trial)
-    if has_overlapping_starts(sent) { continue }
-
-    noise = sent
-      .filter(_ => rng.chance(0.15))
-      .map(pulse => { Noise { start: pulse.start, end: pulse.end, flipped: 128 } })
-
-    decoding = Simulation { ..made, noise }.recorded().decoded(protocol)
-    unreadable += decoding.unreadable.size
-    for trial in decoding.trials {
-      if trial.outcome is not :timed(_) | :no_press { continue }
-      expect made.trials.any(other => is_same(other, trial.pulses))
-      accepted += 1
-    }
-  }
-
-  expect unreadable > 5000 and accepted > 5000
 }
