@@ -53,6 +53,23 @@ fn World.matched(self, pictures: [Text], window: Window = Window {}) -> List<Lis
   rows_of(report.of_match(matching.lines_of(log, block), log, block))
 }
 
+// The lines are those of the sent trials' own log. Returns how many have a reaction time.
+fn expect_own_times(lines: [List<Text>], sent: [List<Pulse>]) -> Int {
+  var timed = 0
+  for at, line in lines {
+    [_, _, start_ms, _, _, rt_ms, status, ..] = line else panic("a line has ten cells")
+    expect status != "extra" and status != "wrong_picture"
+    if rt_ms == "" { continue }
+
+    trial = sent[at]
+    press = trial.first_where(pulse => pulse.role == :button) else panic("it was pressed")
+    expect start_ms == "{trial[0].start}" and rt_ms == "{press.start - picture_of(trial).start}"
+    timed += 1
+  }
+
+  timed
+}
+
 test "whatever is lost in unreadable wires, no row of the session's log gets another's time" {
   set_time_limit(120s)
   var sessions = 0, timed = 0, shifted = 0
@@ -62,17 +79,11 @@ test "whatever is lost in unreadable wires, no row of the session's log gets ano
     if not world.is_decoded_as_sent() { continue }
 
     sessions += 1
-    for at, line in world.matched(world.own_pictures()) {
-      [row, trial, start_ms, _, _, rt_ms, status, ..] = line else panic("a line has ten cells")
-      expect status != "extra" and status != "wrong_picture"
-      if rt_ms == "" { continue }
-
-      sent = world.sent[at]
-      press = sent.first_where(pulse => pulse.role == :button) else panic("it was pressed")
-      expect start_ms == "{sent[0].start}" and rt_ms == "{press.start - picture_of(sent).start}"
-      timed += 1
-      if trial != row { shifted += 1 }
-    }
+    lines = world.matched(world.own_pictures())
+    timed += expect_own_times(lines, world.sent)
+    shifted += lines.count(
+      line => line is [row, trial, _, _, _, rt_ms, ..] and rt_ms != "" and trial != row
+    )
   }
 
   expect sessions > 1500 and timed > 8000 and shifted > 1000
@@ -93,17 +104,9 @@ test "wherever a session is cut into blocks, no row of a block's log gets anothe
     // Someone who can't see the lost trials would begin the block at the first that's listed.
     seen = Block.of(world.decoding, cut).trials.first().map(trial => trial.start()) else cut.start
     for window in [cut, Window { ..cut, start: seen }] {
-      for at, line in world.matched(world.own_pictures()[first..end], window) {
-        [_, _, start_ms, _, _, rt_ms, status, ..] = line else panic("a line has ten cells")
-        expect status != "extra" and status != "wrong_picture"
-        if at == 0 and status == "missing" { lost_at_first += 1 }
-        if rt_ms == "" { continue }
-
-        sent = world.sent[first + at]
-        press = sent.first_where(pulse => pulse.role == :button) else panic("it was pressed")
-        expect start_ms == "{sent[0].start}" and rt_ms == "{press.start - picture_of(sent).start}"
-        timed += 1
-      }
+      lines = world.matched(world.own_pictures()[first..end], window)
+      timed += expect_own_times(lines, world.sent[first..end])
+      if lines[0] is [_, _, _, _, _, _, "missing", ..] { lost_at_first += 1 }
     }
   }
 
