@@ -3,20 +3,13 @@
 # take under half a minute for 500 trials, and under 500 MB for 2,000. Run this in an empty folder.
 # It needs GNU time, and takes a few minutes.
 set -eu
+. "$(dirname "$0")/../test/sessions.sh"
 
-# Takes a count, and a trial as pairs of a time and a state, which it sends every 4 seconds.
-write_session() {
-  echo "$2" | awk -v count="$1" '{
-    print "time_ms,state"
-    for (n = 0; n < count; n++) for (i = 1; i < NF; i += 2) print n * 4000 + $i "," $(i + 1)
-  }' > session.csv
-}
-
-# Takes a protocol, a trial, and how each line of `trials` has to end.
+# Takes a protocol, a trial to send every 4 seconds, and how each line of `trials` has to end.
 expect_modest() {
   printf "$1" > lab.txt
   for count in 500 2000; do
-    write_session "$count" "$2"
+    repeat_trial "$count" 4000 "$2" > session.csv
     /usr/bin/time -f '%e %M' -o usage timeout $((30 * count / 500)) \
       "$PROGRAM" --protocol lab.txt trials session.csv > out
     read -r seconds kilobytes < usage
@@ -37,6 +30,4 @@ expect_modest 'start 254 5-20\npicture 1-200 5-20\nbutton 201-202 5-20\nend 255 
 # A loose cable flickers for 200 ms in each break.
 built_in='start 1 10-11\npicture 2 30-31\npicture 4 30-31\npicture 6 30-31\npicture 34 30-31\n'
 built_in="${built_in}button 32 10\nbutton 64 10\nend 128 10-11\nglitch 1\n"
-flicker=$(awk 'BEGIN { for (t = 0; t < 200; t++) printf "%d %d ", 1200 + t, 255 * (1 - t % 2) }')
-expect_modest "$built_in" "100 1 110 0 500 2 530 0 800 32 810 0 900 128 910 0 $flicker" \
-  ',2,32,300,ok,'
+expect_modest "$built_in" "$(flickering_trial)" ',2,32,300,ok,'

@@ -2,14 +2,12 @@
 # The built program, $PROGRAM, has to time 500 clean trials in under half a minute, even if the
 # protocol's pulses could hide many others.
 set -eu
+. "$(dirname "$0")/sessions.sh"
 
 # Takes a protocol, and a trial as pairs of a time and a state, which it sends every 100 seconds.
 expect_all_timed() {
   printf "$1" > lab.txt
-  echo "$2" | awk '{
-    print "time_ms,state"
-    for (n = 0; n < 500; n++) for (i = 1; i < NF; i += 2) print n * 100000 + $i "," $(i + 1)
-  }' > clean.csv
+  repeat_trial 500 100000 "$2" > clean.csv
   timeout 30 "$PROGRAM" --protocol lab.txt trials clean.csv > out
   test "$(grep -c ',ok,$' out)" = 500
 }

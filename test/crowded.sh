@@ -3,15 +3,13 @@
 # searches their later trials twice. Those have to be read just as the first ones are.
 # slow/memory.sh measures longer ones.
 set -eu
+. "$(dirname "$0")/sessions.sh"
 
 # Takes a protocol, a count, a trial as pairs of a time and a state, which it sends every 4 seconds,
 # and the line that each trial has to get, with times that count from that trial's own 4 seconds.
 expect_each() {
   printf "$1" > lab.txt
-  echo "$3" | awk -v count="$2" '{
-    print "time_ms,state"
-    for (n = 0; n < count; n++) for (i = 1; i < NF; i += 2) print n * 4000 + $i "," $(i + 1)
-  }' > session.csv
+  repeat_trial "$2" 4000 "$3" > session.csv
   timeout 60 "$PROGRAM" --protocol lab.txt trials session.csv > out
   awk -F, -v OFS=, 'NR > 1 {
     words = split($7, word, " ")
@@ -32,6 +30,5 @@ expect_each "$long_pictures" 400 '1000 1 1600 33 1700 1 3000 0' \
 expect_each 'start 254 5-20\npicture 1-200 5-20\nbutton 201-202 5-20\nend 255 5-20\nglitch 1\n' \
   150 '100 254 120 0 500 7 520 0 900 201 920 0 1300 255 1320 1 1321 0' '100,7,201,400,ok,'
 
-flicker=$(awk 'BEGIN { for (t = 0; t < 200; t++) printf "%d %d ", 1200 + t, 255 * (1 - t % 2) }')
 expect_each 'start 1 10-11\npicture 2-5 30-31\nbutton 32-33 10\nend 128 10-11\nglitch 1\n' \
-  40 "100 1 110 0 500 2 530 0 800 32 810 0 900 128 910 0 $flicker" '100,2,32,300,ok,'
+  40 "$(flickering_trial)" '100,2,32,300,ok,'
