@@ -61,6 +61,8 @@ type Best { faults: Int, node: NodeId }
 // Between bursts, a state is just its progress.
 type Frontier = Map<Progress, Best>
 
+fn nodes_of(frontier: Frontier) -> List<NodeId> { frontier.map((_, best) => best.node) }
+
 pub data Unreadable { start: Int, end: Int, trouble: Trouble }
 
 pub spec fn are_in_order(unreadable: [Unreadable]) -> Bool {
@@ -104,63 +106,68 @@ pub fn explain(
   claim every burst in bursts { is_accounted_for(burst, result.readable, result.unreadable) }
   claim nodes_kept(result.explanations.legs) <= room
 
-  var search = Search.new(protocol, patience, room)
-  var frontier = Frontier(), unreadable = List<Unreadable>()
+  task = Task { protocol, bursts, outlooks: outlook.after_each(protocol, bursts), patience }
+  var search = Search.new(task), legs = Legs { room }, frontier = Frontier()
   frontier[Progress {}] = Best { faults: 0, node: lattice.no_pulses }
+  while not search.is_done() {
+    invariant search.is_on_course(frontier) and nodes_kept(legs.all) + legs.room == room
 
-  var outset = Outset { first_burst: 0, frontier, first_node: search.lattice.nodes.size }
-  outlooks = outlook.after_each(protocol, bursts)
-  for at, burst in bursts {
-    // Every explanation in the frontier accounts for all the readable bursts so far.
-    invariant search.explains_all(frontier)
-    invariant nodes_kept(search.legs) + search.room == room
-    invariant every lost in unreadable { at > 0 and lost.end <= bursts[at - 1].end() }
-    invariant every state in search.readable {
-      at > 0
-        and state.end <= bursts[at - 1].end()
-        and any done in bursts { done.evidence.has(state) }
-    }
-
-    invariant every done in 0..at { is_accounted_for(bursts[done], search.readable, unreadable) }
-
-    frontier = search.after_burst(burst, frontier, outlooks[at]) catch trouble {
-      unreadable.push(Unreadable { start: burst.start(), end: burst.end(), trouble })
-      search.after_losing_track(frontier)
-    }
-
-    // Ending a leg goes over the whole lattice, so it waits until that has doubled.
-    if search.lattice.nodes.size > 2 * outset.first_node or at == bursts.size - 1 {
-      outset = search.end_leg(outset, at + 1, edit frontier)
-    }
+    legs.add(search.next_leg(edit frontier))
   }
 
+  first_node = search.lattice.nodes.size
   root = search.finish(frontier)
-  explanations = Explanations {
-    simplest: search.lattice.simplest(root),
-    task: Task { protocol, bursts, outlooks, patience },
-    ending: outset.piece(search.lattice, [root]),
-    legs: take search.legs,
+  simplest = search.lattice.simplest(root)
+  ending = Piece.of(search.lattice, first_node, nodes_of(frontier), [root])
+  Found {
+    readable: search.readable,
+    unreadable: take search.unreadable,
+    explanations: Explanations { simplest, task, legs: take legs.all, ending },
   }
-
-  Found { readable: search.readable, explanations, unreadable }
 }
+
+// All that a search is given. There's an outlook from the end of each burst.
+type Task { protocol: read Protocol, bursts: [Burst], outlooks: List<Outlook>, patience: Size }
+  claim are_apart(@bursts)
 
 // For the proofs, `readable` has the states of the bursts that have been explained so far.
 type Search {
-  protocol: read Protocol,
+  task: read Task,
   order: Order,
-  patience: Size,
   lattice: Lattice,
-  legs: List<Leg> = [],
-  // How many more nodes the legs may keep.
-  room: Size,
-  // The starts of the leg's bursts that are known to outlast the search's patience.
+  bursts_done: Size = 0,
+  unreadable: List<Unreadable> = [],
+  // The starts of the bursts that are known to outlast the task's patience.
   hard_bursts: Set<Int> = Set(),
   readable: ProofOnly<List<Evidence>> = proof_only([]),
 }
 
-fn Search.new(protocol: Protocol, patience: Size, room: Size) -> Search {
-  Search { protocol, order: Order.of(protocol), patience, lattice: Lattice.new(), room }
+fn Search.new(task: Task) -> Search {
+  Search { task, order: Order.of(task.protocol), lattice: Lattice.new() }
+}
+
+fn Search.is_done(self) -> Bool { @bursts_done == @task.bursts.size }
+
+// Takes the frontier through the bursts that are left, or until the lattice has more than
+// `max_nodes`. Returns the piece of the lattice that leads from the old frontier to the new one.
+fn Search.walk(edit self, edit frontier: Frontier, max_nodes: Int = Int.max_value()) -> Piece {
+  proved require @is_on_course(frontier)
+  claim @is_on_course(frontier)
+
+  (first_node, entries) = (@lattice.nodes.size, nodes_of(frontier))
+  while not @is_done() and @lattice.nodes.size <= max_nodes {
+    invariant @is_on_course(frontier)
+
+    burst = @task.bursts[@bursts_done]
+    frontier = @after_burst(burst, frontier, @task.outlooks[@bursts_done]) catch trouble {
+      @unreadable.push(Unreadable { start: burst.start(), end: burst.end(), trouble })
+      @after_losing_track(frontier)
+    }
+
+    @bursts_done += 1
+  }
+
+  Piece.of(@lattice, first_node, entries, nodes_of(frontier))
 }
 
 fn Search.after_burst(edit self, burst: Burst, before: Frontier, ahead: Outlook) -> Frontier {
@@ -171,10 +178,10 @@ fn Search.after_burst(edit self, burst: Burst, before: Frontier, ahead: Outlook)
     @readable == old @readable and @explains_all(before)
   }
 
-  patience = if @hard_bursts.has(burst.start()) { 0 } else { @patience }
+  patience = if @hard_bursts.has(burst.start()) { 0 } else { @task.patience }
   @try_burst(burst, before, Outlook.blind(), none, Budget { steps: patience }) catch :tangled {
     @hard_bursts.add(burst.start())
-    within = burst.isolated_pulse(@protocol).map(pulse => Lookalikes.of(@protocol, pulse))
+    within = burst.isolated_pulse(@task.protocol).map(pulse => Lookalikes.of(@task.protocol, pulse))
     budget = if within is none { Budget.for_burst(burst) } else { candidates.isolated_pulse_budget }
     @try_burst(burst, before, ahead, within, budget)
   }
@@ -198,7 +205,7 @@ fn Search.try_burst(
   }
 
   var budget = allowed
-  puzzle = Puzzle.of(@protocol, burst, edit budget, within)
+  puzzle = Puzzle.of(@task.protocol, burst, edit budget, within)
   faults_before = fewest_faults(before) else panic("some explanation has come this far")
   nodes_before = @lattice.nodes.size
 
@@ -235,13 +242,13 @@ fn Search.try_candidates(
 ) -> Frontier {
   proved require @explains_all(before) and candidates.are_in_order(puzzle.candidates)
   proved require every candidate in puzzle.candidates {
-    candidate.is_fit(@protocol, puzzle.evidence)
+    candidate.is_fit(@task.protocol, puzzle.evidence)
       and every state in @readable { state.end <= candidate.pulse.start }
   }
 
   claim (old @lattice.paths).is_prefix_of(@lattice.paths)
   claim if succeeds {
-    explain_all(@protocol, @readable + puzzle.evidence, @lattice.paths, result)
+    explain_all(@task.protocol, @readable + puzzle.evidence, @lattice.paths, result)
   }
 
   spec goal = @goal(puzzle)
@@ -298,7 +305,7 @@ fn Search.try_candidate(
   edit sweep: Sweep,
   edit attempt: Attempt,
 ) {
-  proved require candidate.is_fit(@protocol, puzzle.evidence)
+  proved require candidate.is_fit(@task.protocol, puzzle.evidence)
   proved require are_under_way(@goal(puzzle), @lattice.paths, sweep, candidate.pulse.start)
   claim (old @lattice.paths).is_prefix_of(@lattice.paths)
   claim are_under_way(@goal(puzzle), @lattice.paths, sweep, candidate.pulse.start)
@@ -426,7 +433,7 @@ fn Search.keep_simplest(edit self, edit frontier: Frontier) {
 fn Search.finish(edit self, frontier: Frontier) -> NodeId {
   proved require @explains_all(frontier)
   claim result < @lattice.paths.size
-    and is_explanation(@protocol, @readable, @lattice.paths[result])
+    and is_explanation(@task.protocol, @readable, @lattice.paths[result])
 
   var overall: Best? = none
   for progress, best in frontier {

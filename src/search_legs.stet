@@ -12,23 +12,73 @@ pub type Explanations {
   ending: Piece,
 }
 
-// All that the search is given.
-type Task { protocol: read Protocol, bursts: [Burst], outlooks: List<Outlook>, patience: Size }
-  claim are_apart(@bursts)
-
-// A leg begins at a burst, with a frontier. Its nodes are those from `first_node` on.
-type Outset { first_burst: Size, frontier: Frontier, first_node: NodeId }
-
-// `sources` has the entries that each of the leg's exits can be reached from.
+// A leg takes the `entries` through some of the bursts. `sources` has the entries that each of its
+// exits can be reached from.
 type Leg {
-  outset: Outset,
+  first_burst: Size,
   end_burst: Size,
+  entries: Frontier,
   hard_bursts: Set<Int>,
   sources: List<Ends>,
   kept: Piece?,
 }
 
+// `room` is how many more nodes the legs may keep.
+type Legs { all: List<Leg> = [], room: Size }
+
 spec fn nodes_kept(legs: [Leg]) -> Int { legs.sum(leg => leg.kept?.nodes.size else 0) }
+
+// Keeps the leg's piece only if there's room for it.
+fn Legs.add(edit self, take leg: Leg) {
+  claim nodes_kept(@all) + @room == old (nodes_kept(@all) + @room)
+
+  size = leg.kept?.nodes.size else 0
+  if size <= @room {
+    @room -= size
+    @all.push(leg)
+  } else {
+    @all.push(Leg { ..leg, kept: none })
+  }
+}
+
+// Searches one more leg, and then leaves the lattice just what the listed pulses may need.
+fn Search.next_leg(edit self, edit frontier: Frontier) -> Leg {
+  proved require @is_on_course(frontier)
+  claim @is_on_course(frontier)
+
+  (first_burst, entries) = (@bursts_done, copy frontier)
+
+  // Ending a leg goes over the whole lattice, so it waits until that has doubled.
+  piece = @walk(edit frontier, max_nodes: 2 * @lattice.nodes.size)
+  @keep_simplest(edit frontier)
+  Leg {
+    first_burst,
+    end_burst: @bursts_done,
+    entries,
+    hard_bursts: replace(edit @hard_bursts, Set()),
+    sources: piece.sources(),
+    kept: piece,
+  }
+}
+
+// What came before a leg only affects it through its entries' order and faults, so a search of just
+// its bursts takes the same steps as the first one did.
+fn Task.search_again(self, leg: Leg) -> Piece {
+  task = Task {
+    ..self,
+    bursts: @bursts[leg.first_burst..leg.end_burst],
+    outlooks: @outlooks[leg.first_burst..leg.end_burst],
+  }
+
+  var search = Search { ..Search.new(task), hard_bursts: leg.hard_bursts }, frontier = Frontier()
+  for progress, best in leg.entries {
+    invariant search.readable.is_empty() and search.explains_all(frontier)
+
+    frontier[progress] = Best { ..best, node: search.lattice.add(:nothing) }
+  }
+
+  search.walk(edit frontier)
+}
 
 // Hands over the pieces in order, each with the exits that the best explanations pass through.
 pub fn Explanations.each_piece(self, follow: fn(Piece, Ends)) {
@@ -49,58 +99,4 @@ pub fn Explanations.each_piece(self, follow: fn(Piece, Ends)) {
   }
 
   follow(@ending, Ends.only(0))
-}
-
-fn Outset.piece(self, lattice: Lattice, exits: [NodeId]) -> Piece {
-  Piece.of(lattice, @first_node, nodes_of(@frontier), exits)
-}
-
-fn nodes_of(frontier: Frontier) -> List<NodeId> { frontier.map((_, best) => best.node) }
-
-// Ends the leg that's under way, and returns the next one's outset.
-fn Search.end_leg(
-  edit self,
-  take outset: Outset,
-  end_burst: Size,
-  edit frontier: Frontier,
-) -> Outset {
-  proved require @explains_all(frontier)
-  claim @explains_all(frontier)
-  claim nodes_kept(@legs) + @room == old (nodes_kept(@legs) + @room)
-
-  piece = outset.piece(@lattice, nodes_of(frontier))
-  hard_bursts = replace(edit @hard_bursts, Set())
-  var leg = Leg { outset, end_burst, hard_bursts, sources: piece.sources(), kept: none }
-  if piece.nodes.size <= @room {
-    @room -= piece.nodes.size
-    leg.kept = piece
-  }
-
-  @legs.push(leg)
-  @keep_simplest(edit frontier)
-  Outset { first_burst: end_burst, frontier, first_node: @lattice.nodes.size }
-}
-
-// What came before a leg only affects it through the frontier's order and faults, so this takes the
-// same steps as the first search did.
-fn Task.search_again(self, leg: Leg) -> Piece {
-  var search = Search.new(@protocol, @patience, room: 0), frontier = Frontier()
-  search.hard_bursts = leg.hard_bursts
-  for progress, best in leg.outset.frontier {
-    invariant search.readable.is_empty() and search.explains_all(frontier)
-
-    frontier[progress] = Best { ..best, node: search.lattice.add(:nothing) }
-  }
-
-  outset = Outset { ..leg.outset, frontier, first_node: search.lattice.nodes.size }
-  bursts = @bursts[outset.first_burst..leg.end_burst]
-  for at, burst in bursts {
-    invariant every state in search.readable { at > 0 and state.end <= bursts[at - 1].end() }
-
-    frontier = search.after_burst(burst, frontier, @outlooks[outset.first_burst + at]) catch _ {
-      search.after_losing_track(frontier)
-    }
-  }
-
-  outset.piece(search.lattice, nodes_of(frontier))
 }

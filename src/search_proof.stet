@@ -16,12 +16,31 @@ spec fn is_all_of(lost: Unreadable, burst: Burst) -> Bool {
 spec data Goal { protocol: Protocol, earlier: List<Evidence>, current: List<Evidence> }
 
 spec fn Search.goal(self, puzzle: Puzzle) -> Goal {
-  Goal { protocol: @protocol, earlier: @readable, current: puzzle.evidence }
+  Goal { protocol: @task.protocol, earlier: @readable, current: puzzle.evidence }
 }
 
-// This is what holds between bursts.
+// This is what holds between bursts. Each one so far is explained or unreadable, and no other is.
+spec fn Search.is_on_course(self, frontier: Frontier) -> Bool {
+  (bursts, done) = (@task.bursts, @bursts_done)
+  done <= bursts.size
+    and @explains_all(frontier)
+    and are_in_order(@unreadable)
+    and (every at in 0..done { is_accounted_for(bursts[at], @readable, @unreadable) })
+    and (every lost in @unreadable {
+      done > 0
+        and lost.end <= bursts[done - 1].end()
+        and any burst in bursts { is_all_of(lost, burst) }
+    })
+    and every state in @readable {
+      done > 0
+        and state.end <= bursts[done - 1].end()
+        and any burst in bursts { burst.evidence.has(state) }
+    }
+}
+
+// Every explanation in the frontier accounts for all the readable bursts so far.
 spec fn Search.explains_all(self, frontier: Frontier) -> Bool {
-  explain_all(@protocol, @readable, @lattice.paths, frontier)
+  explain_all(@task.protocol, @readable, @lattice.paths, frontier)
 }
 
 spec fn explain_all(
