@@ -1,7 +1,18 @@
 // Finds all the explanations of a recording that have the fewest faults in the trial order.
 //
-// It takes the candidate pulses in order, and tries each explanation so far with and without the
-// next one. Explanations that have the same future are merged, and only their best are kept.
+// A search walks through the bursts in order. From the smallest part to the largest:
+// - Within a burst, the *sweep* (search_sweep.stet) has the explanations that are under way. It
+//   takes the candidate pulses in order, and tries each explanation with and without the next one.
+//   Those that have the same future are merged, and only their best are kept. The ones that cover
+//   the whole burst become the *frontier*, from which the next burst's sweep begins.
+// - The *lattice* (lattice.stet) has the explanations' pulses. A sweep or a frontier only names
+//   its nodes, each of which stands for a set of explanations.
+// - A *leg* (search_legs.stet) is a run of bursts. At its end, the lattice is cut down to the
+//   simplest explanation of each node in the frontier, since one of those will be listed.
+// - A *piece* (pieces.stet) is a copy of what the lattice held of one leg before that cut. It leads
+//   from the leg's first frontier, its entries, to its last, its exits. rivals.stet follows the
+//   pieces to find second explanations. One that there's no room to keep is made again for that, by
+//   the same walk.
 part search_legs, search_proof, search_sweep, search_thinning
 
 import ./bursts { Burst, Evidence, allows, are_apart, needs }
