@@ -1,6 +1,5 @@
 // Takes the trials of one block out of a longer recording.
-import ./decoder { Decoding }
-import ./pulses { Pulse }
+import ./decoder { BlindSpot, Decoding }
 import ./search { Unreadable }
 import ./trials { Trial }
 import ./wires { end_of_time }
@@ -12,10 +11,8 @@ pub type Block {
   pub readonly trials: [Trial],
   // How many of the recording's trials come before these.
   pub readonly skipped: Size,
-  // Unreadable wires that may hide trials just before these.
-  pub readonly unreadable_before: Unreadable?,
-  // A hidden marker that may open a trial just before these.
-  pub readonly hidden_opening: Pulse?,
+  // What may hide trials just before these.
+  pub readonly blind_spot: BlindSpot?,
   // The first unreadable wires that are wholly outside the window.
   pub readonly unreadable_outside: Unreadable?,
 }
@@ -37,24 +34,24 @@ pub fn Block.of(decoding: Decoding, window: Window = Window {}) -> Block {
   claim if window == Window {} {
     result.skipped == 0
       and result.trials == decoding.trials
-      and result.unreadable_before == decoding.unreadable_before_trials()
+      and result.blind_spot == decoding.blind_spot
   }
 
   // Of the trials that are left out, only the one just before the block bears on it.
-  claim (result.unreadable_before is not none)
-    == if result.skipped == 0 {
-      decoding.unreadable_before_trials() is not none
-    } else {
-      decoding.trials[result.skipped - 1].outcome is :unreadable(_)
-    }
+  claim if result.skipped == 0 {
+    result.blind_spot == decoding.blind_spot
+  } else if decoding.trials[result.skipped - 1].outcome is :unreadable(burst) {
+    result.blind_spot == some(:unreadable_wires(burst))
+  } else {
+    result.blind_spot is none
+  }
 
   first = decoding.trials.partition_point(trial => trial.start() < window.start)
   end = decoding.trials.partition_point(trial => trial.start() < window.end)
   Block {
     trials: decoding.trials[first..end],
     skipped: first,
-    unreadable_before: unreadable_just_before(decoding, first),
-    hidden_opening: if first == 0 { decoding.hidden_opening } else { none },
+    blind_spot: blind_spot_just_before(decoding, first),
     unreadable_outside: decoding.unreadable.first_where(burst => {
       burst.end <= window.start or burst.start >= window.end
     }),
@@ -66,9 +63,10 @@ pub fn are_in_order(trials: [Trial]) -> Bool {
 }
 
 // A trial lasts until the next one opens, so it's unreadable if any wires between them are.
-fn unreadable_just_before(decoding: Decoding, at: Size) -> Unreadable? {
-  if at == 0 { return decoding.unreadable_before_trials() }
-  if decoding.trials[at - 1].outcome is :unreadable(burst) { burst } else { none }
+fn blind_spot_just_before(decoding: Decoding, at: Size) -> BlindSpot? {
+  if at == 0 { return decoding.blind_spot }
+  :unreadable(burst) = decoding.trials[at - 1].outcome else return none
+  :unreadable_wires(burst)
 }
 
 // Returns the number that the trial at this position has in the whole recording.

@@ -31,7 +31,9 @@ test "a block may have no trials" {
 
 fn noise_before(start: Int, noises: [Time]) -> Int? {
   decoding = decoded([100, 200, 300], noises)
-  Block.of(decoding, Window { start }).unreadable_before?.start
+  blind_spot = try Block.of(decoding, Window { start }).blind_spot
+  :unreadable_wires(burst) = blind_spot else panic("these pulses hide no others")
+  burst.start
 }
 
 test "only unreadable wires since the last skipped trial began may hide a block's first trials" {

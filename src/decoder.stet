@@ -11,16 +11,33 @@ import ./search { Unreadable }
 import ./trials { Trial }
 import ./wires { Span, is_high }
 
+// What may hide trials before the first that's listed, where no trial's line can say so.
+pub type BlindSpot =
+  | unreadable_wires(Unreadable)
+  // The search puts this start or picture under an isolated pulse.
+  | hidden_opening(Pulse)
+
 // Each list is in order of time.
 pub type Decoding {
   pub readonly pulses: List<Pulse>,
   pub readonly glitches: List<Glitch>,
   pub readonly unreadable: List<Unreadable>,
   pub readonly trials: List<Trial>,
-  // A start or a picture that the search puts under an isolated pulse, before the first trial.
-  pub readonly hidden_opening: Pulse?,
+  // If there's this, trials may be missing at the beginning.
+  pub readonly blind_spot: BlindSpot?,
 }
   claim recombine.are_in_order(@glitches) and search.are_in_order(@unreadable)
+
+  // Unreadable wires before the first trial are always the blind spot, and no others are.
+  claim if @unreadable.first() is some(burst) and precedes_all(burst, @trials) {
+    @blind_spot == some(:unreadable_wires(burst))
+  } else {
+    @blind_spot is not some(:unreadable_wires(_))
+  }
+
+spec fn precedes_all(burst: Unreadable, listed: [Trial]) -> Bool {
+  listed.is_empty() or burst.start < listed[0].start()
+}
 
 // Returns the position of a recovered pulse's trial, or none if it comes before the first.
 pub fn Decoding.trial_of(self, pulse: Pulse) -> Size? {
@@ -30,12 +47,6 @@ pub fn Decoding.trial_of(self, pulse: Pulse) -> Size? {
 // Returns the position of the last trial that has begun by this time, or none if none has.
 pub fn Decoding.trial_at(self, time: Int) -> Size? {
   Size.of(@trials.partition_point(trial => trial.start() <= time) - 1)
-}
-
-// Returns the first unreadable wires, if no trial has begun by then.
-pub fn Decoding.unreadable_before_trials(self) -> Unreadable? {
-  burst = try @unreadable.first()
-  if @trials.first() is some(trial) and trial.start() <= burst.start { none } else { burst }
 }
 
 pub fn decode(
@@ -100,18 +111,23 @@ pub fn decode(
   listed = trials.assemble(protocol, split, pulses, found.explanations, found.unreadable)
   Decoding {
     glitches,
-    hidden_opening: opening_before(listed, simplest),
+    blind_spot: blind_spot_before(listed, found.unreadable, simplest),
     trials: listed,
     unreadable: found.unreadable,
     pulses,
   }
 }
 
-// Later on, a trial that only the search has would make a listed one ambiguous. Before the first,
-// there's none to mark.
-fn opening_before(listed: [Trial], searched: [Pulse]) -> Pulse? {
+// After the first trial has opened, either of these would mark a listed trial, as unreadable or as
+// ambiguous. Before it, there's none to mark.
+fn blind_spot_before(listed: [Trial], unreadable: [Unreadable], searched: [Pulse]) -> BlindSpot? {
+  first_trial = listed.first()?.start() else wires.end_of_time
+  if unreadable.first() is some(burst) and burst.start < first_trial {
+    return :unreadable_wires(burst)
+  }
+
   opening = try searched.first_where(pulse => pulse.role is :start | :picture)
-  if listed.first() is some(trial) and trial.start() <= opening.start { none } else { opening }
+  if opening.start < first_trial { :hidden_opening(opening) } else { none }
 }
 
 // Each isolated valid pulse is recovered whole, and no other pulse is on with it.

@@ -3,6 +3,7 @@ part matching_rules
 
 import ./alignment { Alignment, Partner, Sides }
 import ./blocks { Block }
+import ./decoder { BlindSpot }
 import ./experiment_log { ExperimentLog }
 import ./trials { Trial }
 import ./wires { Code }
@@ -84,13 +85,20 @@ fn sides_of(log: ExperimentLog, block: Block) -> Sides {
   require log.rows.size <= alignment.max_size and block.trials.size <= alignment.max_size
   claim are_sides(result, log, block)
 
-  var may_hide: List<Bool> = [block.unreadable_before is not none]
+  var may_hide: List<Bool> = [frees_rows(block.blind_spot)]
   may_hide.extend(block.trials.map(trial => trial.outcome is :unreadable(_)))
   Sides {
     logged: log.rows.map(row => row.picture),
     shown: block.trials.map(trial => sure_picture(trial)),
     may_hide,
   }
+}
+
+// Both kinds of blind spot get a warning, but only one makes a run of rows with no trial free.
+table frees_rows(blind_spot: BlindSpot?) -> Bool {
+  some(:unreadable_wires(_)) => true
+  some(:hidden_opening(_))   => false
+  none                       => false
 }
 
 fn sure_picture(trial: Trial) -> Code? {

@@ -31,7 +31,7 @@ spec fn is_true_line(sides: Sides, line: Line) -> Bool {
 spec fn are_sides(sides: Sides, log: ExperimentLog, block: Block) -> Bool {
   sides.logged == log.rows.map(row => row.picture)
     and sides.shown.size == block.trials.size
-    and sides.may_hide[0] == (block.unreadable_before is not none)
+    and sides.may_hide[0] == (block.blind_spot is some(:unreadable_wires(_)))
     and every at, trial in block.trials {
       sides.may_hide[at + 1] == (trial.outcome is :unreadable(_))
         and is_shown(trial, sides.shown[at])

@@ -1,7 +1,7 @@
 // The tables that the commands print, as CSV.
 import csv
 import ./blocks { Block, Window }
-import ./decoder { Decoding }
+import ./decoder { BlindSpot, Decoding }
 import ./disagreements { Cause, Disagreement }
 import ./experiment_log { ExperimentLog }
 import ./legacy { Event }
@@ -61,11 +61,8 @@ fn marker_cells(block: Block, at: Size) -> List<Text> {
 // reported on.
 pub fn warnings_on_trials(block: Block) -> List<Text> {
   var warnings = List<Text>()
-  missing = "trials may be missing at the beginning"
-  if block.unreadable_before is some(burst) {
-    warnings.push("{missing}: {why_unreadable(burst)}")
-  } else if block.hidden_opening is some(pulse) {
-    warnings.push("{missing}: {pulse} may be hidden under another marker")
+  if block.blind_spot is some(blind_spot) {
+    warnings.push("trials may be missing at the beginning: {why_missing(blind_spot)}")
   }
 
   if block.unreadable_outside is some(burst) {
@@ -73,6 +70,13 @@ pub fn warnings_on_trials(block: Block) -> List<Text> {
   }
 
   warnings
+}
+
+fn why_missing(blind_spot: BlindSpot) -> Text {
+  match blind_spot {
+    :unreadable_wires(burst) => why_unreadable(burst)
+    :hidden_opening(pulse) => "{pulse} may be hidden under another marker"
+  }
 }
 
 fn why_unreadable(burst: Unreadable) -> Text { "{burst.trouble.message} from {burst.start} ms" }

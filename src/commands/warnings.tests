@@ -173,6 +173,14 @@ test "`trials` warns of a trial that's hidden under markers before the first" wi
   })
 }
 
+test "if unreadable wires come before the first trial too, the warning names just those"
+    with scenarios {
+  with_tool(() => {
+    expect run_tool("trials", "{hidden_trial} 700,8 710,0 {two_trials}", picture_in_press).stderr
+      == "{missing_warning}: no valid pulses fit the wires from 700 ms\n"
+  })
+}
+
 test "a block is warned of a hidden first trial only if no trial comes before it" with scenarios {
   rows = "{hidden_trial} {two_trials}"
   with_tool(() => {
