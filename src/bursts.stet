@@ -73,12 +73,16 @@ fn lone_spikes(protocol: Protocol, spans: [Span]) -> List<Bool> {
   is_spike
 }
 
-// In a brief state, a wire that differs from either neighbor may be a spike or a skewed edge, so it
-// isn't needed. One that's high in both neighbors may have dropped out, so it's allowed.
-fn evidence_of(protocol: Protocol, spans: [Span], at: Int) -> Evidence {
-  claim is_in_lone_spike(protocol, spans, at) or is_evidence(result, protocol, spans, at)
+// This is the rule on noise. A lone spike counts as quiet wires. In any other brief state, a wire
+// that differs from either neighbor may be a spike or a skewed edge, so it isn't needed. One that's
+// high in both neighbors may be low by mistake, so it's allowed.
+fn evidence_of(protocol: Protocol, spans: [Span], at: Int, is_spike: Bool) -> Evidence {
+  proved require wires.are_in_order(spans) and is_spike == is_in_lone_spike(protocol, spans, at)
+  claim is_evidence(result, protocol, spans, at)
 
   Span { start, end, state } = spans[at]
+  if is_spike { return Evidence { start, end, allowed: 0, needed: 0 } }
+
   is_trusted = end - start > protocol.glitch_ms
     or isolated_pulse(protocol, spans, at - 1) is not none
     or isolated_pulse(protocol, spans, at + 1) is not none
@@ -127,8 +131,8 @@ pub fn bursts_of(protocol: Protocol, spans: [Span]) -> List<Burst> {
 
     invariant every burst in bursts { at > 0 and burst.end() <= spans[at - 1].end }
 
-    evidence = evidence_of(protocol, spans, at)
-    if evidence.allowed != 0 and not is_spike[at] {
+    evidence = evidence_of(protocol, spans, at, is_spike[at])
+    if evidence.allowed != 0 {
       current.push(evidence)
     } else if not current.is_empty() {
       bursts.push(Burst { evidence: replace(edit current, []) })
