@@ -14,6 +14,13 @@ pub data Evidence { start: Int, end: Int, allowed: u8, needed: u8 }
 pub type Burst { pub readonly evidence: List<Evidence> } where evidence.size > 0
   claim is_unbroken(@evidence)
 
+pub fn Burst.of(take evidence: List<Evidence>) -> Burst {
+  proved require evidence.size > 0 and is_unbroken(evidence)
+  claim result.evidence == old evidence
+
+  Burst { evidence }
+}
+
 pub fn Burst.start(self) -> Int { @evidence[0].start }
 pub fn Burst.end(self) -> Int { @evidence[@evidence.size - 1].end }
 
@@ -141,62 +148,4 @@ pub fn bursts_of(protocol: Protocol, spans: [Span]) -> List<Burst> {
 
   if not current.is_empty() { bursts.push(Burst { evidence: current }) }
   bursts
-}
-
-// Returns the bursts with each possible dropout open to be filled in, which may join some of them.
-pub fn across_dropouts(protocol: Protocol, bursts: [Burst]) -> List<Burst> {
-  proved require are_apart(bursts)
-  claim are_apart(result)
-
-  var states = with_gaps(bursts)
-  for wire in 0..8 { allow_dropouts(edit states, wire, protocol.glitch_ms) }
-
-  var joined = List<Burst>(), first = 0
-  for end in 0..states.size + 1 {
-    invariant 0 <= first <= end and are_apart(joined)
-    invariant every burst in joined {
-      every later in first..states.size { burst.end() <= states[later].start }
-    }
-
-    if end < states.size and states[end].allowed != 0 { continue }
-    if first < end { joined.push(Burst { evidence: states[first..end] }) }
-    first = end + 1
-  }
-
-  joined
-}
-
-// Returns the bursts' states, with the quiet ones between them.
-fn with_gaps(bursts: [Burst]) -> List<Evidence> {
-  proved require are_apart(bursts)
-  claim is_unbroken(result)
-
-  var states = List<Evidence>()
-  for burst in bursts {
-    if states.last()?.end is some(start) and start < burst.start() {
-      states.push(Evidence { start, end: burst.start(), allowed: 0, needed: 0 })
-    }
-
-    states.extend(burst.evidence)
-  }
-
-  states
-}
-
-// A wire may have dropped out if it's low for no longer than a glitch, and high on both sides.
-fn allow_dropouts(edit states: List<Evidence>, wire: Int, glitch_ms: Int) {
-  require 0 <= wire < 8
-  claim states.size == old states.size and every at, state in states {
-    state.start == (old states)[at].start and state.end == (old states)[at].end
-  }
-
-  var last_high: Size? = none
-  for at in 0..states.size {
-    if not is_high(states[at].allowed, wire) { continue }
-    if last_high is some(before) and states[at].start - states[before].end <= glitch_ms {
-      for low in before + 1..at { states[low].allowed |= u8(1 << wire) }
-    }
-
-    last_high = at
-  }
 }

@@ -1,13 +1,16 @@
-// The listed pulses take a brief gap beside an isolated pulse to be real, as the old decoder did,
-// and so too a wire that's briefly low while others change. But either may be a dropout, so this
-// searches again with every dropout open to be filled in.
-import ./bursts { Burst, are_apart }
+// A wire may have dropped out if it's low for no longer than a glitch, and high on both sides,
+// whatever the other wires do meanwhile.
+//
+// The listed pulses follow the rule on noise, which looks at one state at a time. They take a brief
+// gap beside an isolated pulse to be real, as the old decoder did, and so too a wire that's briefly
+// low while others change. So this searches again with every dropout open to be filled in.
+import ./bursts { Burst, Evidence, are_apart, is_unbroken }
 import ./order { Order }
 import ./protocol { Protocol }
 import ./pulses { Pulse }
 import ./rivals
 import ./search
-import ./wires { end_of_time }
+import ./wires { end_of_time, is_high }
 
 // Gives a rival to each trial that has none yet, and that some explanation with dropouts lacks.
 pub fn add_rivals(
@@ -22,7 +25,7 @@ pub fn add_rivals(
     if rival is not none { result[at] == rival }
   }
 
-  joined = bursts.across_dropouts(protocol, split)
+  joined = across_dropouts(protocol, split)
   var all = found, end = 0
   for at, burst in joined {
     if at < end or is_unchanged(burst, split) { continue }
@@ -43,6 +46,64 @@ pub fn add_rivals(
   all
 }
 
+// Returns the bursts with each possible dropout open to be filled in, which may join some of them.
+fn across_dropouts(protocol: Protocol, bursts: [Burst]) -> List<Burst> {
+  proved require are_apart(bursts)
+  claim are_apart(result)
+
+  var states = with_gaps(bursts)
+  for wire in 0..8 { allow_dropouts(edit states, wire, protocol.glitch_ms) }
+
+  var joined = List<Burst>(), first = 0
+  for end in 0..states.size + 1 {
+    invariant 0 <= first <= end and are_apart(joined)
+    invariant every burst in joined {
+      every later in first..states.size { burst.end() <= states[later].start }
+    }
+
+    if end < states.size and states[end].allowed != 0 { continue }
+    if first < end { joined.push(Burst.of(states[first..end])) }
+    first = end + 1
+  }
+
+  joined
+}
+
+// Returns the bursts' states, with the quiet ones between them.
+fn with_gaps(bursts: [Burst]) -> List<Evidence> {
+  proved require are_apart(bursts)
+  claim is_unbroken(result)
+
+  var states = List<Evidence>()
+  for burst in bursts {
+    if states.last()?.end is some(start) and start < burst.start() {
+      states.push(Evidence { start, end: burst.start(), allowed: 0, needed: 0 })
+    }
+
+    states.extend(burst.evidence)
+  }
+
+  states
+}
+
+// Allows the wire wherever it may have dropped out.
+fn allow_dropouts(edit states: List<Evidence>, wire: Int, glitch_ms: Int) {
+  require 0 <= wire < 8
+  claim states.size == old states.size and every at, state in states {
+    state.start == (old states)[at].start and state.end == (old states)[at].end
+  }
+
+  var last_high: Size? = none
+  for at in 0..states.size {
+    if not is_high(states[at].allowed, wire) { continue }
+    if last_high is some(before) and states[at].start - states[before].end <= glitch_ms {
+      for low in before + 1..at { states[low].allowed |= u8(1 << wire) }
+    }
+
+    last_high = at
+  }
+}
+
 fn is_unchanged(burst: Burst, split: [Burst]) -> Bool {
   split[split.partition_point(other => other.start() < burst.start())].evidence == burst.evidence
 }
@@ -51,7 +112,7 @@ fn is_unchanged(burst: Burst, split: [Burst]) -> Bool {
 // fault just if the recording's end would, so each side of it can be searched by itself.
 fn is_fresh_start(protocol: Protocol, burst: Burst) -> Bool {
   burst.isolated_pulse(protocol) is some(pulse)
-    and pulse.role == Order.of(protocol).expected(false)[0]
+    and pulse.role == Order.of(protocol).first_role()
     and protocol.hides_no_other_role(pulse)
 }
 

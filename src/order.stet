@@ -64,6 +64,11 @@ pub fn Order.faults_at_finish(self, progress: Progress) -> Int {
   if progress.phase == :unknown or @is_finished(progress.phase) { 0 } else { 1 }
 }
 
+// Returns the role of the marker that opens a trial that goes as expected.
+pub fn Order.first_role(self) -> Role {
+  if @has_start { :start } else { :picture }
+}
+
 // Returns the roles of a trial that goes as expected.
 pub fn Order.expected(self, has_press: Bool) -> List<Role> {
   var roles = List<Role>()

@@ -17,6 +17,10 @@ test "expected trials have no faults" (order: Order, presses: List<Bool>) {
   expect walk(order, presses.flat_map(has_press => order.expected(has_press))) == (presses.size, 0)
 }
 
+test "an expected trial begins with the first role" (order: Order, has_press: Bool) {
+  expect order.expected(has_press)[0] == order.first_role()
+}
+
 test "an early, repeated or late press is one fault, and opens no trial" {
   expect walk(full, [:start, :button, :picture, :end]) == (1, 1)
   expect walk(full, [:start, :picture, :button, :button, :end]) == (1, 1)
