@@ -1,6 +1,6 @@
 // Finds why a simulated session's trial is missing, or why one was accepted that wasn't sent.
+import ./counterparts
 import ./decoder { Decoding }
-import ./pairing
 import ./protocol { Protocol }
 import ./pulses { Pulse, Timeline, missing_from, places }
 import ./search { Unreadable }
@@ -155,7 +155,7 @@ fn Inquiry.excerpt_around(self, time: Int) -> Simulation {
 fn Inquiry.decoded(self, part: Simulation) -> Decoding { part.recorded().decoded(@protocol) }
 
 fn is_missing(sent: [Pulse], made: Simulation, decoding: Decoding) -> Bool {
-  pairing.pair_up(made.trials, decoding)[made.trial_at(sent[0].start)].decoded is none
+  counterparts.line_up(made.trials, decoding)[made.trial_at(sent[0].start)].decoded is none
 }
 
 fn accepts(read: [Pulse], decoding: Decoding) -> Bool {

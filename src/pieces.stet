@@ -6,13 +6,18 @@ import ./lattice { Lattice, Node, NodeId, is_linked }
 pub type Piece { pub readonly nodes: List<Node>, pub readonly exits: List<NodeId> }
   claim every id, node in @nodes { is_linked(node, id) }
 
-// Some of a piece's entries, or of its exits, by position. There's at most one for each `Progress`.
-pub type Ends { bits: u16 }
+// A junction is where one piece's exit meets the next one's entry. This is a set of them, by
+// position. Between two pieces, there's at most one for each `Progress`.
+pub type Junctions { bits: u16 }
 
-pub fn Ends.empty() -> Ends { Ends { bits: 0 } }
-pub fn Ends.only(at: Int) -> Ends { Ends { bits: u16(1 << at) } }
-pub fn Ends.union(self, other: Ends) -> Ends { Ends { bits: @bits | other.bits } }
-pub fn Ends.has(self, at: Int) -> Bool { (@bits & Ends.only(at).bits) != 0 }
+pub fn Junctions.empty() -> Junctions { Junctions { bits: 0 } }
+pub fn Junctions.only(at: Int) -> Junctions { Junctions { bits: u16(1 << at) } }
+
+pub fn Junctions.union(self, other: Junctions) -> Junctions {
+  Junctions { bits: @bits | other.bits }
+}
+
+pub fn Junctions.has(self, at: Int) -> Bool { (@bits & Junctions.only(at).bits) != 0 }
 
 // Copies the nodes from `first` on that the exits need. The only earlier ones that those refer to
 // have to be the entries.
@@ -41,11 +46,11 @@ pub fn Piece.of(whole: Lattice, first: NodeId, entries: [NodeId], exits: [NodeId
 }
 
 // For each exit, returns the entries that it can be reached from.
-pub fn Piece.sources(self) -> List<Ends> {
-  var sources = List<Ends>()
+pub fn Piece.sources(self) -> List<Junctions> {
+  var sources = List<Junctions>()
   for id, node in @nodes {
     sources.push(match node {
-      :nothing => Ends.only(id)
+      :nothing => Junctions.only(id)
       :then(before, _, _) => sources[before]
       :either(a, b) => sources[a].union(sources[b])
     })
@@ -55,7 +60,7 @@ pub fn Piece.sources(self) -> List<Ends> {
 }
 
 // Marks the nodes that lead to one of these exits.
-pub fn Piece.needed_by(self, used: Ends) -> List<Bool> {
+pub fn Piece.needed_by(self, used: Junctions) -> List<Bool> {
   var roots = List<NodeId>()
   for at, exit in @exits {
     if used.has(at) { roots.push(exit) }

@@ -13,6 +13,7 @@ test "a piece has just the nodes between its entries and its exits" {
   piece = Piece.of(whole, first, [a, b], [both, longer, a])
   expect piece.nodes == [:nothing, :nothing, :then(1, press, false), :either(0, 2)]
   expect piece.exits == [3, 2, 0]
-  expect piece.sources() == [Ends.only(0).union(Ends.only(1)), Ends.only(1), Ends.only(0)]
-  expect piece.needed_by(Ends.only(1)) == [false, true, true, false]
+  expect piece.sources()
+    == [Junctions.only(0).union(Junctions.only(1)), Junctions.only(1), Junctions.only(0)]
+  expect piece.needed_by(Junctions.only(1)) == [false, true, true, false]
 }

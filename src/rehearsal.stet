@@ -1,8 +1,8 @@
 // Sets a simulated session's decoded trials beside what was really sent, and explains each place
 // where they differ.
+import ./counterparts
 import ./decoder { Decoding }
 import ./misreadings { Cause, Inquiry }
-import ./pairing
 import ./protocol { Protocol }
 import ./pulses { Pulse, Role, places }
 import ./simulation { Simulation }
@@ -22,7 +22,7 @@ pub data Row { number: Int?, sent_reaction_time: Int?, decoded: Trial?, verdict:
 // Returns a row for each sent trial, and then one for each decoded trial that's left over.
 pub fn compare(protocol: Protocol, made: Simulation, decoding: Decoding) -> List<Row> {
   inquiry = Inquiry.of(protocol, made, decoding)
-  pairing.pair_up(made.trials, decoding).map(pair => {
+  counterparts.line_up(made.trials, decoding).map(pair => {
     sent: List<Pulse> = pair.sent.map(at => made.trials[at]) else []
     decoded: Trial? = pair.decoded.map(at => decoding.trials[at])
     Row {

@@ -3,7 +3,7 @@
 // In one explanation, a trial holds the stretch from its first pulse up to the next trial's. So
 // each explanation has just one trial at any place, and a trial is certain if they all have it at
 // the place where it begins.
-import ./pieces { Ends, Piece }
+import ./pieces { Junctions, Piece }
 import ./pulses { Place, Pulse }
 import ./search { Explanations }
 
@@ -99,7 +99,7 @@ fn Tracker.new(trials: [List<Pulse>], lost_openings: [Int]) -> Tracker {
   Tracker { drafts, ids, firsts, rivals: List.filled(trials.size, none) }
 }
 
-fn Tracker.follow(edit self, piece: Piece, used: Ends) {
+fn Tracker.follow(edit self, piece: Piece, used: Junctions) {
   is_needed = piece.needed_by(used)
   var open = List<Open>.filled(piece.nodes.size, [no_trial, no_trial])
   for id, node in piece.nodes {

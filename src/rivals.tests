@@ -17,7 +17,7 @@ fn trials_of(choices: [Choice]) -> List<List<Pulse>> {
 
 fn rivals_in(trials: [List<Pulse>], cut: [Piece]) -> List<List<Pulse>?> {
   var tracker = Tracker.new(trials, [])
-  for piece in cut { tracker.follow(piece, Ends.only(0)) }
+  for piece in cut { tracker.follow(piece, Junctions.only(0)) }
   tracker.finish()
 }
 

@@ -22,7 +22,7 @@ import ./lattice { Lattice, NodeId, followed_by }
 import ./lookalikes { Lookalikes, Trail }
 import ./order { Order, Progress }
 import ./outlook { Outlook }
-import ./pieces { Ends, Piece }
+import ./pieces { Junctions, Piece }
 import ./protocol { Protocol }
 import ./pulses { Pulse, Role }
 import ./wires { end_of_time, is_high }

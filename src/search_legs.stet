@@ -19,7 +19,7 @@ type Leg {
   end_burst: Size,
   entries: Frontier,
   hard_bursts: Set<Int>,
-  sources: List<Ends>,
+  sources: List<Junctions>,
   kept: Piece?,
 }
 
@@ -81,10 +81,10 @@ fn Task.search_again(self, leg: Leg) -> Piece {
 }
 
 // Hands over the pieces in order, each with the exits that the best explanations pass through.
-pub fn Explanations.each_piece(self, follow: fn(Piece, Ends)) {
-  var used = List.filled(@legs.size, Ends.empty()), entries = @ending.sources()[0]
+pub fn Explanations.each_piece(self, follow: fn(Piece, Junctions)) {
+  var used = List.filled(@legs.size, Junctions.empty()), entries = @ending.sources()[0]
   for at, leg in reverse @legs {
-    used[at] = replace(edit entries, Ends.empty())
+    used[at] = replace(edit entries, Junctions.empty())
     for exit, sources in leg.sources {
       if used[at].has(exit) { entries = entries.union(sources) }
     }
@@ -98,5 +98,5 @@ pub fn Explanations.each_piece(self, follow: fn(Piece, Ends)) {
     }
   }
 
-  follow(@ending, Ends.only(0))
+  follow(@ending, Junctions.only(0))
 }

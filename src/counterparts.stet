@@ -3,10 +3,10 @@ import ./decoder { Decoding }
 import ./pulses { Place, Pulse, Timeline, places }
 
 // The positions of a sent trial and of its decoded one. Either may be without the other.
-pub data Pair { sent: Size?, decoded: Size? }
+pub data Counterparts { sent: Size?, decoded: Size? }
 
 // Returns a pair for each sent trial, and then one for each decoded trial that's left over.
-pub fn pair_up(sent: [List<Pulse>], decoding: Decoding) -> List<Pair> {
+pub fn line_up(sent: [List<Pulse>], decoding: Decoding) -> List<Counterparts> {
   claim result.size >= sent.size
   claim every at, pair in result {
     if at < sent.size { pair.sent == at } else { pair.sent is none and pair.decoded is not none }
@@ -19,13 +19,13 @@ pub fn pair_up(sent: [List<Pulse>], decoding: Decoding) -> List<Pair> {
   for at, trial in decoding.trials { by_places[places(trial.pulses)] = at }
 
   // Exact matches come first, since an earlier sent trial may share a marker with one of them.
-  var pairs = List<Pair>(), is_taken = List.filled(decoding.trials.size, false)
+  var pairs = List<Counterparts>(), is_taken = List.filled(decoding.trials.size, false)
   for index, trial in sent {
     invariant every at in 0..is_taken.size {
       pairs.count(pair => pair.decoded == at) == if is_taken[at] { 1 } else { 0 }
     }
 
-    pairs.push(Pair { sent: index, decoded: none })
+    pairs.push(Counterparts { sent: index, decoded: none })
     if by_places.get(places(trial)) is some(at) and not is_taken[at] {
       pairs[index].decoded = at
       is_taken[at] = true
@@ -47,7 +47,7 @@ pub fn pair_up(sent: [List<Pulse>], decoding: Decoding) -> List<Pair> {
         == if is_taken[other] or other < at { 1 } else { 0 }
     }
 
-    if not is_taken[at] { pairs.push(Pair { sent: none, decoded: at }) }
+    if not is_taken[at] { pairs.push(Counterparts { sent: none, decoded: at }) }
   }
 
   pairs
