@@ -1,7 +1,9 @@
 // The new decoder, from a recording's spans to its pulses, glitches and trials.
 part decoder_proof
 
-import ./bursts { Burst, Evidence }
+import ./bursts {
+  Burst, Evidence, allowed_in, allows, are_bursts_of, bursts_of, is_evidence, is_never_quiet,
+}
 import ./explanation { drives, is_explanation, is_noise, is_reading, is_unreadable, overlaps }
 import ./order { Order }
 import ./protocol { Protocol }
@@ -64,9 +66,7 @@ pub fn decode(
   }
 
   // Finding that some activity has no explanation is only tested.
-  claim every lost in result.unreadable {
-    bursts.is_never_quiet(protocol, spans, lost.start, lost.end)
-  }
+  claim every lost in result.unreadable { is_never_quiet(protocol, spans, lost.start, lost.end) }
 
   claim every pulse in result.pulses { protocol.is_valid(pulse) }
   claim explanation.take_turns(result.pulses)
@@ -78,25 +78,24 @@ pub fn decode(
   }
 
   // Every rival and all the unreadable wires that the search finds reach the trials.
-  spec activity = bursts.bursts_of(protocol, spans)
-  spec searched = search.explain(protocol, activity, patience)
+  spec searched = search.explain(protocol, bursts_of(protocol, spans), patience)
   claim result.unreadable == searched.unreadable
   claim trials.are_judged(
     Order.of(protocol),
     result.trials,
     trials.all_rivals(
       protocol,
-      activity,
+      bursts_of(protocol, spans),
       result.trials.map(trial => trial.pulses),
       searched.explanations,
     ),
     result.unreadable,
   )
 
-  split = bursts.bursts_of(protocol, spans)
-  found = search.explain(protocol, split, patience)
+  bursts = bursts_of(protocol, spans)
+  found = search.explain(protocol, bursts, patience)
   simplest = found.explanations.simplest
-  proof search_gives_a_reading(protocol, spans, split, found.readable, found.unreadable, simplest)
+  proof search_gives_a_reading(protocol, spans, bursts, found.readable, found.unreadable, simplest)
 
   pulses = keeping_isolated(protocol, spans, simplest)
   proof still_a_reading(protocol, spans, simplest, pulses, found.unreadable)
@@ -108,7 +107,7 @@ pub fn decode(
     noise_or_unreadable(protocol, spans, pulses, found.unreadable, glitch)
   }
 
-  listed = trials.assemble(protocol, split, pulses, found.explanations, found.unreadable)
+  listed = trials.assemble(protocol, bursts, pulses, found.explanations, found.unreadable)
   Decoding {
     glitches,
     blind_spot: blind_spot_before(listed, found.unreadable, simplest),

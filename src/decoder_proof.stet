@@ -4,38 +4,38 @@ part of decoder
 proof fn search_gives_a_reading(
   protocol: Protocol,
   spans: [Span],
-  split: [Burst],
+  bursts: [Burst],
   readable: [Evidence],
   unreadable: [Unreadable],
   pulses: [Pulse],
 ) {
-  require wires.are_in_order(spans) and bursts.are_bursts_of(split, protocol, spans)
+  require wires.are_in_order(spans) and are_bursts_of(bursts, protocol, spans)
   require is_explanation(protocol, readable, pulses)
   require every state in readable {
-    any burst in split { burst.evidence.has(state) }
+    any burst in bursts { burst.evidence.has(state) }
   }
 
-  require every burst in split { search.is_accounted_for(burst, readable, unreadable) }
+  require every burst in bursts { search.is_accounted_for(burst, readable, unreadable) }
   claim is_reading(protocol, spans, pulses, unreadable)
 
   prove every state in readable {
-    any at in 0..spans.size { bursts.is_evidence(state, protocol, spans, at) }
+    any at in 0..spans.size { is_evidence(state, protocol, spans, at) }
   }
 
   prove every pulse in pulses { explanation.fits(protocol, spans, pulse) } by {
-    prove bursts.allows(readable, pulse.code, pulse.start)
+    prove allows(readable, pulse.code, pulse.start)
     prove every at, span in spans {
       if overlaps(pulse, span) {
-        bursts.allows(readable, pulse.code, max(pulse.start, span.start))
-          and (bursts.allowed_in(protocol, spans, at) & pulse.code) == pulse.code
+        allows(readable, pulse.code, max(pulse.start, span.start))
+          and (allowed_in(protocol, spans, at) & pulse.code) == pulse.code
       }
     }
   }
 
   prove every at, span in spans {
-    bursts.allowed_in(protocol, spans, at) == 0
+    allowed_in(protocol, spans, at) == 0
       or is_unreadable(unreadable, span.start, span.end)
-      or any state in readable { bursts.is_evidence(state, protocol, spans, at) }
+      or any state in readable { is_evidence(state, protocol, spans, at) }
   }
 }
 

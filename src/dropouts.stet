@@ -15,20 +15,20 @@ import ./wires { end_of_time, is_high }
 // Gives a rival to each trial that has none yet, and that some explanation with dropouts lacks.
 pub fn add_rivals(
   protocol: Protocol,
-  split: [Burst],
+  bursts: [Burst],
   trials: [List<Pulse>],
   take found: List<List<Pulse>?>,
 ) -> List<List<Pulse>?> {
-  proved require are_apart(split)
+  proved require are_apart(bursts)
   claim result.size == old found.size
   claim every at, rival in old found {
     if rival is not none { result[at] == rival }
   }
 
-  joined = across_dropouts(protocol, split)
+  joined = across_dropouts(protocol, bursts)
   var all = found, end = 0
   for at, burst in joined {
-    if at < end or is_unchanged(burst, split) { continue }
+    if at < end or is_unchanged(burst, bursts) { continue }
 
     // Most of a session is far from any such dropout, and needn't be searched twice.
     var first = at
@@ -104,8 +104,8 @@ fn allow_dropouts(edit states: List<Evidence>, wire: Int, glitch_ms: Int) {
   }
 }
 
-fn is_unchanged(burst: Burst, split: [Burst]) -> Bool {
-  split[split.partition_point(other => other.start() < burst.start())].evidence == burst.evidence
+fn is_unchanged(burst: Burst, bursts: [Burst]) -> Bool {
+  bursts[bursts.partition_point(other => other.start() < burst.start())].evidence == burst.evidence
 }
 
 // Every explanation opens a trial with this burst and leaves it in the same phase. That costs a

@@ -1,5 +1,5 @@
 import random
-import ./bursts
+import ./bursts { bursts_of }
 import ./decoder
 import ./fixtures { recorded }
 import ./pulses { Role }
@@ -80,8 +80,8 @@ test "the shortcuts change no trial's status, nor the fewest pulses that an expl
     protocol = random_protocol(edit rng)
     spans = recorded(random_changes(protocol, edit rng))
     patiences: [Size; 2] = [0, 1_000_000_000]
-    split = bursts.bursts_of(protocol, spans)
-    found = patiences.map(patience => search.explain(protocol, split, patience))
+    bursts = bursts_of(protocol, spans)
+    found = patiences.map(patience => search.explain(protocol, bursts, patience))
     expect found[0].explanations.simplest.size == found[1].explanations.simplest.size
 
     decoded = patiences.map(patience => decoder.decode(protocol, spans, patience).trials)

@@ -2,7 +2,7 @@
 // The model is written from README.md's rules, and calls none of the decoder's code.
 import random
 import ./blocks { Block }
-import ./bursts
+import ./bursts { bursts_of }
 import ./decoder { Decoding }
 import ./protocol { Protocol }
 import ./pulses { Pulse, Role }
@@ -587,10 +587,10 @@ test "each trial has the same rival, however much of a session has to be searche
   for _ in 0..1000 {
     world = long_world(edit rng)
     (protocol, spans) = (world.protocol(), world.spans())
-    split = bursts.bursts_of(protocol, spans)
+    bursts = bursts_of(protocol, spans)
     trials = decoder.decode(protocol, spans).trials.map(trial => trial.pulses)
     found = [search.usual_room, 20, 0].map(room => {
-      rivals.rivals_of(trials, search.explain(protocol, split, room: room).explanations)
+      rivals.rivals_of(trials, search.explain(protocol, bursts, room: room).explanations)
     })
 
     expect found[1] == found[0] and found[2] == found[0]

@@ -1,11 +1,12 @@
+import ./bursts { bursts_of }
 import ./fixtures { recorded }
 import ./wires { Time }
 
 data Searched { simplest: List<Pulse>, unreadable: List<Unreadable> }
 
 fn search(changes: [(Time, u8)], protocol: Protocol) -> Searched {
-  split = bursts.bursts_of(protocol, recorded(changes))
-  found = explain(protocol, split)
+  bursts = bursts_of(protocol, recorded(changes))
+  found = explain(protocol, bursts)
   Searched { simplest: found.explanations.simplest, unreadable: found.unreadable }
 }
 

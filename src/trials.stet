@@ -1,7 +1,7 @@
 // Assembles pulses into trials, and decides which trials get a reaction time.
 part trial_rules
 
-import ./bursts { Burst }
+import ./bursts { Burst, are_apart }
 import ./dropouts
 import ./order { Order, Progress }
 import ./protocol { Protocol }
@@ -33,17 +33,17 @@ pub fn Trial.reaction_time(self) -> ReactionTime? {
 // The pulses are in order.
 pub fn assemble(
   protocol: Protocol,
-  split: [Burst],
+  bursts: [Burst],
   pulses: [Pulse],
   explanations: Explanations,
   unreadable: [Unreadable],
 ) -> List<Trial> {
-  proved require search.are_in_order(unreadable) and bursts.are_apart(split)
+  proved require search.are_in_order(unreadable) and are_apart(bursts)
   claim is_grouping(pulses, result.map(trial => trial.pulses))
   claim are_judged(
     Order.of(protocol),
     result,
-    all_rivals(protocol, split, result.map(trial => trial.pulses), explanations),
+    all_rivals(protocol, bursts, result.map(trial => trial.pulses), explanations),
     unreadable,
   )
   claim every trial in result {
@@ -52,7 +52,7 @@ pub fn assemble(
 
   order = Order.of(protocol)
   groups = group(order, pulses)
-  rivals_found = all_rivals(protocol, split, groups, explanations)
+  rivals_found = all_rivals(protocol, bursts, groups, explanations)
   List.filled_by(groups.size, at => {
     next_trial = groups.get(at + 1).map(next => next[0].start) else wires.end_of_time
     damage = first_between(unreadable, groups[at][0].start, next_trial)
@@ -63,18 +63,18 @@ pub fn assemble(
 // Returns a second explanation of each trial that has one, whether or not it needs a dropout.
 pub fn all_rivals(
   protocol: Protocol,
-  split: [Burst],
+  bursts: [Burst],
   trials: [List<Pulse>],
   explanations: Explanations,
 ) -> List<List<Pulse>?> {
-  proved require bursts.are_apart(split)
+  proved require are_apart(bursts)
 
   // Allowing for dropouts never takes a second explanation away.
   claim every at, rival in rivals.rivals_of(trials, explanations) {
     if rival is not none { at < result.size and result[at] == rival }
   }
 
-  dropouts.add_rivals(protocol, split, trials, rivals.rivals_of(trials, explanations))
+  dropouts.add_rivals(protocol, bursts, trials, rivals.rivals_of(trials, explanations))
 }
 
 // Presses and ends that come before the first trial belong to none.
