@@ -8,7 +8,7 @@ import ./bursts { Burst, Evidence, are_apart, is_unbroken }
 import ./order { Order }
 import ./protocol { Protocol }
 import ./pulses { Pulse }
-import ./rivals
+import ./rivals { Rival }
 import ./search
 import ./wires { end_of_time, is_high }
 
@@ -17,8 +17,8 @@ pub fn add_rivals(
   protocol: Protocol,
   bursts: [Burst],
   trials: [List<Pulse>],
-  take found: List<List<Pulse>?>,
-) -> List<List<Pulse>?> {
+  take found: List<Rival?>,
+) -> List<Rival?> {
   proved require are_apart(bursts)
   claim result.size == old found.size
   claim every at, rival in old found {
@@ -126,7 +126,7 @@ fn rivals_across_dropouts(
   protocol: Protocol,
   joined: [Burst],
   trials: [List<Pulse>],
-) -> List<List<Pulse>?> {
+) -> List<Rival?> {
   proved require are_apart(joined)
 
   // Nothing is listed from this search, so it can take its shortcuts at once.

@@ -7,7 +7,7 @@ import ./decoder { Decoding }
 import ./protocol { Protocol }
 import ./pulses { Pulse, Role }
 import ./report
-import ./rivals
+import ./rivals { Rival }
 import ./search { Unreadable }
 import ./trials { Outcome }
 import ./wires { Change, Span }
@@ -530,7 +530,7 @@ fn World.expect_agreement(self, patience: Size, edit tally: Tally) {
       expect outcome == @plain_outcome(trial)
       if outcome is :timed(_) { tally.timed += 1 }
     } else {
-      expect outcome is :ambiguous(rival) and is_rival(as_sent(rival), trial, readings)
+      expect outcome is :ambiguous(rival) and is_rival(rival, trial, readings)
       tally.ambiguous += 1
       if as_recorded.all(reading => reading.has(trial)) { tally.ambiguous_by_dropout += 1 }
     }
@@ -541,9 +541,13 @@ fn apart_from(isolated: [(Sent, Int)], pulses: [Sent]) -> List<Sent> {
   pulses.filter(pulse => not isolated.any(((alone, end)) => alone.start <= pulse.start < end))
 }
 
-// A rival is empty if its explanation has no trial yet.
-fn is_rival(rival: [Sent], trial: [Sent], readings: [List<List<Sent>>]) -> Bool {
-  readings.any(reading => not reading.has(trial) and (rival.is_empty() or reading.has(rival)))
+fn is_rival(rival: Rival, trial: [Sent], readings: [List<List<Sent>>]) -> Bool {
+  readings.any(reading => {
+    not reading.has(trial) and match rival {
+      :other_trial(pulses) => reading.has(as_sent(pulses))
+      :no_trial_yet => true
+    }
+  })
 }
 
 // These worlds are small, so the search only takes its shortcuts in them if it has no patience.

@@ -10,6 +10,7 @@ import ./misreadings
 import ./pulses { Pulse, Role, missing_from }
 import ./recombine { Glitch }
 import ./rehearsal { Row }
+import ./rivals { Rival }
 import ./search { Unreadable }
 import ./trials { Outcome, Trial }
 import ./wires { Change }
@@ -108,13 +109,17 @@ fn note_on(trial: Trial) -> Text {
   }
 }
 
-fn difference(trial: [Pulse], rival: [Pulse]) -> Text {
-  if not rival.any(pulse => pulse.place() == trial[0].place()) {
-    return "no trial begins with {trial[0]}"
+fn difference(trial: [Pulse], rival: Rival) -> Text {
+  match rival {
+    :other_trial(other) if other.any(pulse => pulse.place() == trial[0].place()) =>
+      difference_in_pulses(trial, other)
+    :other_trial(_) | :no_trial_yet => "no trial begins with {trial[0]}"
   }
+}
 
-  added = listed(missing_from(trial, rival))
-  dropped = listed(missing_from(rival, trial))
+fn difference_in_pulses(trial: [Pulse], other: [Pulse]) -> Text {
+  added = listed(missing_from(trial, other))
+  dropped = listed(missing_from(other, trial))
   if dropped.is_empty() { return "it also has {added}" }
   if added.is_empty() { return "it lacks {dropped}" }
   "it has {added} in place of {dropped}"

@@ -7,6 +7,12 @@ import ./pieces { Junctions, Piece }
 import ./pulses { Place, Pulse }
 import ./search { Explanations }
 
+// What another explanation has in a listed trial's place.
+pub type Rival =
+  | other_trial(List<Pulse>)
+  // None of its trials has opened by then.
+  | no_trial_yet
+
 // A trial's pulses so far. Drafts with the same pulses have the same id.
 type DraftId = Size
 type Draft { first: Place, last: (DraftId, Pulse)? }
@@ -58,6 +64,10 @@ fn Drafts.pulses_of(self, draft: DraftId) -> List<Pulse> {
   backward.reversed()
 }
 
+fn Drafts.as_rival(self, draft: DraftId) -> Rival {
+  if draft == no_trial { :no_trial_yet } else { :other_trial(@pulses_of(draft)) }
+}
+
 // The two drafts that begin earliest, of those that are open at a node, or the only one twice. If
 // any draft there is a trial's rival, one of these is too, since they can't both be that trial.
 type Open = [DraftId; 2]
@@ -86,7 +96,7 @@ type Tracker {
   drafts: Drafts,
   ids: List<DraftId>,
   firsts: List<Place>,
-  rivals: List<List<Pulse>?>,
+  rivals: List<Rival?>,
   // What's open at each exit of the latest piece.
   open: List<Open> = [[no_trial, no_trial]],
 }
@@ -128,26 +138,25 @@ fn Tracker.meet(edit self, draft: DraftId, until: Place?) {
   from = @firsts.partition_point(first => first < @drafts.all[draft].first)
   for at in from..@firsts.size {
     if until is some(next_trial) and @firsts[at] >= next_trial { break }
-    if @ids[at] != draft and @rivals[at] is none { @rivals[at] = @drafts.pulses_of(draft) }
+    if @ids[at] != draft and @rivals[at] is none { @rivals[at] = @drafts.as_rival(draft) }
   }
 }
 
 // The last piece has just one exit.
-fn Tracker.finish(take self) -> List<List<Pulse>?> {
+fn Tracker.finish(take self) -> List<Rival?> {
   var tracker = self
   for draft in copy tracker.open[0] { tracker.meet(draft, until: none) }
   take tracker.rivals
 }
 
-// For each trial, returns what some explanation has in its place, or none if they all have the
-// trial itself. A rival is empty if its explanation has no trial yet. The trials are in order.
-// So are `lost_openings`, the times at which a trial opens in wires that the explanations leave
-// out.
+// Returns a rival for each trial, or none if every explanation has the trial itself. The trials are
+// in order. So are `lost_openings`, the times at which a trial opens in wires that the explanations
+// leave out.
 pub fn rivals_of(
   trials: [List<Pulse>],
   explanations: Explanations,
   lost_openings: [Int] = [],
-) -> List<List<Pulse>?> {
+) -> List<Rival?> {
   var tracker = Tracker.new(trials, lost_openings)
   explanations.each_piece((piece, used) => tracker.follow(piece, used))
   tracker.finish()

@@ -15,7 +15,7 @@ fn trials_of(choices: [Choice]) -> List<List<Pulse>> {
   trials
 }
 
-fn rivals_in(trials: [List<Pulse>], cut: [Piece]) -> List<List<Pulse>?> {
+fn rivals_in(trials: [List<Pulse>], cut: [Piece]) -> List<Rival?> {
   var tracker = Tracker.new(trials, [])
   for piece in cut { tracker.follow(piece, Junctions.only(0)) }
   tracker.finish()
@@ -52,7 +52,7 @@ test "a trial has a rival just when some explanation lacks it, wherever the piec
     expect rivals_in(trials, cut) == rivals_in(trials, [whole])
     for at, found in rivals_in(trials, cut) {
       expect (found is none) == readings.all(reading => reading.has(trials[at]))
-      if found is some(rival) and not rival.is_empty() {
+      if found is some(:other_trial(rival)) {
         expect rival != trials[at] and readings.any(reading => reading.has(rival))
       }
     }

@@ -36,7 +36,7 @@ spec fn end_of(trials: [Trial], at: Int) -> Int {
 pub spec fn are_judged(
   order: Order,
   trials: [Trial],
-  rivals: [List<Pulse>?],
+  rivals: [Rival?],
   unreadable: [Unreadable],
 ) -> Bool {
   rivals.size == trials.size and every at, trial in trials {

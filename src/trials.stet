@@ -6,7 +6,7 @@ import ./dropouts
 import ./order { Order, Progress }
 import ./protocol { Protocol }
 import ./pulses { Pulse, Role }
-import ./rivals
+import ./rivals { Rival }
 import ./search { Explanations, Unreadable }
 import ./wires
 
@@ -17,7 +17,7 @@ pub type Outcome =
   | timed(ReactionTime)
   | no_press
   | out_of_order
-  | ambiguous(rival: List<Pulse>)
+  | ambiguous(Rival)
   | unreadable(Unreadable)
 
 pub data Trial { pulses: List<Pulse>, outcome: Outcome } where pulses.size > 0
@@ -66,7 +66,7 @@ pub fn all_rivals(
   bursts: [Burst],
   trials: [List<Pulse>],
   explanations: Explanations,
-) -> List<List<Pulse>?> {
+) -> List<Rival?> {
   proved require are_apart(bursts)
 
   // Allowing for dropouts never takes a second explanation away.
@@ -103,7 +103,7 @@ fn first_between(unreadable: [Unreadable], start: Int, end: Int) -> Unreadable? 
   if burst.start < end { burst } else { none }
 }
 
-fn judge(order: Order, pulses: [Pulse], rival: List<Pulse>?, damage: Unreadable?) -> Outcome {
+fn judge(order: Order, pulses: [Pulse], rival: Rival?, damage: Unreadable?) -> Outcome {
   claim is_judged(order, pulses, result, rival is not none, damage is not none)
   claim if result is :timed(ms) { is_reaction_time(pulses, ms) }
 
