@@ -20,25 +20,42 @@ type Draft { first: Place, last: (DraftId, Pulse)? }
 // What an explanation has before its first trial.
 const no_trial: DraftId = 0
 
+// The listed trials' drafts have the ids up to `last_listed`, and are kept for good. The others
+// come and go. Each map finds a draft by the one before it and the place of its last pulse.
 type Drafts {
   all: List<Draft> = [Draft { first: (-1, 0, 0), last: none }],
-  // The listed trials' drafts come first in `all`, and are kept for good. The others come and go.
+  last_listed: DraftId = no_trial,
   listed: Map<(DraftId, Place), DraftId> = Map(),
   others: Map<(DraftId, Place), DraftId> = Map(),
   lost_openings: [Int],
 }
 
-fn Drafts.extended(edit self, before: DraftId, pulse: Pulse) -> DraftId {
-  key = (before, pulse.place())
-  if before <= @listed.size and @listed.get(key) is some(id) { return id }
+fn Drafts.add(edit self, before: DraftId, pulse: Pulse) -> DraftId {
+  first = if before == no_trial { pulse.place() } else { @all[before].first }
+  @all.push(Draft { first, last: (before, pulse) })
+  @all.size - 1
+}
 
-  id = @others.get_or_insert(key, @all.size)
-  if id == @all.size {
-    first = if before == no_trial { pulse.place() } else { @all[before].first }
-    @all.push(Draft { first, last: (before, pulse) })
+// The listed trials have to be added before any other draft. No two of them begin alike.
+fn Drafts.add_listed(edit self, trial: [Pulse]) -> DraftId {
+  require @others.is_empty()
+
+  var id = no_trial
+  for pulse in trial {
+    @last_listed = @add(id, pulse)
+    @listed[(id, pulse.place())] = @last_listed
+    id = @last_listed
   }
 
   id
+}
+
+fn Drafts.extended(edit self, before: DraftId, pulse: Pulse) -> DraftId {
+  key = (before, pulse.place())
+  if before <= @last_listed and @listed.get(key) is some(id) { return id }
+
+  id = @others.get_or_insert(key, @all.size)
+  if id == @all.size { @add(before, pulse) } else { id }
 }
 
 // A pulse that comes before the first trial belongs to none, and so does one of a lost trial.
@@ -83,7 +100,7 @@ fn Drafts.earliest(self, a: Open, b: Open) -> Open {
 fn Drafts.keep_only(edit self, edit open: List<Open>) {
   kept = Set.of(open.flat_map(pair => [pair[0], pair[1]])).keys().sorted()
   contents = kept.map(draft => @pulses_of(draft))
-  @all.truncate(@listed.size + 1)
+  @all.truncate(@last_listed + 1)
   @others.clear()
 
   var new_ids = Map<DraftId, DraftId>()
@@ -103,8 +120,7 @@ type Tracker {
 
 fn Tracker.new(trials: [List<Pulse>], lost_openings: [Int]) -> Tracker {
   var drafts = Drafts { lost_openings }
-  ids = trials.map(trial => drafts.id_of(trial))
-  drafts.listed = replace(edit drafts.others, Map())
+  ids = trials.map(trial => drafts.add_listed(trial))
   firsts = trials.map(trial => trial[0].place())
   Tracker { drafts, ids, firsts, rivals: List.filled(trials.size, none) }
 }
