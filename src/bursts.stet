@@ -62,6 +62,7 @@ fn lone_spikes(protocol: Protocol, spans: [Span]) -> List<Bool> {
 
   var is_spike = List.filled(spans.size, false), first = 0
   for at, span in spans {
+    // The activity that's under way began at `first`, just after a long enough quiet.
     invariant 0 <= first <= at and is_calm(protocol, spans, first - 1)
     invariant is_spike.size == spans.size and every done in 0..spans.size {
       is_spike[done] == (done < first and is_in_lone_spike(protocol, spans, done))

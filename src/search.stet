@@ -121,6 +121,7 @@ pub fn explain(
   var search = Search.new(task), legs = Legs { room }, frontier = Frontier()
   frontier[Progress {}] = Best { faults: 0, node: lattice.no_pulses }
   while not search.is_done() {
+    // Each node that a leg keeps comes out of the room.
     invariant search.is_on_course(frontier) and nodes_kept(legs.all) + legs.room == room
 
     legs.add(search.next_leg(edit frontier))

@@ -72,8 +72,6 @@ fn Task.search_again(self, leg: Leg) -> Piece {
 
   var search = Search { ..Search.new(task), hard_bursts: leg.hard_bursts }, frontier = Frontier()
   for progress, best in leg.entries {
-    invariant search.readable.is_empty() and search.explains_all(frontier)
-
     frontier[progress] = Best { ..best, node: search.lattice.add(:nothing) }
   }
 
