@@ -1,30 +1,56 @@
 # markers
-In an experiment, pictures and button presses are marked by brief numbers on eight shared wires.
-When two pulses overlap, the wires show a number that nobody sent, and the old C decoder in legacy/
-reads it as an event. This command separates the pulses by their codes, their lengths and the order
-of a trial, and prints trials and reaction times. It still calls the C module, to store the changes
-and to compare the two readings.
+This command turns a recording of an experiment's event markers into trials and reaction times.
 
-## Running it
-Build it with `stet release -o out/markers`, which needs a C compiler. Keep the whole out/ folder
-together. In this trial, button 32 is pressed during picture 2, and together they look like
-picture 34:
+In the experiment, each picture and each button press is marked by a brief number, or *pulse*, on
+eight shared wires. When two pulses overlap, the wires show a number that nobody sent, and the old C
+decoder in legacy/ reads that as an event. This command separates the pulses by their codes, their
+lengths and the order of a trial. If it finds two ways to read a trial, it says so and gives no
+reaction time. It still calls the C module, to store the changes and to compare the two readings.
+
+Before you rely on its times, read its [limits](#limits), and
+[what's proved and what's only tested](#whats-proved-and-whats-only-tested).
+
+## Getting reaction times
+Build it with `stet release -o out/markers`, which needs a C compiler and takes a few minutes. Keep
+the whole out/ folder together.
+
+A recording is a CSV file that gives the wires' state (0 to 255) at rising times, in whole
+milliseconds. It may have every sample, or only the changes. This one has a single trial, with start
+marker 1, picture 2, button 32 and end marker 128. The button is pressed while the picture's pulse
+is still on, so for 5 ms the two look like picture 34:
 
     $ printf '%s\n' time_ms,state 100,1 110,0 500,2 525,34 530,32 535,0 900,128 910,0 > one.csv
     $ out/markers trials one.csv
     trial,start_ms,picture,button,rt_ms,status,note
     1,100,2,32,25,ok,
+
+The press came 25 ms after the picture. Only a trial whose [status](#how-a-recording-is-read) is
+`ok` gets a reaction time. These codes are the built-in ones, so for your own experiment, describe
+its codes in a [protocol file](#the-protocol).
+
+`compare` shows where the old decoder went wrong:
+
     $ out/markers compare one.csv
     time_ms,code,only_in,trial,explanation
     525,34,old,1,it's the overlap of picture 2 at 500 ms and button 32 at 525 ms
     525,32,new,1,it began under picture 2 at 500 ms
     530,32,old,1,it's the rest of button 32 at 525 ms
 
-To decode a simulated session, and then to see how that compares with what it really sent:
+If you have no recording yet, `simulate` makes one up, and the same seed always gives the same one.
+`rehearse` decodes such a session, and sets the result beside what was really sent:
 
-    $ out/markers simulate --seed 7 --trials 200 | out/markers trials -
-    $ out/markers rehearse --seed 7 --trials 200
+    $ out/markers simulate --seed 7 --trials 3 | out/markers trials -
+    trial,start_ms,picture,button,rt_ms,status,note
+    1,1000,34,,,ambiguous,in another explanation it also has button 32 at 1508 ms
+    2,2406,4,32,19,ok,
+    3,3726,6,64,23,ok,
+    $ out/markers rehearse --seed 7 --trials 3
+    trial,sent_rt_ms,rt_ms,status,disagreement
+    1,13,,ambiguous,in another explanation it also has button 32 at 1508 ms
+    2,19,19,ok,
+    3,23,23,ok,
 
+## The commands
 | Command | Prints, as CSV |
 |-|-|
 | `trials FILE` | each trial, with its reaction time or the reason it has none |
@@ -39,9 +65,8 @@ To decode a simulated session, and then to see how that compares with what it re
 `trials` and `match` also take `--from MS` and `--to MS`, to
 [take one block](#taking-one-block-out-of-a-longer-recording) out of a longer recording.
 
-A recording gives the wires' state (0 to 255) at rising times, in whole milliseconds. It may have
-every sample, or only the changes. `-` reads standard input. The exit code is 1 for bad input, 2 for
-a wrong option or a file that can't be read, and 3 if output was lost.
+In place of a recording's file, `-` reads standard input. The exit code is 1 for bad input, 2 for a
+wrong option or a file that can't be read, and 3 if output was lost.
 
 ## The protocol
 `--protocol FILE` gives your experiment's codes, and their pulse lengths in milliseconds. Either may
@@ -80,7 +105,7 @@ all the explanations that have the fewest faults. A trial gets the first status 
 | Status | Meaning |
 |-|-|
 | `unreadable` | Some activity on its wires has no explanation, or too many to search. That's all listed as glitches, unless it's an isolated valid pulse. |
-| `ambiguous` | The explanations differ on one of its codes or onsets, or on where it begins or ends. The note gives one difference. |
+| `ambiguous` | The explanations differ on one of its codes or onsets, even by 1 ms, or on where it begins or ends. The note gives one difference. |
 | `out_of_order` | A marker is missing, or a press is early, repeated or late. |
 | `no_press` | Nobody responded. |
 | `ok` | The reaction time runs from the picture's onset to the press's. |
@@ -89,41 +114,6 @@ Unreadable wires may hold whole trials, which shifts the later trial numbers. If
 the first trial, no row can say so, and `trials` warns on standard error that "trials may be missing
 at the beginning". It does so too if every best explanation opens a trial under the presses or ends
 that are listed before the first trial. Its exit code is still 0.
-
-Some mistakes leave no trace on the wires. If a first press is wholly hidden under another pulse and
-a second is visible, the second is timed. Buttons that have wires of their own avoid that. Noise at
-a pulse's very edge can also move its onset, and a press that's no longer than two glitches can pass
-for noise. A whole trial can leave no trace, if its markers are hidden under other pulses, and that
-shifts the later trial numbers. `rehearse` shows how often these happen with your protocol, in a
-session that's deliberately crowded. It may even overlap two starts, which are then misread or
-unreadable. Begin recording between trials, or the first one may be misread.
-
-## When the search gives up
-A stretch of activity gets a million steps, and 50 more for each of its states. An isolated valid
-pulse gets ten million. Past that, its note says "there are too many ways to read the wires".
-- Overlapping or noisy pulses can reach the limit if very many codes or onsets fit them. A loose
-  cable does, after about 300 ms. So may an overlap in a protocol that has hundreds of codes, or a
-  long picture that has a press during it, above all if its trial is out of order or the protocol
-  has no start or end markers.
-- An isolated pulse can reach it by lasting for minutes, or if other markers could imitate it with
-  runs of whole trials. That takes a protocol whose roles share most of their wires, and happened
-  with 4 of 3,000 made-up ones.
-
-## Time and memory
-The time depends on how many ways there are to read each trial. `slow/memory.sh` checks the last
-three of these, which were measured on one core:
-
-| Each trial | 500 trials | 2,000 trials |
-|-|-|-|
-| is simulated, with the built-in protocol | 0.01 s, 4 MB | 0.03 s, 7 MB |
-| has a press during a picture of 2 seconds, and no start or end marker | 3 s, 75 MB | 14 s, 75 MB |
-| has one wire that falls 1 ms late, with 200 picture codes | 6 s, 75 MB | 28 s, 80 MB |
-| is followed by 200 ms of flicker on all wires, with the built-in protocol | 21 s, 100 MB | 80 s, 125 MB |
-
-A stretch of activity that nearly reaches the search's limit takes about a tenth of a second, and an
-isolated pulse that does takes about a second. An isolated pulse that lasts for hours can take
-400 MB. Beyond that, memory grows only with the size of the recording: 100,000 simulated trials take
-under 2 seconds and 170 MB.
 
 ## Matching the trials with the experiment's log
 After one lost trial or a few practice ones, joining by trial number puts every later reaction time
@@ -167,17 +157,8 @@ is 1. Otherwise each row gets a line, in order, and then so does each trial that
 | `extra` | No best pairing gives the trial a row. |
 | `uncertain` | The best pairings disagree. The note names the lowest trial, or row, that any of them gives it. |
 
-`correct` is `yes` or `no` on `ok` and `no_press` lines, if the log has `answer`.
-
-Order alone can mislead, and a row may then get a wrong reaction time with no warning:
-- If few trials have a sure picture, wrong logs still fit, even somebody else's, since they're
-  within three differences. That's so in a very short session, or if nearly all trials are
-  `ambiguous`. With two pictures and about 20 sure trials in 100, 4 of 100 unrelated logs fitted.
-- When a few pictures repeat and there are both lost and extra trials, a wrong pairing may have
-  fewer differences than the true one. If all the pictures are alike, one practice trial and one
-  lost trial cancel out, and each row between them gets its neighbor's time.
-- Wires that go silent, as when a cable is out, aren't unreadable. They can splice one trial's
-  picture and a later trial's press into one trial, whose row then gets a time that's far too long.
+`correct` is `yes` or `no` on `ok` and `no_press` lines, if the log has `answer`. Order alone can
+mislead, so see [when `match` can be wrong](#when-match-can-be-wrong).
 
 ## Taking one block out of a longer recording
 If a recording holds the practice and several blocks, give `--from MS`, `--to MS` or both after
@@ -199,10 +180,10 @@ has the number that `pulses` and `compare` give it.
 and don't count toward the tenth or the 5,000.
 
 Unreadable wires are still mentioned, on standard error and with exit code 0:
-- If the trial just before the block is `unreadable`, its wires may hide the block's first trials.
-  Both commands warn that "trials may be missing at the beginning", and in `match` a run of rows is
-  free there. The same goes for unreadable wires before the recording's first trial, if no trial
-  comes before the block.
+- If the trial just before the block is `unreadable`, its wires may hide the block's first trials,
+  even if they end before `--from`. Both commands warn that "trials may be missing at the
+  beginning", and in `match` a run of rows is free there. The same goes for unreadable wires before
+  the recording's first trial, if no trial comes before the block.
 - If any lie wholly before `--from` or after `--to`, one more warning says where the first begin.
 
 A trial that's hidden under markers before the first trial is warned of only if no trial comes
@@ -225,6 +206,74 @@ true:
 5. What became of a marker. A sent one was put in another row's trial, was hidden, overlapped
    another start, was read as other pulses, or was taken for noise. A decoded one was sent in
    another trial, or was read on other pulses' wires.
+
+## Limits
+### When a trial can be wrong with no warning
+Some mistakes can't be seen on the wires:
+- A picture that stays on too long can be read as two, and the press is then timed from the second.
+- Without end markers, a press in the break is timed, however late it comes, if the last trial had
+  no press. A recording that stops just after a picture then gives `no_press`.
+- If a first press is wholly hidden under another pulse and a second is visible, the second is
+  timed. Buttons that have wires of their own avoid that.
+- Noise at a pulse's very edge can move its onset, and a press that's no longer than two glitches
+  can pass for noise.
+- A whole trial can leave no trace, if its markers are hidden under other pulses, and that shifts
+  the later trial numbers.
+- A recording is taken to begin between trials. If it doesn't, its first trial may be misread.
+
+`rehearse` shows how often overlaps and noise mislead the decoder with your protocol, in a session
+that's deliberately crowded. It may even overlap two starts, which are then misread or unreadable.
+
+### When a clean trial is ambiguous
+Without start or end markers, a picture that's long enough to be two can make its trial `ambiguous`.
+If pictures may last from 500 to 3,000 ms, that can be any picture of 1,000 ms or more. The note
+doesn't point to the picture's length, and may say only that another explanation lacks the press.
+
+### When the search gives up
+A stretch of activity gets a million steps, and 50 more for each of its states. An isolated valid
+pulse gets ten million. Past that, its note says "there are too many ways to read the wires".
+- Overlapping or noisy pulses can reach the limit if very many codes or onsets fit them. A loose
+  cable does, after about 300 ms. So may an overlap in a protocol that has hundreds of codes, or a
+  long picture that has a press during it, above all if its trial is out of order or the protocol
+  has no start or end markers.
+- With many codes, edges that are 1 ms late can make the search give up on most of a session. With
+  200 pictures, one session lost 167 of its 200 trials that way.
+- An isolated pulse can reach it by lasting for minutes, or if other markers could imitate it with
+  runs of whole trials. That takes a protocol whose roles share most of their wires, and happened
+  with 4 of 3,000 made-up ones.
+
+### When `match` can be wrong
+Order alone can mislead, and a row may then get a wrong reaction time with no warning:
+- If few trials have a sure picture, wrong logs still fit, even somebody else's, since they're
+  within three differences. That's so in a very short session, or if nearly all trials are
+  `ambiguous`. With two pictures and about 20 sure trials in 100, 4 of 100 unrelated logs fitted.
+- When a few pictures repeat and there are both lost and extra trials, a wrong pairing may have
+  fewer differences than the true one. If all the pictures are alike, one practice trial and one
+  lost trial cancel out, and each row between them gets its neighbor's time.
+- Among like pictures, an unreadable trial and a lost one can shift the rows' times. The lost row is
+  free to lie just after the unreadable trial, so it's put there even if it was lost elsewhere, and
+  each row between the two places gets its neighbor's time.
+- Wires that go silent, as when a cable is out, aren't unreadable. They can splice one trial's
+  picture and a later trial's press into one trial, whose row then gets a time that's far too long.
+
+Any log fits a block that has no trials, and every row is then `missing`. That's what happens if the
+bounds are given in seconds, as in `--from 1 --to 9`.
+
+### Time and memory
+The time depends on how many ways there are to read each trial. `slow/memory.sh` checks the last
+three of these, which were measured on one core:
+
+| Each trial | 500 trials | 2,000 trials |
+|-|-|-|
+| is simulated, with the built-in protocol | 0.01 s, 4 MB | 0.03 s, 7 MB |
+| has a press during a picture of 2 seconds, and no start or end marker | 3 s, 75 MB | 14 s, 75 MB |
+| has one wire that falls 1 ms late, with 200 picture codes | 6 s, 75 MB | 28 s, 80 MB |
+| is followed by 200 ms of flicker on all wires, with the built-in protocol | 21 s, 100 MB | 80 s, 125 MB |
+
+A stretch of activity that nearly reaches the search's limit takes about a tenth of a second, and an
+isolated pulse that does takes about a second. An isolated pulse that lasts for hours can take
+400 MB. Beyond that, memory grows only with the size of the recording: 100,000 simulated trials take
+under 2 seconds and 170 MB.
 
 ## What's proved, and what's tested
 These are proved, for every recording and protocol for which the decoder gives an answer.
