@@ -275,10 +275,20 @@ isolated pulse that does takes about a second. An isolated pulse that lasts for 
 400 MB. Beyond that, memory grows only with the size of the recording: 100,000 simulated trials take
 under 2 seconds and 170 MB.
 
-## What's proved, and what's tested
-These are proved, for every recording and protocol for which the decoder gives an answer.
+## What's proved, and what's only tested
+In short, it's proved that the recovered pulses are valid, and that they reproduce the recording
+apart from the listed glitches. It's also proved that an isolated valid pulse is recovered whole,
+and that a trial gets no reaction time if a second explanation or unreadable wires were found in it.
+In `match`, a row gets a reaction time only if every best pairing gives it that trial.
 
-Pulses and glitches:
+It's only tested that the search finds the best explanations, and every second one. So it isn't
+proved that an `ok` trial has just one explanation. The C module, and reading and printing the
+files, are only tested too. No proof shows that the recovered pulses are the ones that were sent.
+
+### What's proved
+These hold for every recording and protocol for which the decoder gives an answer.
+
+These are about pulses and glitches:
 - The recovered pulses give exactly the recorded state in every millisecond outside the listed
   glitches, and every listed glitch is a real difference.
 - A glitch is either in unreadable wires, or is a brief difference that the rule on noise allows.
@@ -292,7 +302,7 @@ Pulses and glitches:
 - A search sets aside only a fixed amount of its explanations, however long the recording is. The
   rest of its memory, and its time, are only measured.
 
-Trials:
+These are about trials:
 - The trials hold all the recovered pulses in order, apart from presses and ends before the first.
   A trial opens at each start, at each picture that doesn't follow one, and nowhere else.
 - Each trial gets the first status in the table that applies, going by the unreadable wires and the
@@ -306,24 +316,26 @@ Trials:
   trial has the same cells, including its number, as it has without bounds. `trials` writes as many
   lines as there are kept trials.
 
-`match`:
+These are about `match`:
 - Each row of the log, and each kept trial, is on exactly one line.
 - A row has a reaction time only if every best pairing gives it that trial and their pictures agree.
   It's the time that `trials` gives.
 - `wrong_picture`, `missing`, `extra` and `uncertain` mean what the table says. For `uncertain`, the
   lowest trial or row is the one that's chosen, but its printed number is only tested.
+- A run of rows is free before the first kept trial just if the search found unreadable wires there.
+  They're in the trial before the block or, if there's none, before the recording's first trial.
 - A valid log is refused just when it doesn't fit, or when more than 5,000 trials are kept.
 - No row gets another row's trial, as long as the true pairing has no differences. One practice
   trial, or one trial lost on silent wires, can be enough to end that guarantee. That trials lost in
   unreadable wires don't end it is only tested.
 
-`compare` and `rehearse`:
+These are about `compare` and `rehearse`:
 - `compare` finds each code and onset that only one of the decoders has, and nothing else, and
   writes as many rows as it finds. Each one's cause names the glitch at that time, or else just the
   recovered pulses that are on.
-- When a rehearsal pairs the sent trials with the decoded ones, it lists each of them exactly once.
+- When a rehearsal lines up the sent trials with the decoded ones, it lists each exactly once.
 
-What the proofs leave out:
+### What the proofs leave out
 - They show that the listed pulses fit the wires, and not that those pulses were sent. They'd still
   hold if the search called readable wires unreadable, missed a second explanation, or reported one
   that doesn't fit. So it isn't proved that an `ok` trial has only one explanation, or that an
@@ -331,41 +343,42 @@ What the proofs leave out:
 - They don't show that the decoder always answers. Some indexes, sums and orders of lists are
   checked as it runs, and a failed check stops the program.
 
-Only tested:
-- That wires are unreadable only when these rules say so, that the listed pulses have the fewest
-  faults, and finding the trials that have a second explanation, with or without a dropout. A slow
-  model that tries every explanation checks these, and each trial's status and reaction time. It
-  runs on 2,000 small recordings, and on 4,000 sessions of up to five trials on eight wires, with
-  glitches up to 3 ms. In half of those sessions, wires drop out one by one, and about half have
-  unreadable wires. Under 5% have too many explanations for the model to list, so only their pulses'
-  fit, their grouping and their unreadable wires are checked.
-- That the shortcuts that the search takes on hard wires change no status. The model checks the
-  search with and without them, and the two are compared on 600 sessions of longer pulses.
-- That clean, well-spaced trials aren't given up on, with 300 made-up protocols that have many codes
-  and long pulses.
-- That a dropout within a pulse never gets a trial accepted that wasn't sent. In about 100 made-up
-  sessions its wires drop out together, and in 200 they do so one by one, while others may spike.
-- That lone spikes change no trial and no pulse, on about 100 made-up sessions.
-- That searching part of a recording again, to save memory, finds the same second explanations, on
-  1,000 small sessions and four large ones.
-- When a trial that's hidden before the first is warned of, which the model checks too.
-- A recording that ends with wires high, and a search that gives up, which have examples only.
-- That a session of isolated valid pulses gives exactly the C decoder's events.
-- That in a clean simulated session, every decoded trial is either ambiguous or just what was sent,
-  on about 2,000 made-up protocols. That isn't so if two starts were sent overlapping, if trials
-  run together for so long that the wires count as stuck, or if the search gives up.
-- That making some of such a session's wires unreadable never gets a trial accepted that wasn't
-  sent, and that `trials` mentions all unreadable wires.
-- Which trials a rehearsal pairs, that each pair is printed as a row, that each difference gets a
-  true reason, and that a trial that was decoded as sent is never called misread. A slow model
-  checks these on 2,000 made-up protocols.
-- That if a session is decoded as sent, apart from what's lost in unreadable wires, no row of its
-  own log gets another trial's reaction time. Over 1,500 made-up sessions check this, both whole and
-  cut into a block.
-- Reading `--from` and `--to`, that `trials` prints each kept trial's cells in turn, and that a
-  block leaves no unreadable wires unmentioned.
-- In `match`, reading the log, finding unreadable wires before the first trial, `correct`, and
-  putting a line's cells together.
-- The C module, reading the files, and printing the answers, with their words and their trial and
-  row numbers. That includes whether a disagreement's wording, such as "its wires were high
-  already", is true of the recording.
+### What's only tested
+A slow model that tries every explanation checks that wires are unreadable only when these rules say
+so, that the listed pulses have the fewest faults, and that the trials with a second explanation are
+found, with or without a dropout. It also checks each trial's status and reaction time, and when a
+trial that's hidden before the first is warned of. It runs on 2,000 small recordings, and on 4,000
+sessions of up to five trials on eight wires, with glitches up to 3 ms. In half of those sessions,
+wires drop out one by one, and about half have unreadable wires. Under 5% have too many explanations
+for the model to list, so only their pulses' fit, their grouping and their unreadable wires are
+checked.
+
+Other tests check these, mostly on made-up sessions:
+- The shortcuts that the search takes on hard wires change no status. The model checks the search
+  with and without them, and the two are compared on 600 sessions of longer pulses.
+- Clean, well-spaced trials aren't given up on, with 300 protocols that have many codes and long
+  pulses.
+- A dropout within a pulse never gets a trial accepted that wasn't sent. In about 100 sessions its
+  wires drop out together, and in 200 they do so one by one, while others may spike.
+- Lone spikes change no trial and no pulse, in about 100 sessions.
+- Searching part of a recording again, to save memory, finds the same second explanations, in 1,000
+  small sessions and four large ones.
+- A session of isolated valid pulses gives exactly the C decoder's events.
+- In a clean simulated session, every decoded trial is either ambiguous or just what was sent, with
+  about 2,000 protocols. That isn't so if two starts were sent overlapping, if trials run together
+  for so long that the wires count as stuck, or if the search gives up.
+- Making some of such a session's wires unreadable never gets a trial accepted that wasn't sent.
+- `trials` mentions all unreadable wires, with or without `--from` and `--to`.
+- A rehearsal puts the right trials on each row, prints every row and gives each difference a true
+  reason. It never calls a trial misread that was decoded as sent. A second slow model checks this
+  with 2,000 protocols.
+- If a session is decoded as sent, apart from what's lost in unreadable wires, no row of its own log
+  gets another trial's reaction time. Over 1,500 sessions check this, both whole and cut into a
+  block.
+
+A recording that ends with wires high, and a search that gives up, are tested by examples alone.
+
+The C module is only tested, and so is reading the options and the files, including the log. So is
+printing the answers, with their words, their cells, `correct`, and their trial and row numbers.
+That includes whether a disagreement's wording, such as "its wires were high already", is true of
+the recording.
