@@ -51,7 +51,8 @@ Neither SPEC.md nor README.md gives these.
   still cost it its reaction time.
 - In an ambiguous trial, the listed pulses come from an explanation that has the fewest. But an
   isolated valid pulse is always listed as itself, even if it could also be two pulses.
-- If a trial is ambiguous as recorded, its note names a difference that needs no dropout.
+- A trial that's ambiguous as recorded stays so, even if filling in a dropout would leave it one
+  explanation. Its note names a difference that needs no dropout.
 - If the search gives up across a possible dropout, that counts as wires that can't be read across
   it, and the note may name a difference that no explanation has. Either way, the trial before
   those wires loses nothing.

@@ -99,8 +99,9 @@ explained with every such dropout open to be filled in, and a trial has to be th
 the wires across a dropout can't be read, each trial that has a pulse in them is `ambiguous`, unless
 it's `unreadable` already.
 
-Each marker that's out of its turn is a fault, and so is an unfinished last trial. The decoder finds
-all the explanations that have the fewest faults. A trial gets the first status that applies:
+Each marker that's out of its turn is a fault, and so is an unfinished last trial. The decoder
+searches for all the explanations that have the fewest faults. A trial gets the first status that
+applies:
 
 | Status | Meaning |
 |-|-|
@@ -212,7 +213,8 @@ true:
 Some mistakes can't be seen on the wires:
 - A picture that stays on too long can be read as two, and the press is then timed from the second.
 - Without end markers, a press in the break is timed, however late it comes, if the last trial had
-  no press. A recording that stops just after a picture then gives `no_press`.
+  no press.
+- Without end markers, a recording that stops just after a picture gives that trial `no_press`.
 - If a first press is wholly hidden under another pulse and a second is visible, the second is
   timed. Buttons that have wires of their own avoid that.
 - Noise at a pulse's very edge can move its onset, and a press that's no longer than two glitches
@@ -282,8 +284,8 @@ and that a trial gets no reaction time if a second explanation or unreadable wir
 In `match`, a row gets a reaction time only if every best pairing gives it that trial.
 
 It's only tested that the search finds the best explanations, and every second one. So it isn't
-proved that an `ok` trial has just one explanation. The C module, and reading and printing the
-files, are only tested too. No proof shows that the recovered pulses are the ones that were sent.
+proved that an `ok` trial has just one explanation. The C module, reading the files and printing
+the answers are only tested too. No proof shows that the recovered pulses are those that were sent.
 
 ### What's proved
 These hold for every recording and protocol for which the decoder gives an answer.
