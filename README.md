@@ -270,7 +270,7 @@ three of these, which were measured on one core:
 | is simulated, with the built-in protocol | 0.01 s, 4 MB | 0.03 s, 7 MB |
 | has a press during a picture of 2 seconds, and no start or end marker | 3 s, 75 MB | 14 s, 75 MB |
 | has one wire that falls 1 ms late, with 200 picture codes | 6 s, 75 MB | 28 s, 80 MB |
-| is followed by 200 ms of flicker on all wires, with the built-in protocol | 21 s, 100 MB | 80 s, 125 MB |
+| is followed by 200 ms of flicker on all wires, with the built-in protocol | 21 s, 100 MB | 80 s, 127 MB |
 
 A stretch of activity that nearly reaches the search's limit takes about a tenth of a second, and an
 isolated pulse that does takes about a second. An isolated pulse that lasts for hours can take
